@@ -1,0 +1,34 @@
+// A game piece and the values of its attributes.
+
+// Words are sorted and never repeated, so equal sets of words are equal lists.
+pub type Value = number(Int) | words(List<Text>)
+
+Value is Shown {
+  fn text(self) -> Text {
+    match self {
+      :number(number) => "{number}"
+      :words(words) => if words.is_empty() { "(none)" } else { words.join(" ") }
+    }
+  }
+}
+
+pub fn Value.of_words(take words: List<Text>) -> Value {
+  words.sort()
+  words.dedup()
+  :words(words)
+}
+
+// A piece has every attribute that its board's Rules declare, with the numbers first.
+pub data Piece { name: Text, attributes: Map<Text, Value> }
+
+// Returns none if there's no such number attribute.
+pub fn Piece.number(self, attribute: Str) -> Int? {
+  :number(number) = try @attributes.get(attribute) else return none
+  number
+}
+
+// Returns none if there's no such word attribute.
+pub fn Piece.words(self, attribute: Str) -> [Text]? {
+  :words(words) = try @attributes.get(attribute) else return none
+  words
+}

@@ -1,0 +1,56 @@
+// What a game declares before play begins, and the ways that a board can refuse a change.
+import ./piece { Piece, Value }
+
+// Attributes are declared so that a misspelled one is refused, and doesn't silently match nothing.
+pub data Rules {
+  layers: List<Text> = [],   // in the order that they apply
+  numbers: List<Text> = [],  // attributes that hold a whole number, such as strength
+  words: List<Text> = [],    // attributes that hold a set of words, such as color
+}
+
+pub table Kind | noun: Str {
+  layer        | "layer"
+  attribute    | "attribute"
+  number       | "number attribute"
+  words        | "word attribute"
+  piece        | "piece"
+  effect       | "effect"
+}
+
+pub type Refusal = unknown(Kind, name: Text) | duplicate(Kind, name: Text)
+
+Refusal is Shown {
+  fn text(self) -> Text {
+    match self {
+      :unknown(kind, name) => "there's no {kind.noun} named {name}"
+      :duplicate(kind, name) => "the {kind.noun} name {name} is already in use"
+    }
+  }
+}
+
+internal fn Rules.check(self) fails Refusal {
+  check_distinct(:layer, @layers)
+  check_distinct(:attribute, @numbers + @words)
+}
+
+fn check_distinct(kind: Kind, names: [Text]) fails Refusal {
+  var seen = Set<Text>()
+  for name in names {
+    if not seen.add(name) { fail :duplicate(kind, name) }
+  }
+}
+
+internal fn Rules.check_number(self, attribute: Str) fails Refusal {
+  if not @numbers.has(attribute) { fail :unknown(:number, attribute) }
+}
+
+internal fn Rules.check_words(self, attribute: Str) fails Refusal {
+  if not @words.has(attribute) { fail :unknown(:words, attribute) }
+}
+
+internal fn Rules.blank_piece(self, name: Str) -> Piece {
+  var attributes = Map<Text, Value>()
+  for attribute in @numbers { attributes[attribute] = :number(0) }
+  for attribute in @words { attributes[attribute] = :words([]) }
+  Piece { name, attributes }
+}
