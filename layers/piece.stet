@@ -32,3 +32,11 @@ pub fn Piece.words(self, attribute: Str) -> [Text]? {
   :words(words) = try @attributes.get(attribute) else return none
   words
 }
+
+internal fn Piece.declared_number(self, attribute: Str) -> Int {
+  @number(attribute) else panic("a board only accepts effects whose attributes are declared")
+}
+
+internal fn Piece.declared_words(self, attribute: Str) -> [Text] {
+  @words(attribute) else panic("a board only accepts effects whose attributes are declared")
+}

@@ -1,0 +1,148 @@
+// The vocabulary of effects, and what one effect does to the pieces.
+//
+// Effects are plain data and not callbacks, so the resolver can see what each one reads.
+import ./piece { Piece, Value }
+
+pub data Effect {
+  name: Text,
+  layer: Text,
+  targets: Filter,
+
+  // These run in order, but all their amounts are read first. So one effect can swap two numbers.
+  actions: List<Action>,
+}
+
+pub type Filter =
+  | every_piece
+  | named(piece: Text)
+  | has(attribute: Text, word: Text)
+  | compare(attribute: Text, Comparison, Int)
+  | unless(Filter)
+  | all_of(List<Filter>)
+  | any_of(List<Filter>)
+
+pub type Comparison = below | at_most | equal | not_equal | at_least | above
+
+pub type Action =
+  | number(attribute: Text, Arithmetic, Amount)
+  | words(attribute: Text, WordChange, words: List<Text>)
+
+pub type Arithmetic = set | add | subtract | multiply | divide  // Division rounds down.
+pub type WordChange = set | add | remove
+
+pub type Amount =
+  | fixed(Int)
+  | own(attribute: Text)                // a number of the piece that's being changed
+  | piece(name: Text, attribute: Text)  // If that piece has been removed, the action is skipped.
+  | count(Filter)                       // how many pieces match
+
+pub type ArithmeticFault = overflow | division_by_zero
+
+// An effect's turn came, and its arithmetic had no answer that fits in an Int.
+pub data Unresolvable { effect: Text, piece: Text, attribute: Text, fault: ArithmeticFault }
+
+Unresolvable is Shown {
+  fn text(self) -> Text {
+    match @fault {
+      :overflow => "{@effect} makes {@piece}'s {@attribute} overflow"
+      :division_by_zero => "{@effect} divides {@piece}'s {@attribute} by zero"
+    }
+  }
+}
+
+internal fn Filter.matches(self, piece: Piece) -> Bool {
+  match self {
+    :every_piece => true
+    :named(name) => piece.name == name
+    :has(attribute, word) => piece.declared_words(attribute).has(word)
+    :compare(attribute, comparison, limit) =>
+      comparison.holds(piece.declared_number(attribute), limit)
+    :unless(filter) => not filter.matches(piece)
+    :all_of(filters) => filters.all(filter => filter.matches(piece))
+    :any_of(filters) => filters.any(filter => filter.matches(piece))
+  }
+}
+
+fn Comparison.holds(self, number: Int, limit: Int) -> Bool {
+  match self {
+    :below => number < limit
+    :at_most => number <= limit
+    :equal => number == limit
+    :not_equal => number != limit
+    :at_least => number >= limit
+    :above => number > limit
+  }
+}
+
+fn Arithmetic.apply(self, number: Int, amount: Int) -> Int fails ArithmeticFault {
+  match self {
+    :set => amount
+    :add => number.checked_add(amount) else fail :overflow
+    :subtract => number.checked_sub(amount) else fail :overflow
+    :multiply => number.checked_mul(amount) else fail :overflow
+    :divide => {
+      if amount == 0 { fail :division_by_zero }
+      if amount == -1 and number == Int.min_value() { fail :overflow }
+      number.floor_div(amount)
+    }
+  }
+}
+
+fn WordChange.apply(self, had: [Text], words: [Text]) -> Value {
+  Value.of_words(match self {
+    :set => words
+    :add => had + words
+    :remove => had.filter(word => not words.has(word))
+  })
+}
+
+// Returns the amount, unless it differs from target to target or its piece is gone.
+fn Amount.shared_value(self, pieces: Map<Text, Piece>) -> Int? {
+  match self {
+    :fixed(number) => number
+    :own(_) => none
+    :piece(name, attribute) => (try pieces.get(name)).declared_number(attribute)
+    :count(filter) => pieces.count((_, piece) => filter.matches(piece))
+  }
+}
+
+// Returns the new version of each piece that this effect would change.
+internal fn Effect.outcome(self, pieces: Map<Text, Piece>) -> List<Piece> fails Unresolvable {
+  shared_amounts = @actions.map(action => match action {
+    :number(_, _, amount) => amount.shared_value(pieces)
+    :words(_, _, _) => none
+  })
+
+  var changed = List<Piece>()
+  for _, before in pieces {
+    if not @targets.matches(before) { continue }
+    after = @apply_to(before, shared_amounts)
+    if after != before { changed.push(after) }
+  }
+
+  changed
+}
+
+fn Effect.apply_to(self, before: Piece, shared_amounts: [Int?]) -> Piece fails Unresolvable {
+  var after = before
+  for at, action in @actions {
+    match action {
+      :number(attribute, arithmetic, amount) => {
+        operand = match amount {
+          :own(source) => before.declared_number(source)
+          :fixed(_) | :piece(_, _) | :count(_) => shared_amounts[at] else continue
+        }
+
+        number = arithmetic.apply(after.declared_number(attribute), operand) catch fault {
+          fail Unresolvable { effect: @name, piece: before.name, attribute, fault }
+        }
+
+        after.attributes[attribute] = :number(number)
+      }
+      :words(attribute, change, words) =>
+        after.attributes[attribute] = change.apply(after.declared_words(attribute), words)
+    }
+  }
+
+  after
+}
