@@ -44,3 +44,103 @@ test "a change to the pieces is refused if a name is wrong" {
   expect board.set_words("knight", "strength", []) fails :unknown(:words, "strength")
   expect board == sample_board()
 }
+
+fn Board.cast(edit self, name: Str, targets: Filter, action: Action, layer: Str = "early") {
+  @add_effect(Effect { name, layer, targets, actions: [action] })
+}
+
+fn Board.strength(self, name: Str) -> Int? { @resolve().number(name, "strength") }
+
+// The effects' names, in the order that they apply.
+fn Board.order(self) -> Text {
+  @resolve().layers.flat_map(layer => layer.steps.map(step => step.effect)).join(" ")
+}
+
+fn double() -> Action { :number("strength", :multiply, :fixed(2)) }
+fn plus(amount: Int) -> Action { :number("strength", :add, :fixed(amount)) }
+
+test "within a layer, the oldest effect goes first" {
+  var board = sample_board()
+  board.cast("rage", :named("knight"), double())
+  board.cast("sword", :named("knight"), plus(1))
+  expect board.strength("knight") == 7 and board.strength("dragon") == 5
+  expect board.resolve().layers[0].steps[1].changes
+    == [Change { piece: "knight", attribute: "strength", before: :number(6), after: :number(7) }]
+
+  // An effect that's added again is the youngest.
+  board.remove_effect("rage")
+  board.cast("rage", :named("knight"), double())
+  expect board.strength("knight") == 8
+}
+
+test "layers outrank age" {
+  var board = sample_board()
+  board.cast("rage", :named("knight"), double(), layer: "late")
+  board.cast("sword", :named("knight"), plus(1))
+  expect board.order() == "sword rage" and board.strength("knight") == 8
+}
+
+test "effects follow the base values, and reach pieces that are added later" {
+  var board = sample_board()
+  board.cast("sword", :every_piece, plus(1))
+  board.set_number("knight", "strength", 10)
+  board.add_piece("pawn")
+  expect board.strength("knight") == 11 and board.strength("pawn") == 1
+  board.remove_piece("pawn")
+  expect board.strength("pawn") is none
+}
+
+test "removing an effect brings back what it overwrote" {
+  var board = sample_board()
+  board.cast("bleach", :every_piece, :words("color", :set, []))
+  expect board.resolve().pieces["dragon"].attributes["color"] == :words([])
+  board.remove_effect("bleach")
+  expect board == sample_board()
+  expect board.resolve().words("dragon", "color") is some(["red"])
+}
+
+test "an overflow is reported, and goes away with its effect" {
+  var board = sample_board()
+  board.cast("titan", :named("dragon"), plus(Int.max_value()))
+  expect board.resolve() fails Unresolvable { effect: "titan", piece: "dragon", .. }
+  board.remove_effect("titan")
+  expect board.strength("dragon") == 5
+}
+
+test "an effect is refused if any name in it is wrong" {
+  var board = sample_board()
+  board.cast("rage", :every_piece, double())
+  before = board
+  expect board.cast("rage", :every_piece, plus(1)) fails :duplicate(:effect, "rage")
+  expect board.remove_effect("calm") fails :unknown(:effect, "calm")
+  expect board.cast("x", :every_piece, plus(1), layer: "never") fails :unknown(:layer, "never")
+  expect board.cast("x", :unless(:named("ghost")), plus(1)) fails :unknown(:piece, "ghost")
+  expect board.cast("x", :all_of([:has("speed", "a")]), plus(1)) fails :unknown(:words, "speed")
+  expect board.cast("x", :any_of([:compare("color", :equal, 1)]), plus(1)) fails :unknown(
+    :number,
+    "color",
+  )
+  expect board.cast("x", :every_piece, :words("speed", :add, [])) fails :unknown(:words, "speed")
+  expect board.cast("x", :every_piece, :number("luck", :add, :fixed(1))) fails :unknown(
+    :number,
+    "luck",
+  )
+
+  for amount in [
+    Amount.own("luck"),
+    :piece("knight", "luck"),
+    :count(:compare("luck", :above, 0)),
+  ] {
+    expect board.cast("x", :every_piece, :number("speed", :add, amount)) fails :unknown(
+      :number,
+      "luck",
+    )
+  }
+
+  expect board.cast(
+    "x",
+    :every_piece,
+    :number("speed", :add, :piece("ghost", "speed")),
+  ) fails :unknown(:piece, "ghost")
+  expect board == before
+}
