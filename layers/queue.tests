@@ -1,0 +1,75 @@
+// Returns the order of `count` effects, if each pair (a, b) means that a always depends on b.
+fn order_of(count: Size, dependencies: [(Int, Int)]) -> List<Int> {
+  var queue = Queue.new(count), order = List<Int>()
+  while not queue.pending.is_empty() {
+    order.push(queue.next((a, b) => dependencies.has((a, b))).effect)
+  }
+
+  order
+}
+
+test "an effect waits for what it depends on, and the others keep their places" {
+  expect order_of(0, []).is_empty()
+  expect order_of(3, []) == [0, 1, 2]
+  expect order_of(3, [(0, 1), (1, 2)]) == [2, 1, 0]
+  expect order_of(4, [(0, 2)]) == [1, 2, 0, 3]
+}
+
+test "a whole loop goes oldest first, whichever way it runs" {
+  expect order_of(2, [(0, 1), (1, 0)]) == [0, 1]
+  expect order_of(3, [(0, 1), (1, 2), (2, 0)]) == [0, 1, 2]
+  expect order_of(3, [(1, 0), (2, 1), (0, 2)]) == [0, 1, 2]
+}
+
+test "a loop doesn't overtake an unrelated effect, but does one that depends on it" {
+  expect order_of(3, [(0, 2), (2, 0)]) == [0, 1, 2]
+  expect order_of(3, [(0, 1), (0, 2), (1, 2), (2, 1)]) == [1, 2, 0]
+}
+
+test "a whole loop waits for an outsider that one member depends on" {
+  expect order_of(3, [(0, 1), (1, 0), (0, 2)]) == [2, 0, 1]
+
+  var queue = Queue.new(3)
+  turn = queue.next((a, b) => [(0, 1), (1, 0), (1, 2)].has((a, b)))
+  expect turn == Turn {
+    effect: 2,
+    holdups: [
+      Holdup { delayed: 0, waiter: 1, awaited: 2 },
+      Holdup { delayed: 1, waiter: 1, awaited: 2 },
+    ],
+  }
+}
+
+test "a loop that has started still waits for a new outsider, and stays in order" {
+  var queue = Queue.new(4)
+  expect queue.next((a, b) => a < 3 and b < 3).effect == 0
+  expect queue.loop_of(1) == [0, 2]
+  expect queue.next((a, b) => (a, b) == (1, 3)).effect == 3
+  expect queue.next((a, b) => (a, b) == (1, 2)).effect == 1
+}
+
+test "the two rules hold for every way that four effects can depend on each other" {
+  pairs = positions(16).map(n => (n / 4, n % 4)).filter(((a, b)) => a != b)
+  for chosen in 0..1 << 12 {
+    dependencies = positions(12).filter(bit => ((chosen >> bit) & 1) == 1).map(bit => pairs[bit])
+    var reaches = Set.of(dependencies)
+    for via in 0..4 {
+      for (a, b) in pairs {
+        if reaches.has((a, via)) and reaches.has((via, b)) { reaches.add((a, b)) }
+      }
+    }
+
+    order = order_of(4, dependencies)
+    expect order.sorted() == [0, 1, 2, 3]
+    for (a, b) in pairs {
+      is_a_first = (order.find(a) else panic("missing")) < (order.find(b) else panic("missing"))
+      if reaches.has((a, b)) and reaches.has((b, a)) {
+        expect is_a_first == (a < b)
+      } else if dependencies.has((a, b)) {
+        expect not is_a_first
+      }
+
+      if a < b and not dependencies.any(((waiter, _)) => waiter == a) { expect is_a_first }
+    }
+  }
+}
