@@ -27,6 +27,8 @@ pub type ArithmeticFault = effect.ArithmeticFault
 pub type Resolution = resolution.Resolution
 pub type Layer = resolution.Layer
 pub type Step = resolution.Step
+pub type Wait = resolution.Wait
+pub type Reason = resolution.Reason
 pub type Change = resolution.Change
 
 // A board never stores what an effect did, so removing one has nothing to undo. A call that fails

@@ -144,3 +144,112 @@ test "an effect is refused if any name in it is wrong" {
   ) fails :unknown(:piece, "ghost")
   expect board == before
 }
+
+fn colored(color: Str) -> Filter { :has("color", color) }
+fn paint(color: Str) -> Action { :words("color", :set, [color]) }
+fn plus_count(filter: Filter) -> Action { :number("strength", :add, :count(filter)) }
+
+fn Board.step(self, name: Str) -> Step {
+  steps = @resolve().layers.flat_map(layer => layer.steps)
+  steps.first_where(step => step.effect == name) else panic("no such step")
+}
+
+test "the spec's example: a boost for red pieces waits for the effect that turns one red" {
+  var board = sample_board()
+  board.cast("rage", :named("knight"), double())
+  board.cast("banner", colored("red"), plus(1))
+  board.cast("dye", :named("knight"), paint("red"))
+  expect board.order() == "rage dye banner" and board.strength("knight") == 7
+  expect board.step("banner").waits
+    == [Wait { waiter: "banner", awaited: "dye", reason: :changes_targets("knight") }]
+
+  board.remove_effect("dye")
+  expect board.strength("knight") == 6 and board.strength("dragon") == 6
+}
+
+test "a dependency comes from the pieces at hand" {
+  var board = sample_board()
+  board.cast("banner", colored("red"), plus(1))
+  board.cast("dye", :named("dragon"), paint("red"))
+  expect board.order() == "banner dye"
+  board.set_words("dragon", "color", ["green"])
+  expect board.order() == "dye banner"
+}
+
+test "an effect also waits for one that would take a target away" {
+  var board = sample_board()
+  board.cast("banner", colored("red"), plus(1))
+  board.cast("dye", :named("dragon"), paint("blue"))
+  expect board.strength("dragon") == 5
+}
+
+test "an effect never waits for a later layer" {
+  var board = sample_board()
+  board.cast("banner", colored("red"), plus(1))
+  board.cast("dye", :named("knight"), paint("red"), layer: "late")
+  expect board.strength("knight") == 3
+}
+
+test "an effect waits for one that would change its amount" {
+  strong: Filter = :compare("strength", :at_least, 4)
+  for (amount, speed) in [
+    (Amount.own("strength"), 4),
+    (:piece("knight", "strength"), 4),
+    (:count(strong), 2),
+  ] {
+    var board = sample_board()
+    board.cast("haste", :named("knight"), :number("speed", :set, amount))
+    board.cast("sword", :named("knight"), plus(1))
+    expect board.resolve().number("knight", "speed") == speed
+    expect board.step("haste").waits.map(wait => wait.reason) == [:changes_amount("speed")]
+  }
+}
+
+test "an effect doesn't wait if its count would stay the same" {
+  var board = sample_board()
+  board.set_number("knight", "speed", 9)
+  board.cast("tally", :every_piece, plus_count(:compare("speed", :above, 4)))
+
+  // This makes the dragon the fast one, in place of the knight.
+  board.cast("trade", :every_piece, :number("speed", :set, :own("strength")))
+  expect board.order() == "tally trade" and board.step("tally").loop_mates.is_empty()
+}
+
+test "an effect with no targets doesn't wait for its amount" {
+  var board = sample_board()
+  board.cast("idle", colored("green"), plus_count(colored("red")))
+  board.cast("dye", :named("knight"), paint("red"))
+  expect board.order() == "idle dye"
+}
+
+test "dependencies are discovered again after each effect" {
+  var board = sample_board()
+  board.cast("first", :named("knight"), paint("blue"))
+  board.cast("banner", colored("red"), plus(1))
+  board.cast("second", colored("blue"), paint("red"))
+  expect board.order() == "first second banner" and board.strength("knight") == 4
+}
+
+test "effects in a loop go oldest first" {
+  var board = sample_board()
+  board.cast("redden", colored("white"), paint("red"))
+  board.cast("whiten", colored("red"), paint("white"))
+  expect board.order() == "redden whiten"
+  expect board.resolve().words("knight", "color") is some(["white"])
+  expect board.step("redden").loop_mates == ["whiten"]
+  expect board.step("whiten").loop_mates == ["redden"]
+
+  board.remove_effect("redden")
+  board.cast("redden", colored("white"), paint("red"))
+  expect board.order() == "whiten redden"
+  expect board.resolve().words("knight", "color") is some(["red"])
+}
+
+test "an overflow that only a trial meets isn't reported" {
+  var board = sample_board()
+  board.set_number("knight", "strength", Int.max_value())
+  board.cast("watch", :compare("strength", :equal, 7), :number("speed", :add, :fixed(1)))
+  board.cast("humble", :named("knight"), :number("strength", :set, :fixed(1)))
+  board.cast("rage", :named("knight"), double())
+  expect board.order() == "watch humble rage" and board.strength("knight") == 2
+}

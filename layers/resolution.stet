@@ -9,7 +9,21 @@ pub data Resolution {
 pub data Layer { name: Text, steps: List<Step> }
 
 // One effect's turn.
-pub data Step { effect: Text, changes: List<Change> }
+pub data Step {
+  effect: Text,
+  waits: List<Wait>,       // why younger effects went first, if any did
+  loop_mates: List<Text>,  // the others in its loop, oldest first, if it was in one
+  changes: List<Change>,
+}
+
+// `waiter` had to wait for `awaited`. The waiter is the step's own effect, or another that was in a
+// loop with it at the time, since a loop waits as a whole.
+pub data Wait { waiter: Text, awaited: Text, reason: Reason }
+
+pub type Reason =
+  | changes_targets(piece: Text)     // It would change whether the waiter applies to this piece.
+  | changes_amount(attribute: Text)  // It would change the waiter's amount for this attribute.
+  | older_in_loop                    // The two were in a loop, and it's the older.
 
 pub data Change { piece: Text, attribute: Text, before: Value, after: Value }
 

@@ -1,7 +1,9 @@
 // Applies a board's effects to its pieces.
+import ./dependency { Footprint }
 import ./effect { Effect, Unresolvable }
 import ./piece { Piece }
-import ./resolution { Change, Layer, Resolution, Step }
+import ./queue { Holdup, Queue }
+import ./resolution { Change, Layer, Reason, Resolution, Step, Wait }
 
 // The effects are oldest first.
 internal fn resolve(layer_names: [Text], base: Map<Text, Piece>, effects: [Effect]) -> Resolution
@@ -16,7 +18,61 @@ internal fn resolve(layer_names: [Text], base: Map<Text, Piece>, effects: [Effec
 }
 
 fn apply_layer(edit pieces: Map<Text, Piece>, effects: [Effect]) -> List<Step> fails Unresolvable {
-  effects.map(effect => Step { effect: effect.name, changes: apply(edit pieces, effect) })
+  footprints = effects.map(effect => Footprint.of(effect))
+  var queue = Queue.new(effects.size), steps = List<Step>()
+
+  // For each effect, its first reason to wait for each of the others.
+  var waits = List.filled(effects.size, Map<Size, Wait>())
+
+  while not queue.pending.is_empty() {
+    // Each turn changes the pieces, so dependencies are discovered afresh.
+    var trials = Trials {}
+    turn = queue.next((waiter, other) => {
+      footprints[waiter].may_depend_on(footprints[other])
+        and trials.reason_to_wait(effects, pieces, waiter, other) is not none
+    })
+
+    for Holdup { delayed, waiter, awaited } in turn.holdups {
+      if waits[delayed].has(awaited) { continue }
+      reason: Reason = if queue.are_loop_mates(waiter, awaited) {
+        :older_in_loop
+      } else {
+        trials.reason_to_wait(effects, pieces, waiter, awaited)
+          else panic("outside a loop, an effect only waits for one that it depends on")
+      }
+
+      waits[delayed][awaited] = Wait {
+        waiter: effects[waiter].name,
+        awaited: effects[awaited].name,
+        reason,
+      }
+    }
+
+    steps.push(Step {
+      effect: effects[turn.effect].name,
+      waits: waits[turn.effect].values(),
+      loop_mates: queue.loop_of(turn.effect).map(mate => effects[mate].name),
+      changes: apply(edit pieces, effects[turn.effect]),
+    })
+  }
+
+  steps
+}
+
+// What each effect would do if it went next. This is only valid until the pieces change.
+type Trials { outcomes: Map<Size, List<Piece>> = Map() }
+
+fn Trials.reason_to_wait(
+  edit self,
+  effects: [Effect],
+  pieces: Map<Text, Piece>,
+  waiter: Size,
+  other: Size,
+) -> Reason? {
+  // An effect that has no answer yet changes nothing, and may well have one when its turn comes.
+  // Only then is its failure reported.
+  updated = @outcomes.get_or_insert_by(other, () => effects[other].outcome(pieces) catch _ { [] })
+  dependency.change_to(effects[waiter], pieces, updated)
 }
 
 fn apply(edit pieces: Map<Text, Piece>, effect: Effect) -> List<Change> fails Unresolvable {
