@@ -1,0 +1,181 @@
+// Plays random games. They have few pieces, attributes and values, so that effects often collide.
+import random { Rng }
+import ../layers {
+  Action, Amount, Arithmetic, Board, Comparison, Effect, Filter, Rules, WordChange,
+}
+import ./model
+
+const piece_names: List<Text> = ["ant", "bee", "cat"]
+const number_names: List<Text> = ["strength", "speed"]
+const colors: List<Text> = ["red", "green", "blue"]
+const games_per_seed = 20
+
+fn pick<T: Copy + Owned>(edit rng: Rng, choices: [T]) -> T { choices[rng.below(choices.size)] }
+fn small_number(edit rng: Rng) -> Int { rng.below(6) - 1 }
+
+fn some_colors(edit rng: Rng) -> List<Text> {
+  List.filled_by(rng.below(3), _ => pick(edit rng, colors))
+}
+
+fn random_filter(edit rng: Rng) -> Filter {
+  match rng.below(12) {
+    0 => :every_piece
+    1..=2 => :named(pick(edit rng, piece_names))
+    3..=5 => :has("color", pick(edit rng, colors))
+    6..=8 =>
+      :compare(pick(edit rng, number_names), pick(edit rng, Comparison.all), small_number(edit rng))
+    9 => :unless(random_filter(edit rng))
+    10 => :all_of([random_filter(edit rng), random_filter(edit rng)])
+    else => :any_of([random_filter(edit rng), random_filter(edit rng)])
+  }
+}
+
+fn random_action(edit rng: Rng) -> Action {
+  if rng.below(3) == 0 {
+    return :words("color", pick(edit rng, WordChange.all), some_colors(edit rng))
+  }
+
+  amount: Amount = match rng.below(6) {
+    0 => :own(pick(edit rng, number_names))
+    1 => :piece(pick(edit rng, piece_names), pick(edit rng, number_names))
+    2 => :count(random_filter(edit rng))
+    else => :fixed(small_number(edit rng))
+  }
+
+  :number(pick(edit rng, number_names), pick(edit rng, Arithmetic.all), amount)
+}
+
+fn random_effect(edit rng: Rng, name: Str) -> Effect {
+  Effect {
+    name,
+    layer: if rng.below(5) == 0 { "early" } else { "late" },
+    targets: random_filter(edit rng),
+    actions: List.filled_by(1 + rng.below(2), _ => random_action(edit rng)),
+  }
+}
+
+fn random_board(edit rng: Rng) -> Board {
+  var board = Board(Rules { layers: ["early", "late"], numbers: number_names, words: ["color"] })
+  for name in piece_names {
+    board.add_piece(name)
+    board.set_words(name, "color", some_colors(edit rng))
+    for attribute in number_names {
+      number = if rng.below(50) == 0 { Int.max_value() } else { small_number(edit rng) }
+      board.set_number(name, attribute, number)
+    }
+  }
+
+  for age in 0..rng.below(10) { board.add_effect(random_effect(edit rng, "e{age}")) }
+  if rng.below(8) == 0 { board.remove_piece(pick(edit rng, piece_names)) }
+  board
+}
+
+fn answer_of(board: Board) -> model.Answer? {
+  resolution = board.resolve() catch _ { return none }
+  model.Answer {
+    order: resolution.layers.flat_map(layer => layer.steps.map(step => step.effect)),
+    tokens: model.tokens_of(resolution.pieces),
+  }
+}
+
+test "the order and the pieces match the plain model's" (seed: u64) {
+  var rng = random.new(seed)
+  for _ in 0..games_per_seed {
+    board = random_board(edit rng)
+    expect answer_of(board) == model.resolve(board)
+  }
+}
+
+test "an effect that came and went leaves no trace" (seed: u64) {
+  var rng = random.new(seed)
+  for _ in 0..games_per_seed {
+    var without = random_board(edit rng)
+    var visited = copy without
+    visited.add_effect(Effect {
+      ..random_effect(edit rng, "visitor"),
+      targets: :every_piece,
+    }) catch _ {
+      continue
+    }
+
+    for age in 0..3 {
+      _ = answer_of(visited)
+      later = random_effect(edit rng, "later{age}")
+      without.add_effect(later) catch _ { continue }  // It names a piece that was removed.
+      visited.add_effect(later)
+    }
+
+    visited.remove_effect("visitor")
+    expect answer_of(visited) == answer_of(without)
+  }
+}
+
+test "the explanation's changes lead from the base values to the result" (seed: u64) {
+  var rng = random.new(seed)
+  for _ in 0..games_per_seed {
+    board = random_board(edit rng)
+    resolution = board.resolve() catch _ { continue }
+    var pieces = board.base
+    for step in resolution.layers.flat_map(layer => layer.steps) {
+      for change in step.changes {
+        edit value = pieces[change.piece].attributes[change.attribute]
+        expect value == change.before and change.after != change.before
+        value = change.after
+      }
+    }
+
+    expect pieces == resolution.pieces
+  }
+}
+
+fn age_of(board: Board, name: Str) -> Int {
+  board.effects.find_where(effect => effect.name == name) else panic("no such effect")
+}
+
+test "an effect says what it waited for exactly if it was overtaken, and loops go by age" (
+  seed: u64,
+) {
+  var rng = random.new(seed)
+  for _ in 0..games_per_seed {
+    board = random_board(edit rng)
+    resolution = board.resolve() catch _ { continue }
+    for layer in resolution.layers {
+      for at, step in layer.steps {
+        age = age_of(board, step.effect)
+        earlier = layer.steps[..at].map(other => other.effect)
+        expect earlier.any(other => age_of(board, other) > age) == not step.waits.is_empty()
+        expect step.loop_mates.all(mate => earlier.has(mate) == (age_of(board, mate) < age))
+      }
+    }
+  }
+}
+
+// Without this, the tests above could pass on games in which nothing happens.
+test "the random games have long loops, each kind of wait, and failures" {
+  var rng = random.new(1), seen = Set<Text>()
+  for _ in 0..2000 {
+    board = random_board(edit rng)
+    expect answer_of(board) == model.resolve(board)
+    resolution = board.resolve() catch e {
+      seen.add(e.fault.name)
+      continue
+    }
+
+    for step in resolution.layers.flat_map(layer => layer.steps) {
+      if step.loop_mates.size >= 3 { seen.add("long loop") }
+      for wait in step.waits {
+        if wait.waiter != step.effect { seen.add("with its loop") }
+        seen.add(match wait.reason {
+          :changes_targets(_) => "targets"
+          :changes_amount(_) => "amount"
+          :older_in_loop => "older in loop"
+        })
+      }
+    }
+  }
+
+  expect seen.keys().sorted() == [
+    "amount", "division_by_zero", "long loop", "older in loop", "overflow", "targets",
+    "with its loop",
+  ]
+}
