@@ -1,0 +1,243 @@
+// Reads one line of a scenario file. README.md describes the format.
+import layers { Action, Amount, Arithmetic, Comparison, Effect, Filter, Rules, Value, WordChange }
+import scan { Scanner }
+
+pub type Statement =
+  | layers(List<Text>)
+  | numbers(List<Text>)
+  | words(List<Text>)
+  | piece(name: Text, List<Setting>)
+  | base(name: Text, List<Setting>)
+  | effect(Effect)
+  | remove_piece(Text)
+  | remove_effect(Text)
+  | show(pieces: List<Text>)
+
+pub data Setting { attribute: Text, value: Value }
+
+// A symbol comes before any other that it starts with.
+const comparisons: List<(Text, Comparison)> = [
+  ("<=", :at_most),
+  ("<", :below),
+  (">=", :at_least),
+  (">", :above),
+  ("==", :equal),
+  ("!=", :not_equal),
+]
+
+const arithmetic_symbols: List<(Text, Arithmetic)> = [
+  ("=", :set),
+  ("+=", :add),
+  ("-=", :subtract),
+  ("*=", :multiply),
+  ("/=", :divide),
+]
+
+const word_symbols: List<(Text, WordChange)> = [("=", :set), ("+=", :add), ("-=", :remove)]
+
+// Returns none for a blank line or a comment. The rules say which attributes hold numbers, and
+// which hold words.
+pub fn parse_line(line: Str, rules: Rules) -> Statement? fails scan.ParseError {
+  var input = scan.new(line, scan.Comments { line: "#" })
+  if input.skip_to_token() is none { return none }
+  statement = parse_statement(edit input, rules)
+  input.expect_end()
+  statement
+}
+
+fn parse_statement(edit input: Scanner, rules: Rules) -> Statement {
+  start = input.offset()
+  match eat_name(edit input) {
+    "layers" => :layers(comma_list(edit input, rest => parse_name(edit rest, "a layer")))
+    "numbers" => :numbers(comma_list(edit input, rest => parse_new_name(edit rest, "an attribute")))
+    "words" => :words(comma_list(edit input, rest => parse_new_name(edit rest, "an attribute")))
+    "piece" => {
+      name = parse_new_name(edit input, "a piece")
+      :piece(name, if input.eat_token(":") { parse_settings(edit input, rules) } else { [] })
+    }
+    "base" => {
+      name = parse_name(edit input, "a piece")
+      input.expect_token(":")
+      :base(name, parse_settings(edit input, rules))
+    }
+    "effect" => :effect(parse_effect(edit input, rules))
+    "remove" => {
+      if eat_keyword(edit input, "piece") {
+        return :remove_piece(parse_name(edit input, "a piece"))
+      }
+
+      if not eat_keyword(edit input, "effect") { fail input.error("expected effect or piece") }
+      :remove_effect(parse_name(edit input, "an effect"))
+    }
+    "show" => {
+      if input.skip_to_token() is none { return :show([]) }
+      :show(comma_list(edit input, rest => parse_name(edit rest, "a piece")))
+    }
+    else => fail input.error_at(
+      start,
+      "expected layers, numbers, words, piece, base, effect, remove or show",
+    )
+  }
+}
+
+fn parse_settings(edit input: Scanner, rules: Rules) -> List<Setting> {
+  comma_list(edit input, rest => {
+    attribute = parse_attribute(edit rest, rules)
+    rest.expect_token("=")
+    if rules.words.has(attribute) {
+      return Setting { attribute, value: :words(parse_words(edit rest)) }
+    }
+
+    Setting { attribute, value: :number(parse_number(edit rest)) }
+  })
+}
+
+fn parse_effect(edit input: Scanner, rules: Rules) -> Effect {
+  name = parse_name(edit input, "an effect")
+  if not eat_keyword(edit input, "in") { fail input.error("expected in, and then a layer") }
+  layer = parse_name(edit input, "a layer")
+  if not eat_keyword(edit input, "on") { fail input.error("expected on, and then the targets") }
+  targets = parse_filter(edit input)
+  input.expect_token(":")
+  Effect {
+    name,
+    layer,
+    targets,
+    actions: comma_list(edit input, rest => parse_action(edit rest, rules)),
+  }
+}
+
+// `and` binds more tightly than `or`.
+fn parse_filter(edit input: Scanner) -> Filter {
+  var choices: List<Filter> = [parse_conjunction(edit input)]
+  while eat_keyword(edit input, "or") { choices.push(parse_conjunction(edit input)) }
+  if choices is [only] { only } else { :any_of(choices) }
+}
+
+fn parse_conjunction(edit input: Scanner) -> Filter {
+  var tests = List<Filter>()
+  while tests.is_empty() or eat_keyword(edit input, "and") {
+    is_negated = eat_keyword(edit input, "not")
+    condition = parse_condition(edit input)
+    tests.push(if is_negated { :unless(condition) } else { condition })
+  }
+
+  if tests is [only] { only } else { :all_of(tests) }
+}
+
+fn parse_condition(edit input: Scanner) -> Filter {
+  if eat_keyword(edit input, "all") { return :every_piece }
+  name = parse_name(edit input, "a piece or an attribute")
+  if eat_keyword(edit input, "has") { return :has(name, parse_name(edit input, "a word")) }
+  comparison = eat_symbol(edit input, comparisons) else return :named(name)
+  :compare(name, comparison, parse_number(edit input))
+}
+
+fn parse_action(edit input: Scanner, rules: Rules) -> Action {
+  attribute = parse_attribute(edit input, rules)
+  if rules.words.has(attribute) {
+    change = eat_symbol(edit input, word_symbols) else fail input.error("expected =, += or -=")
+    return :words(attribute, change, parse_words(edit input))
+  }
+
+  arithmetic =
+    eat_symbol(edit input, arithmetic_symbols) else fail input.error("expected =, +=, -=, *= or /=")
+  :number(attribute, arithmetic, parse_amount(edit input))
+}
+
+fn parse_amount(edit input: Scanner) -> Amount {
+  if input.skip_to_token() is some('0'..='9' | '-' | '+') {
+    return :fixed(parse_number(edit input))
+  }
+
+  name = parse_name(edit input, "an amount")
+  if input.eat(".") { return :piece(name, parse_name(edit input, "an attribute")) }
+  if name != "count" or not input.eat_token("(") { return :own(name) }
+  filter = parse_filter(edit input)
+  input.expect_token(")")
+  :count(filter)
+}
+
+fn parse_words(edit input: Scanner) -> List<Text> {
+  if input.eat_token("(none)") { return [] }
+  var words = List<Text>()
+  while words.is_empty() or input.skip_to_token() is not (none | some(',')) {
+    words.push(parse_name(edit input, "a word"))
+  }
+
+  words
+}
+
+fn parse_number(edit input: Scanner) -> Int {
+  _ = input.skip_to_token()
+  start = input.offset()
+  _ = input.eat("-") or input.eat("+")
+  if input.eat_chars_while(c => c is '0'..='9').is_empty() {
+    fail input.error_at(start, "expected a number")
+  }
+
+  input.text_since(start).to_int()
+    else fail input.error_at(start, "this number doesn't fit in 64 bits")
+}
+
+fn parse_attribute(edit input: Scanner, rules: Rules) -> Text {
+  name = parse_name(edit input, "an attribute")
+  if not rules.numbers.has(name) and not rules.words.has(name) {
+    fail input.error_at(input.offset() - name.size, "there's no attribute named {name}")
+  }
+
+  name
+}
+
+// A filter would take a piece or an attribute with one of these names for its own keyword.
+fn parse_new_name(edit input: Scanner, what: Str) -> Text {
+  name = parse_name(edit input, what)
+  if name == "all" or name == "not" {
+    fail input.error_at(input.offset() - name.size, "{what} can't be named {name}")
+  }
+
+  name
+}
+
+fn parse_name(edit input: Scanner, what: Str) -> Text {
+  if input.skip_to_token() is some('0'..='9') {
+    fail input.error("a name can't start with a digit")
+  }
+
+  name = eat_name(edit input)
+  if name.is_empty() { fail input.error("expected {what}") }
+  name
+}
+
+fn eat_name(edit input: Scanner) -> Text { input.eat_chars_while(c => is_name_char(c)) }
+
+fn is_name_char(c: Char) -> Bool {
+  if Int(c) > 127 { return not c.is_space() and not c.is_unsafe_to_print() }
+  c is 'a'..='z' | 'A'..='Z' | '0'..='9' | '_'
+}
+
+// Scanner's own `eat_keyword` would take the "all" of "allée" for a whole word.
+fn eat_keyword(edit input: Scanner, keyword: Str) -> Bool {
+  _ = input.skip_to_token()
+  var ahead = input
+  if eat_name(edit ahead) != keyword { return false }
+  input = ahead
+  true
+}
+
+fn eat_symbol<T: Plain>(edit input: Scanner, symbols: [(Text, T)]) -> T? {
+  for (symbol, meaning) in symbols {
+    if input.eat_token(symbol) { return meaning }
+  }
+
+  none
+}
+
+fn comma_list<T: Owned>(
+  edit input: Scanner,
+  parse_item: fn(edit Scanner) -> T fails scan.ParseError,
+) -> List<T> {
+  var items = List<T>()
+  while items.is_empty() or input.eat_token(",") { items.push(parse_item(edit input)) }
+  items
+}

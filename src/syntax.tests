@@ -1,0 +1,81 @@
+fn parse(line: Str) -> Statement? {
+  parse_line(line, Rules { numbers: ["strength", "count"], words: ["color"] })
+}
+
+fn effect_of(line: Str) -> Effect {
+  some(:effect(effect)) = parse(line) else panic("not an effect")
+  effect
+}
+
+fn filter_of(text: Str) -> Filter { effect_of("effect e in l on {text}: strength = 1").targets }
+fn action_of(text: Str) -> Action { effect_of("effect e in l on all: {text}").actions[0] }
+
+fn mistake_in(line: Str) -> Text {
+  _ = parse(line) catch e { return "{e.column}: {e.message}" }
+  "no mistake"
+}
+
+test "each kind of statement is read" {
+  expect parse("  # a comment") is none and parse("") is none
+  expect parse("layers a, b  # first a") == :layers(["a", "b"])
+  expect parse("numbers a,b") == :numbers(["a", "b"]) and parse("words a") == :words(["a"])
+  expect parse("piece pawn_1") == :piece("pawn_1", [])
+  expect parse("piece é: color = red blue, strength = -3") == :piece("é", [
+    Setting { attribute: "color", value: :words(["red", "blue"]) },
+    Setting { attribute: "strength", value: :number(-3) },
+  ])
+
+  expect parse("base a: color = (none)")
+    == :base("a", [Setting { attribute: "color", value: :words([]) }])
+  expect parse("remove piece a") == :remove_piece("a")
+  expect parse("remove effect a") == :remove_effect("a")
+  expect parse("show") == :show([]) and parse("show a, b") == :show(["a", "b"])
+  expect effect_of("effect rage in boosts on knight: strength *= 2, color += red") == Effect {
+    name: "rage",
+    layer: "boosts",
+    targets: :named("knight"),
+    actions: [:number("strength", :multiply, :fixed(2)), :words("color", :add, ["red"])],
+  }
+}
+
+test filter_of {
+  "all"               => :every_piece
+  "allée"             => :named("allée")
+  "not color has red" => :unless(:has("color", "red"))
+  "strength<1"        => :compare("strength", :below, 1)
+  "strength <= 1"     => :compare("strength", :at_most, 1)
+  "strength == -1"    => :compare("strength", :equal, -1)
+  "strength != 1"     => :compare("strength", :not_equal, 1)
+  "strength >= 1"     => :compare("strength", :at_least, 1)
+  "strength > 1"      => :compare("strength", :above, 1)
+  "a or b and not c"  => :any_of([:named("a"), :all_of([:named("b"), :unless(:named("c"))])])
+}
+
+test action_of {
+  "strength = -9223372036854775808"  => :number("strength", :set, :fixed(Int.min_value()))
+  "strength += count"                => :number("strength", :add, :own("count"))
+  "strength -= king.strength"        => :number("strength", :subtract, :piece("king", "strength"))
+  "strength /= count(color has red)" => :number("strength", :divide, :count(:has("color", "red")))
+  "color = (none)"                   => :words("color", :set, [])
+  "color -= red blue"                => :words("color", :remove, ["red", "blue"])
+}
+
+test mistake_in {
+  " dance"                                  => "2: expected layers, numbers, words, piece, base, effect, remove or show"
+  "layers a,"                               => "10: expected a layer"
+  "piece all"                               => "7: a piece can't be named all"
+  "piece 9a"                                => "7: a name can't start with a digit"
+  "piece a: luck = 1"                       => "10: there's no attribute named luck"
+  "piece a: strength = red"                 => "21: expected a number"
+  "piece a: strength = 9223372036854775808" => "21: this number doesn't fit in 64 bits"
+  "piece a: color ="                        => "17: expected a word"
+  "remove rage"                             => "8: expected effect or piece"
+  "effect e on all: strength = 1"           => "10: expected in, and then a layer"
+  "effect e in l: strength = 1"             => "14: expected on, and then the targets"
+  "effect e in l on all: color *= 2"        => "29: expected =, += or -="
+  "effect e in l on all: strength 2"        => "32: expected =, +=, -=, *= or /="
+}
+
+test "nothing may follow a statement" {
+  expect parse("piece a: strength = 1 2") fails scan.ParseError { column: 23, .. }
+}
