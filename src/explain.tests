@@ -1,0 +1,32 @@
+import layers { Change, Rules }
+
+test "a wait says who waited, and why" {
+  expect describe_wait("a", Wait { waiter: "a", awaited: "c", reason: :changes_targets("pawn") })
+    == "waited for c, which would change whether it applies to pawn"
+  expect describe_wait("a", Wait { waiter: "b", awaited: "c", reason: :changes_amount("speed") })
+    == "waited for c, which would change what b (in its loop) does to speed"
+  expect describe_wait("a", Wait { waiter: "a", awaited: "c", reason: :older_in_loop })
+    == "waited for c, which is older, and shares a loop with it"
+}
+
+test "a step lists its loop, and only the chosen pieces' changes" {
+  change = Change {
+    piece: "pawn",
+    attribute: "color",
+    before: :words([]),
+    after: :words(["a", "b"]),
+  }
+
+  step = Step { effect: "x", waits: [], loop_mates: ["y", "z"], changes: [change] }
+  expect describe_step(step, Set<Text>.of(["pawn"]))
+    == ["is in a loop with y, z, so they go oldest first", "pawn: color (none) -> a b"]
+  expect describe_step(Step { ..step, loop_mates: [] }, Set()) == ["changes only other pieces"]
+  expect describe_step(Step { ..step, loop_mates: [], changes: [] }, Set()) == ["changes nothing"]
+}
+
+test "a layer with no effects is left out" {
+  var board = Board(Rules { layers: ["unused"] })
+  board.add_piece("pawn")
+  expect explain(board, board.resolve(), Set.of(board.base.keys()))
+    == ["  base", "    pawn", "  result", "    pawn"]
+}
