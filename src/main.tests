@@ -1,0 +1,75 @@
+// These tests run the real main on a simulated machine.
+import server/scenarios { CommandResult, run_command }
+
+const knight: Str = embed "../examples/knight.scenario"
+const knight_output: Str = embed "../examples/knight.out"
+const skirmish: Str = embed "../examples/skirmish.scenario"
+const skirmish_output: Str = embed "../examples/skirmish.out"
+
+const header = "layers l\nnumbers n\npiece a: n = 1\n"
+
+fn with_tool(scene: fn()) {
+  scenarios.run(main, autostart: false, files: [("knight", knight)], scene)
+}
+
+fn refused(message: Str) -> CommandResult {
+  CommandResult { exit_code: 1, stderr: "replay: {message}\n" }
+}
+
+test "the examples are replayed from a file or from standard input" with scenarios {
+  with_tool(() => {
+    expect run_command("knight") == CommandResult { stdout: knight_output }
+    expect run_command("", input: skirmish) == CommandResult { stdout: skirmish_output }
+    expect run_command("-", input: knight.replace("\n", "\r\n"))
+      == CommandResult { stdout: knight_output }
+  })
+}
+
+test "a scenario with no show is shown at its end" with scenarios {
+  with_tool(() => {
+    expect run_command("", input: header + "piece b\nbase b: n = 5\nremove piece a")
+      == CommandResult { stdout: "at the end\n  base\n    b: n = 5\n  result\n    b: n = 5\n" }
+  })
+}
+
+test "a mistake names its line" with scenarios {
+  with_tool(() => {
+    for (lines, message) in [
+      ("piece b: n = x", "line 4, column 14: expected a number"),
+      ("piece a", "line 4: the piece name a is already in use"),
+      ("\nremove effect e", "line 5: there's no effect named e"),
+      ("effect e in m on a: n = 1", "line 4: there's no layer named m"),
+      ("show b", "line 4: there's no piece named b"),
+      ("words w", "line 4: layers and attributes have to come before the first piece or effect"),
+      ("effect e in l on a: n /= 0\nshow", "line 5: e divides a's n by zero"),
+      ("effect e in l on a: n += 9223372036854775807", "line 4: e makes a's n overflow"),
+    ] {
+      expect run_command("", input: header + lines) == refused(message)
+    }
+
+    expect run_command("", input: "numbers n\nwords n")
+      == refused("line 2: the attribute name n is already in use")
+  })
+}
+
+test "a mistake stops the replay, and keeps what was already shown" with scenarios {
+  with_tool(() => {
+    expect run_command("", input: knight + "piece knight\nshow\n") == CommandResult {
+      ..refused("line 13: the piece name knight is already in use"),
+      stdout: knight_output,
+    }
+  })
+}
+
+test "a missing file or a wrong option exits with 2" with scenarios {
+  with_tool(() => {
+    expect run_command("x")
+      == CommandResult { exit_code: 2, stderr: "replay: \"x\": no such file or folder\n" }
+    expect run_command("--nonsense").exit_code == 2
+  })
+}
+
+test "a line that isn't UTF-8 is a mistake" {
+  var scenario = Replay()
+  expect scenario.play([0xff]) fails Mistake { line: 1, message: "the line isn't UTF-8", .. }
+}
