@@ -1,0 +1,36 @@
+#!/bin/sh
+# Replays boards far larger than a game's, whose answers are known.
+set -e
+
+expect_result() {
+  actual=$("$PROGRAM" scenario | tail -n 1)
+  test "$actual" = "    $1" || { echo "expected '$1', but got '$actual'"; exit 1; }
+}
+
+# Each of 300 effects waits for the next, so they apply youngest first.
+awk 'BEGIN {
+  print "layers l\nnumbers n"
+  for (i = 0; i <= 300; i++) print "piece p" i
+  for (i = 0; i < 300; i++) print "effect e" i " in l on p" i ": n = p" (i + 1) ".n, n += 1"
+  print "show p0"
+}' > scenario
+expect_result "p0: n = 300"
+
+# These 300 effects form one loop, so the youngest has the last word.
+awk 'BEGIN {
+  print "layers l\nnumbers n, last"
+  for (i = 0; i < 100; i++) print "piece p" i
+  for (i = 1; i <= 300; i++) print "effect e" i " in l on all: last = n, n = " i
+  print "show p0"
+}' > scenario
+expect_result "p0: n = 300, last = 299"
+
+# Of 5,000 independent effects on 1,000 pieces, the older half are removed again.
+awk 'BEGIN {
+  print "layers l\nnumbers n"
+  for (i = 0; i < 1000; i++) print "piece p" i
+  for (i = 0; i < 5000; i++) print "effect e" i " in l on p" (i % 1000) ": n += " i
+  for (i = 0; i < 2500; i++) print "remove effect e" i
+  print "show p0"
+}' > scenario
+expect_result "p0: n = 7000"
