@@ -38,6 +38,8 @@ pub type Board {
   pub readonly base: Map<Text, Piece>,  // the pieces without any effects, by name
   pub readonly effects: List<Effect>,   // oldest first
 }
+  // No effect is in a layer that would never be applied.
+  claim every active in @effects { @rules.layers.has(active.layer) }
 
 pub fn Board.new(take rules: Rules) -> Board fails Refusal {
   rules.check()
@@ -46,18 +48,27 @@ pub fn Board.new(take rules: Rules) -> Board fails Refusal {
 
 // Adds a piece whose numbers are all 0, and which has no words.
 pub fn Board.add_piece(edit self, name: Str) fails Refusal {
+  claim if fails { identical(self, old self) }
+  claim identical(self, Board { ..old self, base: @base })
+
   if @base.has(name) { fail :duplicate(:piece, name) }
   @base[name] = @rules.blank_piece(name)
 }
 
 // Effects that name the piece stay active, and will find any later piece of the same name.
 pub fn Board.remove_piece(edit self, name: Str) fails Refusal {
-  @check_piece(name)
+  claim if fails { identical(self, old self) }
+  claim identical(self, Board { ..old self, base: @base })
+
+  if not @base.has(name) { fail :unknown(:piece, name) }
   @base.retain((other, _) => other != name)
 }
 
 // Sets a base value.
 pub fn Board.set_number(edit self, name: Str, attribute: Str, number: Int) fails Refusal {
+  claim if fails { identical(self, old self) }
+  claim identical(self, Board { ..old self, base: @base })
+
   @rules.check_number(attribute)
   edit found = @base.get(name) else fail :unknown(:piece, name)
   found.attributes[attribute] = :number(number)
@@ -65,6 +76,9 @@ pub fn Board.set_number(edit self, name: Str, attribute: Str, number: Int) fails
 
 // Sets a base value. The order of the words doesn't matter, and nor do repeats.
 pub fn Board.set_words(edit self, name: Str, attribute: Str, take words: List<Text>) fails Refusal {
+  claim if fails { identical(self, old self) }
+  claim identical(self, Board { ..old self, base: @base })
+
   @rules.check_words(attribute)
   edit found = @base.get(name) else fail :unknown(:piece, name)
   found.attributes[attribute] = Value.of_words(words)
@@ -72,14 +86,22 @@ pub fn Board.set_words(edit self, name: Str, attribute: Str, take words: List<Te
 
 // Adds an effect, which is younger than all the others.
 pub fn Board.add_effect(edit self, take added: Effect) fails Refusal {
+  claim if fails { identical(self, old self) }
+  claim if succeeds {
+    identical(self, Board { ..old self, effects: old @effects + [old added] })
+  }
+
   if @has_effect(added.name) { fail :duplicate(:effect, added.name) }
-  if not @rules.layers.has(added.layer) { fail :unknown(:layer, added.layer) }
-  @check_filter(added.targets)
-  for action in added.actions { @check_action(action) }
+  @rules.check_effect(added, @base)
   @effects.push(added)
 }
 
 pub fn Board.remove_effect(edit self, name: Str) fails Refusal {
+  spec others = (old @effects).filter(active => active.name != name)
+
+  claim succeeds == (old self).has_effect(name)
+  claim identical(self, Board { ..old self, effects: others })
+
   if not @has_effect(name) { fail :unknown(:effect, name) }
   @effects.retain(active => active.name != name)
 }
@@ -90,41 +112,4 @@ pub fn Board.has_effect(self, name: Str) -> Bool { @effects.any(active => active
 // call starts afresh.
 pub fn Board.resolve(self) -> Resolution fails Unresolvable {
   resolver.resolve(@rules.layers, @base, @effects)
-}
-
-fn Board.check_filter(self, filter: Filter) fails Refusal {
-  match filter {
-    :every_piece => {}
-    :named(name) => @check_piece(name)
-    :has(attribute, _) => @rules.check_words(attribute)
-    :compare(attribute, _, _) => @rules.check_number(attribute)
-    :unless(inner) => @check_filter(inner)
-    :all_of(filters) | :any_of(filters) => for inner in filters { @check_filter(inner) }
-  }
-}
-
-fn Board.check_action(self, action: Action) fails Refusal {
-  match action {
-    :number(attribute, _, amount) => {
-      @rules.check_number(attribute)
-      @check_amount(amount)
-    }
-    :words(attribute, _, _) => @rules.check_words(attribute)
-  }
-}
-
-fn Board.check_amount(self, amount: Amount) fails Refusal {
-  match amount {
-    :fixed(_) => {}
-    :own(attribute) => @rules.check_number(attribute)
-    :piece(name, attribute) => {
-      @check_piece(name)
-      @rules.check_number(attribute)
-    }
-    :count(filter) => @check_filter(filter)
-  }
-}
-
-fn Board.check_piece(self, name: Str) fails Refusal {
-  if not @base.has(name) { fail :unknown(:piece, name) }
 }

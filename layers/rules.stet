@@ -1,4 +1,5 @@
 // What a game declares before play begins, and the ways that a board can refuse a change.
+import ./effect { Action, Amount, Effect, Filter }
 import ./piece { Piece, Value }
 
 // Attributes are declared so that a misspelled one is refused, and doesn't silently match nothing.
@@ -53,4 +54,45 @@ internal fn Rules.blank_piece(self, name: Str) -> Piece {
   for attribute in @numbers { attributes[attribute] = :number(0) }
   for attribute in @words { attributes[attribute] = :words([]) }
   Piece { name, attributes }
+}
+
+// Checks that the effect only names layers, attributes and pieces that exist. It isn't given the
+// other effects, so none of them can leave a trace by deciding whether this one is accepted.
+internal fn Rules.check_effect(self, effect: Effect, pieces: Map<Text, Piece>) fails Refusal {
+  if not @layers.has(effect.layer) { fail :unknown(:layer, effect.layer) }
+  @check_filter(effect.targets, pieces)
+  for action in effect.actions { @check_action(action, pieces) }
+}
+
+fn Rules.check_filter(self, filter: Filter, pieces: Map<Text, Piece>) fails Refusal {
+  match filter {
+    :every_piece => {}
+    :named(name) => if not pieces.has(name) { fail :unknown(:piece, name) }
+    :has(attribute, _) => @check_words(attribute)
+    :compare(attribute, _, _) => @check_number(attribute)
+    :unless(inner) => @check_filter(inner, pieces)
+    :all_of(filters) | :any_of(filters) => for inner in filters { @check_filter(inner, pieces) }
+  }
+}
+
+fn Rules.check_action(self, action: Action, pieces: Map<Text, Piece>) fails Refusal {
+  match action {
+    :number(attribute, _, amount) => {
+      @check_number(attribute)
+      @check_amount(amount, pieces)
+    }
+    :words(attribute, _, _) => @check_words(attribute)
+  }
+}
+
+fn Rules.check_amount(self, amount: Amount, pieces: Map<Text, Piece>) fails Refusal {
+  match amount {
+    :fixed(_) => {}
+    :own(attribute) => @check_number(attribute)
+    :piece(name, attribute) => {
+      if not pieces.has(name) { fail :unknown(:piece, name) }
+      @check_number(attribute)
+    }
+    :count(filter) => @check_filter(filter, pieces)
+  }
 }
