@@ -74,7 +74,23 @@ fn Comparison.holds(self, number: Int, limit: Int) -> Bool {
   }
 }
 
+// A spec function's numbers have no limit.
+spec fn exact_answer(arithmetic: Arithmetic, number: Int, amount: Int) -> Int? {
+  match arithmetic {
+    :set => amount
+    :add => number + amount
+    :subtract => number - amount
+    :multiply => number * amount
+    :divide => if amount == 0 { none } else { number.floor_div(amount) }
+  }
+}
+
 fn Arithmetic.apply(self, number: Int, amount: Int) -> Int fails ArithmeticFault {
+  claim succeeds
+    == (exact_answer(self, number, amount) is some(answer)
+      and Int.min_value() <= answer <= Int.max_value())
+  claim if succeeds { exact_answer(self, number, amount) == result }
+
   match self {
     :set => amount
     :add => number.checked_add(amount) else fail :overflow

@@ -20,12 +20,16 @@ internal data Turn { effect: Size, holdups: List<Holdup> }
 internal data Holdup { delayed: Size, waiter: Size, awaited: Size }
 
 internal fn Queue.new(count: Size) -> Queue {
+  claim result.pending == range_list(0, count)
+
   Queue { pending: positions(count), loop_mates: List.filled(count, Set()) }
 }
 
 // Removes the next effect from the queue. `depends(a, b)` says whether b would change a.
 internal fn Queue.next(edit self, depends: fn(Size, Size) -> Bool) -> Turn {
   require not @pending.is_empty()
+
+  claim is_permutation(@pending + [result.effect], old @pending)
 
   // From here on, an effect is known by its position in `pending`. A group is a loop, or a single
   // effect that isn't in one.
@@ -79,10 +83,28 @@ fn Queue.waits_for(self, waiter: Size, other: Size, depends: fn(Size, Size) -> B
   other != waiter and depends(waiter, other)
 }
 
+spec fn waits_for_outsider(group: u32, waits: [List<Int>], groups: [u32]) -> Bool {
+  any member in 0..waits.size {
+    groups.get(member) == group and any other in waits[member] { groups.get(other) != group }
+  }
+}
+
 // Returns the oldest effect whose group waits for nothing outside itself.
 fn oldest_ready(waits: [List<Int>], groups: [u32]) -> Size {
+  require waits.size == groups.size
+
+  claim result < groups.size and not waits_for_outsider(groups[result], waits, groups)
+  claim every older in 0..result { waits_for_outsider(groups[older], waits, groups) }
+
+  // Nothing that the chosen effect waits for is left behind, unless that's younger and in its loop.
+  claim every other in waits[result] { groups.get(other) == groups[result] and other >= result }
+
   var blocked = Set<u32>()
   for waiter, awaited in waits {
+    invariant every group: u32 {
+      blocked.has(group) == waits_for_outsider(group, waits[..waiter], groups)
+    }
+
     if awaited.any(other => groups[other] != groups[waiter]) { blocked.add(groups[waiter]) }
   }
 
