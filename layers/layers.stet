@@ -41,6 +41,10 @@ pub type Board {
   // No effect is in a layer that would never be applied.
   claim every active in @effects { @rules.layers.has(active.layer) }
 
+  // No two layers or effects share a name.
+  claim every name in @rules.layers { @rules.layers.count(other => other == name) == 1 }
+  claim every active in @effects { @effects.count(other => other.name == active.name) == 1 }
+
 pub fn Board.new(take rules: Rules) -> Board fails Refusal {
   rules.check()
   Board { rules, base: Map(), effects: [] }
@@ -111,5 +115,12 @@ pub fn Board.has_effect(self, name: Str) -> Bool { @effects.any(active => active
 // Works out every piece from its base values. Keep the answer until the board changes, since each
 // call starts afresh.
 pub fn Board.resolve(self) -> Resolution fails Unresolvable {
+  claim if succeeds { result.layers.map(layer => layer.name) == @rules.layers }
+  claim if succeeds {
+    every layer in result.layers { resolver.has_one_turn_each(layer, @effects) }
+  }
+
+  claim terminates
+
   resolver.resolve(@rules.layers, @base, @effects)
 }

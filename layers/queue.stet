@@ -63,6 +63,8 @@ fn Queue.find_waits(self, depends: fn(Size, Size) -> Bool) -> List<List<Int>> {
   for start in 0..count {
     var to_ask: List<Int> = [start]
     while to_ask.pop() is some(at) {
+      decreases (is_asked.count(was_asked => not was_asked), to_ask.size)
+
       if is_asked[at] { continue }
       is_asked[at] = true
       for other in 0..count {

@@ -5,11 +5,27 @@ import ./piece { Piece }
 import ./queue { Holdup, Queue }
 import ./resolution { Change, Layer, Reason, Resolution, Step, Wait }
 
+// Whether the layer has one step for each of its effects, and no others.
+internal spec fn has_one_turn_each(layer: Layer, effects: [Effect]) -> Bool {
+  is_permutation(
+    layer.steps.map(step => step.effect),
+    effects.filter(effect => effect.layer == layer.name).map(effect => effect.name),
+  )
+}
+
 // The effects are oldest first.
 internal fn resolve(layer_names: [Text], base: Map<Text, Piece>, effects: [Effect]) -> Resolution
     fails Unresolvable {
+  claim if succeeds { result.layers.map(layer => layer.name) == layer_names }
+  claim if succeeds {
+    every layer in result.layers { has_one_turn_each(layer, effects) }
+  }
+
   var pieces = base, layers = List<Layer>()
-  for name in layer_names {
+  for at, name in layer_names {
+    invariant layers.map(layer => layer.name) == layer_names[..at]
+    invariant every layer in layers { has_one_turn_each(layer, effects) }
+
     steps = apply_layer(edit pieces, effects.filter(effect => effect.layer == name))
     layers.push(Layer { name, steps })
   }
@@ -18,6 +34,10 @@ internal fn resolve(layer_names: [Text], base: Map<Text, Piece>, effects: [Effec
 }
 
 fn apply_layer(edit pieces: Map<Text, Piece>, effects: [Effect]) -> List<Step> fails Unresolvable {
+  claim if succeeds {
+    is_permutation(result.map(step => step.effect), effects.map(effect => effect.name))
+  }
+
   footprints = effects.map(effect => Footprint.of(effect))
   var queue = Queue.new(effects.size), steps = List<Step>()
 
@@ -25,6 +45,12 @@ fn apply_layer(edit pieces: Map<Text, Piece>, effects: [Effect]) -> List<Step> f
   var waits = List.filled(effects.size, Map<Size, Wait>())
 
   while not queue.pending.is_empty() {
+    invariant every at in queue.pending { at < effects.size }
+    invariant is_permutation(
+      steps.map(step => step.effect) + queue.pending.map(at => effects[at].name),
+      effects.map(effect => effect.name),
+    )
+
     // Each turn changes the pieces, so dependencies are discovered afresh.
     var trials = Trials {}
     turn = queue.next((waiter, other) => {

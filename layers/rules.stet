@@ -35,8 +35,16 @@ internal fn Rules.check(self) fails Refusal {
 }
 
 fn check_distinct(kind: Kind, names: [Text]) fails Refusal {
+  claim if succeeds {
+    every name in names { names.count(other => other == name) == 1 }
+  }
+
   var seen = Set<Text>()
-  for name in names {
+  for at, name in names {
+    invariant every word: Text {
+      names[..at].count(other => other == word) == Int(seen.has(word))
+    }
+
     if not seen.add(name) { fail :duplicate(kind, name) }
   }
 }
