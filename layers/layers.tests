@@ -230,6 +230,26 @@ test "dependencies are discovered again after each effect" {
   expect board.order() == "first second banner" and board.strength("knight") == 4
 }
 
+test "an effect doesn't wait for one that would only change it after a third has gone" {
+  var board = sample_board()
+  board.cast("banner", colored("red"), plus(1))
+  board.cast("second", colored("blue"), paint("red"))
+  board.cast("first", :named("knight"), paint("blue"))
+  expect board.order() == "banner first second" and board.strength("knight") == 3
+}
+
+test "three effects in a ring go oldest first, though the first one breaks the ring" {
+  var board = sample_board()
+  board.add_piece("pawn")
+  board.set_number("pawn", "strength", 9)
+  for (name, source) in [("knight", "dragon"), ("dragon", "pawn"), ("pawn", "knight")] {
+    board.cast(name, :named(name), :number("strength", :set, :piece(source, "strength")))
+  }
+
+  expect board.order() == "knight dragon pawn"
+  expect board.strength("dragon") == 9 and board.strength("pawn") == 5
+}
+
 test "effects in a loop go oldest first" {
   var board = sample_board()
   board.cast("redden", colored("white"), paint("red"))

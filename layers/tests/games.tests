@@ -1,7 +1,7 @@
 // Plays random games. They have few pieces, attributes and values, so that effects often collide.
 import random { Rng }
 import ../layers {
-  Action, Amount, Arithmetic, Board, Comparison, Effect, Filter, Rules, WordChange,
+  Action, Amount, Arithmetic, Board, Comparison, Effect, Filter, Rules, Wait, WordChange,
 }
 import ./model
 
@@ -146,6 +146,40 @@ test "an effect says what it waited for exactly if it was overtaken, and loops g
         expect earlier.any(other => age_of(board, other) > age) == not step.waits.is_empty()
         expect step.loop_mates.all(mate => earlier.has(mate) == (age_of(board, mate) < age))
       }
+    }
+  }
+}
+
+// Whether the wait's reason was true of these pieces.
+fn is_true_reason(wait: Wait, board: Board, tokens: [model.Token]) -> Bool {
+  waiter = board.effects[age_of(board, wait.waiter)]
+  awaited = board.effects[age_of(board, wait.awaited)]
+  match wait.reason {
+    :older_in_loop => age_of(board, wait.awaited) < age_of(board, wait.waiter)
+    :changes_targets(piece) => {
+      afterward = model.applied(awaited, tokens) else return false
+      at = tokens.find_where(token => token.name == piece) else return false
+      model.passes(waiter.targets, tokens[at]) != model.passes(waiter.targets, afterward[at])
+    }
+    :changes_amount(attribute) => {
+      actions =
+        waiter.actions.filter(action => action is :number(changed, _, _) and changed == attribute)
+      model.depends(Effect { ..waiter, actions }, awaited, tokens)
+    }
+  }
+}
+
+test "each reason for a wait was true at an earlier turn" (seed: u64) {
+  var rng = random.new(seed)
+  for _ in 0..games_per_seed {
+    board = random_board(edit rng)
+    resolution = board.resolve() catch _ { continue }
+    var tokens = model.tokens_of(board.base), history = List<List<model.Token>>()
+    for step in resolution.layers.flat_map(layer => layer.steps) {
+      expect step.waits.all(wait => history.any(earlier => is_true_reason(wait, board, earlier)))
+      history.push(tokens)
+      tokens =
+        model.applied(board.effects[age_of(board, step.effect)], tokens) else panic("it resolved")
     }
   }
 }

@@ -64,7 +64,7 @@ pub fn resolve(board: Board) -> Answer? {
   Answer { order, tokens }
 }
 
-fn depends(effect: Effect, other: Effect, tokens: [Token]) -> Bool {
+pub fn depends(effect: Effect, other: Effect, tokens: [Token]) -> Bool {
   afterward = applied(other, tokens) else return false
   intent(effect, tokens) != intent(effect, afterward)
 }
@@ -81,7 +81,7 @@ fn intent(effect: Effect, tokens: [Token]) -> List<(Text, List<Int?>)> {
   })
 }
 
-fn applied(effect: Effect, tokens: [Token]) -> List<Token>? {
+pub fn applied(effect: Effect, tokens: [Token]) -> List<Token>? {
   var changed = copy tokens
   for at, token in tokens {
     if not passes(effect.targets, token) { continue }
@@ -124,7 +124,7 @@ fn value_of(amount: Amount, target: Token, tokens: [Token]) -> Int? {
   }
 }
 
-fn passes(filter: Filter, token: Token) -> Bool {
+pub fn passes(filter: Filter, token: Token) -> Bool {
   match filter {
     :every_piece => true
     :named(name) => name == token.name
