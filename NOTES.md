@@ -4,7 +4,7 @@
 - **Does "doubles its strength" wait for an effect that adds to strength?** Here it doesn't. What an effect "does" is its operation and its amount, and "multiply by 2" is the same whatever it's applied to. Otherwise any two effects on one number would form a loop. A developer who wants the wait writes "add its own strength".
 - **Does a loop stay oldest first once its oldest effect has gone?** Here it does, even if the rest no longer form a loop by themselves. The other reading would apply a loop of three as first, third, second.
 - **What if one effect of a loop also depends on an effect outside it?** The whole loop waits for that one, so that neither rule is broken.
-- **How far ahead does "would change" look?** One effect ahead: A waits for B if applying B to the pieces as they are now would change A. This is worked out again after each effect.
+- **How far ahead does "would change" look?** One effect ahead: A waits for B if applying B to the pieces as they are now would change A. This is worked out again after each effect. So with "boost red pieces", "turn blue pieces red" and "turn the knight blue", in that order and with no blue piece yet, the boost goes first and misses the knight. Putting colors in an earlier layer avoids that.
 
 ## Rules that must always hold
 1. Removing an effect leaves every piece exactly as if that effect had never been added.
@@ -13,3 +13,15 @@
 4. Effects in a loop go oldest first, and the same board always gives the same answer.
 5. The explanation is true: its changes lead from the base values to the result, and an effect that a younger one overtook says what it waited for.
 6. I never get a wrong number or a half-made change. What can't be done is refused, and leaves the board as it was.
+
+## Other rules
+- An effect's age is the order in which it was added. One that's removed and added again is the youngest.
+- An effect that waited goes as soon as it's the oldest that can go. A loop doesn't overtake an unrelated older effect, so its members may have others between them.
+- An effect never waits for one in a later layer, and one with no targets doesn't wait for its amounts.
+- Targets are worked out at the effect's turn, so an effect also reaches pieces that were added after it.
+- An effect's actions run in order, but its targets and all its amounts are read first.
+- Division rounds down, so -7 divided by 2 is -4.
+- If an effect overflows or divides by zero on its turn, the whole board has no answer until something changes. If it would only do so when tried early, that isn't an error, and at that turn nothing waits for it.
+- An effect can only name pieces that exist when it's added. If one is then removed, the effect stays, an action that reads that piece is skipped, and a later piece with the same name takes its place.
+- Words aren't declared, so a misspelled one matches nothing. They're listed in byte order, and all names are case-sensitive.
+- In a scenario, a piece or an attribute can't be named `all` or `not`, and a name may have any printable character outside ASCII.
