@@ -62,7 +62,7 @@ Each line is one statement, and `#` starts a comment. A name has letters, digits
 - A change that's refused leaves the board as it was. Which changes are refused is only tested.
 - Resolving always ends. When it gives an answer, that lists the layers in their declared order, and each active effect exactly once, in its own layer.
 - Each arithmetic operation gives the exact answer if there is one that fits in 64 bits, and otherwise fails.
-- Given what each effect waits for and which form loops, the one that's chosen is the oldest that, with its loop, waits for nothing else. Finding the dependencies and the loops is only tested.
+- Given what each effect waits for and which form loops, the function that picks the next effect picks the oldest that, with its loop, waits for nothing else. Finding the dependencies and the loops, and applying the pick, are only tested.
 
 ## What's only tested
 - The order of the effects and the pieces' final values. They're compared with a slow, plain resolver on random games (layers/tests/), and the order is checked for every way that four effects can depend on each other.
