@@ -72,11 +72,11 @@ test "an effect reads all its amounts before it changes anything" {
   expect outcome_of(:named("knight"), swap) == [piece_with("knight", 2, 3, ["white"])]
 
   gains = outcome_of(:every_piece, [:number("strength", :add, :piece("knight", "strength"))])
-  expect gains.map(piece => piece.declared_number("strength")) == [6, 8]
+  expect gains.filter_map(piece => piece.number("strength")) == [6, 8]
 
   weak: Filter = :compare("strength", :below, 6)
   counted = outcome_of(:every_piece, [:number("strength", :multiply, :count(weak))])
-  expect counted.map(piece => piece.declared_number("strength")) == [6, 10]
+  expect counted.filter_map(piece => piece.number("strength")) == [6, 10]
 }
 
 test "an action that reads a missing piece is skipped, and the others aren't" {
