@@ -17,11 +17,12 @@
 ## Other rules
 - An effect's age is the order in which it was added. One that's removed and added again is the youngest.
 - An effect that waited goes as soon as it's the oldest that can go. A loop doesn't overtake an unrelated older effect, so its members may have others between them.
+- An effect's waits list all that it or its loop was waiting for whenever a younger effect went ahead of it, each once and with the first reason that was found. A reason names the first piece that would be gained or lost, or else the first action whose amount would change.
 - An effect never waits for one in a later layer, and one with no targets doesn't wait for its amounts.
 - Targets are worked out at the effect's turn, so an effect also reaches pieces that were added after it.
 - An effect's actions run in order, but its targets and all its amounts are read first.
 - Division rounds down, so -7 divided by 2 is -4.
-- If an effect overflows or divides by zero on its turn, the whole board has no answer until something changes. If it would only do so when tried early, that isn't an error, and at that turn nothing waits for it.
+- If an effect overflows or divides by zero on its turn, the whole board has no answer until something changes. The failure names its first such piece and action. If it would only do so when tried early, that isn't an error, and at that turn nothing waits for it.
 - An effect can only name pieces that exist when it's added. If one is then removed, the effect stays, an action that reads that piece is skipped, and a later piece with the same name takes its place.
 - Words aren't declared, so a misspelled one matches nothing. They're listed in byte order, and all names are case-sensitive.
 - In a scenario, a piece or an attribute can't be named `all` or `not`, and a name may have any printable character outside ASCII.

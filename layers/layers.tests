@@ -90,6 +90,17 @@ test "effects follow the base values, and reach pieces that are added later" {
   expect board.strength("pawn") is none
 }
 
+test "a piece that's added again starts blank, and effects that name it find it" {
+  var board = sample_board()
+  board.cast("sword", :named("dragon"), plus(1))
+  board.cast("mimic", :named("knight"), :number("strength", :set, :piece("dragon", "strength")))
+  board.remove_piece("dragon")
+  expect board.strength("knight") == 3
+  board.add_piece("dragon")
+  expect board.strength("dragon") == 1 and board.strength("knight") == 1
+  expect board.resolve().words("dragon", "color") is some([])
+}
+
 test "removing an effect brings back what it overwrote" {
   var board = sample_board()
   board.cast("bleach", :every_piece, :words("color", :set, []))
@@ -272,4 +283,48 @@ test "an overflow that only a trial meets isn't reported" {
   board.cast("humble", :named("knight"), :number("strength", :set, :fixed(1)))
   board.cast("rage", :named("knight"), double())
   expect board.order() == "watch humble rage" and board.strength("knight") == 2
+}
+
+test "an effect lists everything that it waited for, however many there are" {
+  var board = sample_board()
+  board.cast("banner", colored("red"), plus(1))
+  pawns = List.filled_by(40, at => "pawn{at}")
+  for pawn in pawns {
+    board.add_piece(pawn)
+    board.cast("dye_{pawn}", :named(pawn), paint("red"))
+  }
+
+  expect board.step("banner").waits == pawns.map(pawn => {
+    Wait { waiter: "banner", awaited: "dye_{pawn}", reason: :changes_targets(pawn) }
+  })
+}
+
+test "each effect in a long ring lists all the others, and no outsider" {
+  var board = sample_board()
+  ring = List.filled_by(40, at => "pawn{at}")
+  for pawn in ring { board.add_piece(pawn) }
+  for at, pawn in ring {
+    board.set_number(pawn, "strength", 1)
+    board.cast("outsider{at}", :named("knight"), plus(1))
+    source = ring[(at + 1) % ring.size]
+    board.cast(pawn, :named(pawn), :number("strength", :add, :piece(source, "strength")))
+  }
+
+  for step in board.resolve().layers[0].steps {
+    others = if ring.has(step.effect) { ring.filter(pawn => pawn != step.effect) } else { [] }
+    expect step.loop_mates == others and step.waits.is_empty()
+  }
+}
+
+test "an effect that's held back by an older one in its loop says so" {
+  var board = sample_board()
+  board.cast("start", :named("knight"), :number("strength", :set, :piece("dragon", "speed")))
+  board.cast("middle", colored("red"), :number("strength", :add, :piece("knight", "strength")))
+  board.cast("end", :named("dragon"), :number("speed", :set, :piece("dragon", "strength")))
+
+  // This only has a target, and only changes `middle`, once `start` has gone.
+  board.cast("late", :compare("strength", :equal, 0), paint("red"))
+  expect board.order() == "start late middle end"
+  expect board.step("end").waits
+    == [Wait { waiter: "end", awaited: "middle", reason: :older_in_loop }]
 }

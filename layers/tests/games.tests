@@ -1,12 +1,13 @@
 // Plays random games. They have few pieces, attributes and values, so that effects often collide.
 import random { Rng }
 import ../layers {
-  Action, Amount, Arithmetic, Board, Comparison, Effect, Filter, Rules, Wait, WordChange,
+  Action, Amount, Arithmetic, Board, Comparison, Effect, Filter, Rules, Step, Wait, WordChange,
 }
 import ./model
 
 const piece_names: List<Text> = ["ant", "bee", "cat"]
 const number_names: List<Text> = ["strength", "speed"]
+const word_names: List<Text> = ["color", "aura"]  // They share their words, so a mix-up shows.
 const colors: List<Text> = ["red", "green", "blue"]
 const games_per_seed = 20
 
@@ -17,22 +18,25 @@ fn some_colors(edit rng: Rng) -> List<Text> {
   List.filled_by(rng.below(3), _ => pick(edit rng, colors))
 }
 
+// This is usually 2, and may be 0.
+fn list_size(edit rng: Rng) -> Size { pick(edit rng, [0, 1, 2, 2, 2, 3]) }
+
 fn random_filter(edit rng: Rng) -> Filter {
   match rng.below(12) {
     0 => :every_piece
     1..=2 => :named(pick(edit rng, piece_names))
-    3..=5 => :has("color", pick(edit rng, colors))
+    3..=5 => :has(pick(edit rng, word_names), pick(edit rng, colors))
     6..=8 =>
       :compare(pick(edit rng, number_names), pick(edit rng, Comparison.all), small_number(edit rng))
     9 => :unless(random_filter(edit rng))
-    10 => :all_of([random_filter(edit rng), random_filter(edit rng)])
-    else => :any_of([random_filter(edit rng), random_filter(edit rng)])
+    10 => :all_of(List.filled_by(list_size(edit rng), _ => random_filter(edit rng)))
+    else => :any_of(List.filled_by(list_size(edit rng), _ => random_filter(edit rng)))
   }
 }
 
 fn random_action(edit rng: Rng) -> Action {
   if rng.below(3) == 0 {
-    return :words("color", pick(edit rng, WordChange.all), some_colors(edit rng))
+    return :words(pick(edit rng, word_names), pick(edit rng, WordChange.all), some_colors(edit rng))
   }
 
   amount: Amount = match rng.below(6) {
@@ -50,35 +54,56 @@ fn random_effect(edit rng: Rng, name: Str) -> Effect {
     name,
     layer: if rng.below(5) == 0 { "early" } else { "late" },
     targets: random_filter(edit rng),
-    actions: List.filled_by(1 + rng.below(2), _ => random_action(edit rng)),
+    actions: List.filled_by(list_size(edit rng), _ => random_action(edit rng)),
+  }
+}
+
+fn add_random_piece(edit rng: Rng, edit board: Board, name: Str) {
+  board.add_piece(name)
+  for attribute in word_names { board.set_words(name, attribute, some_colors(edit rng)) }
+  for attribute in number_names {
+    number = match rng.below(100) {
+      0..=1 => Int.max_value()
+      2 => Int.min_value()
+      else => small_number(edit rng)
+    }
+
+    board.set_number(name, attribute, number)
   }
 }
 
 fn random_board(edit rng: Rng) -> Board {
-  var board = Board(Rules { layers: ["early", "late"], numbers: number_names, words: ["color"] })
-  for name in piece_names {
-    board.add_piece(name)
-    board.set_words(name, "color", some_colors(edit rng))
-    for attribute in number_names {
-      number = if rng.below(50) == 0 { Int.max_value() } else { small_number(edit rng) }
-      board.set_number(name, attribute, number)
-    }
+  var board = Board(Rules { layers: ["early", "late"], numbers: number_names, words: word_names })
+  for name in piece_names { add_random_piece(edit rng, edit board, name) }
+
+  // Long loops, and loops that wait, need many effects.
+  most_effects = if rng.below(4) == 0 { 20 } else { 10 }
+  for age in 0..rng.below(most_effects) {
+    board.add_effect(random_effect(edit rng, "e{age.zero_pad(2)}"))
   }
 
-  for age in 0..rng.below(10) { board.add_effect(random_effect(edit rng, "e{age}")) }
-  if rng.below(8) == 0 { board.remove_piece(pick(edit rng, piece_names)) }
+  // An effect that's added again is the youngest, so its name no longer gives its age.
+  if not board.effects.is_empty() and rng.below(4) == 0 {
+    renewed = pick(edit rng, board.effects)
+    board.remove_effect(renewed.name)
+    board.add_effect(renewed)
+  }
+
+  for name in piece_names {
+    if rng.below(4) != 0 { continue }
+    board.remove_piece(name)
+    if rng.below(2) == 0 { add_random_piece(edit rng, edit board, name) }
+  }
+
   board
 }
 
-fn answer_of(board: Board) -> model.Answer? {
-  resolution = board.resolve() catch _ { return none }
-  model.Answer {
-    order: resolution.layers.flat_map(layer => layer.steps.map(step => step.effect)),
-    tokens: model.tokens_of(resolution.pieces),
-  }
+fn answer_of(board: Board) -> model.Answer {
+  resolution = board.resolve() catch e { return :failed(e) }
+  :resolved(resolution.layers, model.tokens_of(resolution.pieces))
 }
 
-test "the order and the pieces match the plain model's" (seed: u64) {
+test "the pieces, the whole explanation and any failure match the plain model's" (seed: u64) {
   var rng = random.new(seed)
   for _ in 0..games_per_seed {
     board = random_board(edit rng)
@@ -151,13 +176,14 @@ test "an effect says what it waited for exactly if it was overtaken, and loops g
 }
 
 // Whether the wait's reason was true of these pieces.
-fn is_true_reason(wait: Wait, board: Board, tokens: [model.Token]) -> Bool {
+fn is_true_reason(wait: Wait, board: Board, steps: [Step], tokens: [model.Token]) -> Bool {
   waiter = board.effects[age_of(board, wait.waiter)]
   awaited = board.effects[age_of(board, wait.awaited)]
   match wait.reason {
     :older_in_loop => age_of(board, wait.awaited) < age_of(board, wait.waiter)
+      and steps.any(step => step.effect == wait.waiter and step.loop_mates.has(wait.awaited))
     :changes_targets(piece) => {
-      afterward = model.applied(awaited, tokens) else return false
+      afterward = model.applied(awaited, tokens) catch _ { return false }
       at = tokens.find_where(token => token.name == piece) else return false
       model.passes(waiter.targets, tokens[at]) != model.passes(waiter.targets, afterward[at])
     }
@@ -175,13 +201,36 @@ test "each reason for a wait was true at an earlier turn" (seed: u64) {
     board = random_board(edit rng)
     resolution = board.resolve() catch _ { continue }
     var tokens = model.tokens_of(board.base), history = List<List<model.Token>>()
-    for step in resolution.layers.flat_map(layer => layer.steps) {
-      expect step.waits.all(wait => history.any(earlier => is_true_reason(wait, board, earlier)))
+    steps = resolution.layers.flat_map(layer => layer.steps)
+    for step in steps {
+      for wait in step.waits {
+        expect history.any(earlier => is_true_reason(wait, board, steps, earlier))
+      }
+
       history.push(tokens)
-      tokens =
-        model.applied(board.effects[age_of(board, step.effect)], tokens) else panic("it resolved")
+      tokens = model.applied(board.effects[age_of(board, step.effect)], tokens)
     }
   }
+}
+
+test "the random games have empty lists, and pieces and effects that came back" {
+  var rng = random.new(1), seen = Set<Text>()
+  for _ in 0..2000 {
+    board = random_board(edit rng)
+    if board.base.is_empty() { seen.add("no pieces") }
+    if not board.base.keys().is_sorted() { seen.add("piece came back") }
+    if not board.effects.map(effect => effect.name).is_sorted() { seen.add("effect came back") }
+    for effect in board.effects {
+      if effect.actions.is_empty() { seen.add("no actions") }
+      if effect.targets is :all_of([]) { seen.add("empty all_of") }
+      if effect.targets is :any_of([]) { seen.add("empty any_of") }
+    }
+  }
+
+  expect seen.keys().sorted() == [
+    "effect came back", "empty all_of", "empty any_of", "no actions", "no pieces",
+    "piece came back",
+  ]
 }
 
 // Without this, the tests above could pass on games in which nothing happens.
@@ -196,7 +245,8 @@ test "the random games have long loops, each kind of wait, and failures" {
     }
 
     for step in resolution.layers.flat_map(layer => layer.steps) {
-      if step.loop_mates.size >= 3 { seen.add("long loop") }
+      if step.loop_mates.size >= 6 { seen.add("long loop") }
+      if step.waits.size >= 5 { seen.add("many waits") }
       for wait in step.waits {
         if wait.waiter != step.effect { seen.add("with its loop") }
         seen.add(match wait.reason {
@@ -209,7 +259,7 @@ test "the random games have long loops, each kind of wait, and failures" {
   }
 
   expect seen.keys().sorted() == [
-    "amount", "division_by_zero", "long loop", "older in loop", "overflow", "targets",
+    "amount", "division_by_zero", "long loop", "many waits", "older in loop", "overflow", "targets",
     "with its loop",
   ]
 }

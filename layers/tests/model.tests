@@ -1,17 +1,19 @@
 // A slow, plain resolver, written from the spec and NOTES.md. It shares only the library's data
 // types. At each turn it tries every effect against every other, on a whole copy of the pieces.
-import ../layers { Amount, Arithmetic, Board, Effect, Filter }
+import ../layers {
+  Amount, Arithmetic, Board, Change, Effect, Filter, Layer, Reason, Step, Unresolvable, Value, Wait,
+}
 
-pub data Token { name: Text, numbers: Map<Text, Int>, colors: Set<Text> }
-pub data Answer { order: List<Text>, tokens: List<Token> }
+pub data Token { name: Text, numbers: Map<Text, Int>, words: Map<Text, Set<Text>> }
+pub type Answer = resolved(List<Layer>, List<Token>) | failed(Unresolvable)
 
 pub fn tokens_of(pieces: Map<Text, layers.Piece>) -> List<Token> {
   pieces.map((name, piece) => {
-    var token = Token { name, numbers: Map(), colors: Set() }
+    var token = Token { name, numbers: Map(), words: Map() }
     for attribute, value in piece.attributes {
       match value {
         :number(number) => token.numbers[attribute] = number
-        :words(words) => token.colors = Set.of(words)
+        :words(words) => token.words[attribute] = Set.of(words)
       }
     }
 
@@ -19,54 +21,135 @@ pub fn tokens_of(pieces: Map<Text, layers.Piece>) -> List<Token> {
   })
 }
 
-// Returns none if an effect's arithmetic has no answer on its turn.
-pub fn resolve(board: Board) -> Answer? {
-  var tokens = tokens_of(board.base), order = List<Text>()
-  for layer in board.rules.layers {
-    effects = board.effects.filter(effect => effect.layer == layer)
-    var left = List.filled_by(effects.size, at => at), looped = Set<(Int, Int)>()
-    while not left.is_empty() {
-      var waits = Set<(Int, Int)>()
-      for a in left {
-        for b in left {
-          is_waiting = if looped.has((a, b)) {
-            b < a
-          } else {
-            a != b and depends(effects[a], effects[b], tokens)
-          }
+pub fn resolve(board: Board) -> Answer {
+  var tokens = tokens_of(board.base), explained = List<Layer>()
+  for name in board.rules.layers {
+    effects = board.effects.filter(effect => effect.layer == name)
+    steps = apply_layer(edit tokens, effects) catch e { return :failed(e) }
+    explained.push(Layer { name, steps })
+  }
 
-          if is_waiting { waits.add((a, b)) }
+  :resolved(explained, tokens)
+}
+
+// Here an effect is known by its age, from 0 for the oldest.
+fn apply_layer(edit tokens: List<Token>, effects: [Effect]) -> List<Step> fails Unresolvable {
+  var left = List.filled_by(effects.size, at => at), looped = Set<(Int, Int)>()
+  var steps = List<Step>(), waited = List.filled(effects.size, List<Wait>())
+  while not left.is_empty() {
+    var reasons = Map<(Int, Int), Reason>()
+    for a in left {
+      for b in left {
+        if looped.has((a, b)) {
+          if b < a { reasons[(a, b)] = :older_in_loop }
+        } else if a != b and depends(effects[a], effects[b], tokens) {
+          reasons[(a, b)] = reason_for(effects[a], tokens, applied(effects[b], tokens))
         }
       }
+    }
 
-      for via in left {
-        for a in left {
-          for b in left {
-            if waits.has((a, via)) and waits.has((via, b)) { waits.add((a, b)) }
-          }
-        }
+    // An effect may go if all that it waits for, however indirectly, is waiting for it too.
+    reaches = chains_of(reasons.keys(), left)
+    next = left.first_where(a => left.all(b => not reaches.has((a, b)) or reaches.has((b, a))))
+      else panic("some effect can always go")
+
+    // Each older effect notes whatever is outside its loop, and that it or its loop waits for.
+    for delayed in left.filter(a => a < next) {
+      members = left.filter(a => reaches.has((a, delayed)) and reaches.has((delayed, a)))
+      for (member, b), _ in reasons {
+        if not members.has(member) or members.has(b) { continue }
+        if waited[delayed].any(wait => wait.awaited == effects[b].name) { continue }
+        a = if reasons.has((delayed, b)) { delayed } else { member }
+        waited[delayed].push(Wait {
+          waiter: effects[a].name,
+          awaited: effects[b].name,
+          reason: reasons[(a, b)],
+        })
       }
+    }
 
-      // An effect may go if all that it waits for, however indirectly, is waiting for it too.
-      next = left.first_where(a => left.all(b => not waits.has((a, b)) or waits.has((b, a))))
-        else panic("some effect can always go")
-      mates = left.filter(other => waits.has((next, other)))
-      for a in mates {
-        for b in mates { looped.add((a, b)) }
+    mates = left.filter(other => reaches.has((next, other)))
+    for a in mates {
+      for b in mates {
+        if a != b { looped.add((a, b)) }
       }
+    }
 
-      tokens = try applied(effects[next], tokens)
-      order.push(effects[next].name)
-      left = left.filter(other => other != next)
+    afterward = applied(effects[next], tokens)
+    steps.push(Step {
+      effect: effects[next].name,
+      waits: waited[next],
+      loop_mates: List
+        .filled_by(effects.size, at => at)
+        .filter(other => looped.has((next, other)))
+        .map(other => effects[other].name),
+      changes: changes_between(tokens, afterward),
+    })
+
+    tokens = afterward
+    left = left.filter(other => other != next)
+  }
+
+  steps
+}
+
+// Returns each pair that's joined by a chain of any number of links, even none.
+fn chains_of(links: [(Int, Int)], nodes: [Int]) -> Set<(Int, Int)> {
+  var chains = Set.of(links)
+  for via in nodes {
+    chains.add((via, via))
+    for a in nodes {
+      if not chains.has((a, via)) { continue }
+      for b in nodes {
+        if chains.has((via, b)) { chains.add((a, b)) }
+      }
     }
   }
 
-  Answer { order, tokens }
+  chains
+}
+
+fn changes_between(tokens: [Token], afterward: [Token]) -> List<Change> {
+  var changes = List<Change>()
+  for at, token in tokens {
+    for attribute, before in values_of(token) {
+      after = values_of(afterward[at])[attribute]
+      if after != before {
+        changes.push(Change { piece: token.name, attribute, before, after })
+      }
+    }
+  }
+
+  changes
+}
+
+fn values_of(token: Token) -> Map<Text, Value> {
+  var values = Map<Text, Value>()
+  for attribute, number in token.numbers { values[attribute] = :number(number) }
+  for attribute, words in token.words { values[attribute] = :words(words.keys().sorted()) }
+  values
 }
 
 pub fn depends(effect: Effect, other: Effect, tokens: [Token]) -> Bool {
-  afterward = applied(other, tokens) else return false
+  afterward = applied(other, tokens) catch _ { return false }
   intent(effect, tokens) != intent(effect, afterward)
+}
+
+// The first target that's gained or lost, or else the first action whose amount changes.
+fn reason_for(effect: Effect, tokens: [Token], afterward: [Token]) -> Reason {
+  for at, token in tokens {
+    if passes(effect.targets, token) != passes(effect.targets, afterward[at]) {
+      return :changes_targets(token.name)
+    }
+  }
+
+  for action in effect.actions {
+    :number(attribute, _, _) = action else continue
+    alone = Effect { ..effect, actions: [action] }
+    if intent(alone, tokens) != intent(alone, afterward) { return :changes_amount(attribute) }
+  }
+
+  panic("the effect isn't changed")
 }
 
 // What an effect applies to and what it does: each target, with the amount of each action.
@@ -81,7 +164,7 @@ fn intent(effect: Effect, tokens: [Token]) -> List<(Text, List<Int?>)> {
   })
 }
 
-pub fn applied(effect: Effect, tokens: [Token]) -> List<Token>? {
+pub fn applied(effect: Effect, tokens: [Token]) -> List<Token> fails Unresolvable {
   var changed = copy tokens
   for at, token in tokens {
     if not passes(effect.targets, token) { continue }
@@ -89,11 +172,17 @@ pub fn applied(effect: Effect, tokens: [Token]) -> List<Token>? {
     for action in effect.actions {
       match action {
         :number(attribute, arithmetic, amount) => if value_of(amount, token, tokens) is some(n) {
-          target.numbers[attribute] = try calculate(target.numbers[attribute], arithmetic, n)
+          target.numbers[attribute] = calculate(target.numbers[attribute], arithmetic, n)
+            else fail Unresolvable {
+              effect: effect.name,
+              piece: token.name,
+              attribute,
+              fault: if n == 0 { :division_by_zero } else { :overflow },
+            }
         }
-        :words(_, :set, words) => target.colors = Set.of(words)
-        :words(_, :add, words) => target.colors.extend(words)
-        :words(_, :remove, words) => target.colors.remove_all(Set.of(words))
+        :words(attribute, :set, words) => target.words[attribute] = Set.of(words)
+        :words(attribute, :add, words) => target.words[attribute].extend(words)
+        :words(attribute, :remove, words) => target.words[attribute].remove_all(Set.of(words))
       }
     }
   }
@@ -128,7 +217,7 @@ pub fn passes(filter: Filter, token: Token) -> Bool {
   match filter {
     :every_piece => true
     :named(name) => name == token.name
-    :has(_, color) => token.colors.has(color)
+    :has(attribute, word) => token.words[attribute].has(word)
     :compare(attribute, :below, limit) => token.numbers[attribute] < limit
     :compare(attribute, :at_most, limit) => not (token.numbers[attribute] > limit)
     :compare(attribute, :equal, limit) => token.numbers[attribute] == limit
