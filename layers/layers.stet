@@ -45,6 +45,12 @@ pub type Board {
   claim every name in @rules.layers { @rules.layers.count(other => other == name) == 1 }
   claim every active in @effects { @effects.count(other => other.name == active.name) == 1 }
 
+  // No attribute holds both a number and words.
+  claim every attribute in @rules.numbers { not @rules.words.has(attribute) }
+
+  // Each piece is kept under its own name.
+  claim every name, found in @base { found.name == name }
+
 pub fn Board.new(take rules: Rules) -> Board fails Refusal {
   rules.check()
   Board { rules, base: Map(), effects: [] }
@@ -54,6 +60,12 @@ pub fn Board.new(take rules: Rules) -> Board fails Refusal {
 pub fn Board.add_piece(edit self, name: Str) fails Refusal {
   claim if fails { identical(self, old self) }
   claim identical(self, Board { ..old self, base: @base })
+  claim if (old @base).has(name) { fails :duplicate(:piece, name) } else { succeeds }
+  claim if succeeds {
+    @base.keys() == (old @base).keys() + [name] and @rules.is_blank(@base[name])
+  }
+
+  claim keeps_others(old @base, @base, name)
 
   if @base.has(name) { fail :duplicate(:piece, name) }
   @base[name] = @rules.blank_piece(name)
@@ -63,6 +75,8 @@ pub fn Board.add_piece(edit self, name: Str) fails Refusal {
 pub fn Board.remove_piece(edit self, name: Str) fails Refusal {
   claim if fails { identical(self, old self) }
   claim identical(self, Board { ..old self, base: @base })
+  claim if (old @base).has(name) { succeeds } else { fails :unknown(:piece, name) }
+  claim identical(@base.entry_list(), (old @base).entry_list().filter(entry => entry.key != name))
 
   if not @base.has(name) { fail :unknown(:piece, name) }
   @base.retain((other, _) => other != name)
@@ -72,6 +86,12 @@ pub fn Board.remove_piece(edit self, name: Str) fails Refusal {
 pub fn Board.set_number(edit self, name: Str, attribute: Str, number: Int) fails Refusal {
   claim if fails { identical(self, old self) }
   claim identical(self, Board { ..old self, base: @base })
+  claim succeeds == (@rules.numbers.has(attribute) and (old @base).has(name))
+  claim succeeds or fails :unknown(:number, attribute) or fails :unknown(:piece, name)
+  claim keeps_other_values(old @base, @base, name, attribute)
+  claim if succeeds {
+    @base[name].attributes.get(attribute) == Value.number(number)
+  }
 
   @rules.check_number(attribute)
   edit found = @base.get(name) else fail :unknown(:piece, name)
@@ -82,10 +102,39 @@ pub fn Board.set_number(edit self, name: Str, attribute: Str, number: Int) fails
 pub fn Board.set_words(edit self, name: Str, attribute: Str, take words: List<Text>) fails Refusal {
   claim if fails { identical(self, old self) }
   claim identical(self, Board { ..old self, base: @base })
+  claim succeeds == (@rules.words.has(attribute) and (old @base).has(name))
+  claim succeeds or fails :unknown(:words, attribute) or fails :unknown(:piece, name)
+  claim keeps_other_values(old @base, @base, name, attribute)
+  claim if succeeds {
+    @base[name].attributes.get(attribute) is some(:words(stored)) and piece.is_set_of(stored, words)
+  }
 
   @rules.check_words(attribute)
   edit found = @base.get(name) else fail :unknown(:piece, name)
   found.attributes[attribute] = Value.of_words(words)
+}
+
+// Whether every piece but the named one is as it was.
+spec fn keeps_others(before: Map<Text, Piece>, after: Map<Text, Piece>, name: Str) -> Bool {
+  every other: Text {
+    other == name or identical(after.get(other), before.get(other))
+  }
+}
+
+// Whether the same pieces are there in the same order, and differ in no value but this one.
+spec fn keeps_other_values(
+  before: Map<Text, Piece>,
+  after: Map<Text, Piece>,
+  name: Str,
+  attribute: Str,
+) -> Bool {
+  after.keys() == before.keys()
+    and keeps_others(before, after, name)
+    and if before.get(name) is some(was) {
+      after.get(name) is some(now) and every other: Text {
+        other == attribute or now.attributes.get(other) == was.attributes.get(other)
+      }
+    }
 }
 
 // Adds an effect, which is younger than all the others.

@@ -12,7 +12,15 @@ Value is Shown {
   }
 }
 
+// Whether `stored` has just these words, each once and in byte order.
+internal spec fn is_set_of(stored: [Text], words: [Text]) -> Bool {
+  (every word: Text { stored.has(word) == words.has(word) })
+    and every at in 1..stored.size { stored[at - 1] < stored[at] }
+}
+
 pub fn Value.of_words(take words: List<Text>) -> Value {
+  claim result is :words(stored) and is_set_of(stored, words)
+
   words.sort()
   words.dedup()
   :words(words)

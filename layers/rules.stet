@@ -57,7 +57,20 @@ internal fn Rules.check_words(self, attribute: Str) fails Refusal {
   if not @words.has(attribute) { fail :unknown(:words, attribute) }
 }
 
+// Whether the piece has just the declared attributes, with each number 0 and no words.
+internal spec fn Rules.is_blank(self, piece: Piece) -> Bool {
+  every attribute: Text {
+    match piece.attributes.get(attribute) {
+      some(:number(number)) => number == 0 and @numbers.has(attribute)
+      some(:words(words)) => words.is_empty() and @words.has(attribute)
+      none => not @numbers.has(attribute) and not @words.has(attribute)
+    }
+  }
+}
+
 internal fn Rules.blank_piece(self, name: Str) -> Piece {
+  claim result.name == name and @is_blank(result)
+
   var attributes = Map<Text, Value>()
   for attribute in @numbers { attributes[attribute] = :number(0) }
   for attribute in @words { attributes[attribute] = :words([]) }
