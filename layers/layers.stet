@@ -6,7 +6,7 @@ import ./effect
 import ./piece
 import ./resolution
 import ./resolver
-import ./rules
+import ./rules { has_no_repeats }
 
 pub type Rules = rules.Rules
 pub type Kind = rules.Kind
@@ -52,6 +52,11 @@ pub type Board {
   claim every name, found in @base { found.name == name }
 
 pub fn Board.new(take rules: Rules) -> Board fails Refusal {
+  claim succeeds == (has_no_repeats(rules.layers) and has_no_repeats(rules.numbers + rules.words))
+  claim if succeeds {
+    result.rules == rules and result.base.is_empty() and result.effects.is_empty()
+  }
+
   rules.check()
   Board { rules, base: Map(), effects: [] }
 }
@@ -139,6 +144,7 @@ spec fn keeps_other_values(
 
 // Adds an effect, which is younger than all the others.
 pub fn Board.add_effect(edit self, take added: Effect) fails Refusal {
+  claim succeeds == (not (old self).has_effect(added.name) and @rules.knows_effect(added, @base))
   claim if fails { identical(self, old self) }
   claim if succeeds {
     identical(self, Board { ..old self, effects: old @effects + [old added] })

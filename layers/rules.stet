@@ -34,10 +34,12 @@ internal fn Rules.check(self) fails Refusal {
   check_distinct(:attribute, @numbers + @words)
 }
 
+internal spec fn has_no_repeats(names: [Text]) -> Bool {
+  every name in names { names.count(other => other == name) == 1 }
+}
+
 fn check_distinct(kind: Kind, names: [Text]) fails Refusal {
-  claim if succeeds {
-    every name in names { names.count(other => other == name) == 1 }
-  }
+  claim succeeds == has_no_repeats(names)
 
   var seen = Set<Text>()
   for at, name in names {
@@ -77,15 +79,51 @@ internal fn Rules.blank_piece(self, name: Str) -> Piece {
   Piece { name, attributes }
 }
 
-// Checks that the effect only names layers, attributes and pieces that exist. It isn't given the
-// other effects, so none of them can leave a trace by deciding whether this one is accepted.
+// Whether the effect only names layers, attributes and pieces that exist.
+internal spec fn Rules.knows_effect(self, effect: Effect, pieces: Map<Text, Piece>) -> Bool {
+  @layers.has(effect.layer)
+    and @knows_filter(effect.targets, pieces)
+    and every action in effect.actions {
+      match action {
+        :number(attribute, _, amount) => @numbers.has(attribute) and @knows_amount(amount, pieces)
+        :words(attribute, _, _) => @words.has(attribute)
+      }
+    }
+}
+
+spec fn Rules.knows_filter(self, filter: Filter, pieces: Map<Text, Piece>) -> Bool {
+  match filter {
+    :every_piece => true
+    :named(name) => pieces.has(name)
+    :has(attribute, _) => @words.has(attribute)
+    :compare(attribute, _, _) => @numbers.has(attribute)
+    :unless(inner) => @knows_filter(inner, pieces)
+    :all_of(filters) | :any_of(filters) => every inner in filters { @knows_filter(inner, pieces) }
+  }
+}
+
+spec fn Rules.knows_amount(self, amount: Amount, pieces: Map<Text, Piece>) -> Bool {
+  match amount {
+    :fixed(_) => true
+    :own(attribute) => @numbers.has(attribute)
+    :piece(name, attribute) => pieces.has(name) and @numbers.has(attribute)
+    :count(filter) => @knows_filter(filter, pieces)
+  }
+}
+
+// This isn't given the other effects, so none of them can leave a trace by deciding whether this
+// one is accepted.
 internal fn Rules.check_effect(self, effect: Effect, pieces: Map<Text, Piece>) fails Refusal {
+  claim succeeds == @knows_effect(effect, pieces)
+
   if not @layers.has(effect.layer) { fail :unknown(:layer, effect.layer) }
   @check_filter(effect.targets, pieces)
   for action in effect.actions { @check_action(action, pieces) }
 }
 
 fn Rules.check_filter(self, filter: Filter, pieces: Map<Text, Piece>) fails Refusal {
+  claim succeeds == @knows_filter(filter, pieces)
+
   match filter {
     :every_piece => {}
     :named(name) => if not pieces.has(name) { fail :unknown(:piece, name) }
