@@ -1,6 +1,11 @@
 // The vocabulary of effects, and what one effect does to the pieces.
 //
 // Effects are plain data and not callbacks, so the resolver can see what each one reads.
+import ./meaning {
+  after_actions, after_effect, amount_for, changed_words, exact_answer, fault_in, has_answer,
+  is_fault_of, is_fault_on, is_faultless, is_keyed_by_name, passes, token_of, tokens_of, content_of,
+  Token,
+}
 import ./piece { Piece, Value }
 
 pub data Effect {
@@ -51,6 +56,8 @@ Unresolvable is Shown {
 }
 
 internal fn Filter.matches(self, piece: Piece) -> Bool {
+  claim result == passes(self, token_of(piece))
+
   match self {
     :every_piece => true
     :named(name) => piece.name == name
@@ -74,22 +81,12 @@ fn Comparison.holds(self, number: Int, limit: Int) -> Bool {
   }
 }
 
-// A spec function's numbers have no limit.
-spec fn exact_answer(arithmetic: Arithmetic, number: Int, amount: Int) -> Int? {
-  match arithmetic {
-    :set => amount
-    :add => number + amount
-    :subtract => number - amount
-    :multiply => number * amount
-    :divide => if amount == 0 { none } else { number.floor_div(amount) }
-  }
-}
-
 fn Arithmetic.apply(self, number: Int, amount: Int) -> Int fails ArithmeticFault {
   claim succeeds
     == (exact_answer(self, number, amount) is some(answer)
       and Int.min_value() <= answer <= Int.max_value())
   claim if succeeds { exact_answer(self, number, amount) == result }
+  claim if fails fault { fault_in(self, number, amount) == fault }
 
   match self {
     :set => amount
@@ -105,6 +102,8 @@ fn Arithmetic.apply(self, number: Int, amount: Int) -> Int fails ArithmeticFault
 }
 
 fn WordChange.apply(self, had: [Text], words: [Text]) -> Value {
+  claim result is :words(stored) and stored == changed_words(self, had, words)
+
   Value.of_words(match self {
     :set => words
     :add => had + words
@@ -114,6 +113,10 @@ fn WordChange.apply(self, had: [Text], words: [Text]) -> Value {
 
 // Returns the amount, unless it differs from target to target or its piece is gone.
 fn Amount.shared_value(self, pieces: Map<Text, Piece>) -> Int? {
+  claim if is_keyed_by_name(pieces) and self is not :own(_) {
+    result == amount_for(self, Token { name: "", slots: [] }, tokens_of(pieces))
+  }
+
   match self {
     :fixed(number) => number
     :own(_) => none
@@ -122,26 +125,74 @@ fn Amount.shared_value(self, pieces: Map<Text, Piece>) -> Int? {
   }
 }
 
+// Whether `updated` is the new version of each token that the effect changes, in order.
+internal spec fn is_outcome(updated: [Piece], effect: Effect, tokens: [Token]) -> Bool {
+  updated.map(piece => token_of(piece))
+    == tokens
+      .filter(token => after_effect(effect, token, tokens) != token)
+      .map(token => after_effect(effect, token, tokens))
+}
+
 // Returns the new version of each piece that this effect would change.
 internal fn Effect.outcome(self, pieces: Map<Text, Piece>) -> List<Piece> fails Unresolvable {
+  proved require is_keyed_by_name(pieces)
+  spec tokens = tokens_of(pieces)
+
+  claim succeeds == has_answer(self, tokens)
+  claim if succeeds { is_outcome(result, self, tokens) }
+  claim if fails failure { is_fault_of(failure, self, tokens) }
+
   shared_amounts = @actions.map(action => match action {
     :number(_, _, amount) => amount.shared_value(pieces)
     :words(_, _, _) => none
   })
 
   var changed = List<Piece>()
-  for _, before in pieces {
+  for at in 0..pieces.size {
+    invariant every token in tokens[..at] {
+      if passes(@targets, token) { is_faultless(@actions, @actions.size, token, tokens) }
+    }
+
+    invariant changed.map(piece => token_of(piece))
+      == tokens[..at]
+        .filter(token => after_effect(self, token, tokens) != token)
+        .map(token => after_effect(self, token, tokens))
+
+    before = pieces.value_at(at)
+    prove token_of(before) == tokens[at]
     if not @targets.matches(before) { continue }
-    after = @apply_to(before, shared_amounts)
+    after = @apply_to(before, shared_amounts, proof_only(tokens))
     if after != before { changed.push(after) }
   }
 
   changed
 }
 
-fn Effect.apply_to(self, before: Piece, shared_amounts: [Int?]) -> Piece fails Unresolvable {
+fn Effect.apply_to(
+  self,
+  before: Piece,
+  shared_amounts: [Int?],
+  tokens: ProofOnly<List<Token>>,
+) -> Piece fails Unresolvable {
+  spec target = token_of(before)
+  proved require shared_amounts.size == @actions.size
+  proved require every at, action in @actions {
+    if action is :number(_, _, amount) and amount is not :own(_) {
+      shared_amounts[at] == amount_for(amount, target, tokens)
+    }
+  }
+
+  claim succeeds == is_faultless(@actions, @actions.size, target, tokens)
+  claim if succeeds { token_of(result) == after_actions(@actions, target, tokens) }
+  claim if succeeds { (result == before) == (token_of(result) == target) }
+  claim if fails failure { is_fault_on(failure, self, target, tokens) }
+
   var after = before
   for at, action in @actions {
+    invariant token_of(after) == after_actions(@actions[..at], target, tokens)
+    invariant is_faultless(@actions, at, target, tokens)
+    invariant after.attributes.keys() == before.attributes.keys()
+
     match action {
       :number(attribute, arithmetic, amount) => {
         operand = match amount {

@@ -3,6 +3,7 @@
 pub module
 
 import ./effect
+import ./meaning
 import ./piece
 import ./resolution
 import ./resolver
@@ -111,7 +112,8 @@ pub fn Board.set_words(edit self, name: Str, attribute: Str, take words: List<Te
   claim succeeds or fails :unknown(:words, attribute) or fails :unknown(:piece, name)
   claim keeps_other_values(old @base, @base, name, attribute)
   claim if succeeds {
-    @base[name].attributes.get(attribute) is some(:words(stored)) and piece.is_set_of(stored, words)
+    @base[name].attributes.get(attribute) is some(:words(stored))
+      and stored == meaning.as_set(words)
   }
 
   @rules.check_words(attribute)

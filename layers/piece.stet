@@ -1,4 +1,5 @@
 // A game piece and the values of its attributes.
+import ./meaning { as_set, token_of }
 
 // Words are sorted and never repeated, so equal sets of words are equal lists.
 pub type Value = number(Int) | words(List<Text>)
@@ -12,17 +13,12 @@ Value is Shown {
   }
 }
 
-// Whether `stored` has just these words, each once and in byte order.
-internal spec fn is_set_of(stored: [Text], words: [Text]) -> Bool {
-  (every word: Text { stored.has(word) == words.has(word) })
-    and every at in 1..stored.size { stored[at - 1] < stored[at] }
-}
-
 pub fn Value.of_words(take words: List<Text>) -> Value {
-  claim result is :words(stored) and is_set_of(stored, words)
+  claim result is :words(stored) and stored == as_set(words)
 
   words.sort()
   words.dedup()
+  proof same_members_sorted(words, as_set(old words), (a, b) => a < b)
   :words(words)
 }
 
@@ -42,9 +38,13 @@ pub fn Piece.words(self, attribute: Str) -> [Text]? {
 }
 
 internal fn Piece.declared_number(self, attribute: Str) -> Int {
+  claim result == token_of(self).number(attribute)
+
   @number(attribute) else panic("a board only accepts effects whose attributes are declared")
 }
 
 internal fn Piece.declared_words(self, attribute: Str) -> [Text] {
+  claim result == token_of(self).words(attribute)
+
   @words(attribute) else panic("a board only accepts effects whose attributes are declared")
 }

@@ -1,6 +1,7 @@
 // Applies a board's effects to its pieces.
 import ./dependency { Footprint }
 import ./effect { Effect, Unresolvable }
+import ./meaning { after_effect, applied, has_answer, is_fault_of, is_keyed_by_name, tokens_of }
 import ./piece { Piece }
 import ./queue { Holdup, Queue }
 import ./resolution { Change, Layer, Reason, Resolution, Step, Wait }
@@ -16,6 +17,8 @@ internal spec fn has_one_turn_each(layer: Layer, effects: [Effect]) -> Bool {
 // The effects are oldest first.
 internal fn resolve(layer_names: [Text], base: Map<Text, Piece>, effects: [Effect]) -> Resolution
     fails Unresolvable {
+  proved require is_keyed_by_name(base)
+
   claim if succeeds { result.layers.map(layer => layer.name) == layer_names }
   claim if succeeds {
     every layer in result.layers { has_one_turn_each(layer, effects) }
@@ -24,6 +27,7 @@ internal fn resolve(layer_names: [Text], base: Map<Text, Piece>, effects: [Effec
   var pieces = base, layers = List<Layer>()
   for at, name in layer_names {
     invariant layers.map(layer => layer.name) == layer_names[..at]
+    invariant is_keyed_by_name(pieces)
     invariant every layer in layers { has_one_turn_each(layer, effects) }
 
     steps = apply_layer(edit pieces, effects.filter(effect => effect.layer == name))
@@ -34,6 +38,9 @@ internal fn resolve(layer_names: [Text], base: Map<Text, Piece>, effects: [Effec
 }
 
 fn apply_layer(edit pieces: Map<Text, Piece>, effects: [Effect]) -> List<Step> fails Unresolvable {
+  proved require is_keyed_by_name(pieces)
+
+  claim if succeeds { is_keyed_by_name(pieces) }
   claim if succeeds {
     is_permutation(result.map(step => step.effect), effects.map(effect => effect.name))
   }
@@ -46,6 +53,7 @@ fn apply_layer(edit pieces: Map<Text, Piece>, effects: [Effect]) -> List<Step> f
 
   while not queue.pending.is_empty() {
     invariant every at in queue.pending { at < effects.size }
+    invariant is_keyed_by_name(pieces)
     invariant is_permutation(
       steps.map(step => step.effect) + queue.pending.map(at => effects[at].name),
       effects.map(effect => effect.name),
@@ -95,6 +103,8 @@ fn Trials.reason_to_wait(
   waiter: Size,
   other: Size,
 ) -> Reason? {
+  proved require is_keyed_by_name(pieces)
+
   // An effect that has no answer yet changes nothing, and may well have one when its turn comes.
   // Only then is its failure reported.
   updated = @outcomes.get_or_insert_by(other, () => effects[other].outcome(pieces) catch _ { [] })
@@ -102,8 +112,28 @@ fn Trials.reason_to_wait(
 }
 
 fn apply(edit pieces: Map<Text, Piece>, effect: Effect) -> List<Change> fails Unresolvable {
+  proved require is_keyed_by_name(pieces)
+  spec tokens = tokens_of(old pieces)
+
+  claim is_keyed_by_name(pieces)
+  claim succeeds == has_answer(effect, tokens)
+  claim if succeeds { tokens_of(pieces) == applied(effect, tokens) }
+  claim if fails failure { is_fault_of(failure, effect, tokens) }
+
   var changes = List<Change>()
-  for updated in effect.outcome(pieces) {
+  outcome = effect.outcome(pieces)
+  for done, updated in outcome {
+    invariant is_keyed_by_name(pieces)
+    invariant pieces.size == tokens.size
+    invariant every at, token in tokens {
+      tokens_of(pieces)[at]
+        == if outcome[..done].any(piece => piece.name == token.name) {
+          after_effect(effect, token, tokens)
+        } else {
+          token
+        }
+    }
+
     edit piece = pieces[updated.name]
     for attribute, after in updated.attributes {
       before = piece.attributes[attribute]
