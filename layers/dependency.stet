@@ -1,21 +1,101 @@
 // Discovers whether one effect depends on another, by trying the other on the pieces at hand.
-import ./effect { Action, Amount, Effect, Filter }
+part proofs/dependency
+
+import ./effect { Action, Amount, Effect, Filter, is_outcome }
+import ./meaning {
+  Token, after_actions, after_effect, amount_for, applied, changes_amount, changes_targeting,
+  has_answer, is_keyed_by_name, passes, token_of, tokens_of, would_change,
+}
 import ./piece { Piece }
 import ./resolution { Reason }
 
-// Returns how `effect` would be changed if the `updated` pieces replaced those in `pieces`.
+// What each of a layer's effects would do if it went next. An effect is known by its position.
+internal type Trials {
+  internal readonly effects: [Effect],
+  footprints: [Footprint],
+  internal readonly pieces: read Map<Text, Piece>,
+  outcomes: Map<Size, List<Piece>?>,  // of those that have been tried, or none for a failure
+}
+  claim is_keyed_by_name(@pieces)
+  claim are_footprints_of(@footprints, @effects)
+
+  // A remembered outcome is never stale.
+  claim every at, outcome in @outcomes {
+    @effects.get(at) is some(effect) and is_trial(outcome, effect, tokens_of(@pieces))
+  }
+
+spec fn is_trial(outcome: [Piece]?, effect: Effect, tokens: [Token]) -> Bool {
+  match outcome {
+    some(updated) => has_answer(effect, tokens) and is_outcome(updated, effect, tokens)
+    none => not has_answer(effect, tokens)
+  }
+}
+
+internal fn Trials.new(
+  effects: [Effect],
+  footprints: [Footprint],
+  pieces: Map<Text, Piece>,
+) -> Trials {
+  proved require is_keyed_by_name(pieces) and are_footprints_of(footprints, effects)
+
+  claim result.effects == effects and identical(result.pieces, pieces)
+
+  Trials { effects, footprints, pieces, outcomes: Map() }
+}
+
+// Returns how the other effect would change the waiter, if it would.
+internal fn Trials.reason_to_wait(edit self, waiter: Size, other: Size) -> Reason? {
+  require waiter < @effects.size and other < @effects.size
+
+  claim @effects == old @effects and identical(@pieces, old @pieces)
+  claim (result is not none) == would_change(@effects[other], @effects[waiter], tokens_of(@pieces))
+
+  if not @footprints[waiter].may_depend_on(@footprints[other]) {
+    proof only_what_is_read_matters(@effects[other], @effects[waiter], tokens_of(@pieces))
+    return none
+  }
+
+  // An effect that has no answer yet changes nothing, and may well have one when its turn comes.
+  // Only then is its failure reported.
+  updated =
+    @outcomes.get_or_insert_by(other, () => @effects[other].outcome(@pieces) catch _ { none })
+  change_to(@effects[waiter], @pieces, try updated, proof_only(@effects[other]))
+}
+
+// Returns how `effect` would be changed by `other`, given the pieces that `other` would update.
 //
 // A filter only looks at the piece that it's testing, so the other pieces needn't be compared.
-internal fn change_to(effect: Effect, pieces: Map<Text, Piece>, updated: [Piece]) -> Reason? {
+fn change_to(
+  effect: Effect,
+  pieces: Map<Text, Piece>,
+  updated: [Piece],
+  other: ProofOnly<Effect>,
+) -> Reason? {
+  spec tokens = tokens_of(pieces)
+  proved require is_keyed_by_name(pieces)
+  proved require has_answer(other, tokens) and is_outcome(updated, other, tokens)
+
+  claim (result is not none) == would_change(other, effect, tokens)
+
+  proof updates_are_the_changes(updated, other, pieces)
   for after in updated {
     if effect.targets.matches(after) != effect.targets.matches(pieces[after.name]) {
       return :changes_targets(after.name)
     }
   }
 
-  for action in effect.actions {
+  prove every token in tokens { not changes_targeting(other, effect.targets, token, tokens) }
+  for at, action in effect.actions {
+    invariant every earlier in effect.actions[..at] {
+      every token in tokens {
+        not (passes(effect.targets, token)
+          and earlier is :number(_, _, amount)
+          and changes_amount(other, amount, token, tokens))
+      }
+    }
+
     :number(attribute, _, amount) = action else continue
-    if is_amount_changed(amount, effect.targets, pieces, updated) {
+    if is_amount_changed(amount, effect.targets, pieces, updated, other) {
       // An effect with no targets does nothing, whatever its amounts are.
       if not pieces.any((_, piece) => effect.targets.matches(piece)) { return none }
       return :changes_amount(attribute)
@@ -30,7 +110,20 @@ fn is_amount_changed(
   targets: Filter,
   pieces: Map<Text, Piece>,
   updated: [Piece],
+  other: ProofOnly<Effect>,
 ) -> Bool {
+  spec tokens = tokens_of(pieces)
+  proved require is_keyed_by_name(pieces) and is_outcome(updated, other, tokens)
+  proved require every token in tokens { not changes_targeting(other, targets, token, tokens) }
+
+  claim if any token in tokens { passes(targets, token) } {
+    result == any token in tokens {
+      passes(targets, token) and changes_amount(other, amount, token, tokens)
+    }
+  }
+
+  proof updates_are_the_changes(updated, other, pieces)
+  proof if amount is :count(filter) { count_follows_updates(filter, updated, other, pieces) }
   match amount {
     :fixed(_) => false
     :own(attribute) =>
@@ -50,16 +143,74 @@ fn differs(after: Piece, pieces: Map<Text, Piece>, attribute: Str) -> Bool {
 // which rules out most pairs without trying them.
 internal data Footprint { reads: Set<Text> = Set(), writes: Set<Text> = Set() }
 
+internal spec fn are_footprints_of(footprints: [Footprint], effects: [Effect]) -> Bool {
+  footprints.size == effects.size and every at, effect in effects { footprints[at].covers(effect) }
+}
+
+spec fn Footprint.covers(self, effect: Effect) -> Bool {
+  every attribute: Text {
+    @reads.has(attribute) == effect_reads(effect, attribute)
+      and @writes.has(attribute) == actions_write(effect.actions, attribute)
+  }
+}
+
+spec fn effect_reads(effect: Effect, attribute: Str) -> Bool {
+  filter_reads(effect.targets, attribute)
+    or any action in effect.actions { action_reads(action, attribute) }
+}
+
+spec fn filter_reads(filter: Filter, attribute: Str) -> Bool {
+  match filter {
+    :every_piece | :named(_) => false
+    :has(source, _) | :compare(source, _, _) => source == attribute
+    :unless(inner) => filter_reads(inner, attribute)
+    :all_of(filters) | :any_of(filters) => any inner in filters { filter_reads(inner, attribute) }
+  }
+}
+
+spec fn action_reads(action: Action, attribute: Str) -> Bool {
+  match action {
+    :number(_, _, :own(source) | :piece(_, source)) => source == attribute
+    :number(_, _, :count(filter)) => filter_reads(filter, attribute)
+    :number(_, _, :fixed(_)) | :words(_, _, _) => false
+  }
+}
+
+spec fn actions_write(actions: [Action], attribute: Str) -> Bool {
+  any action in actions {
+    match action {
+      :number(written, _, _) | :words(written, _, _) => written == attribute
+    }
+  }
+}
+
 internal fn Footprint.of(effect: Effect) -> Footprint {
+  claim result.covers(effect)
+
   var footprint = Footprint {}
   footprint.add_filter(effect.targets)
-  for action in effect.actions { footprint.add_action(action) }
+  for at, action in effect.actions {
+    invariant every attribute: Text {
+      footprint.reads.has(attribute)
+          == (filter_reads(effect.targets, attribute)
+            or any earlier in effect.actions[..at] { action_reads(earlier, attribute) })
+        and footprint.writes.has(attribute) == actions_write(effect.actions[..at], attribute)
+    }
+
+    footprint.add_action(action)
+  }
+
   footprint
 }
 
-internal fn Footprint.may_depend_on(self, other: Footprint) -> Bool { @reads.has_any(other.writes) }
+fn Footprint.may_depend_on(self, other: Footprint) -> Bool { @reads.has_any(other.writes) }
 
 fn Footprint.add_filter(edit self, filter: Filter) {
+  claim identical(@writes, old @writes)
+  claim every attribute: Text {
+    @reads.has(attribute) == ((old @reads).has(attribute) or filter_reads(filter, attribute))
+  }
+
   match filter {
     :every_piece | :named(_) => {}
     :has(attribute, _) | :compare(attribute, _, _) => @reads.add(attribute)

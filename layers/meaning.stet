@@ -202,3 +202,33 @@ internal spec fn after_effect(effect: Effect, token: Token, tokens: [Token]) -> 
 internal spec fn applied(effect: Effect, tokens: [Token]) -> [Token] {
   tokens.map(token => after_effect(effect, token, tokens))
 }
+
+// Whether applying `other` now would change which tokens `effect` applies to, or an amount that it
+// uses on one of them.
+internal spec fn would_change(other: Effect, effect: Effect, tokens: [Token]) -> Bool {
+  has_answer(other, tokens) and any token in tokens {
+    changes_targeting(other, effect.targets, token, tokens)
+      or (passes(effect.targets, token) and any action in effect.actions {
+        action is :number(_, _, amount) and changes_amount(other, amount, token, tokens)
+      })
+  }
+}
+
+internal spec fn changes_targeting(
+  other: Effect,
+  filter: Filter,
+  token: Token,
+  tokens: [Token],
+) -> Bool {
+  passes(filter, after_effect(other, token, tokens)) != passes(filter, token)
+}
+
+internal spec fn changes_amount(
+  other: Effect,
+  amount: Amount,
+  token: Token,
+  tokens: [Token],
+) -> Bool {
+  amount_for(amount, after_effect(other, token, tokens), applied(other, tokens))
+    != amount_for(amount, token, tokens)
+}

@@ -1,5 +1,5 @@
 // Applies a board's effects to its pieces.
-import ./dependency { Footprint }
+import ./dependency { Footprint, Trials }
 import ./effect { Effect, Unresolvable }
 import ./meaning { after_effect, applied, has_answer, is_fault_of, is_keyed_by_name, tokens_of }
 import ./piece { Piece }
@@ -60,18 +60,15 @@ fn apply_layer(edit pieces: Map<Text, Piece>, effects: [Effect]) -> List<Step> f
     )
 
     // Each turn changes the pieces, so dependencies are discovered afresh.
-    var trials = Trials {}
-    turn = queue.next((waiter, other) => {
-      footprints[waiter].may_depend_on(footprints[other])
-        and trials.reason_to_wait(effects, pieces, waiter, other) is not none
-    })
+    var trials = Trials(effects, footprints, pieces)
+    turn = queue.next((waiter, other) => trials.reason_to_wait(waiter, other) is not none)
 
     for Holdup { delayed, waiter, awaited } in turn.holdups {
       if waits[delayed].has(awaited) { continue }
       reason: Reason = if queue.are_loop_mates(waiter, awaited) {
         :older_in_loop
       } else {
-        trials.reason_to_wait(effects, pieces, waiter, awaited)
+        trials.reason_to_wait(waiter, awaited)
           else panic("outside a loop, an effect only waits for one that it depends on")
       }
 
@@ -91,24 +88,6 @@ fn apply_layer(edit pieces: Map<Text, Piece>, effects: [Effect]) -> List<Step> f
   }
 
   steps
-}
-
-// What each effect would do if it went next. This is only valid until the pieces change.
-type Trials { outcomes: Map<Size, List<Piece>> = Map() }
-
-fn Trials.reason_to_wait(
-  edit self,
-  effects: [Effect],
-  pieces: Map<Text, Piece>,
-  waiter: Size,
-  other: Size,
-) -> Reason? {
-  proved require is_keyed_by_name(pieces)
-
-  // An effect that has no answer yet changes nothing, and may well have one when its turn comes.
-  // Only then is its failure reported.
-  updated = @outcomes.get_or_insert_by(other, () => effects[other].outcome(pieces) catch _ { [] })
-  dependency.change_to(effects[waiter], pieces, updated)
 }
 
 fn apply(edit pieces: Map<Text, Piece>, effect: Effect) -> List<Change> fails Unresolvable {

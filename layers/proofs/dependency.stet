@@ -1,0 +1,128 @@
+// Why the shortcuts in dependency.stet lose nothing.
+part of dependency
+
+// Each updated piece comes from the piece of the same name, and any other token stays as it is.
+proof fn updates_are_the_changes(updated: [Piece], other: Effect, pieces: Map<Text, Piece>) {
+  spec tokens = tokens_of(pieces)
+
+  require is_keyed_by_name(pieces), is_outcome(updated, other, tokens)
+
+  claim every after in updated {
+    pieces.get(after.name) is some(before)
+      and tokens.has(token_of(before))
+      and token_of(after) == after_effect(other, token_of(before), tokens)
+  }
+
+  claim every token in tokens {
+    after_effect(other, token, tokens) == token or any after in updated {
+      pieces.get(after.name) is some(before) and token_of(before) == token
+    }
+  }
+}
+
+// A count moves by as much as it does among the updated pieces.
+proof fn count_follows_updates(
+  filter: Filter,
+  updated: [Piece],
+  other: Effect,
+  pieces: Map<Text, Piece>,
+) {
+  spec tokens = tokens_of(pieces)
+
+  require is_keyed_by_name(pieces), is_outcome(updated, other, tokens)
+
+  claim applied(other, tokens).count(token => passes(filter, token))
+      - tokens.count(token => passes(filter, token))
+    == updated.count(after => passes(filter, token_of(after))) - updated.count(
+      after => pieces.get(after.name) is some(before) and passes(filter, token_of(before))
+    )
+
+  changed = tokens.filter(token => after_effect(other, token, tokens) != token)
+  prove updated.size == changed.size
+  prove every at, after in updated { token_of(after) == after_effect(other, changed[at], tokens) }
+  prove every at, after in updated {
+    pieces.get(after.name) is some(before) and token_of(before) == changed[at]
+  }
+
+  prove updated.count(after => passes(filter, token_of(after)))
+    == changed.count(token => passes(filter, after_effect(other, token, tokens)))
+  prove updated.count(
+    after => pieces.get(after.name) is some(before) and passes(filter, token_of(before))
+  ) == changed.count(token => passes(filter, token))
+}
+
+// An effect that writes nothing that another reads can't change it.
+proof fn only_what_is_read_matters(other: Effect, effect: Effect, tokens: [Token]) {
+  require every attribute: Text {
+    not (effect_reads(effect, attribute) and actions_write(other.actions, attribute))
+  }
+
+  claim not would_change(other, effect, tokens)
+
+  prove every token in tokens { not changes_targeting(other, effect.targets, token, tokens) } by {
+    unwritten_filter_stays(other, effect.targets, token, tokens)
+  }
+
+  prove every action in effect.actions {
+    every token in tokens {
+      if action is :number(_, _, amount) { not changes_amount(other, amount, token, tokens) }
+    }
+  } by {
+    unwritten_amount_stays(other, action, token, tokens)
+  }
+}
+
+proof fn unwritten_amount_stays(other: Effect, action: Action, target: Token, tokens: [Token]) {
+  require every attribute: Text {
+    not (action_reads(action, attribute) and actions_write(other.actions, attribute))
+  }
+
+  claim if action is :number(_, _, amount) { not changes_amount(other, amount, target, tokens) }
+
+  if action is :number(_, _, :own(source)) {
+    unwritten_slot_stays(other.actions, source, target, tokens)
+  }
+
+  if action is :number(_, _, :piece(_, source)) {
+    prove every token in tokens {
+      after_effect(other, token, tokens).content(source) == token.content(source)
+    } by {
+      unwritten_slot_stays(other.actions, source, token, tokens)
+    }
+  }
+
+  if action is :number(_, _, :count(filter)) {
+    prove every token in tokens { not changes_targeting(other, filter, token, tokens) } by {
+      unwritten_filter_stays(other, filter, token, tokens)
+    }
+  }
+}
+
+proof fn unwritten_filter_stays(other: Effect, filter: Filter, token: Token, tokens: [Token]) {
+  require every attribute: Text {
+    not (filter_reads(filter, attribute) and actions_write(other.actions, attribute))
+  }
+
+  claim not changes_targeting(other, filter, token, tokens)
+
+  if filter is :has(source, _) | :compare(source, _, _) {
+    unwritten_slot_stays(other.actions, source, token, tokens)
+  }
+
+  if filter is :unless(inner) { unwritten_filter_stays(other, inner, token, tokens) }
+  if filter is :all_of(filters) | :any_of(filters) {
+    prove every inner in filters { not changes_targeting(other, inner, token, tokens) } by {
+      unwritten_filter_stays(other, inner, token, tokens)
+    }
+  }
+}
+
+proof fn unwritten_slot_stays(actions: [Action], attribute: Str, token: Token, tokens: [Token]) {
+  require not actions_write(actions, attribute)
+
+  claim after_actions(actions, token, tokens).content(attribute) == token.content(attribute)
+
+  if not actions.is_empty() {
+    unwritten_slot_stays(actions[..actions.size - 1], attribute, token, tokens)
+  }
+}
