@@ -2,7 +2,7 @@
 //
 // Effects are only numbers here, from 0 for the oldest. The caller says which depend on which, and
 // may give other answers at each turn.
-import graph { Graph }
+import ./loops
 
 internal type Queue {
   internal readonly pending: List<Size>,  // the effects that haven't had a turn, oldest first
@@ -34,7 +34,7 @@ internal fn Queue.next(edit self, depends: fn(Size, Size) -> Bool) -> Turn {
   // From here on, an effect is known by its position in `pending`. A group is a loop, or a single
   // effect that isn't in one.
   waits = @find_waits(depends)
-  groups = Graph.of_lists(waits).strongly_connected_components().labels
+  groups = loops.group(waits)
   chosen = oldest_ready(waits, groups)
   holdups = @holdups_before(chosen, waits, groups)
 
