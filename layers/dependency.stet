@@ -4,9 +4,10 @@ part proofs/dependency
 import ./effect { Action, Amount, Effect, Filter, is_outcome }
 import ./meaning {
   Token, after_actions, after_effect, amount_for, applied, changes_amount, changes_targeting,
-  has_answer, is_keyed_by_name, passes, token_of, tokens_of, would_change,
+  dependencies_among, has_answer, is_keyed_by_name, passes, token_of, tokens_of, would_change,
 }
 import ./piece { Piece }
+import ./queue { Dependencies }
 import ./resolution { Reason }
 
 // What each of a layer's effects would do if it went next. An effect is known by its position.
@@ -60,6 +61,14 @@ internal fn Trials.reason_to_wait(edit self, waiter: Size, other: Size) -> Reaso
   updated =
     @outcomes.get_or_insert_by(other, () => @effects[other].outcome(@pieces) catch _ { none })
   change_to(@effects[waiter], @pieces, try updated, proof_only(@effects[other]))
+}
+
+pub Trials is Dependencies {
+  spec fn lists(self) -> [List<Int>] { dependencies_among(@effects, tokens_of(@pieces)) }
+
+  fn depends(edit self, waiter: Size, other: Size) -> Bool {
+    @reason_to_wait(waiter, other) is not none
+  }
 }
 
 // Returns how `effect` would be changed by `other`, given the pieces that `other` would update.

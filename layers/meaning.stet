@@ -3,6 +3,7 @@
 import ./effect {
   Action, Amount, Arithmetic, ArithmeticFault, Comparison, Effect, Filter, Unresolvable, WordChange,
 }
+import ./order { where_true }
 import ./piece { Piece, Value }
 
 // A piece as the claims see it. It has no Map inside, so two that are equal are interchangeable.
@@ -231,4 +232,9 @@ internal spec fn changes_amount(
 ) -> Bool {
   amount_for(amount, after_effect(other, token, tokens), applied(other, tokens))
     != amount_for(amount, token, tokens)
+}
+
+// For each effect, the positions of those that would change it.
+internal spec fn dependencies_among(effects: [Effect], tokens: [Token]) -> [List<Int>] {
+  effects.map(effect => where_true(effects.map(other => would_change(other, effect, tokens))))
 }

@@ -2,7 +2,24 @@
 //
 // Effects are only numbers here, from 0 for the oldest. The caller says which depend on which, and
 // may give other answers at each turn.
-import ./loops
+part proofs/queue
+
+import ./loops {
+  are_groups_of, chain_stays_inside, chains_join, is_closed, leads_to, link_is_a_chain, row,
+  same_links_same_chains, share_a_loop,
+}
+import ./order { Standing, first_standing, may_go, oldest_to_go, where_true, with_loop }
+
+// Says which effects would change which, as things stand. It may keep a cache, so long as asking
+// changes no answer.
+internal trait Dependencies {
+  // For each effect, those that would change it.
+  spec lists(self) -> [List<Int>]
+
+  depends(edit self, waiter: Size, other: Size) -> Bool
+    claim result == row(@lists(), waiter).has(other)
+    claim @lists() == (old self).lists()
+}
 
 internal type Queue {
   internal readonly pending: List<Size>,  // the effects that haven't had a turn, oldest first
@@ -10,6 +27,21 @@ internal type Queue {
   // For each effect, the others that it has started a loop with. This is remembered because taking
   // the oldest out of a loop often breaks it, and the rest still have to go oldest first.
   loop_mates: List<Set<Size>>,
+}
+  claim every b in 0..@pending.size {
+    every a in 0..b { @pending[a] < @pending[b] }
+  }
+  claim every effect in @pending { effect < @loop_mates.size }
+  claim every mates in @loop_mates {
+    every mate in mates { mate < @loop_mates.size }
+  }
+
+internal spec fn Queue.standing(self) -> Standing {
+  Standing { pending: @pending, mates: mate_lists(@loop_mates) }
+}
+
+spec fn mate_lists(loop_mates: [Set<Size>]) -> [List<Int>] {
+  loop_mates.map(mates => where_true(range_list(0, loop_mates.size).map(other => mates.has(other))))
 }
 
 // `holdups` says why each older effect was passed over.
@@ -20,36 +52,68 @@ internal data Turn { effect: Size, holdups: List<Holdup> }
 internal data Holdup { delayed: Size, waiter: Size, awaited: Size }
 
 internal fn Queue.new(count: Size) -> Queue {
-  claim result.pending == range_list(0, count)
+  claim result.standing() == first_standing(count)
 
   Queue { pending: positions(count), loop_mates: List.filled(count, Set()) }
 }
 
-// Removes the next effect from the queue. `depends(a, b)` says whether b would change a.
-internal fn Queue.next(edit self, depends: fn(Size, Size) -> Bool) -> Turn {
+// Removes the next effect from the queue.
+internal fn Queue.next(edit self, edit dependencies: any Dependencies) -> Turn {
   require not @pending.is_empty()
+  spec before = (old self).standing()
+  spec lists = (old dependencies).lists()
 
+  claim result.effect == before.next(lists) and @standing() == before.after_turn(lists)
+  claim dependencies.lists() == lists
   claim is_permutation(@pending + [result.effect], old @pending)
 
   // From here on, an effect is known by its position in `pending`. A group is a loop, or a single
   // effect that isn't in one.
-  waits = @find_waits(depends)
+  (waits, is_asked, asked_count) = @find_waits(edit dependencies)
   groups = loops.group(waits)
   chosen = oldest_ready(waits, groups)
+  proof early_stop_is_safe(waits, before.waits(lists), is_asked, asked_count, groups, chosen)
   holdups = @holdups_before(chosen, waits, groups)
 
   members = positions(groups.size).filter(at => groups[at] == groups[chosen])
+  proof lists_the_true_flags(members, groups.map(group => group == groups[chosen]))
+  prove groups.map(group => group == groups[chosen])
+    == range_list(0, groups.size).map(at => share_a_loop(before.waits(lists), at, chosen))
+  prove members.map(at => @pending[at]) == before.next_loop(lists)
   @remember_loop(members.map(at => @pending[at]))
+  prove @pending.without(chosen) == @pending.filter(effect => effect != before.next(lists))
   Turn { effect: @pending.remove(chosen), holdups }
 }
 
 internal fn Queue.are_loop_mates(self, a: Size, b: Size) -> Bool { @loop_mates[a].has(b) }
 
 // Returns the others in the effect's loop, oldest first.
-internal fn Queue.loop_of(self, effect: Size) -> List<Size> { @loop_mates[effect].keys().sorted() }
+internal fn Queue.loop_of(self, effect: Size) -> List<Size> {
+  claim result == row(@standing().mates, effect)
+
+  mates = @loop_mates[effect].keys().sorted()
+  proof lists_the_true_flags(
+    mates,
+    range_list(0, @loop_mates.size).map(other => @loop_mates[effect].has(other)),
+  )
+  mates
+}
 
 fn Queue.remember_loop(edit self, members: [Size]) {
-  for member in members {
+  proved require every member in members { member < @loop_mates.size }
+
+  claim @pending == old @pending
+  claim mate_lists(@loop_mates) == with_loop(mate_lists(old @loop_mates), members)
+
+  for done, member in members {
+    invariant @loop_mates.size == old @loop_mates.size
+    invariant every a in 0..@loop_mates.size {
+      every b: Size {
+        @loop_mates[a].has(b)
+          == ((old @loop_mates)[a].has(b) or (a != b and members[..done].has(a) and members.has(b)))
+      }
+    }
+
     @loop_mates[member].extend(members.filter(other => other != member))
   }
 }
@@ -57,32 +121,80 @@ fn Queue.remember_loop(edit self, members: [Size]) {
 // Returns what each effect waits for. Asking is the costly part of resolving a board, so this stops
 // at the oldest effect that waits for nothing, since no younger one can be next. Of the younger
 // ones, it only asks about those that are waited for, and leaves the other lists empty.
-fn Queue.find_waits(self, depends: fn(Size, Size) -> Bool) -> List<List<Int>> {
+fn Queue.find_waits(
+  self,
+  edit dependencies: any Dependencies,
+) -> (List<List<Int>>, ProofOnly<List<Bool>>, ProofOnly<Int>) {
+  require not @pending.is_empty()
+  spec lists = (old dependencies).lists()
+  spec full = @standing().waits(lists)
+
+  claim dependencies.lists() == lists
+  claim is_enough_of(result.0, full, result.1, result.2)
+  claim every awaited in result.0 {
+    every other in awaited { 0 <= other < full.size }
+  }
+
   count = @pending.size
   var waits = List.filled(count, List<Int>()), is_asked = List.filled(count, false)
   for start in 0..count {
+    invariant dependencies.lists() == lists and waits.size == count and is_asked.size == count
+    invariant every at in 0..start { is_asked[at] }
+    invariant every at in 0..count {
+      waits[at] == if is_asked[at] { full[at] } else { [] }
+    }
+
+    invariant is_closed(full, is_asked)
+
     var to_ask: List<Int> = [start]
     while to_ask.pop() is some(at) {
       decreases (is_asked.count(was_asked => not was_asked), to_ask.size)
+      invariant dependencies.lists() == lists and waits.size == count and is_asked.size == count
+      invariant every a in 0..start { is_asked[a] }
+      invariant is_asked[start] or to_ask.has(start)
+      invariant every a in 0..count {
+        waits[a] == if is_asked[a] { full[a] } else { [] }
+      }
+
+      invariant every a in 0..count {
+        if is_asked[a] {
+          every b in full[a] { is_asked.get(b) == true or to_ask.has(b) }
+        }
+      }
 
       if is_asked[at] { continue }
       is_asked[at] = true
-      for other in 0..count {
-        if @waits_for(@pending[at], @pending[other], depends) { waits[at].push(other) }
-      }
-
+      waits[at] = @awaited_by(at, edit dependencies)
       to_ask.extend(waits[at])
     }
 
-    if waits[start].is_empty() { break }
+    if waits[start].is_empty() { return (waits, proof_only(is_asked), proof_only(start + 1)) }
   }
 
-  waits
+  (waits, proof_only(is_asked), proof_only(count))
 }
 
-fn Queue.waits_for(self, waiter: Size, other: Size, depends: fn(Size, Size) -> Bool) -> Bool {
+fn Queue.awaited_by(self, at: Size, edit dependencies: any Dependencies) -> List<Int> {
+  require at < @pending.size
+  spec lists = (old dependencies).lists()
+
+  claim dependencies.lists() == lists and result == @standing().waits(lists)[at]
+
+  var awaited = List<Int>()
+  for other in 0..@pending.size {
+    invariant dependencies.lists() == lists
+    invariant awaited
+      == where_true(@pending.map(b => @standing().waits_for(lists, @pending[at], b))[..other])
+
+    if @waits_for(@pending[at], @pending[other], edit dependencies) { awaited.push(other) }
+  }
+
+  awaited
+}
+
+fn Queue.waits_for(self, waiter: Size, other: Size, edit dependencies: any Dependencies) -> Bool {
   if @are_loop_mates(waiter, other) { return other < waiter }
-  other != waiter and depends(waiter, other)
+  other != waiter and dependencies.depends(waiter, other)
 }
 
 spec fn waits_for_outsider(group: u32, waits: [List<Int>], groups: [u32]) -> Bool {

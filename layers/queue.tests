@@ -1,9 +1,24 @@
-// Returns the order of `count` effects, if each pair (a, b) means that a always depends on b.
+// Each pair (a, b) means that a depends on b.
+type Pairs { pairs: List<(Int, Int)> }
+
+Pairs is Dependencies {
+  spec fn lists(self) -> [List<Int>] {
+    count = (@pairs.map(pair => pair.0).max() else 0) + 1
+    range_list(0, count).map(a => @pairs.filter(pair => pair.0 == a).map(pair => pair.1))
+  }
+
+  fn depends(edit self, waiter: Size, other: Size) -> Bool { @pairs.has((waiter, other)) }
+}
+
+fn Queue.next_given(edit self, pairs: [(Int, Int)]) -> Turn {
+  var dependencies = Pairs { pairs }
+  @next(edit dependencies)
+}
+
+// Returns the order of `count` effects, if their dependencies never change.
 fn order_of(count: Size, dependencies: [(Int, Int)]) -> List<Int> {
   var queue = Queue.new(count), order = List<Int>()
-  while not queue.pending.is_empty() {
-    order.push(queue.next((a, b) => dependencies.has((a, b))).effect)
-  }
+  while not queue.pending.is_empty() { order.push(queue.next_given(dependencies).effect) }
 
   order
 }
@@ -30,7 +45,7 @@ test "a whole loop waits for an outsider that one member depends on" {
   expect order_of(3, [(0, 1), (1, 0), (0, 2)]) == [2, 0, 1]
 
   var queue = Queue.new(3)
-  turn = queue.next((a, b) => [(0, 1), (1, 0), (1, 2)].has((a, b)))
+  turn = queue.next_given([(0, 1), (1, 0), (1, 2)])
   expect turn == Turn {
     effect: 2,
     holdups: [
@@ -42,10 +57,10 @@ test "a whole loop waits for an outsider that one member depends on" {
 
 test "a loop that has started still waits for a new outsider, and stays in order" {
   var queue = Queue.new(4)
-  expect queue.next((a, b) => a < 3 and b < 3).effect == 0
+  expect queue.next_given(List.filled_by(9, n => (n / 3, n % 3))).effect == 0
   expect queue.loop_of(1) == [0, 2]
-  expect queue.next((a, b) => (a, b) == (1, 3)).effect == 3
-  expect queue.next((a, b) => (a, b) == (1, 2)).effect == 1
+  expect queue.next_given([(1, 3)]).effect == 3
+  expect queue.next_given([(1, 2)]).effect == 1
 }
 
 test "the two rules hold for every way that four effects can depend on each other" {

@@ -61,7 +61,7 @@ fn apply_layer(edit pieces: Map<Text, Piece>, effects: [Effect]) -> List<Step> f
 
     // Each turn changes the pieces, so dependencies are discovered afresh.
     var trials = Trials(effects, footprints, pieces)
-    turn = queue.next((waiter, other) => trials.reason_to_wait(waiter, other) is not none)
+    turn = queue.next(edit trials)
 
     for Holdup { delayed, waiter, awaited } in turn.holdups {
       if waits[delayed].has(awaited) { continue }

@@ -195,3 +195,52 @@ proof fn no_links_no_chains(waits: [List<Int>]) {
     unfold leads_to(waits, a, b)
   }
 }
+
+internal proof fn same_links_same_chains(
+  some_waits: [List<Int>],
+  waits: [List<Int>],
+  is_inside: [Bool],
+  a: Int,
+  b: Int,
+) {
+  require is_closed(waits, is_inside), is_inside.get(a) == true
+  require every at in 0..is_inside.size {
+    if is_inside[at] { row(some_waits, at) == row(waits, at) }
+  }
+
+  claim leads_to(some_waits, a, b) == leads_to(waits, a, b)
+
+  unfold leads_to(some_waits, a, b)
+  unfold leads_to(waits, a, b)
+  prove every limit: Limit {
+    leads_within(some_waits, a, b, limit.links) == leads_within(waits, a, b, limit.links)
+  } by {
+    same_within(some_waits, waits, is_inside, a, b, limit.links)
+  }
+}
+
+proof fn same_within(
+  some_waits: [List<Int>],
+  waits: [List<Int>],
+  is_inside: [Bool],
+  a: Int,
+  b: Int,
+  links: Int,
+) {
+  require is_closed(waits, is_inside), is_inside.get(a) == true
+  require every at in 0..is_inside.size {
+    if is_inside[at] { row(some_waits, at) == row(waits, at) }
+  }
+
+  decreases max(links, 0)
+
+  claim leads_within(some_waits, a, b, links) == leads_within(waits, a, b, links)
+
+  if links > 0 {
+    prove every next in row(waits, a) {
+      leads_within(some_waits, next, b, links - 1) == leads_within(waits, next, b, links - 1)
+    } by {
+      same_within(some_waits, waits, is_inside, next, b, links - 1)
+    }
+  }
+}

@@ -1,0 +1,129 @@
+// Why asking about only some of the effects gives the same turn as asking about them all.
+part of queue
+
+// Whether `waits` is `full` for the first `count` effects and for all that they lead to, is empty
+// otherwise, and stops early only after an effect that waits for nothing.
+spec fn is_enough_of(waits: [List<Int>], full: [List<Int>], is_asked: [Bool], count: Int) -> Bool {
+  waits.size == full.size
+    and is_asked.size == full.size
+    and 0 < count <= full.size
+    and (count == full.size or full[count - 1].is_empty())
+    and (every at in 0..count { is_asked[at] })
+    and is_closed(full, is_asked)
+    and every at in 0..full.size {
+      if is_asked[at] { waits[at] == full[at] }
+    }
+}
+
+proof fn early_stop_is_safe(
+  waits: [List<Int>],
+  full: [List<Int>],
+  is_asked: [Bool],
+  count: Int,
+  groups: [u32],
+  chosen: Int,
+) {
+  require is_enough_of(waits, full, is_asked, count), are_groups_of(groups, waits)
+  require every awaited in waits {
+    every other in awaited { 0 <= other < waits.size }
+  }
+
+  require 0 <= chosen < groups.size and not waits_for_outsider(groups[chosen], waits, groups)
+  require every older in 0..chosen { waits_for_outsider(groups[older], waits, groups) }
+
+  claim chosen < count and oldest_to_go(full) == chosen
+  claim every a in 0..count {
+    every b in 0..groups.size { (groups[a] == groups[b]) == share_a_loop(full, a, b) }
+  }
+
+  claim every a in 0..count {
+    every b in 0..groups.size {
+      if groups[a] == groups[b] { waits[b] == full[b] }
+    }
+  }
+
+  prove every a in 0..count {
+    every b in 0..groups.size {
+      leads_to(waits, a, b) == leads_to(full, a, b)
+        and if leads_to(full, a, b) {
+          is_asked[b] and leads_to(waits, b, a) == leads_to(full, b, a)
+        }
+    }
+  } by {
+    same_links_same_chains(waits, full, is_asked, a, b)
+    chain_stays_inside(full, is_asked, a, b)
+    if is_asked[b] { same_links_same_chains(waits, full, is_asked, b, a) }
+  }
+
+  prove every at in 0..count { may_go(full, at) == may_go(waits, at) }
+  prove every at in 0..count {
+    may_go(waits, at) == not waits_for_outsider(groups[at], waits, groups)
+  } by {
+    ready_group_may_go(waits, groups, at)
+  }
+
+  if count < full.size {
+    prove every other in 0..full.size {
+      if leads_to(full, count - 1, other) { other == count - 1 }
+    } by {
+      chain_stays_inside(
+        full,
+        range_list(0, full.size).map(at => at == count - 1),
+        count - 1,
+        other,
+      )
+    }
+
+    prove may_go(full, count - 1)
+  }
+
+  prove chosen < count and may_go(full, chosen)
+  prove every older in 0..chosen { not may_go(full, older) }
+  prove range_list(0, full.size)[chosen] == chosen
+}
+
+proof fn ready_group_may_go(waits: [List<Int>], groups: [u32], at: Int) {
+  require are_groups_of(groups, waits), 0 <= at < groups.size
+  require every awaited in waits {
+    every other in awaited { 0 <= other < waits.size }
+  }
+
+  claim may_go(waits, at) == not waits_for_outsider(groups[at], waits, groups)
+
+  if may_go(waits, at) {
+    prove every member in 0..waits.size {
+      every other in waits[member] {
+        if groups[member] == groups[at] { groups[other] == groups[at] }
+      }
+    } by {
+      link_is_a_chain(waits, member, other)
+      chains_join(waits, at, member, other)
+    }
+  }
+
+  if not waits_for_outsider(groups[at], waits, groups) {
+    prove every other in 0..waits.size {
+      if leads_to(waits, at, other) { groups[other] == groups[at] }
+    } by {
+      chain_stays_inside(waits, groups.map(group => group == groups[at]), at, other)
+    }
+  }
+}
+
+proof fn lists_the_true_flags(listed: [Int], flags: [Bool]) {
+  require every b in 0..listed.size {
+    every a in 0..b { listed[a] < listed[b] }
+  }
+
+  require every at in listed { 0 <= at < flags.size and flags[at] }
+  require every at, flag in flags {
+    if flag { listed.has(at) }
+  }
+
+  claim listed == where_true(flags)
+
+  prove every at in listed { where_true(flags).has(at) }
+  prove every at in where_true(flags) { listed.has(at) }
+
+  same_members_sorted(listed, where_true(flags), (a, b) => a < b)
+}
