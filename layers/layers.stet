@@ -4,6 +4,7 @@ pub module
 
 import ./effect
 import ./meaning
+import ./order
 import ./piece
 import ./resolution
 import ./resolver
@@ -172,10 +173,25 @@ pub fn Board.has_effect(self, name: Str) -> Bool { @effects.any(active => active
 // Works out every piece from its base values. Keep the answer until the board changes, since each
 // call starts afresh.
 pub fn Board.resolve(self) -> Resolution fails Unresolvable {
+  spec base = meaning.tokens_of(@base)
+
   claim if succeeds { result.layers.map(layer => layer.name) == @rules.layers }
   claim if succeeds {
     every layer in result.layers { resolver.has_one_turn_each(layer, @effects) }
   }
+
+  // The turns, their loops and the pieces are just those that order.stet and meaning.stet define.
+  claim if succeeds {
+    order.follow_the_rules(result.layers, @rules.layers, @effects, base)
+  }
+
+  claim if succeeds {
+    meaning.tokens_of(result.pieces) == order.after_layers(@rules.layers, @effects, base)
+  }
+
+  // It fails just if an effect has no answer on its turn, and then it names the first that hasn't.
+  claim succeeds == order.layers_have_answers(@rules.layers.size, @rules.layers, @effects, base)
+  claim if fails failure { order.is_first_fault(failure, @rules.layers, @effects, base) }
 
   claim terminates
 

@@ -1,7 +1,10 @@
 // The rules for the order of a layer's effects, in the plainest terms. Like meaning.stet, this is
 // only for claims. An effect is known by its age, from 0 for the oldest, and `dependencies` lists
 // the effects that would change each one if they went now.
+import ./effect { Effect, Unresolvable }
 import ./loops { leads_to, row, share_a_loop }
+import ./meaning { Token, applied, dependencies_among, has_answer, is_fault_of }
+import ./resolution { Layer, Step }
 
 internal spec data Standing {
   pending: List<Int>,      // the effects that haven't had a turn, oldest first
@@ -81,5 +84,130 @@ internal spec fn Standing.after_turn(self, dependencies: [List<Int>]) -> Standin
   Standing {
     pending: @pending.filter(effect => effect != @next(dependencies)),
     mates: with_loop(@mates, @next_loop(dependencies)),
+  }
+}
+
+// How things stand between two of a layer's turns.
+internal spec data Stage { tokens: List<Token>, standing: Standing }
+
+internal spec fn Stage.next(self, effects: [Effect]) -> Int {
+  @standing.next(dependencies_among(effects, @tokens))
+}
+
+// Dependencies are discovered afresh at each turn, from the tokens as they are by then.
+internal spec fn Stage.after_turn(self, effects: [Effect]) -> Stage {
+  opaque
+  effect = effects.get(@next(effects)) else return self
+  Stage {
+    tokens: applied(effect, @tokens),
+    standing: @standing.after_turn(dependencies_among(effects, @tokens)),
+  }
+}
+
+// The stage once this many of a layer's effects have gone, if it began with these tokens.
+internal spec fn stage_at(turn: Int, effects: [Effect], tokens: [Token]) -> Stage {
+  decreases max(turn, 0)
+
+  if turn <= 0 {
+    return Stage { tokens, standing: first_standing(effects.size) }
+  }
+
+  stage_at(turn - 1, effects, tokens).after_turn(effects)
+}
+
+internal spec fn effects_in(layer: Str, effects: [Effect]) -> [Effect] {
+  effects.filter(effect => effect.layer == layer)
+}
+
+// The tokens once all the effects in these layers have gone.
+internal spec fn after_layers(layers: [Text], effects: [Effect], base: [Token]) -> [Token] {
+  last = layers.last() else return base
+  own = effects_in(last, effects)
+  stage_at(own.size, own, after_layers(layers[..layers.size - 1], effects, base)).tokens
+}
+
+// Whether the step is of the effect whose turn it is, and lists just the others in its loop.
+internal spec fn is_step_at(stage: Stage, step: Step, effects: [Effect]) -> Bool {
+  opaque
+  mates = row(stage.after_turn(effects).standing.mates, stage.next(effects))
+  effects.get(stage.next(effects)) is some(effect)
+    and step.effect == effect.name
+    and step.loop_mates == mates.map(mate => name_of(mate, effects))
+}
+
+internal spec fn name_of(age: Int, effects: [Effect]) -> Text { effects.get(age)?.name else "" }
+
+internal spec fn are_steps_of(steps: [Step], effects: [Effect], tokens: [Token]) -> Bool {
+  steps.size == effects.size
+    and every turn, step in steps { is_step_at(stage_at(turn, effects, tokens), step, effects) }
+}
+
+// Whether each of a layer's first effects has an answer on its own turn.
+internal spec fn has_answers(turns: Int, effects: [Effect], tokens: [Token]) -> Bool {
+  every turn in 0..turns { has_answer_at(stage_at(turn, effects, tokens), effects) }
+}
+
+internal spec fn has_answer_at(stage: Stage, effects: [Effect]) -> Bool {
+  opaque
+  effects.get(stage.next(effects)) is some(effect) and has_answer(effect, stage.tokens)
+}
+
+internal spec fn layers_have_answers(
+  count: Int,
+  layers: [Text],
+  effects: [Effect],
+  base: [Token],
+) -> Bool {
+  every at, name in layers {
+    own = effects_in(name, effects)
+    if at < count {
+      has_answers(own.size, own, after_layers(layers[..at], effects, base))
+    }
+  }
+}
+
+// Whether the failure is of the first effect in the layer that has no answer on its turn.
+internal spec fn is_first_fault_in(
+  failure: Unresolvable,
+  effects: [Effect],
+  tokens: [Token],
+) -> Bool {
+  any turn in 0..effects.size {
+    stage = stage_at(turn, effects, tokens)
+    has_answers(turn, effects, tokens)
+      and effects.get(stage.next(effects)) is some(effect)
+      and is_fault_of(failure, effect, stage.tokens)
+  }
+}
+
+internal spec fn is_first_fault(
+  failure: Unresolvable,
+  layers: [Text],
+  effects: [Effect],
+  base: [Token],
+) -> Bool {
+  any at, name in layers {
+    layers_have_answers(at, layers, effects, base)
+      and is_first_fault_in(
+        failure,
+        effects_in(name, effects),
+        after_layers(layers[..at], effects, base),
+      )
+  }
+}
+
+// Whether each layer's steps are the turns that the rules give it.
+internal spec fn follow_the_rules(
+  explained: [Layer],
+  layers: [Text],
+  effects: [Effect],
+  base: [Token],
+) -> Bool {
+  explained.size <= layers.size and every at, layer in explained {
+    are_steps_of(
+      layer.steps,
+      effects_in(layers[at], effects),
+      after_layers(layers[..at], effects, base),
+    )
   }
 }

@@ -2,6 +2,10 @@
 import ./dependency { Footprint, Trials }
 import ./effect { Effect, Unresolvable }
 import ./meaning { after_effect, applied, has_answer, is_fault_of, is_keyed_by_name, tokens_of }
+import ./order {
+  after_layers, are_steps_of, follow_the_rules, has_answer_at, has_answers, is_first_fault,
+  is_first_fault_in, is_step_at, layers_have_answers, stage_at, Stage, effects_in,
+}
 import ./piece { Piece }
 import ./queue { Holdup, Queue }
 import ./resolution { Change, Layer, Reason, Resolution, Step, Wait }
@@ -18,7 +22,21 @@ internal spec fn has_one_turn_each(layer: Layer, effects: [Effect]) -> Bool {
 internal fn resolve(layer_names: [Text], base: Map<Text, Piece>, effects: [Effect]) -> Resolution
     fails Unresolvable {
   proved require is_keyed_by_name(base)
+  spec tokens = tokens_of(base)
 
+  claim if succeeds {
+    follow_the_rules(result.layers, layer_names, effects, tokens)
+  }
+
+  claim if succeeds {
+    tokens_of(result.pieces) == after_layers(layer_names, effects, tokens)
+  }
+
+  claim if succeeds {
+    layers_have_answers(layer_names.size, layer_names, effects, tokens)
+  }
+
+  claim if fails failure { is_first_fault(failure, layer_names, effects, tokens) }
   claim if succeeds { result.layers.map(layer => layer.name) == layer_names }
   claim if succeeds {
     every layer in result.layers { has_one_turn_each(layer, effects) }
@@ -27,6 +45,9 @@ internal fn resolve(layer_names: [Text], base: Map<Text, Piece>, effects: [Effec
   var pieces = base, layers = List<Layer>()
   for at, name in layer_names {
     invariant layers.map(layer => layer.name) == layer_names[..at]
+    invariant tokens_of(pieces) == after_layers(layer_names[..at], effects, tokens)
+    invariant follow_the_rules(layers, layer_names, effects, tokens)
+    invariant layers_have_answers(at, layer_names, effects, tokens)
     invariant is_keyed_by_name(pieces)
     invariant every layer in layers { has_one_turn_each(layer, effects) }
 
@@ -39,8 +60,18 @@ internal fn resolve(layer_names: [Text], base: Map<Text, Piece>, effects: [Effec
 
 fn apply_layer(edit pieces: Map<Text, Piece>, effects: [Effect]) -> List<Step> fails Unresolvable {
   proved require is_keyed_by_name(pieces)
+  spec tokens = tokens_of(old pieces)
 
   claim if succeeds { is_keyed_by_name(pieces) }
+  claim if succeeds {
+    are_steps_of(result, effects, tokens) and has_answers(effects.size, effects, tokens)
+  }
+
+  claim if succeeds {
+    tokens_of(pieces) == stage_at(effects.size, effects, tokens).tokens
+  }
+
+  claim if fails failure { is_first_fault_in(failure, effects, tokens) }
   claim if succeeds {
     is_permutation(result.map(step => step.effect), effects.map(effect => effect.name))
   }
@@ -53,6 +84,11 @@ fn apply_layer(edit pieces: Map<Text, Piece>, effects: [Effect]) -> List<Step> f
 
   while not queue.pending.is_empty() {
     invariant every at in queue.pending { at < effects.size }
+    invariant steps.size + queue.pending.size == effects.size
+    invariant queue.standing() == stage_at(steps.size, effects, tokens).standing
+    invariant tokens_of(pieces) == stage_at(steps.size, effects, tokens).tokens
+    invariant has_answers(steps.size, effects, tokens)
+    invariant every at, done in steps { is_step_at(stage_at(at, effects, tokens), done, effects) }
     invariant is_keyed_by_name(pieces)
     invariant is_permutation(
       steps.map(step => step.effect) + queue.pending.map(at => effects[at].name),
@@ -61,7 +97,9 @@ fn apply_layer(edit pieces: Map<Text, Piece>, effects: [Effect]) -> List<Step> f
 
     // Each turn changes the pieces, so dependencies are discovered afresh.
     var trials = Trials(effects, footprints, pieces)
+    spec stage = stage_at(steps.size, effects, tokens)
     turn = queue.next(edit trials)
+    prove turn.effect == stage.next(effects)
 
     for Holdup { delayed, waiter, awaited } in turn.holdups {
       if waits[delayed].has(awaited) { continue }
@@ -79,12 +117,21 @@ fn apply_layer(edit pieces: Map<Text, Piece>, effects: [Effect]) -> List<Step> f
       }
     }
 
-    steps.push(Step {
+    step = Step {
       effect: effects[turn.effect].name,
       waits: waits[turn.effect].values(),
       loop_mates: queue.loop_of(turn.effect).map(mate => effects[mate].name),
       changes: apply(edit pieces, effects[turn.effect]),
-    })
+    }
+
+    prove stage.after_turn(effects)
+        == Stage { tokens: tokens_of(pieces), standing: queue.standing() } by {
+      unfold stage.after_turn(effects)
+    }
+
+    prove has_answer_at(stage, effects) by { unfold has_answer_at(stage, effects) }
+    prove is_step_at(stage, step, effects) by { unfold is_step_at(stage, step, effects) }
+    steps.push(step)
   }
 
   steps
