@@ -3,6 +3,7 @@
 pub module
 
 import ./effect
+import ./fairness
 import ./meaning
 import ./order
 import ./piece
@@ -187,6 +188,13 @@ pub fn Board.resolve(self) -> Resolution fails Unresolvable {
 
   claim if succeeds {
     meaning.tokens_of(result.pieces) == order.after_layers(@rules.layers, @effects, base)
+  }
+
+  // No effect goes before one that would change it, unless they're in a loop, which goes by age.
+  // The pieces are what comes of applying the effects in the order that the steps give.
+  claim if succeeds { fairness.are_fair(result.layers, @effects, base) }
+  claim if succeeds {
+    meaning.tokens_of(result.pieces) == fairness.replayed_layers(result.layers, @effects, base)
   }
 
   // It fails just if an effect has no answer on its turn, and then it names the first that hasn't.

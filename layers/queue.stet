@@ -35,6 +35,31 @@ internal type Queue {
   claim every mates in @loop_mates {
     every mate in mates { mate < @loop_mates.size }
   }
+  claim is_sound(Standing { pending: @pending, mates: mate_lists(@loop_mates) })
+
+// Whether being loop mates is mutual, and no effect has gone before an older mate.
+spec fn is_sound(standing: Standing) -> Bool {
+  (every effect in standing.pending { 0 <= effect < standing.mates.size })
+    and every a, mates in standing.mates {
+      every b in mates {
+        a != b
+          and row(standing.mates, b).has(a)
+          and (if a < b and standing.pending.has(a) { standing.pending.has(b) })
+      }
+    }
+}
+
+// Whether the effect that has just gone left behind only younger mates and nothing else that would
+// change it.
+internal spec fn is_fair_pick(effect: Int, lists: [List<Int>], after: Standing) -> Bool {
+  mates = row(after.mates, effect)
+  (every mate in mates {
+    mate != effect and after.pending.has(mate) == (mate > effect)
+  })
+    and every other in after.pending {
+      if row(lists, effect).has(other) { mates.has(other) }
+    }
+}
 
 internal spec fn Queue.standing(self) -> Standing {
   Standing { pending: @pending, mates: mate_lists(@loop_mates) }
@@ -65,6 +90,7 @@ internal fn Queue.next(edit self, edit dependencies: any Dependencies) -> Turn {
 
   claim result.effect == before.next(lists) and @standing() == before.after_turn(lists)
   claim dependencies.lists() == lists
+  claim is_fair_pick(result.effect, lists, @standing())
   claim is_permutation(@pending + [result.effect], old @pending)
 
   // From here on, an effect is known by its position in `pending`. A group is a loop, or a single
@@ -80,7 +106,10 @@ internal fn Queue.next(edit self, edit dependencies: any Dependencies) -> Turn {
   prove groups.map(group => group == groups[chosen])
     == range_list(0, groups.size).map(at => share_a_loop(before.waits(lists), at, chosen))
   prove members.map(at => @pending[at]) == before.next_loop(lists)
-  @remember_loop(members.map(at => @pending[at]))
+  prove every member in members { member >= chosen }
+  prove members.has(chosen) and every other in waits[chosen] { members.has(other) }
+  proof turn_is_fair(before, lists, chosen, before.next_loop(lists))
+  remember_loop(edit @loop_mates, members.map(at => @pending[at]))
   prove @pending.without(chosen) == @pending.filter(effect => effect != before.next(lists))
   Turn { effect: @pending.remove(chosen), holdups }
 }
@@ -99,22 +128,29 @@ internal fn Queue.loop_of(self, effect: Size) -> List<Size> {
   mates
 }
 
-fn Queue.remember_loop(edit self, members: [Size]) {
-  proved require every member in members { member < @loop_mates.size }
+fn remember_loop(edit loop_mates: List<Set<Size>>, members: [Size]) {
+  proved require every mates in loop_mates {
+    every mate in mates { mate < loop_mates.size }
+  }
 
-  claim @pending == old @pending
-  claim mate_lists(@loop_mates) == with_loop(mate_lists(old @loop_mates), members)
+  proved require every member in members { member < loop_mates.size }
+
+  claim every mates in loop_mates {
+    every mate in mates { mate < loop_mates.size }
+  }
+
+  claim mate_lists(loop_mates) == with_loop(mate_lists(old loop_mates), members)
 
   for done, member in members {
-    invariant @loop_mates.size == old @loop_mates.size
-    invariant every a in 0..@loop_mates.size {
+    invariant loop_mates.size == old loop_mates.size
+    invariant every a in 0..loop_mates.size {
       every b: Size {
-        @loop_mates[a].has(b)
-          == ((old @loop_mates)[a].has(b) or (a != b and members[..done].has(a) and members.has(b)))
+        loop_mates[a].has(b)
+          == ((old loop_mates)[a].has(b) or (a != b and members[..done].has(a) and members.has(b)))
       }
     }
 
-    @loop_mates[member].extend(members.filter(other => other != member))
+    loop_mates[member].extend(members.filter(other => other != member))
   }
 }
 

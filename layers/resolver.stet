@@ -1,13 +1,22 @@
 // Applies a board's effects to its pieces.
+part proofs/resolver
+
 import ./dependency { Footprint, Trials }
 import ./effect { Effect, Unresolvable }
-import ./meaning { after_effect, applied, has_answer, is_fault_of, is_keyed_by_name, tokens_of }
+import ./fairness {
+  are_fair, are_fair_steps, has_gone, have_distinct_names, is_fair_step, replayed, replayed_layers,
+}
+import ./loops { row }
+import ./meaning {
+  Token, dependencies_among, would_change, after_effect, applied, has_answer, is_fault_of,
+  is_keyed_by_name, tokens_of,
+}
 import ./order {
-  after_layers, are_steps_of, follow_the_rules, has_answer_at, has_answers, is_first_fault,
-  is_first_fault_in, is_step_at, layers_have_answers, stage_at, Stage, effects_in,
+  Standing, name_of, after_layers, are_steps_of, follow_the_rules, has_answer_at, has_answers,
+  is_first_fault, is_first_fault_in, is_step_at, layers_have_answers, stage_at, Stage, effects_in,
 }
 import ./piece { Piece }
-import ./queue { Holdup, Queue }
+import ./queue { Holdup, Queue, is_fair_pick }
 import ./resolution { Change, Layer, Reason, Resolution, Step, Wait }
 
 // Whether the layer has one step for each of its effects, and no others.
@@ -21,7 +30,7 @@ internal spec fn has_one_turn_each(layer: Layer, effects: [Effect]) -> Bool {
 // The effects are oldest first.
 internal fn resolve(layer_names: [Text], base: Map<Text, Piece>, effects: [Effect]) -> Resolution
     fails Unresolvable {
-  proved require is_keyed_by_name(base)
+  proved require is_keyed_by_name(base) and have_distinct_names(effects)
   spec tokens = tokens_of(base)
 
   claim if succeeds {
@@ -36,6 +45,11 @@ internal fn resolve(layer_names: [Text], base: Map<Text, Piece>, effects: [Effec
     layers_have_answers(layer_names.size, layer_names, effects, tokens)
   }
 
+  claim if succeeds { are_fair(result.layers, effects, tokens) }
+  claim if succeeds {
+    tokens_of(result.pieces) == replayed_layers(result.layers, effects, tokens)
+  }
+
   claim if fails failure { is_first_fault(failure, layer_names, effects, tokens) }
   claim if succeeds { result.layers.map(layer => layer.name) == layer_names }
   claim if succeeds {
@@ -46,6 +60,8 @@ internal fn resolve(layer_names: [Text], base: Map<Text, Piece>, effects: [Effec
   for at, name in layer_names {
     invariant layers.map(layer => layer.name) == layer_names[..at]
     invariant tokens_of(pieces) == after_layers(layer_names[..at], effects, tokens)
+    invariant are_fair(layers, effects, tokens)
+      and tokens_of(pieces) == replayed_layers(layers, effects, tokens)
     invariant follow_the_rules(layers, layer_names, effects, tokens)
     invariant layers_have_answers(at, layer_names, effects, tokens)
     invariant is_keyed_by_name(pieces)
@@ -59,7 +75,7 @@ internal fn resolve(layer_names: [Text], base: Map<Text, Piece>, effects: [Effec
 }
 
 fn apply_layer(edit pieces: Map<Text, Piece>, effects: [Effect]) -> List<Step> fails Unresolvable {
-  proved require is_keyed_by_name(pieces)
+  proved require is_keyed_by_name(pieces) and have_distinct_names(effects)
   spec tokens = tokens_of(old pieces)
 
   claim if succeeds { is_keyed_by_name(pieces) }
@@ -69,6 +85,11 @@ fn apply_layer(edit pieces: Map<Text, Piece>, effects: [Effect]) -> List<Step> f
 
   claim if succeeds {
     tokens_of(pieces) == stage_at(effects.size, effects, tokens).tokens
+  }
+
+  claim if succeeds {
+    are_fair_steps(result, effects, tokens)
+      and tokens_of(pieces) == replayed(result, effects, tokens)
   }
 
   claim if fails failure { is_first_fault_in(failure, effects, tokens) }
@@ -87,6 +108,9 @@ fn apply_layer(edit pieces: Map<Text, Piece>, effects: [Effect]) -> List<Step> f
     invariant steps.size + queue.pending.size == effects.size
     invariant queue.standing() == stage_at(steps.size, effects, tokens).standing
     invariant tokens_of(pieces) == stage_at(steps.size, effects, tokens).tokens
+    invariant are_fair_steps(steps, effects, tokens)
+      and tokens_of(pieces) == replayed(steps, effects, tokens)
+    invariant every age, effect in effects { queue.pending.has(age) != has_gone(effect, steps) }
     invariant has_answers(steps.size, effects, tokens)
     invariant every at, done in steps { is_step_at(stage_at(at, effects, tokens), done, effects) }
     invariant is_keyed_by_name(pieces)
@@ -131,6 +155,14 @@ fn apply_layer(edit pieces: Map<Text, Piece>, effects: [Effect]) -> List<Step> f
 
     prove has_answer_at(stage, effects) by { unfold has_answer_at(stage, effects) }
     prove is_step_at(stage, step, effects) by { unfold is_step_at(stage, step, effects) }
+    proof fair_pick_is_a_fair_step(
+      step,
+      steps,
+      effects,
+      stage.tokens,
+      turn.effect,
+      queue.standing(),
+    )
     steps.push(step)
   }
 

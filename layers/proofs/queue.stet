@@ -127,3 +127,41 @@ proof fn lists_the_true_flags(listed: [Int], flags: [Bool]) {
 
   same_members_sorted(listed, where_true(flags), (a, b) => a < b)
 }
+
+// The chosen effect waits for nothing but its own loop, and is the oldest in that.
+proof fn turn_is_fair(before: Standing, lists: [List<Int>], chosen: Int, members: [Int]) {
+  spec full = before.waits(lists)
+
+  require is_sound(before), 0 <= chosen < before.pending.size
+  require every other in full[chosen] { members.has(before.pending[other]) and other >= chosen }
+  require members.has(before.pending[chosen])
+  require every member in members {
+    before.pending.has(member) and member >= before.pending[chosen]
+  }
+
+  spec effect = before.pending[chosen]
+  spec after = Standing {
+    pending: before.pending.filter(other => other != effect),
+    mates: with_loop(before.mates, members),
+  }
+
+  claim is_sound(after)
+  claim is_fair_pick(effect, lists, after)
+
+  prove every at, other in before.pending {
+    full[chosen].has(at) == before.waits_for(lists, effect, other)
+  }
+
+  prove every other in before.pending {
+    if before.waits_for(lists, effect, other) { members.has(other) and other >= effect }
+  }
+
+  prove every a in 0..before.mates.size {
+    every b in 0..before.mates.size {
+      after.mates[a].has(b)
+        == (before.mates[a].has(b) or (a != b and members.has(a) and members.has(b)))
+    }
+  }
+
+  prove every other in before.pending { after.pending.has(other) == (other != effect) }
+}
