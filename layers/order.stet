@@ -2,6 +2,7 @@
 // only for claims. An effect is known by its age, from 0 for the oldest, and `dependencies` lists
 // the effects that would change each one if they went now.
 import ./effect { Effect, Unresolvable }
+import ./explanation { are_changes_of }
 import ./loops { leads_to, row, share_a_loop }
 import ./meaning { Token, applied, dependencies_among, has_answer, is_fault_of }
 import ./resolution { Layer, Step }
@@ -126,13 +127,14 @@ internal spec fn after_layers(layers: [Text], effects: [Effect], base: [Token]) 
   stage_at(own.size, own, after_layers(layers[..layers.size - 1], effects, base)).tokens
 }
 
-// Whether the step is of the effect whose turn it is, and lists just the others in its loop.
+// Whether the step is of the effect whose turn it is, and lists just its loop and its changes.
 internal spec fn is_step_at(stage: Stage, step: Step, effects: [Effect]) -> Bool {
   opaque
   mates = row(stage.after_turn(effects).standing.mates, stage.next(effects))
   effects.get(stage.next(effects)) is some(effect)
     and step.effect == effect.name
     and step.loop_mates == mates.map(mate => name_of(mate, effects))
+    and are_changes_of(step.changes, effect, stage.tokens)
 }
 
 internal spec fn name_of(age: Int, effects: [Effect]) -> Text { effects.get(age)?.name else "" }

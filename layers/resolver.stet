@@ -3,13 +3,14 @@ part proofs/resolver
 
 import ./dependency { Footprint, Trials }
 import ./effect { Effect, Unresolvable }
+import ./explanation { Difference, are_changes_of, difference_of, differences }
 import ./fairness {
   are_fair, are_fair_steps, has_gone, have_distinct_names, is_fair_step, replayed, replayed_layers,
 }
 import ./loops { row }
 import ./meaning {
   Token, dependencies_among, would_change, after_effect, applied, has_answer, is_fault_of,
-  is_keyed_by_name, tokens_of,
+  is_keyed_by_name, token_of, tokens_of,
 }
 import ./order {
   Standing, name_of, after_layers, are_steps_of, follow_the_rules, has_answer_at, has_answers,
@@ -176,11 +177,24 @@ fn apply(edit pieces: Map<Text, Piece>, effect: Effect) -> List<Change> fails Un
   claim is_keyed_by_name(pieces)
   claim succeeds == has_answer(effect, tokens)
   claim if succeeds { tokens_of(pieces) == applied(effect, tokens) }
+  claim if succeeds { are_changes_of(result, effect, tokens) }
   claim if fails failure { is_fault_of(failure, effect, tokens) }
 
   var changes = List<Change>()
   outcome = effect.outcome(pieces)
+  spec changed = tokens.filter(token => after_effect(effect, token, tokens) != token)
+  prove changed.size == outcome.size
+  prove every at, updated in outcome {
+    token_of(updated) == after_effect(effect, changed[at], tokens)
+  }
+
+  prove every b in 0..changed.size {
+    every a in 0..b { changed[a].name != changed[b].name }
+  }
+
   for done, updated in outcome {
+    invariant changes.map(change => difference_of(change))
+      == changed[..done].flat_map(token => differences(token, after_effect(effect, token, tokens)))
     invariant is_keyed_by_name(pieces)
     invariant pieces.size == tokens.size
     invariant every at, token in tokens {
@@ -192,16 +206,40 @@ fn apply(edit pieces: Map<Text, Piece>, effect: Effect) -> List<Change> fails Un
         }
     }
 
+    prove not outcome[..done].any(piece => piece.name == changed[done].name)
+    prove pieces.get(updated.name) is some(found) and token_of(found) == changed[done]
     edit piece = pieces[updated.name]
-    for attribute, after in updated.attributes {
-      before = piece.attributes[attribute]
-      if after != before {
-        changes.push(Change { piece: piece.name, attribute, before, after })
-      }
-    }
-
+    list_changes(edit changes, piece, updated)
     piece = updated
   }
 
+  prove every token in tokens {
+    after_effect(effect, token, tokens) == token or outcome.any(piece => piece.name == token.name)
+  }
+
+  proof only_changed_tokens_differ(effect, old pieces)
   changes
+}
+
+fn list_changes(edit changes: List<Change>, piece: Piece, updated: Piece) {
+  spec listed = (old changes).map(change => difference_of(change))
+
+  claim changes.map(change => difference_of(change))
+    == listed + differences(token_of(piece), token_of(updated))
+
+  for at in 0..updated.attributes.size {
+    invariant changes.map(change => difference_of(change))
+      == listed + differences(token_of(piece), Token {
+        name: updated.name,
+        slots: token_of(updated).slots[..at],
+      })
+
+    attribute = updated.attributes.key_at(at)
+    before = piece.attributes[attribute]
+    after = updated.attributes.value_at(at)
+    prove token_of(piece).content(attribute) == meaning.content_of(before)
+    if after != before {
+      changes.push(Change { piece: piece.name, attribute, before, after })
+    }
+  }
 }

@@ -30,3 +30,31 @@ proof fn fair_pick_is_a_fair_step(
       == would_change(other, effects[age], tokens)
   }
 }
+
+// A token that an effect leaves alone has no differences to list.
+proof fn only_changed_tokens_differ(effect: Effect, pieces: Map<Text, Piece>) {
+  spec tokens = tokens_of(pieces)
+
+  claim tokens.flat_map(token => differences(token, after_effect(effect, token, tokens)))
+    == tokens
+      .filter(token => after_effect(effect, token, tokens) != token)
+      .flat_map(token => differences(token, after_effect(effect, token, tokens)))
+
+  prove every _, piece in pieces { differences(token_of(piece), token_of(piece)).is_empty() } by {
+    no_difference_from_itself(piece)
+  }
+
+  filter_flat_map(
+    tokens,
+    token => after_effect(effect, token, tokens) != token,
+    token => differences(token, after_effect(effect, token, tokens)),
+  )
+}
+
+proof fn no_difference_from_itself(piece: Piece) {
+  claim differences(token_of(piece), token_of(piece)).is_empty()
+
+  prove every slot in token_of(piece).slots {
+    token_of(piece).content(slot.attribute) == slot.content
+  }
+}
