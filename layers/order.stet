@@ -65,6 +65,30 @@ internal spec fn Standing.next(self, dependencies: [List<Int>]) -> Int {
   @pending.get(oldest_to_go(@waits(dependencies))) else 0
 }
 
+// Whether `delayed` is passed over, as it or another in its loop waits for one outside the loop.
+// These three are positions.
+internal spec fn is_holdup(waits: [List<Int>], delayed: Int, waiter: Int, awaited: Int) -> Bool {
+  delayed < oldest_to_go(waits)
+    and share_a_loop(waits, delayed, waiter)
+    and row(waits, waiter).has(awaited)
+    and not share_a_loop(waits, delayed, awaited)
+}
+
+// The same, by their ages.
+internal spec fn Standing.has_holdup(
+  self,
+  dependencies: [List<Int>],
+  delayed: Int,
+  waiter: Int,
+  awaited: Int,
+) -> Bool {
+  opaque
+  @pending.find(delayed) is some(delayed_at)
+    and @pending.find(waiter) is some(waiter_at)
+    and @pending.find(awaited) is some(awaited_at)
+    and is_holdup(@waits(dependencies), delayed_at, waiter_at, awaited_at)
+}
+
 // The next effect, with any others that are in a loop with it now.
 internal spec fn Standing.next_loop(self, dependencies: [List<Int>]) -> [Int] {
   waits = @waits(dependencies)
@@ -81,11 +105,15 @@ internal spec fn with_loop(mates: [List<Int>], members: [Int]) -> [List<Int>] {
   })
 }
 
-internal spec fn Standing.after_turn(self, dependencies: [List<Int>]) -> Standing {
+internal spec fn Standing.after(self, gone: Int, its_loop: [Int]) -> Standing {
   Standing {
-    pending: @pending.filter(effect => effect != @next(dependencies)),
-    mates: with_loop(@mates, @next_loop(dependencies)),
+    pending: @pending.filter(effect => effect != gone),
+    mates: with_loop(@mates, its_loop),
   }
+}
+
+internal spec fn Standing.after_turn(self, dependencies: [List<Int>]) -> Standing {
+  @after(@next(dependencies), @next_loop(dependencies))
 }
 
 // How things stand between two of a layer's turns.

@@ -8,7 +8,7 @@ import ./loops {
   are_groups_of, chain_stays_inside, chains_join, is_closed, leads_to, link_is_a_chain, row,
   same_links_same_chains, share_a_loop,
 }
-import ./order { Standing, first_standing, may_go, oldest_to_go, where_true, with_loop }
+import ./order { Standing, first_standing, is_holdup, may_go, oldest_to_go, where_true, with_loop }
 
 // Says which effects would change which, as things stand. It may keep a cache, so long as asking
 // changes no answer.
@@ -39,6 +39,7 @@ internal type Queue {
 
 // Whether being loop mates is mutual, and no effect has gone before an older mate.
 spec fn is_sound(standing: Standing) -> Bool {
+  opaque
   (every effect in standing.pending { 0 <= effect < standing.mates.size })
     and every a, mates in standing.mates {
       every b in mates {
@@ -76,6 +77,27 @@ internal data Turn { effect: Size, holdups: List<Holdup> }
 // or another in its loop.
 internal data Holdup { delayed: Size, waiter: Size, awaited: Size }
 
+// Whether each holdup is real, and there's one for everything that each delayed effect awaits.
+internal spec fn are_holdups_of(holdups: [Holdup], standing: Standing, lists: [List<Int>]) -> Bool {
+  opaque
+  (every holdup in holdups {
+    standing.has_holdup(lists, holdup.delayed, holdup.waiter, holdup.awaited)
+  })
+    and every delayed in standing.pending {
+      every waiter in standing.pending {
+        every awaited in standing.pending {
+          if standing.has_holdup(lists, delayed, waiter, awaited) {
+            lists_holdup(holdups, delayed, awaited)
+          }
+        }
+      }
+    }
+}
+
+internal spec fn lists_holdup(holdups: [Holdup], delayed: Int, awaited: Int) -> Bool {
+  any holdup in holdups { holdup.delayed == delayed and holdup.awaited == awaited }
+}
+
 internal fn Queue.new(count: Size) -> Queue {
   claim result.standing() == first_standing(count)
 
@@ -91,6 +113,20 @@ internal fn Queue.next(edit self, edit dependencies: any Dependencies) -> Turn {
   claim result.effect == before.next(lists) and @standing() == before.after_turn(lists)
   claim dependencies.lists() == lists
   claim is_fair_pick(result.effect, lists, @standing())
+  claim are_holdups_of(result.holdups, before, lists)
+  claim every older in old @pending {
+    if older < result.effect {
+      any holdup in result.holdups { holdup.delayed == older }
+    }
+  }
+
+  // A holdup's reason can still be looked up after the turn.
+  claim every holdup in result.holdups {
+    before.waits_for(lists, holdup.waiter, holdup.awaited)
+      and row(before.after_turn(lists).mates, holdup.waiter).has(holdup.awaited)
+        == row(before.mates, holdup.waiter).has(holdup.awaited)
+  }
+
   claim is_permutation(@pending + [result.effect], old @pending)
 
   // From here on, an effect is known by its position in `pending`. A group is a loop, or a single
@@ -99,22 +135,43 @@ internal fn Queue.next(edit self, edit dependencies: any Dependencies) -> Turn {
   groups = loops.group(waits)
   chosen = oldest_ready(waits, groups)
   proof early_stop_is_safe(waits, before.waits(lists), is_asked, asked_count, groups, chosen)
-  holdups = @holdups_before(chosen, waits, groups)
+  by_position = holdups_before(chosen, waits, groups)
+  holdups = by_position.map(holdup => holdup.by_age(@pending))
+  proof holdups_follow_the_rules(holdups, by_position, before, lists, waits, groups, chosen)
 
-  members = positions(groups.size).filter(at => groups[at] == groups[chosen])
-  proof lists_the_true_flags(members, groups.map(group => group == groups[chosen]))
-  prove groups.map(group => group == groups[chosen])
-    == range_list(0, groups.size).map(at => share_a_loop(before.waits(lists), at, chosen))
-  prove members.map(at => @pending[at]) == before.next_loop(lists)
-  prove every member in members { member >= chosen }
-  prove members.has(chosen) and every other in waits[chosen] { members.has(other) }
+  members = members_of(groups[chosen], groups).map(at => @pending[at])
+  proof chosen_group_is_the_next_loop(members, before, lists, waits, groups, chosen)
   proof turn_is_fair(before, lists, chosen, before.next_loop(lists))
-  remember_loop(edit @loop_mates, members.map(at => @pending[at]))
-  prove @pending.without(chosen) == @pending.filter(effect => effect != before.next(lists))
-  Turn { effect: @pending.remove(chosen), holdups }
+  Turn { effect: @give_turn(chosen, members), holdups }
 }
 
-internal fn Queue.are_loop_mates(self, a: Size, b: Size) -> Bool { @loop_mates[a].has(b) }
+// Takes out the effect at this position, and remembers that these members were its loop.
+fn Queue.give_turn(edit self, at: Size, members: [Size]) -> Size {
+  require at < @pending.size
+  spec after = (old self).standing().after(old @pending[at], members)
+  proved require is_sound(after) and every member in members { @pending.has(member) }
+
+  claim result == old @pending[at] and @standing() == after
+  claim is_permutation(@pending + [result], old @pending)
+
+  remember_loop(edit @loop_mates, members)
+  prove @pending.without(at) == after.pending
+  @pending.remove(at)
+}
+
+fn members_of(group: u32, groups: [u32]) -> List<Size> {
+  claim result == where_true(groups.map(other => other == group))
+
+  members = positions(groups.size).filter(at => groups[at] == group)
+  proof lists_the_true_flags(members, groups.map(other => other == group))
+  members
+}
+
+internal fn Queue.are_loop_mates(self, a: Size, b: Size) -> Bool {
+  claim result == row(@standing().mates, a).has(b)
+
+  @loop_mates[a].has(b)
+}
 
 // Returns the others in the effect's loop, oldest first.
 internal fn Queue.loop_of(self, effect: Size) -> List<Size> {
@@ -262,30 +319,120 @@ fn oldest_ready(waits: [List<Int>], groups: [u32]) -> Size {
     else panic("groups can't wait for each other in a circle, or they'd be one group")
 }
 
-fn Queue.holdups_before(self, chosen: Size, waits: [List<Int>], groups: [u32]) -> List<Holdup> {
-  // For each group, the outsiders that it waits for, each with the oldest member that does so.
+// Whether the waiter is in this group, and the awaited effect is an outsider that it waits for.
+spec fn leaves_group(
+  group: u32,
+  waiter: Int,
+  awaited: Int,
+  waits: [List<Int>],
+  groups: [u32],
+) -> Bool {
+  groups.get(waiter) == group
+    and row(waits, waiter).has(awaited)
+    and groups.get(awaited) is some(other)
+    and other != group
+}
+
+spec fn are_holdups_before(
+  holdups: [Holdup],
+  chosen: Int,
+  waits: [List<Int>],
+  groups: [u32],
+) -> Bool {
+  0 <= chosen <= groups.size
+    and (every holdup in holdups {
+      holdup.delayed < chosen
+        and leaves_group(groups[holdup.delayed], holdup.waiter, holdup.awaited, waits, groups)
+    })
+    and every delayed in 0..chosen {
+      every waiter in 0..waits.size {
+        every awaited in waits[waiter] {
+          if leaves_group(groups[delayed], waiter, awaited, waits, groups) {
+            lists_holdup(holdups, delayed, awaited)
+          }
+        }
+      }
+    }
+}
+
+fn holdups_before(chosen: Size, waits: [List<Int>], groups: [u32]) -> List<Holdup> {
+  require chosen < groups.size and waits.size == groups.size
+
+  claim are_holdups_before(result, chosen, waits, groups)
+
+  outsiders = outsiders_of(waits, groups)
+  var holdups = List<Holdup>()
+  for at in 0..chosen {
+    invariant are_holdups_before(holdups, at, waits, groups)
+
+    spec earlier = holdups
+    found = outsiders[groups[at]].map((awaited, member) => {
+      waiter = if member == at or waits[at].has(awaited) { at } else { member }
+      Holdup { delayed: at, waiter, awaited }
+    })
+
+    prove every holdup in found {
+      holdup.delayed == at
+        and leaves_group(groups[at], holdup.waiter, holdup.awaited, waits, groups)
+    }
+
+    prove every awaited, _ in outsiders[groups[at]] { lists_holdup(found, at, awaited) }
+    holdups.append(found)
+  }
+
+  holdups
+}
+
+// For each group, the outsiders that it waits for, each with the oldest member that does so.
+fn outsiders_of(waits: [List<Int>], groups: [u32]) -> List<Map<Int, Int>> {
+  require waits.size == groups.size
+
+  claim are_outsiders(result, waits.size, waits, groups)
+
   var outsiders = List.filled(groups.size, Map<Int, Int>())
   for waiter, awaited in waits {
-    for other in awaited {
+    invariant are_outsiders(outsiders, waiter, waits, groups)
+
+    for done, other in awaited {
+      invariant are_outsiders(outsiders, waiter, waits, groups)
+      invariant every b in awaited[..done] {
+        if leaves_group(groups[waiter], waiter, b, waits, groups) {
+          outsiders.get(groups[waiter]) is some(found) and found.has(b)
+        }
+      }
+
       if groups[other] != groups[waiter] {
         _ = outsiders[groups[waiter]].get_or_insert(other, waiter)
       }
     }
   }
 
-  var holdups = List<Holdup>()
-  for at in 0..chosen {
-    for awaited, member in outsiders[groups[at]] {
-      waiter = if member == at or waits[at].has(awaited) { at } else { member }
-      holdups.push(Holdup {
-        delayed: @pending[at],
-        waiter: @pending[waiter],
-        awaited: @pending[awaited],
-      })
-    }
-  }
+  outsiders
+}
 
-  holdups
+// Whether each entry is a wait that leaves its group, and none of the first waiters' is missing.
+spec fn are_outsiders(
+  outsiders: [Map<Int, Int>],
+  waiters: Int,
+  waits: [List<Int>],
+  groups: [u32],
+) -> Bool {
+  (every group in groups {
+    if outsiders.get(group) is some(found) {
+      every awaited, waiter in found { leaves_group(group, waiter, awaited, waits, groups) }
+    }
+  })
+    and every waiter, group in groups {
+      every awaited in row(waits, waiter) {
+        if waiter < waiters and leaves_group(group, waiter, awaited, waits, groups) {
+          outsiders.get(group) is some(found) and found.has(awaited)
+        }
+      }
+    }
+}
+
+fn Holdup.by_age(self, pending: [Size]) -> Holdup {
+  Holdup { delayed: pending[@delayed], waiter: pending[@waiter], awaited: pending[@awaited] }
 }
 
 fn positions(count: Size) -> List<Size> { List.filled_by(count, at => at) }

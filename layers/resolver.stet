@@ -1,7 +1,7 @@
 // Applies a board's effects to its pieces.
 part proofs/resolver
 
-import ./dependency { Footprint, Trials }
+import ./dependency { Footprint, Trials, are_footprints_of }
 import ./effect { Effect, Unresolvable }
 import ./explanation { Difference, are_changes_of, difference_of, differences }
 import ./fairness {
@@ -104,70 +104,89 @@ fn apply_layer(edit pieces: Map<Text, Piece>, effects: [Effect]) -> List<Step> f
   // For each effect, its first reason to wait for each of the others.
   var waits = List.filled(effects.size, Map<Size, Wait>())
 
+  proof nothing_has_gone(effects, tokens)
   while not queue.pending.is_empty() {
-    invariant every at in queue.pending { at < effects.size }
-    invariant steps.size + queue.pending.size == effects.size
-    invariant queue.standing() == stage_at(steps.size, effects, tokens).standing
-    invariant tokens_of(pieces) == stage_at(steps.size, effects, tokens).tokens
-    invariant are_fair_steps(steps, effects, tokens)
-      and tokens_of(pieces) == replayed(steps, effects, tokens)
-    invariant every age, effect in effects { queue.pending.has(age) != has_gone(effect, steps) }
-    invariant has_answers(steps.size, effects, tokens)
-    invariant every at, done in steps { is_step_at(stage_at(at, effects, tokens), done, effects) }
-    invariant is_keyed_by_name(pieces)
-    invariant is_permutation(
-      steps.map(step => step.effect) + queue.pending.map(at => effects[at].name),
-      effects.map(effect => effect.name),
-    )
+    decreases queue.pending.size
+    invariant is_keyed_by_name(pieces) and are_footprints_of(footprints, effects)
+    invariant stage_of(pieces, queue) == stage_at(steps.size, effects, tokens)
+    invariant is_history(steps, effects, tokens)
 
-    // Each turn changes the pieces, so dependencies are discovered afresh.
-    var trials = Trials(effects, footprints, pieces)
-    spec stage = stage_at(steps.size, effects, tokens)
-    turn = queue.next(edit trials)
-    prove turn.effect == stage.next(effects)
-
-    for Holdup { delayed, waiter, awaited } in turn.holdups {
-      if waits[delayed].has(awaited) { continue }
-      reason: Reason = if queue.are_loop_mates(waiter, awaited) {
-        :older_in_loop
-      } else {
-        trials.reason_to_wait(waiter, awaited)
-          else panic("outside a loop, an effect only waits for one that it depends on")
-      }
-
-      waits[delayed][awaited] = Wait {
-        waiter: effects[waiter].name,
-        awaited: effects[awaited].name,
-        reason,
-      }
-    }
-
-    step = Step {
-      effect: effects[turn.effect].name,
-      waits: waits[turn.effect].values(),
-      loop_mates: queue.loop_of(turn.effect).map(mate => effects[mate].name),
-      changes: apply(edit pieces, effects[turn.effect]),
-    }
-
-    prove stage.after_turn(effects)
-        == Stage { tokens: tokens_of(pieces), standing: queue.standing() } by {
-      unfold stage.after_turn(effects)
-    }
-
-    prove has_answer_at(stage, effects) by { unfold has_answer_at(stage, effects) }
-    prove is_step_at(stage, step, effects) by { unfold is_step_at(stage, step, effects) }
-    proof fair_pick_is_a_fair_step(
-      step,
-      steps,
-      effects,
-      stage.tokens,
-      turn.effect,
-      queue.standing(),
-    )
+    proof history_so_far(steps, effects, tokens)
+    step = take_turn(edit pieces, edit queue, edit waits, effects, footprints)
+    proof history_grows(steps, step, effects, tokens)
     steps.push(step)
   }
 
+  proof history_so_far(steps, effects, tokens)
   steps
+}
+
+spec fn stage_of(pieces: Map<Text, Piece>, queue: Queue) -> Stage {
+  Stage { tokens: tokens_of(pieces), standing: queue.standing() }
+}
+
+// Chooses the next effect, and applies it.
+fn take_turn(
+  edit pieces: Map<Text, Piece>,
+  edit queue: Queue,
+  edit waits: List<Map<Size, Wait>>,
+  effects: [Effect],
+  footprints: [Footprint],
+) -> Step fails Unresolvable {
+  proved require is_keyed_by_name(pieces) and are_footprints_of(footprints, effects)
+  spec stage = stage_of(old pieces, old queue)
+
+  claim is_keyed_by_name(pieces) and queue.pending.size < old queue.pending.size
+  claim if succeeds { stage_of(pieces, queue) == stage.after_turn(effects) }
+  claim if succeeds {
+    is_step_at(stage, result, effects) and is_good_turn(stage, effects)
+  }
+
+  claim if fails failure {
+    effects.get(stage.next(effects)) is some(effect) and is_fault_of(failure, effect, stage.tokens)
+  }
+
+  // Each turn changes the pieces, so dependencies are discovered afresh.
+  var trials = Trials(effects, footprints, pieces)
+  turn = queue.next(edit trials)
+  prove turn.effect == stage.next(effects)
+  note_waits(edit waits, turn.holdups, queue, edit trials, effects)
+
+  step = Step {
+    effect: effects[turn.effect].name,
+    waits: waits[turn.effect].values(),
+    loop_mates: queue.loop_of(turn.effect).map(mate => effects[mate].name),
+    changes: apply(edit pieces, effects[turn.effect]),
+  }
+
+  prove stage.after_turn(effects) == stage_of(pieces, queue) by { unfold stage.after_turn(effects) }
+  prove has_answer_at(stage, effects) by { unfold has_answer_at(stage, effects) }
+  prove is_step_at(stage, step, effects) by { unfold is_step_at(stage, step, effects) }
+  step
+}
+
+fn note_waits(
+  edit waits: List<Map<Size, Wait>>,
+  holdups: [Holdup],
+  queue: Queue,
+  edit trials: Trials,
+  effects: [Effect],
+) {
+  for Holdup { delayed, waiter, awaited } in holdups {
+    if waits[delayed].has(awaited) { continue }
+    reason: Reason = if queue.are_loop_mates(waiter, awaited) {
+      :older_in_loop
+    } else {
+      trials.reason_to_wait(waiter, awaited)
+        else panic("outside a loop, an effect only waits for one that it depends on")
+    }
+
+    waits[delayed][awaited] = Wait {
+      waiter: effects[waiter].name,
+      awaited: effects[awaited].name,
+      reason,
+    }
+  }
 }
 
 fn apply(edit pieces: Map<Text, Piece>, effect: Effect) -> List<Change> fails Unresolvable {

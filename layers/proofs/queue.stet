@@ -1,8 +1,8 @@
 // Why asking about only some of the effects gives the same turn as asking about them all.
 part of queue
 
-// Whether `waits` is `full` for the first `count` effects and for all that they lead to, is empty
-// otherwise, and stops early only after an effect that waits for nothing.
+// Whether `waits` is `full` for the first `count` effects and for all that they lead to, and stops
+// early only after an effect that waits for nothing.
 spec fn is_enough_of(waits: [List<Int>], full: [List<Int>], is_asked: [Bool], count: Int) -> Bool {
   waits.size == full.size
     and is_asked.size == full.size
@@ -140,10 +140,7 @@ proof fn turn_is_fair(before: Standing, lists: [List<Int>], chosen: Int, members
   }
 
   spec effect = before.pending[chosen]
-  spec after = Standing {
-    pending: before.pending.filter(other => other != effect),
-    mates: with_loop(before.mates, members),
-  }
+  spec after = before.after(effect, members)
 
   claim is_sound(after)
   claim is_fair_pick(effect, lists, after)
@@ -164,4 +161,137 @@ proof fn turn_is_fair(before: Standing, lists: [List<Int>], chosen: Int, members
   }
 
   prove every other in before.pending { after.pending.has(other) == (other != effect) }
+}
+
+proof fn holdups_follow_the_rules(
+  holdups: [Holdup],
+  by_position: [Holdup],
+  before: Standing,
+  lists: [List<Int>],
+  waits: [List<Int>],
+  groups: [u32],
+  chosen: Int,
+) {
+  spec full = before.waits(lists)
+  spec pending = before.pending
+
+  require groups.size == pending.size, waits.size == pending.size, 0 <= chosen < pending.size
+  require every b in 0..pending.size {
+    every a in 0..b { pending[a] < pending[b] }
+  }
+
+  require every effect in pending { 0 <= effect < before.mates.size }
+  require oldest_to_go(full) == chosen, are_holdups_before(by_position, chosen, waits, groups)
+  require every awaited in waits {
+    every other in awaited { 0 <= other < waits.size }
+  }
+
+  require every older in 0..chosen { waits_for_outsider(groups[older], waits, groups) }
+  require every a in 0..=chosen {
+    every b in 0..groups.size {
+      (groups[a] == groups[b]) == share_a_loop(full, a, b)
+        and if groups[a] == groups[b] { waits[b] == full[b] }
+    }
+  }
+
+  require holdups.size == by_position.size
+  require every at, holdup in by_position {
+    pending.get(holdup.delayed) == Int(holdups[at].delayed)
+      and pending.get(holdup.waiter) == Int(holdups[at].waiter)
+      and pending.get(holdup.awaited) == Int(holdups[at].awaited)
+  }
+
+  claim are_holdups_of(holdups, before, lists)
+  claim every older in pending {
+    if older < pending[chosen] {
+      any holdup in holdups { holdup.delayed == older }
+    }
+  }
+
+  claim every holdup in holdups {
+    before.waits_for(lists, holdup.waiter, holdup.awaited)
+      and row(before.after_turn(lists).mates, holdup.waiter).has(holdup.awaited)
+        == row(before.mates, holdup.waiter).has(holdup.awaited)
+  }
+
+  prove every at in 0..pending.size { pending.find(pending[at]) == at }
+  prove every delayed in 0..pending.size {
+    every waiter in 0..pending.size {
+      every awaited in 0..pending.size {
+        before.has_holdup(lists, pending[delayed], pending[waiter], pending[awaited])
+          == (delayed < chosen and leaves_group(groups[delayed], waiter, awaited, waits, groups))
+      }
+    }
+  } by {
+    unfold before.has_holdup(lists, pending[delayed], pending[waiter], pending[awaited])
+  }
+
+  prove every delayed in 0..pending.size {
+    every awaited in 0..pending.size {
+      if lists_holdup(by_position, delayed, awaited) {
+        lists_holdup(holdups, pending[delayed], pending[awaited])
+      }
+    }
+  }
+
+  prove every at in 0..pending.size {
+    before.next_loop(lists).has(pending[at]) == (groups[at] == groups[chosen])
+  }
+
+  prove every holdup in by_position { full[holdup.waiter].has(holdup.awaited) }
+  prove every holdup in by_position {
+    before.waits_for(lists, pending[holdup.waiter], pending[holdup.awaited])
+  }
+
+  prove every holdup in holdups {
+    not (before.next_loop(lists).has(holdup.waiter) and before.next_loop(lists).has(holdup.awaited))
+  }
+
+  prove every holdup in holdups {
+    row(with_loop(before.mates, before.next_loop(lists)), holdup.waiter).has(holdup.awaited)
+      == row(before.mates, holdup.waiter).has(holdup.awaited)
+  } by {
+    mates_with_loop(before.mates, before.next_loop(lists), holdup.waiter, holdup.awaited)
+  }
+}
+
+proof fn mates_with_loop(mates: [List<Int>], members: [Int], a: Int, b: Int) {
+  claim if 0 <= a < mates.size and 0 <= b < mates.size {
+    with_loop(mates, members)[a].has(b)
+      == (mates[a].has(b) or (a != b and members.has(a) and members.has(b)))
+  }
+}
+
+proof fn chosen_group_is_the_next_loop(
+  members: [Int],
+  before: Standing,
+  lists: [List<Int>],
+  waits: [List<Int>],
+  groups: [u32],
+  chosen: Int,
+) {
+  spec full = before.waits(lists)
+  spec pending = before.pending
+
+  require groups.size == pending.size, waits.size == pending.size, 0 <= chosen < pending.size
+  require every b in 0..pending.size {
+    every a in 0..b { pending[a] < pending[b] }
+  }
+
+  require oldest_to_go(full) == chosen, waits[chosen] == full[chosen]
+  require every b in 0..groups.size {
+    (groups[chosen] == groups[b]) == share_a_loop(full, chosen, b)
+  }
+
+  require every older in 0..chosen { groups[older] != groups[chosen] }
+  require every other in waits[chosen] { groups.get(other) == groups[chosen] }
+  require members
+    == where_true(groups.map(other => other == groups[chosen])).map(at => pending.get(at) else 0)
+
+  claim members == before.next_loop(lists) and members.has(pending[chosen])
+  claim every other in full[chosen] { members.has(pending[other]) and other >= chosen }
+  claim every member in members { pending.has(member) and member >= pending[chosen] }
+
+  prove groups.map(other => other == groups[chosen])
+    == range_list(0, groups.size).map(at => share_a_loop(full, at, chosen))
 }

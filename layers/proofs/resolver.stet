@@ -1,6 +1,107 @@
 // Ties what the queue says of effects' ages to what the steps say of their names.
 part of resolver
 
+// What the queue and `apply` promise of one turn.
+spec fn is_good_turn(stage: Stage, effects: [Effect]) -> Bool {
+  age = stage.next(effects)
+  after = stage.after_turn(effects).standing
+  has_answer_at(stage, effects)
+    and is_fair_pick(age, dependencies_among(effects, stage.tokens), after)
+    and is_permutation(after.pending + [age], stage.standing.pending)
+    and every mate in row(after.mates, age) { 0 <= mate < effects.size }
+}
+
+// All that's known of a layer's steps so far.
+spec fn is_history(steps: [Step], effects: [Effect], tokens: [Token]) -> Bool {
+  opaque
+  stage = stage_at(steps.size, effects, tokens)
+  pending = stage.standing.pending
+  has_answers(steps.size, effects, tokens)
+    and (every turn, step in steps { is_step_at(stage_at(turn, effects, tokens), step, effects) })
+    and are_fair_steps(steps, effects, tokens)
+    and stage.tokens == replayed(steps, effects, tokens)
+    and (every age, effect in effects { pending.has(age) != has_gone(effect, steps) })
+    and is_permutation(
+      steps.map(step => step.effect) + pending.map(age => name_of(age, effects)),
+      effects.map(effect => effect.name),
+    )
+}
+
+proof fn nothing_has_gone(effects: [Effect], tokens: [Token]) {
+  claim is_history([], effects, tokens)
+
+  unfold is_history([], effects, tokens)
+  prove range_list(0, effects.size).map(age => name_of(age, effects))
+    == effects.map(effect => effect.name)
+}
+
+proof fn history_so_far(steps: [Step], effects: [Effect], tokens: [Token]) {
+  spec stage = stage_at(steps.size, effects, tokens)
+
+  require is_history(steps, effects, tokens)
+
+  claim steps.size + stage.standing.pending.size == effects.size
+    and has_answers(steps.size, effects, tokens)
+  claim if stage.standing.pending.is_empty() {
+    are_steps_of(steps, effects, tokens)
+      and are_fair_steps(steps, effects, tokens)
+      and stage.tokens == replayed(steps, effects, tokens)
+      and is_permutation(steps.map(step => step.effect), effects.map(effect => effect.name))
+  }
+
+  unfold is_history(steps, effects, tokens)
+}
+
+proof fn history_grows(steps: [Step], step: Step, effects: [Effect], tokens: [Token]) {
+  spec stage = stage_at(steps.size, effects, tokens)
+
+  require have_distinct_names(effects), is_history(steps, effects, tokens)
+  require is_step_at(stage, step, effects), is_good_turn(stage, effects)
+
+  claim is_history(steps + [step], effects, tokens)
+
+  age = stage.next(effects)
+  after = stage.after_turn(effects)
+  unfold is_history(steps, effects, tokens)
+  unfold is_step_at(stage, step, effects)
+  prove 0 <= age < effects.size and step.effect == effects[age].name
+  prove stage_at(steps.size + 1, effects, tokens) == after
+  prove after.tokens == applied(effects[age], stage.tokens)
+      and after.standing.pending == stage.standing.pending.filter(other => other != age) by {
+    unfold stage.after_turn(effects)
+  }
+
+  prove every other in 0..effects.size {
+    after.standing.pending.has(other) == (other != age and stage.standing.pending.has(other))
+  }
+
+  fair_pick_is_a_fair_step(step, steps, effects, stage.tokens, age, after.standing)
+  names_stay_the_same(steps, step, age, stage.standing.pending, after.standing.pending, effects)
+  prove every other, effect in effects {
+    has_gone(effect, steps + [step]) == (other == age or has_gone(effect, steps))
+  }
+
+  unfold is_history(steps + [step], effects, tokens)
+}
+
+proof fn names_stay_the_same(
+  steps: [Step],
+  step: Step,
+  age: Int,
+  before: [Int],
+  after: [Int],
+  effects: [Effect],
+) {
+  require is_permutation(after + [age], before), step.effect == name_of(age, effects)
+
+  claim is_permutation(
+    (steps + [step]).map(each => each.effect) + after.map(other => name_of(other, effects)),
+    steps.map(each => each.effect) + before.map(other => name_of(other, effects)),
+  )
+
+  permutation_map(after + [age], before, other => name_of(other, effects))
+}
+
 proof fn fair_pick_is_a_fair_step(
   step: Step,
   earlier: [Step],
