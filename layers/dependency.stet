@@ -2,6 +2,7 @@
 part proofs/dependency
 
 import ./effect { Action, Amount, Effect, Filter, is_outcome }
+import ./explanation { is_how_it_changes }
 import ./meaning {
   Token, after_actions, after_effect, amount_for, applied, changes_amount, changes_targeting,
   dependencies_among, has_answer, is_keyed_by_name, passes, token_of, tokens_of, would_change,
@@ -50,6 +51,9 @@ internal fn Trials.reason_to_wait(edit self, waiter: Size, other: Size) -> Reaso
 
   claim @effects == old @effects and identical(@pieces, old @pieces)
   claim (result is not none) == would_change(@effects[other], @effects[waiter], tokens_of(@pieces))
+  claim if result is some(reason) {
+    is_how_it_changes(reason, @effects[other], @effects[waiter], tokens_of(@pieces))
+  }
 
   if not @footprints[waiter].may_depend_on(@footprints[other]) {
     proof only_what_is_read_matters(@effects[other], @effects[waiter], tokens_of(@pieces))
@@ -85,6 +89,7 @@ fn change_to(
   proved require has_answer(other, tokens) and is_outcome(updated, other, tokens)
 
   claim (result is not none) == would_change(other, effect, tokens)
+  claim if result is some(reason) { is_how_it_changes(reason, other, effect, tokens) }
 
   proof updates_are_the_changes(updated, other, pieces)
   for after in updated {

@@ -1,7 +1,12 @@
 // What makes an explanation true and complete, stated for claims.
 import ./effect { Effect }
-import ./meaning { Content, Token, after_effect, content_of }
-import ./resolution { Change }
+import ./loops { row }
+import ./meaning {
+  Content, Token, after_effect, changes_amount, changes_targeting, content_of, dependencies_among,
+  has_answer, passes,
+}
+import ./order { Stage, stage_at }
+import ./resolution { Change, Reason, Wait }
 
 // A Change as the claims see it.
 internal spec data Difference { piece: Text, attribute: Text, before: Content?, after: Content }
@@ -30,4 +35,106 @@ internal spec fn differences(before: Token, after: Token) -> [Difference] {
 internal spec fn are_changes_of(changes: [Change], effect: Effect, tokens: [Token]) -> Bool {
   changes.map(change => difference_of(change))
     == tokens.flat_map(token => differences(token, after_effect(effect, token, tokens)))
+}
+
+// Whether the waits of the step at this turn are all true, and leave out nothing that held it up.
+internal spec fn are_waits_at(
+  turn: Int,
+  waits: [Wait],
+  effects: [Effect],
+  tokens: [Token],
+) -> Bool {
+  opaque
+  delayed = stage_at(turn, effects, tokens).next(effects)
+  (every wait in waits { was_true(wait, delayed, turn + 1, effects, tokens) })
+    and every awaited, effect in effects {
+      if was_held_up(delayed, awaited, turn + 1, effects, tokens) {
+        any wait in waits { wait.awaited == effect.name }
+      }
+    }
+}
+
+internal spec fn was_true(
+  wait: Wait,
+  delayed: Int,
+  turns: Int,
+  effects: [Effect],
+  tokens: [Token],
+) -> Bool {
+  any turn in 0..turns {
+    is_true_at(stage_at(turn, effects, tokens), wait, delayed, effects)
+  }
+}
+
+internal spec fn was_held_up(
+  delayed: Int,
+  awaited: Int,
+  turns: Int,
+  effects: [Effect],
+  tokens: [Token],
+) -> Bool {
+  any turn in 0..turns {
+    is_held_up_at(stage_at(turn, effects, tokens), delayed, awaited, effects)
+  }
+}
+
+internal spec fn is_held_up_at(
+  stage: Stage,
+  delayed: Int,
+  awaited: Int,
+  effects: [Effect],
+) -> Bool {
+  opaque
+  any waiter in 0..effects.size {
+    stage.standing.has_holdup(dependencies_among(effects, stage.tokens), delayed, waiter, awaited)
+  }
+}
+
+internal spec fn is_true_at(stage: Stage, wait: Wait, delayed: Int, effects: [Effect]) -> Bool {
+  opaque
+  any waiter in 0..effects.size {
+    any awaited in 0..effects.size { describes(stage, wait, delayed, waiter, awaited, effects) }
+  }
+}
+
+// Whether this holdup is real, and the wait has its names and a true reason for it.
+internal spec fn describes(
+  stage: Stage,
+  wait: Wait,
+  delayed: Int,
+  waiter: Int,
+  awaited: Int,
+  effects: [Effect],
+) -> Bool {
+  stage.standing.has_holdup(dependencies_among(effects, stage.tokens), delayed, waiter, awaited)
+    and effects.get(waiter) is some(effect)
+    and effects.get(awaited) is some(other)
+    and wait.waiter == effect.name
+    and wait.awaited == other.name
+    and if row(stage.standing.mates, waiter).has(awaited) {
+      wait.reason is :older_in_loop and awaited < waiter
+    } else {
+      is_how_it_changes(wait.reason, other, effect, stage.tokens)
+    }
+}
+
+// Whether the reason names a piece or an amount of `effect` that `other` would really change.
+internal spec fn is_how_it_changes(
+  reason: Reason,
+  other: Effect,
+  effect: Effect,
+  tokens: [Token],
+) -> Bool {
+  has_answer(other, tokens) and any token in tokens {
+    match reason {
+      :changes_targets(piece) =>
+        token.name == piece and changes_targeting(other, effect.targets, token, tokens)
+      :changes_amount(attribute) => passes(effect.targets, token) and any action in effect.actions {
+        action is :number(changed, _, amount)
+          and changed == attribute
+          and changes_amount(other, amount, token, tokens)
+      }
+      :older_in_loop => false
+    }
+  }
 }

@@ -2,7 +2,7 @@
 // only for claims. An effect is known by its age, from 0 for the oldest, and `dependencies` lists
 // the effects that would change each one if they went now.
 import ./effect { Effect, Unresolvable }
-import ./explanation { are_changes_of }
+import ./explanation { are_changes_of, are_waits_at }
 import ./loops { leads_to, row, share_a_loop }
 import ./meaning { Token, applied, dependencies_among, has_answer, is_fault_of }
 import ./resolution { Layer, Step }
@@ -168,8 +168,10 @@ internal spec fn is_step_at(stage: Stage, step: Step, effects: [Effect]) -> Bool
 internal spec fn name_of(age: Int, effects: [Effect]) -> Text { effects.get(age)?.name else "" }
 
 internal spec fn are_steps_of(steps: [Step], effects: [Effect], tokens: [Token]) -> Bool {
-  steps.size == effects.size
-    and every turn, step in steps { is_step_at(stage_at(turn, effects, tokens), step, effects) }
+  steps.size == effects.size and every turn, step in steps {
+    is_step_at(stage_at(turn, effects, tokens), step, effects)
+      and are_waits_at(turn, step.waits, effects, tokens)
+  }
 }
 
 // Whether each of a layer's first effects has an answer on its own turn.

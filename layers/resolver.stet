@@ -1,9 +1,12 @@
 // Applies a board's effects to its pieces.
-part proofs/resolver
+part proofs/resolver, proofs/waits
 
 import ./dependency { Footprint, Trials, are_footprints_of }
 import ./effect { Effect, Unresolvable }
-import ./explanation { Difference, are_changes_of, difference_of, differences }
+import ./explanation {
+  Difference, are_changes_of, are_waits_at, describes, difference_of, differences, is_held_up_at,
+  is_true_at, was_held_up, was_true,
+}
 import ./fairness {
   are_fair, are_fair_steps, has_gone, have_distinct_names, is_fair_step, replayed, replayed_layers,
 }
@@ -17,7 +20,7 @@ import ./order {
   is_first_fault, is_first_fault_in, is_step_at, layers_have_answers, stage_at, Stage, effects_in,
 }
 import ./piece { Piece }
-import ./queue { Holdup, Queue, is_fair_pick }
+import ./queue { Holdup, Queue, are_holdups_of, is_fair_pick }
 import ./resolution { Change, Layer, Reason, Resolution, Step, Wait }
 
 // Whether the layer has one step for each of its effects, and no others.
@@ -109,10 +112,12 @@ fn apply_layer(edit pieces: Map<Text, Piece>, effects: [Effect]) -> List<Step> f
     decreases queue.pending.size
     invariant is_keyed_by_name(pieces) and are_footprints_of(footprints, effects)
     invariant stage_of(pieces, queue) == stage_at(steps.size, effects, tokens)
-    invariant is_history(steps, effects, tokens)
+    invariant is_history(steps, effects, tokens) and are_notes(waits, steps.size, effects, tokens)
 
+    spec noted = waits
     proof history_so_far(steps, effects, tokens)
     step = take_turn(edit pieces, edit queue, edit waits, effects, footprints)
+    proof notes_stay_right(noted, waits, step.waits, steps.size, effects, tokens)
     proof history_grows(steps, step, effects, tokens)
     steps.push(step)
   }
@@ -142,6 +147,12 @@ fn take_turn(
     is_step_at(stage, result, effects) and is_good_turn(stage, effects)
   }
 
+  claim notes_grew(old waits, waits, stage, effects) and notes_every_holdup(waits, stage, effects)
+  claim if succeeds {
+    waits.get(stage.next(effects)) is some(notes)
+      and result.waits == notes.entry_list().map(entry => entry.value)
+  }
+
   claim if fails failure {
     effects.get(stage.next(effects)) is some(effect) and is_fault_of(failure, effect, stage.tokens)
   }
@@ -150,7 +161,14 @@ fn take_turn(
   var trials = Trials(effects, footprints, pieces)
   turn = queue.next(edit trials)
   prove turn.effect == stage.next(effects)
-  note_waits(edit waits, turn.holdups, queue, edit trials, effects)
+  prove trials.effects == effects and tokens_of(trials.pieces) == stage.tokens
+  proof unfold are_holdups_of(
+    turn.holdups,
+    stage.standing,
+    dependencies_among(effects, stage.tokens),
+  )
+  note_waits(edit waits, turn.holdups, queue, edit trials, proof_only(stage))
+  proof holdups_are_all_noted(waits, turn.holdups, stage, effects)
 
   step = Step {
     effect: effects[turn.effect].name,
@@ -170,9 +188,26 @@ fn note_waits(
   holdups: [Holdup],
   queue: Queue,
   edit trials: Trials,
-  effects: [Effect],
+  stage: ProofOnly<Stage>,
 ) {
-  for Holdup { delayed, waiter, awaited } in holdups {
+  spec effects = old trials.effects
+  spec lists = dependencies_among(effects, stage.tokens)
+  proved require tokens_of(trials.pieces) == stage.tokens
+  proved require every holdup in holdups {
+    stage.standing.has_holdup(lists, holdup.delayed, holdup.waiter, holdup.awaited)
+      and stage.standing.waits_for(lists, holdup.waiter, holdup.awaited)
+      and row(queue.standing().mates, holdup.waiter).has(holdup.awaited)
+        == row(stage.standing.mates, holdup.waiter).has(holdup.awaited)
+  }
+
+  claim notes_grew(old waits, waits, stage, effects)
+  claim every holdup in holdups { has_note(waits, holdup.delayed, holdup.awaited) }
+
+  for done, Holdup { delayed, waiter, awaited } in holdups {
+    invariant trials.effects == effects and tokens_of(trials.pieces) == stage.tokens
+    invariant notes_grew(old waits, waits, stage, effects)
+    invariant every holdup in holdups[..done] { has_note(waits, holdup.delayed, holdup.awaited) }
+
     if waits[delayed].has(awaited) { continue }
     reason: Reason = if queue.are_loop_mates(waiter, awaited) {
       :older_in_loop
@@ -181,11 +216,18 @@ fn note_waits(
         else panic("outside a loop, an effect only waits for one that it depends on")
     }
 
-    waits[delayed][awaited] = Wait {
-      waiter: effects[waiter].name,
-      awaited: effects[awaited].name,
+    wait = Wait {
+      waiter: trials.effects[waiter].name,
+      awaited: trials.effects[awaited].name,
       reason,
     }
+
+    prove describes(stage, wait, delayed, waiter, awaited, effects)
+    prove is_true_at(stage, wait, delayed, effects) by {
+      unfold is_true_at(stage, wait, delayed, effects)
+    }
+
+    waits[delayed][awaited] = wait
   }
 }
 

@@ -17,7 +17,10 @@ spec fn is_history(steps: [Step], effects: [Effect], tokens: [Token]) -> Bool {
   stage = stage_at(steps.size, effects, tokens)
   pending = stage.standing.pending
   has_answers(steps.size, effects, tokens)
-    and (every turn, step in steps { is_step_at(stage_at(turn, effects, tokens), step, effects) })
+    and (every turn, step in steps {
+      is_step_at(stage_at(turn, effects, tokens), step, effects)
+        and are_waits_at(turn, step.waits, effects, tokens)
+    })
     and are_fair_steps(steps, effects, tokens)
     and stage.tokens == replayed(steps, effects, tokens)
     and (every age, effect in effects { pending.has(age) != has_gone(effect, steps) })
@@ -57,6 +60,7 @@ proof fn history_grows(steps: [Step], step: Step, effects: [Effect], tokens: [To
 
   require have_distinct_names(effects), is_history(steps, effects, tokens)
   require is_step_at(stage, step, effects), is_good_turn(stage, effects)
+  require are_waits_at(steps.size, step.waits, effects, tokens)
 
   claim is_history(steps + [step], effects, tokens)
 

@@ -1,0 +1,116 @@
+// Why the waits that are noted turn by turn make a true and complete list.
+part of resolver
+
+// Whether the notes hold what they did, and a true wait for each new holdup at this stage.
+spec fn notes_grew(
+  before: [Map<Size, Wait>],
+  after: [Map<Size, Wait>],
+  stage: Stage,
+  effects: [Effect],
+) -> Bool {
+  after.size == before.size and every delayed, notes in after {
+    (every awaited, _ in before[delayed] { notes.has(awaited) }) and every awaited, wait in notes {
+      before[delayed].get(awaited) == wait
+        or (wait.awaited == name_of(awaited, effects) and is_true_at(stage, wait, delayed, effects))
+    }
+  }
+}
+
+spec fn has_note(waits: [Map<Size, Wait>], delayed: Int, awaited: Int) -> Bool {
+  waits.get(delayed) is some(notes) and notes.has(awaited)
+}
+
+spec fn notes_every_holdup(waits: [Map<Size, Wait>], stage: Stage, effects: [Effect]) -> Bool {
+  every delayed in 0..effects.size {
+    every awaited in 0..effects.size {
+      if is_held_up_at(stage, delayed, awaited, effects) { has_note(waits, delayed, awaited) }
+    }
+  }
+}
+
+spec fn are_notes(
+  waits: [Map<Size, Wait>],
+  turns: Int,
+  effects: [Effect],
+  tokens: [Token],
+) -> Bool {
+  opaque
+  waits.size == effects.size and every delayed, notes in waits {
+    (every awaited, wait in notes {
+      wait.awaited == name_of(awaited, effects) and was_true(wait, delayed, turns, effects, tokens)
+    })
+      and every awaited in 0..effects.size {
+        if was_held_up(delayed, awaited, turns, effects, tokens) { notes.has(awaited) }
+      }
+  }
+}
+
+proof fn notes_stay_right(
+  before: [Map<Size, Wait>],
+  after: [Map<Size, Wait>],
+  listed: [Wait],
+  turn: Int,
+  effects: [Effect],
+  tokens: [Token],
+) {
+  spec stage = stage_at(turn, effects, tokens)
+
+  require turn >= 0, are_notes(before, turn, effects, tokens)
+  require notes_grew(before, after, stage, effects), notes_every_holdup(after, stage, effects)
+  require after.get(stage.next(effects)) is some(notes)
+    and listed == notes.entry_list().map(entry => entry.value)
+
+  claim are_notes(after, turn + 1, effects, tokens) and are_waits_at(turn, listed, effects, tokens)
+
+  unfold are_notes(before, turn, effects, tokens)
+  prove every delayed, notes in after {
+    every awaited, wait in notes {
+      wait.awaited == name_of(awaited, effects)
+        and was_true(wait, delayed, turn + 1, effects, tokens)
+    }
+  }
+
+  prove every delayed, notes in after {
+    every awaited in 0..effects.size {
+      if was_held_up(delayed, awaited, turn + 1, effects, tokens) { notes.has(awaited) }
+    }
+  }
+
+  unfold are_notes(after, turn + 1, effects, tokens)
+  unfold are_waits_at(turn, listed, effects, tokens)
+}
+
+proof fn holdups_are_all_noted(
+  waits: [Map<Size, Wait>],
+  holdups: [Holdup],
+  stage: Stage,
+  effects: [Effect],
+) {
+  spec lists = dependencies_among(effects, stage.tokens)
+
+  require are_holdups_of(holdups, stage.standing, lists)
+  require every holdup in holdups { has_note(waits, holdup.delayed, holdup.awaited) }
+
+  claim notes_every_holdup(waits, stage, effects)
+
+  unfold are_holdups_of(holdups, stage.standing, lists)
+  prove every delayed in 0..effects.size {
+    every awaited in 0..effects.size {
+      every waiter in 0..effects.size {
+        if stage.standing.has_holdup(lists, delayed, waiter, awaited) {
+          has_note(waits, delayed, awaited)
+        }
+      }
+    }
+  } by {
+    unfold stage.standing.has_holdup(lists, delayed, waiter, awaited)
+  }
+
+  prove every delayed in 0..effects.size {
+    every awaited in 0..effects.size {
+      if is_held_up_at(stage, delayed, awaited, effects) { has_note(waits, delayed, awaited) }
+    }
+  } by {
+    unfold is_held_up_at(stage, delayed, awaited, effects)
+  }
+}
