@@ -1,5 +1,5 @@
-// Two things that a player should never see, stated for claims. They're worded from a layer's steps
-// alone, without order.stet's rules, so that a mistake in those doesn't excuse one here.
+// What a player should never see, stated for claims. It's worded from a layer's steps alone,
+// without order.stet's rules, so that a mistake in those doesn't excuse one here.
 import ./effect { Effect }
 import ./meaning { Token, applied, would_change }
 import ./resolution { Layer, Step }
@@ -31,6 +31,12 @@ internal spec fn is_fair_step(
 ) -> Bool {
   opaque
   age = effects.find_where(effect => effect.name == step.effect) else return false
+
+  // An effect that was overtaken says what it waited for.
+  if step.waits.is_empty() and effects[age + 1..].any(younger => has_gone(younger, earlier)) {
+    return false
+  }
+
   every other_age, other in effects {
     if step.loop_mates.has(other.name) {
       // In a loop, no effect goes before an older one.

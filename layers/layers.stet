@@ -181,7 +181,7 @@ pub fn Board.resolve(self) -> Resolution fails Unresolvable {
     every layer in result.layers { resolver.has_one_turn_each(layer, @effects) }
   }
 
-  // The turns, their loops and the pieces are just those that order.stet and meaning.stet define.
+  // The steps and the pieces are just those that order.stet and meaning.stet define.
   claim if succeeds {
     order.follow_the_rules(result.layers, @rules.layers, @effects, base)
   }
@@ -191,7 +191,8 @@ pub fn Board.resolve(self) -> Resolution fails Unresolvable {
   }
 
   // No effect goes before one that would change it, unless they're in a loop, which goes by age.
-  // The pieces are what comes of applying the effects in the order that the steps give.
+  // One that's overtaken says what it waited for. The pieces are what comes of applying the effects
+  // in the order that the steps give.
   claim if succeeds { fairness.are_fair(result.layers, @effects, base) }
   claim if succeeds {
     meaning.tokens_of(result.pieces) == fairness.replayed_layers(result.layers, @effects, base)

@@ -110,6 +110,7 @@ fn apply_layer(edit pieces: Map<Text, Piece>, effects: [Effect]) -> List<Step> f
   proof nothing_has_gone(effects, tokens)
   while not queue.pending.is_empty() {
     decreases queue.pending.size
+    invariant every age in queue.pending { age < effects.size }
     invariant is_keyed_by_name(pieces) and are_footprints_of(footprints, effects)
     invariant stage_of(pieces, queue) == stage_at(steps.size, effects, tokens)
     invariant is_history(steps, effects, tokens) and are_notes(waits, steps.size, effects, tokens)
@@ -139,9 +140,11 @@ fn take_turn(
   footprints: [Footprint],
 ) -> Step fails Unresolvable {
   proved require is_keyed_by_name(pieces) and are_footprints_of(footprints, effects)
+  proved require every age in queue.pending { age < effects.size }
   spec stage = stage_of(old pieces, old queue)
 
   claim is_keyed_by_name(pieces) and queue.pending.size < old queue.pending.size
+  claim every age in queue.pending { age < effects.size }
   claim if succeeds { stage_of(pieces, queue) == stage.after_turn(effects) }
   claim if succeeds {
     is_step_at(stage, result, effects) and is_good_turn(stage, effects)
@@ -168,6 +171,10 @@ fn take_turn(
     dependencies_among(effects, stage.tokens),
   )
   note_waits(edit waits, turn.holdups, queue, edit trials, proof_only(stage))
+  prove every holdup in turn.holdups { is_delayed_at(stage, holdup.delayed, effects) } by {
+    holdup_delays(holdup, stage, effects)
+  }
+
   proof holdups_are_all_noted(waits, turn.holdups, stage, effects)
 
   step = Step {

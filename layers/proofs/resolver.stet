@@ -8,7 +8,29 @@ spec fn is_good_turn(stage: Stage, effects: [Effect]) -> Bool {
   has_answer_at(stage, effects)
     and is_fair_pick(age, dependencies_among(effects, stage.tokens), after)
     and is_permutation(after.pending + [age], stage.standing.pending)
+    and (every older in stage.standing.pending {
+      if older < age { is_delayed_at(stage, older, effects) }
+    })
     and every mate in row(after.mates, age) { 0 <= mate < effects.size }
+}
+
+spec fn is_delayed_at(stage: Stage, delayed: Int, effects: [Effect]) -> Bool {
+  any awaited in 0..effects.size { is_held_up_at(stage, delayed, awaited, effects) }
+}
+
+// Whether each pending effect that has been overtaken was held up at one of these turns.
+spec fn explains_overtaking(turns: Int, effects: [Effect], tokens: [Token]) -> Bool {
+  opaque
+  pending = stage_at(turns, effects, tokens).standing.pending
+  every delayed in pending {
+    every younger in 0..effects.size {
+      if younger > delayed and not pending.has(younger) {
+        any turn in 0..turns {
+          is_delayed_at(stage_at(turn, effects, tokens), delayed, effects)
+        }
+      }
+    }
+  }
 }
 
 // All that's known of a layer's steps so far.
@@ -22,6 +44,7 @@ spec fn is_history(steps: [Step], effects: [Effect], tokens: [Token]) -> Bool {
         and are_waits_at(turn, step.waits, effects, tokens)
     })
     and are_fair_steps(steps, effects, tokens)
+    and explains_overtaking(steps.size, effects, tokens)
     and stage.tokens == replayed(steps, effects, tokens)
     and (every age, effect in effects { pending.has(age) != has_gone(effect, steps) })
     and is_permutation(
@@ -79,6 +102,7 @@ proof fn history_grows(steps: [Step], step: Step, effects: [Effect], tokens: [To
     after.standing.pending.has(other) == (other != age and stage.standing.pending.has(other))
   }
 
+  overtaking_is_explained(steps.size, step.waits, effects, tokens)
   fair_pick_is_a_fair_step(step, steps, effects, stage.tokens, age, after.standing)
   names_stay_the_same(steps, step, age, stage.standing.pending, after.standing.pending, effects)
   prove every other, effect in effects {
@@ -119,6 +143,10 @@ proof fn fair_pick_is_a_fair_step(
   require have_distinct_names(effects), 0 <= age < effects.size, step.effect == effects[age].name
   require is_fair_pick(age, dependencies_among(effects, tokens), after)
   require every mate in mates { 0 <= mate < effects.size }
+  require every younger in age + 1..effects.size {
+    after.pending.has(younger) or not step.waits.is_empty()
+  }
+
   require step.loop_mates == mates.map(mate => name_of(mate, effects))
   require every at, effect in effects {
     at == age or after.pending.has(at) != has_gone(effect, earlier)

@@ -114,3 +114,42 @@ proof fn holdups_are_all_noted(
     unfold is_held_up_at(stage, delayed, awaited, effects)
   }
 }
+
+proof fn overtaking_is_explained(turn: Int, waits: [Wait], effects: [Effect], tokens: [Token]) {
+  spec stage = stage_at(turn, effects, tokens)
+  spec age = stage.next(effects)
+  spec pending = stage.standing.pending
+
+  require turn >= 0,
+    pending.has(age),
+    explains_overtaking(turn, effects, tokens),
+    are_waits_at(turn, waits, effects, tokens)
+  require stage_at(turn + 1, effects, tokens).standing.pending
+    == pending.filter(other => other != age)
+  require every older in pending {
+    if older < age { is_delayed_at(stage, older, effects) }
+  }
+
+  claim explains_overtaking(turn + 1, effects, tokens)
+  claim every younger in 0..effects.size {
+    younger <= age or pending.has(younger) or not waits.is_empty()
+  }
+
+  unfold explains_overtaking(turn, effects, tokens)
+  unfold explains_overtaking(turn + 1, effects, tokens)
+  unfold are_waits_at(turn, waits, effects, tokens)
+}
+
+proof fn holdup_delays(holdup: Holdup, stage: Stage, effects: [Effect]) {
+  spec lists = dependencies_among(effects, stage.tokens)
+
+  require every effect in stage.standing.pending { 0 <= effect < effects.size }
+  require stage.standing.has_holdup(lists, holdup.delayed, holdup.waiter, holdup.awaited)
+
+  claim is_delayed_at(stage, holdup.delayed, effects)
+
+  unfold stage.standing.has_holdup(lists, holdup.delayed, holdup.waiter, holdup.awaited)
+  prove is_held_up_at(stage, holdup.delayed, holdup.awaited, effects) by {
+    unfold is_held_up_at(stage, holdup.delayed, holdup.awaited, effects)
+  }
+}
