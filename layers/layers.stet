@@ -95,7 +95,14 @@ pub fn Board.set_number(edit self, name: Str, attribute: Str, number: Int) fails
   claim if fails { identical(self, old self) }
   claim identical(self, Board { ..old self, base: @base })
   claim succeeds == (@rules.numbers.has(attribute) and (old @base).has(name))
-  claim succeeds or fails :unknown(:number, attribute) or fails :unknown(:piece, name)
+  claim if fails {
+    if @rules.numbers.has(attribute) {
+      fails :unknown(:piece, name)
+    } else {
+      fails :unknown(:number, attribute)
+    }
+  }
+
   claim keeps_other_values(old @base, @base, name, attribute)
   claim if succeeds {
     @base[name].attributes.get(attribute) == Value.number(number)
@@ -111,7 +118,14 @@ pub fn Board.set_words(edit self, name: Str, attribute: Str, take words: List<Te
   claim if fails { identical(self, old self) }
   claim identical(self, Board { ..old self, base: @base })
   claim succeeds == (@rules.words.has(attribute) and (old @base).has(name))
-  claim succeeds or fails :unknown(:words, attribute) or fails :unknown(:piece, name)
+  claim if fails {
+    if @rules.words.has(attribute) {
+      fails :unknown(:piece, name)
+    } else {
+      fails :unknown(:words, attribute)
+    }
+  }
+
   claim keeps_other_values(old @base, @base, name, attribute)
   claim if succeeds {
     @base[name].attributes.get(attribute) is some(:words(stored))
@@ -189,6 +203,8 @@ pub fn Board.resolve(self) -> Resolution fails Unresolvable {
   claim if succeeds {
     meaning.tokens_of(result.pieces) == order.after_layers(@rules.layers, @effects, base)
   }
+
+  claim if succeeds { meaning.is_keyed_by_name(result.pieces) }
 
   // No effect goes before one that would change it, unless they're in a loop, which goes by age.
   // One that's overtaken says what it waited for. The pieces are what comes of applying the effects

@@ -54,6 +54,7 @@ internal fn resolve(layer_names: [Text], base: Map<Text, Piece>, effects: [Effec
     tokens_of(result.pieces) == replayed_layers(result.layers, effects, tokens)
   }
 
+  claim if succeeds { is_keyed_by_name(result.pieces) }
   claim if fails failure { is_first_fault(failure, layer_names, effects, tokens) }
   claim if succeeds { result.layers.map(layer => layer.name) == layer_names }
   claim if succeeds {
