@@ -24,6 +24,18 @@ test "a step lists its loop, and only the chosen pieces' changes" {
   expect describe_step(Step { ..step, loop_mates: [], changes: [] }, Set()) == ["changes nothing"]
 }
 
+test "a step prints all its waits and all its changes, in order" {
+  waits = List.filled_by(6, at => Wait { waiter: "y", awaited: "e{at}", reason: :older_in_loop })
+  changes = List.filled_by(6, at => {
+    Change { piece: "pawn", attribute: "n{at}", before: :number(0), after: :number(1) }
+  })
+
+  step = Step { effect: "x", waits, loop_mates: [], changes }
+  expect describe_step(step, Set<Text>.of(["pawn"]))
+    == List.filled_by(6, at => "waited for e{at}, which is older, and shares a loop with y")
+      + List.filled_by(6, at => "pawn: n{at} 0 -> 1")
+}
+
 test "a layer with no effects is left out" {
   var board = Board(Rules { layers: ["unused"] })
   board.add_piece("pawn")

@@ -25,6 +25,22 @@ awk 'BEGIN {
 }' > scenario
 expect_result "p0: n = 300, last = 299"
 
+# Each of them lists the other 299.
+"$PROGRAM" scenario > output
+test "$(awk '/is in a loop with/ && gsub(/e[0-9]+,/, "") == 299' output | wc -l)" -eq 300
+
+# One effect waits for 300 others, and names each of them.
+awk 'BEGIN {
+  print "layers l\nnumbers n\nwords color"
+  for (i = 0; i < 300; i++) print "piece p" i
+  print "effect banner in l on color has red: n += 1"
+  for (i = 0; i < 300; i++) print "effect e" i " in l on p" i ": color = red"
+  print "show p0"
+}' > scenario
+expect_result "p0: n = 1, color = red"
+"$PROGRAM" scenario > output
+test "$(grep 'waited for' output | sort -u | wc -l)" -eq 300
+
 # Of 5,000 independent effects on 1,000 pieces, the older half are removed again.
 awk 'BEGIN {
   print "layers l\nnumbers n"
