@@ -4,7 +4,7 @@ part proofs/dependency
 import ./effect { Action, Amount, Effect, Filter, is_outcome }
 import ./explanation { is_how_it_changes }
 import ./meaning {
-  Token, after_actions, after_effect, amount_for, applied, changes_amount, changes_targeting,
+  Token, after_actions, after_effect, applied, changes_amount, changes_targeting,
   dependencies_among, has_answer, is_keyed_by_name, passes, token_of, tokens_of, would_change,
 }
 import ./piece { Piece }
@@ -98,16 +98,7 @@ fn change_to(
     }
   }
 
-  prove every token in tokens { not changes_targeting(other, effect.targets, token, tokens) }
-  for at, action in effect.actions {
-    invariant every earlier in effect.actions[..at] {
-      every token in tokens {
-        not (passes(effect.targets, token)
-          and earlier is :number(_, _, amount)
-          and changes_amount(other, amount, token, tokens))
-      }
-    }
-
+  for action in effect.actions {
     :number(attribute, _, amount) = action else continue
     if is_amount_changed(amount, effect.targets, pieces, updated, other) {
       // An effect with no targets does nothing, whatever its amounts are.

@@ -2,9 +2,8 @@
 //
 // Effects are plain data and not callbacks, so the resolver can see what each one reads.
 import ./meaning {
-  after_actions, after_effect, amount_for, changed_words, exact_answer, fault_in, has_answer,
-  is_fault_of, is_fault_on, is_faultless, is_keyed_by_name, passes, token_of, tokens_of, content_of,
-  Token,
+  Token, after_actions, after_effect, amount_for, changed_words, exact_answer, fault_in, has_answer,
+  is_fault_of, is_fault_on, is_faultless, is_keyed_by_name, passes, token_of, tokens_of,
 }
 import ./piece { Piece, Value }
 

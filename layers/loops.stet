@@ -37,10 +37,7 @@ internal fn group(waits: [List<Int>]) -> List<u32> {
   claim are_groups_of(result, waits)
 
   // This is the usual case, and it needs no search and no check.
-  if waits.all(awaited => awaited.is_empty()) {
-    proof no_links_no_chains(waits)
-    return List.filled_by(waits.size, at => u32(at))
-  }
+  if waits.all(awaited => awaited.is_empty()) { return List.filled_by(waits.size, at => u32(at)) }
 
   // The graph library doesn't prove its components, so its answer is checked.
   groups = Graph.of_lists(waits).strongly_connected_components().labels
@@ -62,10 +59,7 @@ fn is_grouped_by_loop(waits: [List<Int>], groups: [u32]) -> Bool {
       every b in waits[a] { 0 <= b < groups.size and groups[b] <= groups[a] }
     }
 
-    for done, other in awaited {
-      invariant waiters.size == waits.size and is_reversed_from(waiters, waits)
-      invariant every b in awaited[..done] { 0 <= b < groups.size and groups[b] <= groups[waiter] }
-
+    for other in awaited {
       if groups[other] > groups[waiter] { return false }
       if groups[other] == groups[waiter] { waiters[other].push(waiter) }
     }
@@ -92,22 +86,14 @@ fn leads_to_all(links: [List<Int>], groups: [u32], leaders: [Int]) -> Bool {
 
   var is_reached = List.filled(groups.size, false), to_visit = List<Int>()
   for start, group in groups {
-    invariant is_reached.size == groups.size and to_visit.is_empty()
     invariant every at, reached in is_reached {
       if reached { is_led(links, groups, leaders, at) }
     }
 
     if leaders[group] != start { continue }
-    proof leads_to_itself(links, start)
     to_visit.push(start)
     while to_visit.pop() is some(at) {
       decreases (is_reached.count(reached => not reached), to_visit.size)
-      invariant is_reached.size == groups.size
-      invariant every other, reached in is_reached {
-        if reached { is_led(links, groups, leaders, other) }
-      }
-
-      invariant every other in to_visit { is_led(links, groups, leaders, other) }
 
       if is_reached[at] { continue }
       is_reached[at] = true

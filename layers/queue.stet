@@ -5,10 +5,10 @@
 part proofs/queue
 
 import ./loops {
-  are_groups_of, chain_stays_inside, chains_join, is_closed, leads_to, link_is_a_chain, row,
-  same_links_same_chains, share_a_loop,
+  are_groups_of, chain_stays_inside, chains_join, is_closed, leads_to, row, same_links_same_chains,
+  share_a_loop,
 }
-import ./order { Standing, first_standing, is_holdup, may_go, oldest_to_go, where_true, with_loop }
+import ./order { Standing, first_standing, may_go, oldest_to_go, where_true, with_loop }
 
 // Says which effects would change which, as things stand. It may keep a cache, so long as asking
 // changes no answer.
@@ -214,6 +214,8 @@ fn remember_loop(edit loop_mates: List<Set<Size>>, members: [Size]) {
 // Returns what each effect waits for. Asking is the costly part of resolving a board, so this stops
 // at the oldest effect that waits for nothing, since no younger one can be next. Of the younger
 // ones, it only asks about those that are waited for, and leaves the other lists empty.
+//
+// For the proof, it also returns which it asked about, and how many of the oldest it began from.
 fn Queue.find_waits(
   self,
   edit dependencies: any Dependencies,
@@ -376,7 +378,6 @@ fn holdups_before(chosen: Size, waits: [List<Int>], groups: [u32]) -> List<Holdu
         and leaves_group(groups[at], holdup.waiter, holdup.awaited, waits, groups)
     }
 
-    prove every awaited, _ in outsiders[groups[at]] { lists_holdup(found, at, awaited) }
     holdups.append(found)
   }
 
@@ -391,8 +392,6 @@ fn outsiders_of(waits: [List<Int>], groups: [u32]) -> List<Map<Int, Int>> {
 
   var outsiders = List.filled(groups.size, Map<Int, Int>())
   for waiter, awaited in waits {
-    invariant are_outsiders(outsiders, waiter, waits, groups)
-
     for done, other in awaited {
       invariant are_outsiders(outsiders, waiter, waits, groups)
       invariant every b in awaited[..done] {

@@ -4,20 +4,20 @@ part proofs/resolver, proofs/waits
 import ./dependency { Footprint, Trials, are_footprints_of }
 import ./effect { Effect, Unresolvable }
 import ./explanation {
-  Difference, are_changes_of, are_waits_at, describes, difference_of, differences, is_held_up_at,
-  is_true_at, was_held_up, was_true,
+  are_changes_of, are_waits_at, difference_of, differences, is_held_up_at, is_true_at, was_held_up,
+  was_true,
 }
 import ./fairness {
   are_fair, are_fair_steps, has_gone, have_distinct_names, is_fair_step, replayed, replayed_layers,
 }
 import ./loops { row }
 import ./meaning {
-  Token, dependencies_among, would_change, after_effect, applied, has_answer, is_fault_of,
-  is_keyed_by_name, token_of, tokens_of,
+  Token, after_effect, applied, dependencies_among, has_answer, is_fault_of, is_keyed_by_name,
+  token_of, tokens_of,
 }
 import ./order {
-  Standing, name_of, after_layers, are_steps_of, follow_the_rules, has_answer_at, has_answers,
-  is_first_fault, is_first_fault_in, is_step_at, layers_have_answers, stage_at, Stage, effects_in,
+  Stage, Standing, after_layers, are_steps_of, follow_the_rules, has_answer_at, has_answers,
+  is_first_fault, is_first_fault_in, is_step_at, layers_have_answers, name_of, stage_at,
 }
 import ./piece { Piece }
 import ./queue { Holdup, Queue, are_holdups_of, is_fair_pick }
@@ -165,12 +165,6 @@ fn take_turn(
   var trials = Trials(effects, footprints, pieces)
   turn = queue.next(edit trials)
   prove turn.effect == stage.next(effects)
-  prove trials.effects == effects and tokens_of(trials.pieces) == stage.tokens
-  proof unfold are_holdups_of(
-    turn.holdups,
-    stage.standing,
-    dependencies_among(effects, stage.tokens),
-  )
   note_waits(edit waits, turn.holdups, queue, edit trials, proof_only(stage))
   prove every holdup in turn.holdups { is_delayed_at(stage, holdup.delayed, effects) } by {
     holdup_delays(holdup, stage, effects)
@@ -186,11 +180,12 @@ fn take_turn(
   }
 
   prove stage.after_turn(effects) == stage_of(pieces, queue) by { unfold stage.after_turn(effects) }
-  prove has_answer_at(stage, effects) by { unfold has_answer_at(stage, effects) }
-  prove is_step_at(stage, step, effects) by { unfold is_step_at(stage, step, effects) }
+  prove has_answer_at(stage, effects)
+  prove is_step_at(stage, step, effects)
   step
 }
 
+// Notes a reason for each holdup that's new.
 fn note_waits(
   edit waits: List<Map<Size, Wait>>,
   holdups: [Holdup],
@@ -211,11 +206,7 @@ fn note_waits(
   claim notes_grew(old waits, waits, stage, effects)
   claim every holdup in holdups { has_note(waits, holdup.delayed, holdup.awaited) }
 
-  for done, Holdup { delayed, waiter, awaited } in holdups {
-    invariant trials.effects == effects and tokens_of(trials.pieces) == stage.tokens
-    invariant notes_grew(old waits, waits, stage, effects)
-    invariant every holdup in holdups[..done] { has_note(waits, holdup.delayed, holdup.awaited) }
-
+  for Holdup { delayed, waiter, awaited } in holdups {
     if waits[delayed].has(awaited) { continue }
     reason: Reason = if queue.are_loop_mates(waiter, awaited) {
       :older_in_loop
@@ -224,18 +215,11 @@ fn note_waits(
         else panic("outside a loop, an effect only waits for one that it depends on")
     }
 
-    wait = Wait {
+    waits[delayed][awaited] = Wait {
       waiter: trials.effects[waiter].name,
       awaited: trials.effects[awaited].name,
       reason,
     }
-
-    prove describes(stage, wait, delayed, waiter, awaited, effects)
-    prove is_true_at(stage, wait, delayed, effects) by {
-      unfold is_true_at(stage, wait, delayed, effects)
-    }
-
-    waits[delayed][awaited] = wait
   }
 }
 

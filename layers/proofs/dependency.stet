@@ -38,7 +38,6 @@ proof fn count_follows_updates(
     )
 
   changed = tokens.filter(token => after_effect(other, token, tokens) != token)
-  prove updated.size == changed.size
   prove every at, after in updated { token_of(after) == after_effect(other, changed[at], tokens) }
   prove every at, after in updated {
     pieces.get(after.name) is some(before) and token_of(before) == changed[at]

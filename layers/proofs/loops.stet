@@ -39,7 +39,6 @@ proof fn checked_groups_are_loops(
     }
   } by {
     if groups[a] == groups[b] {
-      prove is_led(waiters, groups, leaders, a) and is_led(waits, groups, leaders, b)
       chain_turns_round(waiters, waits, leaders[groups[a]], a)
       chains_join(waits, a, leaders[groups[a]], b)
     }
@@ -56,15 +55,9 @@ proof fn checked_groups_are_loops(
 
 proof fn chain_is_found(waits: [List<Int>], a: Int, b: Int, limit: Limit) {
   claim if leads_within(waits, a, b, limit.links) { leads_to(waits, a, b) }
-
-  unfold leads_to(waits, a, b)
 }
 
-internal proof fn leads_to_itself(waits: [List<Int>], a: Int) {
-  claim leads_to(waits, a, a)
-
-  chain_is_found(waits, a, a, Limit { links: 0 })
-}
+internal proof fn leads_to_itself(waits: [List<Int>], a: Int) { claim leads_to(waits, a, a) }
 
 internal proof fn link_is_a_chain(waits: [List<Int>], a: Int, b: Int) {
   claim if row(waits, a).has(b) { leads_to(waits, a, b) }
@@ -77,7 +70,6 @@ internal proof fn link_is_a_chain(waits: [List<Int>], a: Int, b: Int) {
 proof fn chain_grows(waits: [List<Int>], a: Int, b: Int, c: Int) {
   claim if leads_to(waits, a, b) and row(waits, b).has(c) { leads_to(waits, a, c) }
 
-  link_is_a_chain(waits, b, c)
   chains_join(waits, a, b, c)
 }
 
@@ -96,7 +88,6 @@ proof fn link_then_chain(waits: [List<Int>], a: Int, b: Int, c: Int) {
 internal proof fn chains_join(waits: [List<Int>], a: Int, b: Int, c: Int) {
   claim if leads_to(waits, a, b) and leads_to(waits, b, c) { leads_to(waits, a, c) }
 
-  unfold leads_to(waits, a, b)
   prove every limit: Limit {
     if leads_within(waits, a, b, limit.links) and leads_to(waits, b, c) { leads_to(waits, a, c) }
   } by {
@@ -123,7 +114,6 @@ proof fn chain_turns_round(backward: [List<Int>], forward: [List<Int>], a: Int, 
 
   claim if leads_to(backward, a, b) { leads_to(forward, b, a) }
 
-  unfold leads_to(backward, a, b)
   prove every limit: Limit {
     if leads_within(backward, a, b, limit.links) { leads_to(forward, b, a) }
   } by {
@@ -137,7 +127,6 @@ proof fn turns_within(backward: [List<Int>], forward: [List<Int>], a: Int, b: In
 
   claim if leads_within(backward, a, b, links) { leads_to(forward, b, a) }
 
-  leads_to_itself(forward, a)
   if links > 0 {
     prove every next in row(backward, a) {
       if leads_within(backward, next, b, links - 1) { leads_to(forward, b, a) }
@@ -162,7 +151,6 @@ internal proof fn chain_stays_inside(waits: [List<Int>], is_inside: [Bool], a: I
 
   claim if leads_to(waits, a, b) { is_inside.get(b) == true }
 
-  unfold leads_to(waits, a, b)
   prove every limit: Limit {
     if leads_within(waits, a, b, limit.links) { is_inside.get(b) == true }
   } by {
@@ -185,17 +173,6 @@ proof fn stays_within(waits: [List<Int>], is_inside: [Bool], a: Int, b: Int, lin
   }
 }
 
-proof fn no_links_no_chains(waits: [List<Int>]) {
-  require every awaited in waits { awaited.is_empty() }
-
-  claim every a in 0..waits.size {
-    every b in 0..waits.size { leads_to(waits, a, b) == (a == b) }
-  } by {
-    leads_to_itself(waits, a)
-    unfold leads_to(waits, a, b)
-  }
-}
-
 internal proof fn same_links_same_chains(
   some_waits: [List<Int>],
   waits: [List<Int>],
@@ -210,8 +187,6 @@ internal proof fn same_links_same_chains(
 
   claim leads_to(some_waits, a, b) == leads_to(waits, a, b)
 
-  unfold leads_to(some_waits, a, b)
-  unfold leads_to(waits, a, b)
   prove every limit: Limit {
     leads_within(some_waits, a, b, limit.links) == leads_within(waits, a, b, limit.links)
   } by {

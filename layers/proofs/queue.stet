@@ -52,7 +52,6 @@ proof fn early_stop_is_safe(
   } by {
     same_links_same_chains(waits, full, is_asked, a, b)
     chain_stays_inside(full, is_asked, a, b)
-    if is_asked[b] { same_links_same_chains(waits, full, is_asked, b, a) }
   }
 
   prove every at in 0..count { may_go(full, at) == may_go(waits, at) }
@@ -65,20 +64,9 @@ proof fn early_stop_is_safe(
   if count < full.size {
     prove every other in 0..full.size {
       if leads_to(full, count - 1, other) { other == count - 1 }
-    } by {
-      chain_stays_inside(
-        full,
-        range_list(0, full.size).map(at => at == count - 1),
-        count - 1,
-        other,
-      )
     }
-
-    prove may_go(full, count - 1)
   }
 
-  prove chosen < count and may_go(full, chosen)
-  prove every older in 0..chosen { not may_go(full, older) }
   prove range_list(0, full.size)[chosen] == chosen
 }
 
@@ -96,7 +84,6 @@ proof fn ready_group_may_go(waits: [List<Int>], groups: [u32], at: Int) {
         if groups[member] == groups[at] { groups[other] == groups[at] }
       }
     } by {
-      link_is_a_chain(waits, member, other)
       chains_join(waits, at, member, other)
     }
   }
@@ -121,11 +108,6 @@ proof fn lists_the_true_flags(listed: [Int], flags: [Bool]) {
   }
 
   claim listed == where_true(flags)
-
-  prove every at in listed { where_true(flags).has(at) }
-  prove every at in where_true(flags) { listed.has(at) }
-
-  same_members_sorted(listed, where_true(flags), (a, b) => a < b)
 }
 
 // The chosen effect waits for nothing but its own loop, and is the oldest in that.

@@ -56,7 +56,6 @@ spec fn is_history(steps: [Step], effects: [Effect], tokens: [Token]) -> Bool {
 proof fn nothing_has_gone(effects: [Effect], tokens: [Token]) {
   claim is_history([], effects, tokens)
 
-  unfold is_history([], effects, tokens)
   prove range_list(0, effects.size).map(age => name_of(age, effects))
     == effects.map(effect => effect.name)
 }
@@ -74,8 +73,6 @@ proof fn history_so_far(steps: [Step], effects: [Effect], tokens: [Token]) {
       and stage.tokens == replayed(steps, effects, tokens)
       and is_permutation(steps.map(step => step.effect), effects.map(effect => effect.name))
   }
-
-  unfold is_history(steps, effects, tokens)
 }
 
 proof fn history_grows(steps: [Step], step: Step, effects: [Effect], tokens: [Token]) {
@@ -89,14 +86,6 @@ proof fn history_grows(steps: [Step], step: Step, effects: [Effect], tokens: [To
 
   age = stage.next(effects)
   after = stage.after_turn(effects)
-  unfold is_history(steps, effects, tokens)
-  unfold is_step_at(stage, step, effects)
-  prove 0 <= age < effects.size and step.effect == effects[age].name
-  prove stage_at(steps.size + 1, effects, tokens) == after
-  prove after.tokens == applied(effects[age], stage.tokens)
-      and after.standing.pending == stage.standing.pending.filter(other => other != age) by {
-    unfold stage.after_turn(effects)
-  }
 
   prove every other in 0..effects.size {
     after.standing.pending.has(other) == (other != age and stage.standing.pending.has(other))
@@ -105,11 +94,6 @@ proof fn history_grows(steps: [Step], step: Step, effects: [Effect], tokens: [To
   overtaking_is_explained(steps.size, step.waits, effects, tokens)
   fair_pick_is_a_fair_step(step, steps, effects, stage.tokens, age, after.standing)
   names_stay_the_same(steps, step, age, stage.standing.pending, after.standing.pending, effects)
-  prove every other, effect in effects {
-    has_gone(effect, steps + [step]) == (other == age or has_gone(effect, steps))
-  }
-
-  unfold is_history(steps + [step], effects, tokens)
 }
 
 proof fn names_stay_the_same(
@@ -126,8 +110,6 @@ proof fn names_stay_the_same(
     (steps + [step]).map(each => each.effect) + after.map(other => name_of(other, effects)),
     steps.map(each => each.effect) + before.map(other => name_of(other, effects)),
   )
-
-  permutation_map(after + [age], before, other => name_of(other, effects))
 }
 
 proof fn fair_pick_is_a_fair_step(
@@ -157,11 +139,6 @@ proof fn fair_pick_is_a_fair_step(
 
   unfold is_fair_step(step, earlier, effects, tokens)
   prove effects.find_where(effect => effect.name == step.effect) == age
-  prove every at, effect in effects { step.loop_mates.has(effect.name) == mates.has(at) }
-  prove every at, other in effects {
-    row(dependencies_among(effects, tokens), age).has(at)
-      == would_change(other, effects[age], tokens)
-  }
 }
 
 // A token that an effect leaves alone has no differences to list.
@@ -173,21 +150,11 @@ proof fn only_changed_tokens_differ(effect: Effect, pieces: Map<Text, Piece>) {
       .filter(token => after_effect(effect, token, tokens) != token)
       .flat_map(token => differences(token, after_effect(effect, token, tokens)))
 
-  prove every _, piece in pieces { differences(token_of(piece), token_of(piece)).is_empty() } by {
-    no_difference_from_itself(piece)
-  }
+  prove every _, piece in pieces { differences(token_of(piece), token_of(piece)).is_empty() }
 
   filter_flat_map(
     tokens,
     token => after_effect(effect, token, tokens) != token,
     token => differences(token, after_effect(effect, token, tokens)),
   )
-}
-
-proof fn no_difference_from_itself(piece: Piece) {
-  claim differences(token_of(piece), token_of(piece)).is_empty()
-
-  prove every slot in token_of(piece).slots {
-    token_of(piece).content(slot.attribute) == slot.content
-  }
 }

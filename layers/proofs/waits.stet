@@ -62,7 +62,6 @@ proof fn notes_stay_right(
 
   claim are_notes(after, turn + 1, effects, tokens) and are_waits_at(turn, listed, effects, tokens)
 
-  unfold are_notes(before, turn, effects, tokens)
   prove every delayed, notes in after {
     every awaited, wait in notes {
       wait.awaited == name_of(awaited, effects)
@@ -75,9 +74,6 @@ proof fn notes_stay_right(
       if was_held_up(delayed, awaited, turn + 1, effects, tokens) { notes.has(awaited) }
     }
   }
-
-  unfold are_notes(after, turn + 1, effects, tokens)
-  unfold are_waits_at(turn, listed, effects, tokens)
 }
 
 proof fn holdups_are_all_noted(
@@ -93,7 +89,6 @@ proof fn holdups_are_all_noted(
 
   claim notes_every_holdup(waits, stage, effects)
 
-  unfold are_holdups_of(holdups, stage.standing, lists)
   prove every delayed in 0..effects.size {
     every awaited in 0..effects.size {
       every waiter in 0..effects.size {
@@ -104,14 +99,6 @@ proof fn holdups_are_all_noted(
     }
   } by {
     unfold stage.standing.has_holdup(lists, delayed, waiter, awaited)
-  }
-
-  prove every delayed in 0..effects.size {
-    every awaited in 0..effects.size {
-      if is_held_up_at(stage, delayed, awaited, effects) { has_note(waits, delayed, awaited) }
-    }
-  } by {
-    unfold is_held_up_at(stage, delayed, awaited, effects)
   }
 }
 
@@ -136,8 +123,6 @@ proof fn overtaking_is_explained(turn: Int, waits: [Wait], effects: [Effect], to
   }
 
   unfold explains_overtaking(turn, effects, tokens)
-  unfold explains_overtaking(turn + 1, effects, tokens)
-  unfold are_waits_at(turn, waits, effects, tokens)
 }
 
 proof fn holdup_delays(holdup: Holdup, stage: Stage, effects: [Effect]) {
@@ -147,9 +132,4 @@ proof fn holdup_delays(holdup: Holdup, stage: Stage, effects: [Effect]) {
   require stage.standing.has_holdup(lists, holdup.delayed, holdup.waiter, holdup.awaited)
 
   claim is_delayed_at(stage, holdup.delayed, effects)
-
-  unfold stage.standing.has_holdup(lists, holdup.delayed, holdup.waiter, holdup.awaited)
-  prove is_held_up_at(stage, holdup.delayed, holdup.awaited, effects) by {
-    unfold is_held_up_at(stage, holdup.delayed, holdup.awaited, effects)
-  }
 }
