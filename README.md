@@ -58,18 +58,32 @@ Each line is one statement, and `#` starts a comment. A name has letters, digits
 - **The actions on words** are `=`, `+=` and `-=`, with one or more words, or `(none)`.
 
 ## What's proved
+The claims are on the calls in layers/layers.stet. They're written in definitions that never run: meaning.stet says what an effect does and when it would change another, order.stet whose turn it is, explanation.stet what a step has to list, and fairness.stet what a player should never see.
+
+**Changing a board**
 - Adding an effect, making any other changes and then removing it leaves the same board as making only those changes. The pieces are worked out from the board alone (layers/proved.stet).
-- A change that's refused leaves the board as it was. Which changes are refused is only tested.
-- Resolving always ends. When it gives an answer, that lists the layers in their declared order, and each active effect exactly once, in its own layer.
-- Each arithmetic operation gives the exact answer if there is one that fits in 64 bits, and otherwise fails.
-- Given what each effect waits for and which form loops, the function that picks the next effect picks the oldest that, with its loop, waits for nothing else. Finding the dependencies and the loops, and applying the pick, are only tested.
+- A change is refused just if it uses an unknown name or takes one that's in use, and then the board is as it was. Otherwise it makes just the change that was asked for.
+
+**Resolving it**
+- Resolving always ends. An answer lists the layers in their declared order, and each active effect exactly once, in its own layer.
+- Each turn goes to the oldest effect that, with its loop, waits for nothing else. No effect goes before one that would change its targets or its amounts, unless the two are in a loop, and a loop goes oldest first. None of the resolver's shortcuts changes that.
+- The pieces are just what comes of applying the effects in that order, with exact arithmetic. So the same board always gives the same order and values.
+- It fails just if some effect's arithmetic has no 64-bit answer on its turn. The failure names the first such effect, a piece and an attribute on which that happened, and whether it was an overflow or a division by zero.
+
+**The explanation**
+- A step lists just the values that its effect changed, from what and to what, and just the others in its loop.
+- A step's waits name everything that it or its loop was waiting for whenever a younger effect went ahead, and each reason was true at such a turn. An effect that was overtaken always has one.
+
+## What's checked at run time
+The proofs are about calls that give an answer or fail. They don't rule out a panic, which the tests have never met. The program panics if one of these checks fails:
+- The loops come from Stet's graph library, which doesn't prove them, so they're checked on every turn that has a wait. It's proved that only the right loops pass that check.
+- The library's own assumptions hold, such as that some effect can always go, and that an accepted effect only names declared attributes.
 
 ## What's only tested
-- The order of the effects and the pieces' final values. They're compared with a slow, plain resolver on random games (layers/tests/), and the order is checked for every way that four effects can depend on each other.
-- That an explanation's changes lead from the base values to the result, and that its reasons are true.
-- The command and its file format.
-
-Run-time checks stop the program if one of the library's own assumptions is broken, such as that an accepted effect only names declared attributes.
+- That the definitions say what the spec means. Random games are compared, down to the whole explanation or failure, with a slow, plain resolver that doesn't share them (layers/tests/). The order is also checked for every way that four effects can depend on each other.
+- The choices among true answers: the order of a step's waits, that none is repeated, which reason each gives, which piece a failure names if several would do, and which name is blamed when an effect or the rules are refused.
+- Looking up a value with `number` or `words` in an answer, and the wording of messages.
+- The command, its file format and all that it prints.
 
 ## Speed
-With 100 pieces and 100 tangled effects in one layer, resolving takes about 20 ms, and with 300 of each, about a second. The time grows with up to the cube of the number of effects that interact in a layer, times the number of pieces. Independent effects are much cheaper: 5,000 on 1,000 pieces take about 0.2 s.
+With 100 pieces and 100 tangled effects in one layer, resolving takes about 20 ms, and with 300 of each, one to four seconds. The time grows with up to the cube of the number of effects that interact in a layer, times the number of pieces. Independent effects are much cheaper: 5,000 on 1,000 pieces take about 0.2 s.
