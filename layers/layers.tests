@@ -285,6 +285,25 @@ test "an overflow that only a trial meets isn't reported" {
   expect board.order() == "watch humble rage" and board.strength("knight") == 2
 }
 
+test "an effect waits for one that would change it, even if that can't do its arithmetic yet" {
+  cases: List<(Int, Arithmetic)> = [(1, :divide), (0, :divide), (Int.max_value(), :multiply)]
+  for (speed, how) in cases {
+    var board = sample_board()
+    board.set_number("knight", "speed", speed)
+    board.cast("banner", colored("red"), :words("color", :add, ["gold"]))
+    board.add_effect(Effect {
+      name: "pact",
+      layer: "early",
+      targets: :named("knight"),
+      actions: [:number("strength", how, :own("speed")), paint("red")],
+    })
+
+    board.cast("pace", :named("knight"), :number("speed", :set, :fixed(2)))
+    expect board.order() == "pace pact banner"
+    expect board.resolve().words("knight", "color") is some(["gold", "red"])
+  }
+}
+
 test "an effect lists everything that it waited for, however many there are" {
   var board = sample_board()
   board.cast("banner", colored("red"), plus(1))
