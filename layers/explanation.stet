@@ -3,7 +3,7 @@ import ./effect { Effect }
 import ./loops { row }
 import ./meaning {
   Content, Token, after_effect, changes_amount, changes_targeting, content_of, dependencies_among,
-  has_answer, passes,
+  passes,
 }
 import ./order { Stage, stage_at }
 import ./resolution { Change, Reason, Wait }
@@ -125,7 +125,7 @@ internal spec fn is_how_it_changes(
   effect: Effect,
   tokens: [Token],
 ) -> Bool {
-  has_answer(other, tokens) and any token in tokens {
+  any token in tokens {
     match reason {
       :changes_targets(piece) =>
         token.name == piece and changes_targeting(other, effect.targets, token, tokens)

@@ -124,6 +124,7 @@ internal spec fn as_set(words: [Text]) -> [Text] {
 }
 
 // The target once these actions have run in order. Every amount is read from before the first.
+// An action with no answer is left out, and `fault_at` says whether there's one.
 internal spec fn after_actions(actions: [Action], target: Token, tokens: [Token]) -> Token {
   claim result.name == target.name
 
@@ -133,6 +134,7 @@ internal spec fn after_actions(actions: [Action], target: Token, tokens: [Token]
     :number(attribute, arithmetic, amount) => {
       operand = amount_for(amount, target, tokens) else return so_far
       answer = exact_answer(arithmetic, so_far.number(attribute), operand) else return so_far
+      if not (Int.min_value() <= answer <= Int.max_value()) { return so_far }
       so_far.with_content(attribute, :number(answer))
     }
     :words(attribute, change, words) =>
@@ -205,9 +207,9 @@ internal spec fn applied(effect: Effect, tokens: [Token]) -> [Token] {
 }
 
 // Whether applying `other` now would change which tokens `effect` applies to, or an amount that it
-// uses on one of them.
+// uses on one of them. It's no excuse that some of its arithmetic has no answer yet.
 internal spec fn would_change(other: Effect, effect: Effect, tokens: [Token]) -> Bool {
-  has_answer(other, tokens) and any token in tokens {
+  any token in tokens {
     changes_targeting(other, effect.targets, token, tokens)
       or (passes(effect.targets, token) and any action in effect.actions {
         action is :number(_, _, amount) and changes_amount(other, amount, token, tokens)

@@ -135,6 +135,58 @@ test "an effect that came and went leaves no trace" (seed: u64) {
   }
 }
 
+// The same game, in which each piece also has gold that no effect reads. Some effects multiply or
+// divide it by a rate, which starts as given, and which the youngest effect in each layer sets.
+fn with_gold(board: Board, spenders: Set<Text>, how: Arithmetic, rate: Int) -> Board {
+  rates = board.rules.layers.map(layer => "{layer}_rate")
+  var golden = Board(Rules { ..board.rules, numbers: number_names + ["gold"] + rates })
+  for name in piece_names { golden.add_piece(name) }
+  for effect in board.effects {
+    var actions = effect.actions
+    if spenders.has(effect.name) {
+      actions.insert(actions.size / 2, :number("gold", how, :own("{effect.layer}_rate")))
+    }
+
+    golden.add_effect(Effect { ..effect, actions })
+  }
+
+  for name in piece_names {
+    piece = board.base.get(name) else {
+      golden.remove_piece(name)
+      continue
+    }
+
+    golden.set_number(name, "gold", 12)
+    for attribute in rates { golden.set_number(name, attribute, rate) }
+    for attribute, value in piece.attributes {
+      match value {
+        :number(number) => golden.set_number(name, attribute, number)
+        :words(words) => golden.set_words(name, attribute, words)
+      }
+    }
+  }
+
+  for at, layer in board.rules.layers {
+    actions: List<Action> = [:number(rates[at], :set, :fixed(2))]
+    golden.add_effect(Effect { name: rates[at], layer, targets: :every_piece, actions })
+  }
+
+  golden
+}
+
+// This doesn't use the model, so it doesn't share its idea of a dependency.
+test "a number that's replaced before it's used makes no difference" (seed: u64) {
+  var rng = random.new(seed)
+  for _ in 0..games_per_seed {
+    board = random_board(edit rng)
+    spenders = Set.of(board.effects.filter(_ => rng.below(3) == 0).map(effect => effect.name))
+    (how, bad_rate) =
+      pick(edit rng, [(Arithmetic.divide, 0), (Arithmetic.multiply, Int.max_value())])
+    expected = with_gold(board, spenders, how, 1).resolve() catch _ { continue }
+    expect with_gold(board, spenders, how, bad_rate).resolve().pieces == expected.pieces
+  }
+}
+
 test "the explanation's changes lead from the base values to the result" (seed: u64) {
   var rng = random.new(seed)
   for _ in 0..games_per_seed {
@@ -183,7 +235,7 @@ fn is_true_reason(wait: Wait, board: Board, steps: [Step], tokens: [model.Token]
     :older_in_loop => age_of(board, wait.awaited) < age_of(board, wait.waiter)
       and steps.any(step => step.effect == wait.waiter and step.loop_mates.has(wait.awaited))
     :changes_targets(piece) => {
-      afterward = model.applied(awaited, tokens) catch _ { return false }
+      afterward = model.tried(awaited, tokens)
       at = tokens.find_where(token => token.name == piece) else return false
       model.passes(waiter.targets, tokens[at]) != model.passes(waiter.targets, afterward[at])
     }

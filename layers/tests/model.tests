@@ -43,7 +43,7 @@ fn apply_layer(edit tokens: List<Token>, effects: [Effect]) -> List<Step> fails 
         if looped.has((a, b)) {
           if b < a { reasons[(a, b)] = :older_in_loop }
         } else if a != b and depends(effects[a], effects[b], tokens) {
-          reasons[(a, b)] = reason_for(effects[a], tokens, applied(effects[b], tokens))
+          reasons[(a, b)] = reason_for(effects[a], tokens, tried(effects[b], tokens))
         }
       }
     }
@@ -131,8 +131,7 @@ fn values_of(token: Token) -> Map<Text, Value> {
 }
 
 pub fn depends(effect: Effect, other: Effect, tokens: [Token]) -> Bool {
-  afterward = applied(other, tokens) catch _ { return false }
-  intent(effect, tokens) != intent(effect, afterward)
+  intent(effect, tokens) != intent(effect, tried(other, tokens))
 }
 
 // The first target that's gained or lost, or else the first action whose amount changes.
@@ -165,20 +164,31 @@ fn intent(effect: Effect, tokens: [Token]) -> List<(Text, List<Int?>)> {
 }
 
 pub fn applied(effect: Effect, tokens: [Token]) -> List<Token> fails Unresolvable {
-  var changed = copy tokens
+  (changed, failures) = run_actions(effect, tokens)
+  if failures.first() is some(failure) { fail failure }
+  changed
+}
+
+// Before its turn, an effect does as much as it can.
+pub fn tried(effect: Effect, tokens: [Token]) -> List<Token> { run_actions(effect, tokens).0 }
+
+fn run_actions(effect: Effect, tokens: [Token]) -> (List<Token>, List<Unresolvable>) {
+  var changed = copy tokens, failures = List<Unresolvable>()
   for at, token in tokens {
     if not passes(effect.targets, token) { continue }
     edit target = changed[at]
     for action in effect.actions {
       match action {
         :number(attribute, arithmetic, amount) => if value_of(amount, token, tokens) is some(n) {
-          target.numbers[attribute] = calculate(target.numbers[attribute], arithmetic, n)
-            else fail Unresolvable {
+          match calculate(target.numbers[attribute], arithmetic, n) {
+            some(answer) => target.numbers[attribute] = answer
+            none => failures.push(Unresolvable {
               effect: effect.name,
               piece: token.name,
               attribute,
               fault: if n == 0 { :division_by_zero } else { :overflow },
-            }
+            })
+          }
         }
         :words(attribute, :set, words) => target.words[attribute] = Set.of(words)
         :words(attribute, :add, words) => target.words[attribute].extend(words)
@@ -187,7 +197,7 @@ pub fn applied(effect: Effect, tokens: [Token]) -> List<Token> fails Unresolvabl
     }
   }
 
-  changed
+  (changed, failures)
 }
 
 fn calculate(left: Int, arithmetic: Arithmetic, right: Int) -> Int? {
