@@ -5,6 +5,7 @@
 - **Does a loop stay oldest first once its oldest effect has gone?** Here it does, even if the rest no longer form a loop by themselves. The other reading would apply a loop of three as first, third, second.
 - **What if one effect of a loop also depends on an effect outside it?** The whole loop waits for that one, so that neither rule is broken.
 - **How far ahead does "would change" look?** One effect ahead: A waits for B if applying B to the pieces as they are now would change A. This is worked out again after each effect. So with "boost red pieces", "turn blue pieces red" and "turn the knight blue", in that order and with no blue piece yet, the boost goes first and misses the knight. Putting colors in an earlier layer avoids that.
+- **Should the order bend to avoid a division by zero or an overflow?** Here it doesn't. If "turn the knight red and divide its strength by its speed" is older than "set white pieces' speed to 2", they're a loop. So the first goes first, and with a speed of 0 the board has no answer, though the other order would have one.
 
 ## Rules that must always hold
 1. Removing an effect leaves every piece exactly as if that effect had never been added.
@@ -22,7 +23,7 @@
 - Targets are worked out at the effect's turn, so an effect also reaches pieces that were added after it.
 - An effect's actions run in order, but its targets and all its amounts are read first.
 - Division rounds down, so -7 divided by 2 is -4.
-- If an effect overflows or divides by zero on its turn, the whole board has no answer until something changes. The failure names its first such piece and action. If it would only do so when tried early, that isn't an error, and at that turn nothing waits for it.
+- If an effect overflows or divides by zero on its turn, the whole board has no answer until something changes. The failure names its first such piece and action. If it would only do so when tried early, that isn't an error. Just that action on that piece is left out of the trial, so others still wait for the rest of what it does.
 - An effect can only name pieces that exist when it's added. If one is then removed, the effect stays, an action that reads that piece is skipped, and a later piece with the same name takes its place.
 - Words aren't declared, so a misspelled one matches nothing. They're listed in byte order, and all names are case-sensitive.
 - In a scenario, a piece or an attribute can't be named `all` or `not`, and a name may have any printable character outside ASCII.

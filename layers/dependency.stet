@@ -5,7 +5,7 @@ import ./effect { Action, Amount, Effect, Filter, is_outcome }
 import ./explanation { is_how_it_changes }
 import ./meaning {
   Token, after_actions, after_effect, applied, changes_amount, changes_targeting,
-  dependencies_among, has_answer, is_keyed_by_name, passes, token_of, tokens_of, would_change,
+  dependencies_among, is_keyed_by_name, passes, token_of, tokens_of, would_change,
 }
 import ./piece { Piece }
 import ./queue { Dependencies }
@@ -16,22 +16,15 @@ internal type Trials {
   internal readonly effects: [Effect],
   footprints: [Footprint],
   internal readonly pieces: read Map<Text, Piece>,
-  outcomes: Map<Size, List<Piece>?>,  // of those that have been tried, or none for a failure
+  outcomes: Map<Size, List<Piece>>,  // of those that have been tried
 }
   claim is_keyed_by_name(@pieces)
   claim are_footprints_of(@footprints, @effects)
 
   // A remembered outcome is never stale.
   claim every at, outcome in @outcomes {
-    @effects.get(at) is some(effect) and is_trial(outcome, effect, tokens_of(@pieces))
+    @effects.get(at) is some(effect) and is_outcome(outcome, effect, tokens_of(@pieces))
   }
-
-spec fn is_trial(outcome: [Piece]?, effect: Effect, tokens: [Token]) -> Bool {
-  match outcome {
-    some(updated) => has_answer(effect, tokens) and is_outcome(updated, effect, tokens)
-    none => not has_answer(effect, tokens)
-  }
-}
 
 internal fn Trials.new(
   effects: [Effect],
@@ -60,11 +53,9 @@ internal fn Trials.reason_to_wait(edit self, waiter: Size, other: Size) -> Reaso
     return none
   }
 
-  // An effect that has no answer yet changes nothing, and may well have one when its turn comes.
-  // Only then is its failure reported.
-  updated =
-    @outcomes.get_or_insert_by(other, () => @effects[other].outcome(@pieces) catch _ { none })
-  change_to(@effects[waiter], @pieces, try updated, proof_only(@effects[other]))
+  // A failure only counts on the effect's own turn.
+  updated = @outcomes.get_or_insert_by(other, () => @effects[other].outcome(@pieces).updated)
+  change_to(@effects[waiter], @pieces, updated, proof_only(@effects[other]))
 }
 
 pub Trials is Dependencies {
@@ -85,8 +76,7 @@ fn change_to(
   other: ProofOnly<Effect>,
 ) -> Reason? {
   spec tokens = tokens_of(pieces)
-  proved require is_keyed_by_name(pieces)
-  proved require has_answer(other, tokens) and is_outcome(updated, other, tokens)
+  proved require is_keyed_by_name(pieces) and is_outcome(updated, other, tokens)
 
   claim (result is not none) == would_change(other, effect, tokens)
   claim if result is some(reason) { is_how_it_changes(reason, other, effect, tokens) }

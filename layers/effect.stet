@@ -132,27 +132,34 @@ internal spec fn is_outcome(updated: [Piece], effect: Effect, tokens: [Token]) -
       .map(token => after_effect(effect, token, tokens))
 }
 
-// Returns the new version of each piece that this effect would change.
-internal fn Effect.outcome(self, pieces: Map<Text, Piece>) -> List<Piece> fails Unresolvable {
+// What an effect would do. An action with no answer is left out and the others still run, since an
+// effect that's tried early may well have an answer by its turn.
+internal data Outcome {
+  updated: List<Piece>,    // the new version of each piece that would change
+  failure: Unresolvable?,  // for the first action with no answer
+}
+
+internal fn Effect.outcome(self, pieces: Map<Text, Piece>) -> Outcome {
   proved require is_keyed_by_name(pieces)
   spec tokens = tokens_of(pieces)
 
-  claim succeeds == has_answer(self, tokens)
-  claim if succeeds { is_outcome(result, self, tokens) }
-  claim if fails failure { is_fault_of(failure, self, tokens) }
+  claim is_outcome(result.updated, self, tokens)
+  claim (result.failure is none) == has_answer(self, tokens)
+  claim if result.failure is some(failure) { is_fault_of(failure, self, tokens) }
 
   shared_amounts = @actions.map(action => match action {
     :number(_, _, amount) => amount.shared_value(pieces)
     :words(_, _, _) => none
   })
 
-  var changed = List<Piece>()
+  var updated = List<Piece>(), first_failure: Unresolvable? = none
   for at in 0..pieces.size {
-    invariant every token in tokens[..at] {
+    invariant (first_failure is none) == every token in tokens[..at] {
       if passes(@targets, token) { is_faultless(@actions, @actions.size, token, tokens) }
     }
 
-    invariant changed.map(piece => token_of(piece))
+    invariant if first_failure is some(failure) { is_fault_of(failure, self, tokens) }
+    invariant updated.map(piece => token_of(piece))
       == tokens[..at]
         .filter(token => after_effect(self, token, tokens) != token)
         .map(token => after_effect(self, token, tokens))
@@ -160,11 +167,12 @@ internal fn Effect.outcome(self, pieces: Map<Text, Piece>) -> List<Piece> fails 
     before = pieces.value_at(at)
     prove token_of(before) == tokens[at]
     if not @targets.matches(before) { continue }
-    after = @apply_to(before, shared_amounts, proof_only(tokens))
-    if after != before { changed.push(after) }
+    (after, failure) = @apply_to(before, shared_amounts, proof_only(tokens))
+    if after != before { updated.push(after) }
+    if first_failure is none { first_failure = failure }
   }
 
-  changed
+  Outcome { updated, failure: first_failure }
 }
 
 fn Effect.apply_to(
@@ -172,7 +180,7 @@ fn Effect.apply_to(
   before: Piece,
   shared_amounts: [Int?],
   tokens: ProofOnly<List<Token>>,
-) -> Piece fails Unresolvable {
+) -> (Piece, Unresolvable?) {
   spec target = token_of(before)
   proved require shared_amounts.size == @actions.size
   proved require every at, action in @actions {
@@ -181,15 +189,16 @@ fn Effect.apply_to(
     }
   }
 
-  claim succeeds == is_faultless(@actions, @actions.size, target, tokens)
-  claim if succeeds { token_of(result) == after_actions(@actions, target, tokens) }
-  claim if succeeds { (result == before) == (token_of(result) == target) }
-  claim if fails failure { is_fault_on(failure, self, target, tokens) }
+  claim token_of(result.0) == after_actions(@actions, target, tokens)
+  claim (result.0 == before) == (token_of(result.0) == target)
+  claim (result.1 is none) == is_faultless(@actions, @actions.size, target, tokens)
+  claim if result.1 is some(failure) { is_fault_on(failure, self, target, tokens) }
 
-  var after = before
+  var after = before, first_failure: Unresolvable? = none
   for at, action in @actions {
     invariant token_of(after) == after_actions(@actions[..at], target, tokens)
-    invariant is_faultless(@actions, at, target, tokens)
+    invariant (first_failure is none) == is_faultless(@actions, at, target, tokens)
+    invariant if first_failure is some(failure) { is_fault_on(failure, self, target, tokens) }
     invariant after.attributes.keys() == before.attributes.keys()
 
     match action {
@@ -200,7 +209,11 @@ fn Effect.apply_to(
         }
 
         number = arithmetic.apply(after.declared_number(attribute), operand) catch fault {
-          fail Unresolvable { effect: @name, piece: before.name, attribute, fault }
+          if first_failure is none {
+            first_failure = Unresolvable { effect: @name, piece: before.name, attribute, fault }
+          }
+
+          continue
         }
 
         after.attributes[attribute] = :number(number)
@@ -210,5 +223,5 @@ fn Effect.apply_to(
     }
   }
 
-  after
+  (after, first_failure)
 }

@@ -17,7 +17,9 @@ fn sample_pieces() -> Map<Text, Piece> {
 }
 
 fn outcome_of(targets: Filter, actions: List<Action>) -> List<Piece> {
-  Effect { name: "spell", layer: "any", targets, actions }.outcome(sample_pieces())
+  outcome = Effect { name: "spell", layer: "any", targets, actions }.outcome(sample_pieces())
+  if outcome.failure is some(failure) { fail failure }
+  outcome.updated
 }
 
 fn matching(filter: Filter) -> Text {

@@ -304,6 +304,21 @@ test "an effect waits for one that would change it, even if that can't do its ar
   }
 }
 
+test "a loop goes oldest first, even if its oldest effect then has no answer" {
+  var board = sample_board()
+  board.add_effect(Effect {
+    name: "pact",
+    layer: "early",
+    targets: :named("knight"),
+    actions: [paint("red"), :number("strength", :divide, :own("speed"))],
+  })
+
+  board.cast("pace", colored("white"), :number("speed", :set, :fixed(2)))
+  expect board.resolve() fails Unresolvable { effect: "pact", fault: :division_by_zero, .. }
+  board.set_number("knight", "speed", 1)
+  expect board.order() == "pact pace"
+}
+
 test "an effect lists everything that it waited for, however many there are" {
   var board = sample_board()
   board.cast("banner", colored("red"), plus(1))

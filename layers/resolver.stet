@@ -233,11 +233,13 @@ fn apply(edit pieces: Map<Text, Piece>, effect: Effect) -> List<Change> fails Un
   claim if succeeds { are_changes_of(result, effect, tokens) }
   claim if fails failure { is_fault_of(failure, effect, tokens) }
 
-  var changes = List<Change>()
   outcome = effect.outcome(pieces)
+  if outcome.failure is some(failure) { fail failure }
+
+  var changes = List<Change>()
   spec changed = tokens.filter(token => after_effect(effect, token, tokens) != token)
-  prove changed.size == outcome.size
-  prove every at, updated in outcome {
+  prove changed.size == outcome.updated.size
+  prove every at, updated in outcome.updated {
     token_of(updated) == after_effect(effect, changed[at], tokens)
   }
 
@@ -245,21 +247,21 @@ fn apply(edit pieces: Map<Text, Piece>, effect: Effect) -> List<Change> fails Un
     every a in 0..b { changed[a].name != changed[b].name }
   }
 
-  for done, updated in outcome {
+  for done, updated in outcome.updated {
     invariant changes.map(change => difference_of(change))
       == changed[..done].flat_map(token => differences(token, after_effect(effect, token, tokens)))
     invariant is_keyed_by_name(pieces)
     invariant pieces.size == tokens.size
     invariant every at, token in tokens {
       tokens_of(pieces)[at]
-        == if outcome[..done].any(piece => piece.name == token.name) {
+        == if outcome.updated[..done].any(piece => piece.name == token.name) {
           after_effect(effect, token, tokens)
         } else {
           token
         }
     }
 
-    prove not outcome[..done].any(piece => piece.name == changed[done].name)
+    prove not outcome.updated[..done].any(piece => piece.name == changed[done].name)
     prove pieces.get(updated.name) is some(found) and token_of(found) == changed[done]
     edit piece = pieces[updated.name]
     list_changes(edit changes, piece, updated)
@@ -267,7 +269,8 @@ fn apply(edit pieces: Map<Text, Piece>, effect: Effect) -> List<Change> fails Un
   }
 
   prove every token in tokens {
-    after_effect(effect, token, tokens) == token or outcome.any(piece => piece.name == token.name)
+    after_effect(effect, token, tokens) == token
+      or outcome.updated.any(piece => piece.name == token.name)
   }
 
   proof only_changed_tokens_differ(effect, old pieces)
