@@ -61,6 +61,15 @@ test "a mistake stops the replay, and keeps what was already shown" with scenari
   })
 }
 
+test "a file whose lines end with CR alone is refused" with scenarios {
+  with_tool(() => {
+    expect run_command("", input: "# A duel\rpiece knight\rshow\r")
+      == refused("line 1, column 9: a line has to end with LF or CR LF")
+    expect run_command("", input: "words color\npiece knight: color = red\rshow\n")
+      == refused("line 2, column 26: a line has to end with LF or CR LF")
+  })
+}
+
 test "a missing file or a wrong option exits with 2" with scenarios {
   with_tool(() => {
     expect run_command("x")
