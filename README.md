@@ -42,7 +42,7 @@ which prints:
 examples/skirmish.scenario has several layers, a loop and a chain of waits. The command stops at a scenario's first mistake, names its line and exits with 1. It exits with 2 for a wrong option or a file that it can't read.
 
 ## Scenario files
-Each line is one statement, and `#` starts a comment. A name has letters, digits and underscores, and doesn't start with a digit.
+Each line is one statement and ends with LF or CR LF, and `#` starts a comment. A name has letters, digits and underscores, and doesn't start with a digit.
 
 | Statement | What it does |
 |-|-|

@@ -39,10 +39,25 @@ const word_symbols: List<(Text, WordChange)> = [("=", :set), ("+=", :add), ("-="
 // which hold words.
 pub fn parse_line(line: Str, rules: Rules) -> Statement? fails scan.ParseError {
   var input = scan.new(line, scan.Comments { line: "#" })
+  if find_line_break(line) is some(at) {
+    fail input.error_at(at, "a line has to end with LF or CR LF")
+  }
+
   if input.skip_to_token() is none { return none }
   statement = parse_statement(edit input, rules)
   input.expect_end()
   statement
+}
+
+// An editor may show what follows one of these as a line of its own, but here it would be read as
+// more of the same comment or list of words. A CR at either end of the line hides nothing.
+fn find_line_break(line: Str) -> Size? {
+  start = line.size - line.trim_start().size
+  for line_break in ["\r", "\u{85}", "\u{2028}", "\u{2029}"] {
+    if line.trim().bytes.find_bytes(line_break) is some(at) { return start + at }
+  }
+
+  none
 }
 
 fn parse_statement(edit input: Scanner, rules: Rules) -> Statement {
