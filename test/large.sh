@@ -50,3 +50,17 @@ awk 'BEGIN {
   print "show p0"
 }' > scenario
 expect_result "p0: n = 7000"
+
+# These 5,000 read the attribute that they change, but each keeps to its own piece. They take about
+# a second, and minutes if every one is tried against every other.
+awk 'BEGIN {
+  print "layers l\nnumbers n"
+  for (i = 0; i < 5000; i++) print "piece p" i ": n = 3"
+  for (i = 0; i < 2500; i++) print "effect double" i " in l on p" i ": n += n"
+  for (i = 2500; i < 5000; i++) print "effect boost" i " in l on p" i " and n > 0: n += 1"
+  print "show p0, p4999"
+}' > scenario
+timeout 20 "$PROGRAM" scenario > output || { echo "independent effects took over 20 s"; exit 1; }
+test "$(tail -n 2 output)" = "    p0: n = 6
+    p4999: n = 4"
+test "$(grep -c 'waited for' output)" -eq 0
