@@ -9,6 +9,7 @@ import ./meaning {
 }
 import ./piece { Piece }
 import ./queue { Dependencies }
+import ./reach { may_match }
 import ./resolution { Reason }
 
 // What each of a layer's effects would do if it went next. An effect is known by its position.
@@ -47,6 +48,9 @@ internal fn Trials.reason_to_wait(edit self, waiter: Size, other: Size) -> Reaso
   claim if result is some(reason) {
     is_how_it_changes(reason, @effects[other], @effects[waiter], tokens_of(@pieces))
   }
+
+  // A trial visits every piece, so none is spent on effects whose names keep them apart.
+  claim if are_apart(@effects[other], @effects[waiter]) { identical(@outcomes, old @outcomes) }
 
   if not @footprints[waiter].may_depend_on(@footprints[other]) {
     proof only_what_is_read_matters(@effects[other], @effects[waiter], tokens_of(@pieces))
@@ -152,6 +156,26 @@ spec fn Footprint.covers(self, effect: Effect) -> Bool {
 spec fn effect_reads(effect: Effect, attribute: Str) -> Bool {
   filter_reads(effect.targets, attribute)
     or any action in effect.actions { action_reads(action, attribute) }
+}
+
+// Whether `other` can't apply to any piece that `effect` looks at, whatever their values are.
+spec fn are_apart(other: Effect, effect: Effect) -> Bool {
+  every name: Text {
+    not (may_match(other.targets, name) and looks_at(effect, name))
+  }
+}
+
+spec fn looks_at(effect: Effect, name: Str) -> Bool {
+  may_match(effect.targets, name) or any action in effect.actions { action_looks_at(action, name) }
+}
+
+// Whether the action's amount may come from this piece, even if that isn't a target.
+spec fn action_looks_at(action: Action, name: Str) -> Bool {
+  match action {
+    :number(_, _, :piece(source, _)) => source == name
+    :number(_, _, :count(filter)) => may_match(filter, name)
+    :number(_, _, :fixed(_) | :own(_)) | :words(_, _, _) => false
+  }
 }
 
 spec fn filter_reads(filter: Filter, attribute: Str) -> Bool {
