@@ -6,6 +6,7 @@
 - **What if one effect of a loop also depends on an effect outside it?** The whole loop waits for that one, so that neither rule is broken.
 - **How far ahead does "would change" look?** One effect ahead: A waits for B if applying B to the pieces as they are now would change A. This is worked out again after each effect. So with "boost red pieces", "turn blue pieces red" and "turn the knight blue", in that order and with no blue piece yet, the boost goes first and misses the knight. Putting colors in an earlier layer avoids that.
 - **Should the order bend to avoid a division by zero or an overflow?** Here it doesn't. If "turn the knight red and divide its strength by its speed" is older than "set white pieces' speed to 2", they're a loop. So the first goes first, and with a speed of 0 the board has no answer, though the other order would have one.
+- **How large can a board be?** The spec gives no size. Here a hundred effects in a layer are quick, but a thousand that all read and change every piece take minutes (README.md has the times).
 
 ## Rules that must always hold
 1. Removing an effect leaves every piece exactly as if that effect had never been added.

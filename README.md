@@ -86,4 +86,6 @@ The proofs are about calls that give an answer or fail. They don't rule out a pa
 - The command, its file format and all that it prints.
 
 ## Speed
-With 100 pieces and 100 tangled effects in one layer, resolving takes about 20 ms, and with 300 of each, one to four seconds. The time grows with up to the cube of the number of effects that interact in a layer, times the number of pieces. Independent effects are much cheaper: 5,000 on 1,000 pieces take about 0.2 s.
+With 100 pieces and 100 tangled effects in one layer, resolving takes up to about 0.1 s, and with 300 of each, one to five seconds. The time grows with up to the cube of the number of effects that interact in a layer, times the number of pieces.
+
+Effects are much cheaper if none changes an attribute that another reads, or if they name different pieces: 5,000 on 1,000 pieces take under a second. Any others have to be tried again at each turn, even if none ends up waiting. So 1,000 effects such as `on strength >= 0: strength += 1`, each on all of 1,000 pieces, take about three minutes.

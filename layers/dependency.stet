@@ -9,7 +9,7 @@ import ./meaning {
 }
 import ./piece { Piece }
 import ./queue { Dependencies }
-import ./reach { may_match }
+import ./reach { Reach, may_match }
 import ./resolution { Reason }
 
 // What each of a layer's effects would do if it went next. An effect is known by its position.
@@ -53,7 +53,7 @@ internal fn Trials.reason_to_wait(edit self, waiter: Size, other: Size) -> Reaso
   claim if are_apart(@effects[other], @effects[waiter]) { identical(@outcomes, old @outcomes) }
 
   if not @footprints[waiter].may_depend_on(@footprints[other]) {
-    proof only_what_is_read_matters(@effects[other], @effects[waiter], tokens_of(@pieces))
+    proof footprints_lose_nothing(@effects[other], @effects[waiter], @pieces)
     return none
   }
 
@@ -138,19 +138,28 @@ fn differs(after: Piece, pieces: Map<Text, Piece>, attribute: Str) -> Bool {
   after.declared_number(attribute) != pieces[after.name].declared_number(attribute)
 }
 
-// The attributes that an effect involves. It can only depend on one that writes what it reads,
-// which rules out most pairs without trying them.
-internal data Footprint { reads: Set<Text> = Set(), writes: Set<Text> = Set() }
+// The attributes and pieces that an effect involves. It can only depend on one that writes what it
+// reads, on a piece that it looks at, which rules out most pairs without trying them.
+internal data Footprint {
+  reads: Set<Text> = Set(),
+  writes: Set<Text> = Set(),
+  looked_at: Reach,
+  targets: Reach,
+}
 
 internal spec fn are_footprints_of(footprints: [Footprint], effects: [Effect]) -> Bool {
   footprints.size == effects.size and every at, effect in effects { footprints[at].covers(effect) }
 }
 
 spec fn Footprint.covers(self, effect: Effect) -> Bool {
-  every attribute: Text {
+  (every attribute: Text {
     @reads.has(attribute) == effect_reads(effect, attribute)
       and @writes.has(attribute) == actions_write(effect.actions, attribute)
-  }
+  })
+    and every name: Text {
+      @looked_at.has(name) == looks_at(effect, name)
+        and @targets.has(name) == may_match(effect.targets, name)
+    }
 }
 
 spec fn effect_reads(effect: Effect, attribute: Str) -> Bool {
@@ -206,7 +215,11 @@ spec fn actions_write(actions: [Action], attribute: Str) -> Bool {
 internal fn Footprint.of(effect: Effect) -> Footprint {
   claim result.covers(effect)
 
-  var footprint = Footprint {}
+  var footprint = Footprint {
+    looked_at: pieces_looked_at(effect),
+    targets: Reach.of(effect.targets),
+  }
+
   footprint.add_filter(effect.targets)
   for at, action in effect.actions {
     invariant every attribute: Text {
@@ -222,10 +235,28 @@ internal fn Footprint.of(effect: Effect) -> Footprint {
   footprint
 }
 
-fn Footprint.may_depend_on(self, other: Footprint) -> Bool { @reads.has_any(other.writes) }
+fn pieces_looked_at(effect: Effect) -> Reach {
+  claim every name: Text { result.has(name) == looks_at(effect, name) }
+
+  var reach = Reach.of(effect.targets)
+  for action in effect.actions {
+    :number(_, _, amount) = action else continue
+    match amount {
+      :fixed(_) | :own(_) => {}
+      :piece(name, _) => reach = reach.union(Reach.of(:named(name)))
+      :count(filter) => reach = reach.union(Reach.of(filter))
+    }
+  }
+
+  reach
+}
+
+fn Footprint.may_depend_on(self, other: Footprint) -> Bool {
+  @reads.has_any(other.writes) and @looked_at.overlaps(other.targets)
+}
 
 fn Footprint.add_filter(edit self, filter: Filter) {
-  claim identical(@writes, old @writes)
+  claim identical(self, Footprint { ..old self, reads: @reads })
   claim every attribute: Text {
     @reads.has(attribute) == ((old @reads).has(attribute) or filter_reads(filter, attribute))
   }

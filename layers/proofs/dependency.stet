@@ -50,6 +50,87 @@ proof fn count_follows_updates(
   ) == changed.count(token => passes(filter, token))
 }
 
+proof fn footprints_lose_nothing(other: Effect, effect: Effect, pieces: Map<Text, Piece>) {
+  spec tokens = tokens_of(pieces)
+
+  require are_apart(other, effect) or every attribute: Text {
+    not (effect_reads(effect, attribute) and actions_write(other.actions, attribute))
+  }
+
+  claim not would_change(other, effect, tokens)
+
+  if are_apart(other, effect) {
+    prove every _, piece in pieces {
+      not (may_match(other.targets, piece.name) and looks_at(effect, piece.name))
+    }
+
+    only_what_is_looked_at_matters(other, effect, tokens)
+  } else {
+    only_what_is_read_matters(other, effect, tokens)
+  }
+}
+
+// An effect that applies to no piece that another looks at can't change it.
+proof fn only_what_is_looked_at_matters(other: Effect, effect: Effect, tokens: [Token]) {
+  require every token in tokens {
+    not (may_match(other.targets, token.name) and looks_at(effect, token.name))
+  }
+
+  claim not would_change(other, effect, tokens)
+
+  prove every token in tokens {
+    if looks_at(effect, token.name) { after_effect(other, token, tokens) == token }
+  } by {
+    match_is_in_reach(other.targets, token)
+  }
+
+  prove every token in tokens {
+    not changes_targeting(other, effect.targets, token, tokens)
+      and if passes(effect.targets, token) { looks_at(effect, token.name) }
+  } by {
+    match_is_in_reach(effect.targets, token)
+    match_is_in_reach(effect.targets, after_effect(other, token, tokens))
+  }
+
+  prove every action in effect.actions {
+    every token in tokens {
+      if action is :number(_, _, amount) and passes(effect.targets, token) {
+        not changes_amount(other, amount, token, tokens)
+      }
+    }
+  } by {
+    unreached_amount_stays(other, action, token, tokens)
+  }
+}
+
+proof fn unreached_amount_stays(other: Effect, action: Action, target: Token, tokens: [Token]) {
+  require after_effect(other, target, tokens) == target
+  require every token in tokens {
+    if action_looks_at(action, token.name) { after_effect(other, token, tokens) == token }
+  }
+
+  claim if action is :number(_, _, amount) { not changes_amount(other, amount, target, tokens) }
+
+  if action is :number(_, _, :count(filter)) {
+    prove every token in tokens { not changes_targeting(other, filter, token, tokens) } by {
+      match_is_in_reach(filter, token)
+      match_is_in_reach(filter, after_effect(other, token, tokens))
+    }
+  }
+}
+
+proof fn match_is_in_reach(filter: Filter, token: Token) {
+  claim if passes(filter, token) { may_match(filter, token.name) }
+
+  if filter is :all_of(filters) | :any_of(filters) {
+    prove every inner in filters {
+      if passes(inner, token) { may_match(inner, token.name) }
+    } by {
+      match_is_in_reach(inner, token)
+    }
+  }
+}
+
 // An effect that writes nothing that another reads can't change it.
 proof fn only_what_is_read_matters(other: Effect, effect: Effect, tokens: [Token]) {
   require every attribute: Text {
