@@ -183,7 +183,12 @@ pub fn Board.remove_effect(edit self, name: Str) fails Refusal {
   @effects.retain(active => active.name != name)
 }
 
-pub fn Board.has_effect(self, name: Str) -> Bool { @effects.any(active => active.name == name) }
+pub fn Board.has_effect(self, name: Str) -> Bool {
+  // The claims on adding and removing an effect call this, so they'd share a mistake in it.
+  claim result == @effects.map(active => active.name).has(name)
+
+  @effects.any(active => active.name == name)
+}
 
 // Works out every piece from its base values. Keep the answer until the board changes, since each
 // call starts afresh.
