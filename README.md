@@ -66,16 +66,17 @@ The claims are on the calls in layers/layers.stet. They're written in definition
 
 **Resolving it**
 - Resolving always ends. An answer lists the layers in their declared order, and each active effect exactly once, in its own layer.
-- Each turn goes to the oldest effect that, with its loop, waits for nothing else. No effect goes before one that would change its targets or its amounts, unless the two are in a loop, and a loop goes oldest first. None of the resolver's shortcuts changes that.
+- No effect goes before one that would change its targets or its amounts, unless the two are in a loop, and a loop goes oldest first. "Would change" means if it went next, leaving out any action that has no answer yet.
+- Each turn goes to the oldest effect that isn't waiting. A loop waits as a whole until its oldest effect has gone. After that, each of the rest waits for its older mates, and for any outsider that would change it. None of the resolver's shortcuts changes the order.
 - The pieces are just what comes of applying the effects in that order, with exact arithmetic. So the same board always gives the same order and values.
 - It fails just if some effect's arithmetic has no 64-bit answer on its turn. The failure names the first such effect, a piece and an attribute on which that happened, and whether it was an overflow or a division by zero.
 
 **The explanation**
 - A step lists just the values that its effect changed, from what and to what, and just the others in its loop.
-- A step's waits name everything that it or its loop was waiting for whenever a younger effect went ahead, and each reason was true at such a turn. An effect that was overtaken always has one.
+- A step's waits name everything that it was waiting for, alone or as part of a whole loop, whenever a younger effect went ahead, and each reason was true at such a turn. An effect that was overtaken always has one.
 
 ## What's checked at run time
-The proofs are about calls that give an answer or fail. They don't rule out a panic, which the tests have never met. The program panics if one of these checks fails:
+The proofs are about calls that give an answer or fail. They don't rule out a panic. The only one that's known is running out of stack, on a filter that's nested a million deep. The program also panics if one of these checks fails:
 - The loops come from Stet's graph library, which doesn't prove them, so they're checked on every turn that has a wait. It's proved that only the right loops pass that check.
 - The library's own assumptions hold, such as that some effect can always go, and that an accepted effect only names declared attributes.
 

@@ -63,6 +63,25 @@ test "a loop that has started still waits for a new outsider, and stays in order
   expect queue.next_given([(1, 2)]).effect == 1
 }
 
+// A queue of four, in which 0, 1 and 2 formed a ring, and 0 has gone.
+fn started_ring() -> Queue {
+  var queue = Queue.new(4)
+  expect queue.next_given([(0, 1), (1, 2), (2, 0)]).effect == 0
+  queue
+}
+
+test "in a loop that has started, an older member doesn't wait for what a younger one needs" {
+  var queue = started_ring()
+  expect queue.next_given([(2, 3)]).effect == 1
+  expect queue.next_given([(2, 3)]).effect == 3
+}
+
+test "an outsider joins a started loop if it has to go before one member and after a younger one" {
+  var queue = started_ring()
+  expect List.filled_by(3, _ => queue.next_given([(1, 3), (3, 2)]).effect) == [1, 2, 3]
+  expect queue.loop_of(3) == [1, 2]
+}
+
 test "the two rules hold for every way that four effects can depend on each other" {
   pairs = positions(16).map(n => (n / 4, n % 4)).filter(((a, b)) => a != b)
   for chosen in 0..1 << 12 {

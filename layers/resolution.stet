@@ -17,7 +17,7 @@ pub data Step {
 }
 
 // `waiter` had to wait for `awaited`. The waiter is the step's own effect, or another that was in a
-// loop with it at the time, since a loop waits as a whole.
+// loop with it at the time, since a loop waits as a whole until it starts.
 pub data Wait { waiter: Text, awaited: Text, reason: Reason }
 
 pub type Reason =
