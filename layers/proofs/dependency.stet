@@ -60,10 +60,6 @@ proof fn footprints_lose_nothing(other: Effect, effect: Effect, pieces: Map<Text
   claim not would_change(other, effect, tokens)
 
   if are_apart(other, effect) {
-    prove every _, piece in pieces {
-      not (may_match(other.targets, piece.name) and looks_at(effect, piece.name))
-    }
-
     only_what_is_looked_at_matters(other, effect, tokens)
   } else {
     only_what_is_read_matters(other, effect, tokens)
@@ -78,6 +74,7 @@ proof fn only_what_is_looked_at_matters(other: Effect, effect: Effect, tokens: [
 
   claim not would_change(other, effect, tokens)
 
+  // Each piece that the effect looks at stays as it is, and the rest follows from that.
   prove every token in tokens {
     if looks_at(effect, token.name) { after_effect(other, token, tokens) == token }
   } by {
@@ -88,7 +85,6 @@ proof fn only_what_is_looked_at_matters(other: Effect, effect: Effect, tokens: [
     not changes_targeting(other, effect.targets, token, tokens)
       and if passes(effect.targets, token) { looks_at(effect, token.name) }
   } by {
-    match_is_in_reach(effect.targets, token)
     match_is_in_reach(effect.targets, after_effect(other, token, tokens))
   }
 
@@ -113,7 +109,6 @@ proof fn unreached_amount_stays(other: Effect, action: Action, target: Token, to
 
   if action is :number(_, _, :count(filter)) {
     prove every token in tokens { not changes_targeting(other, filter, token, tokens) } by {
-      match_is_in_reach(filter, token)
       match_is_in_reach(filter, after_effect(other, token, tokens))
     }
   }
