@@ -14,6 +14,8 @@ pub data Effect {
 
   // These run in order, but all their amounts are read first. So one effect can swap two numbers.
   actions: List<Action>,
+
+  source: Text? = none,  // The effect ends when this piece is removed.
 }
 
 pub type Filter =

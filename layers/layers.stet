@@ -44,6 +44,11 @@ pub type Board {
   // No effect is in a layer that would never be applied.
   claim every active in @effects { @rules.layers.has(active.layer) }
 
+  // No effect outlives its source.
+  claim every active in @effects {
+    if active.source is some(source) { @base.has(source) }
+  }
+
   // No two layers or effects share a name.
   claim every name in @rules.layers { @rules.layers.count(other => other == name) == 1 }
   claim every active in @effects { @effects.count(other => other.name == active.name) == 1 }
@@ -79,15 +84,22 @@ pub fn Board.add_piece(edit self, name: Str) fails Refusal {
   @base[name] = @rules.blank_piece(name)
 }
 
-// Effects that name the piece stay active, and will find any later piece of the same name.
-pub fn Board.remove_piece(edit self, name: Str) fails Refusal {
+// Ends the effects whose source it is, and returns their names, oldest first. Others that name the
+// piece stay active, and will find any later piece of the same name.
+pub fn Board.remove_piece(edit self, name: Str) -> ignorable List<Text> fails Refusal {
+  spec its_own = (old @effects).filter(active => active.source == name)
+  spec others = (old @effects).filter(active => active.source != name)
+
   claim if fails { identical(self, old self) }
-  claim identical(self, Board { ..old self, base: @base })
+  claim identical(self, Board { ..old self, base: @base, effects: others })
+  claim if succeeds { result == its_own.map(ended => ended.name) }
   claim if (old @base).has(name) { succeeds } else { fails :unknown(:piece, name) }
   claim identical(@base.entry_list(), (old @base).entry_list().filter(entry => entry.key != name))
 
   if not @base.has(name) { fail :unknown(:piece, name) }
+  ended = @end_effects(active => active.source == name)
   @base.retain((other, _) => other != name)
+  ended
 }
 
 // Sets a base value.
@@ -181,6 +193,13 @@ pub fn Board.remove_effect(edit self, name: Str) fails Refusal {
 
   if not @has_effect(name) { fail :unknown(:effect, name) }
   @effects.retain(active => active.name != name)
+}
+
+// Removes the effects that are over, and returns their names, oldest first.
+fn Board.end_effects(edit self, is_over: pure fn(Effect) -> Bool) -> List<Text> {
+  ended = @effects.filter(is_over).map(active => active.name)
+  if not ended.is_empty() { @effects.retain(active => not is_over(active)) }
+  ended
 }
 
 pub fn Board.has_effect(self, name: Str) -> Bool {

@@ -362,3 +362,29 @@ test "an effect that's held back by an older one in its loop says so" {
   expect board.step("end").waits
     == [Wait { waiter: "end", awaited: "middle", reason: :older_in_loop }]
 }
+
+// An effect that adds 1 to every piece's strength.
+fn boost(name: Str) -> Effect {
+  Effect { name, layer: "early", targets: :every_piece, actions: [plus(1)] }
+}
+
+test "removing a piece ends the effects whose source it is, and reports them oldest first" {
+  var board = sample_board()
+  board.add_effect(Effect { ..boost("roar"), layer: "late", source: "dragon" })
+  board.add_effect(Effect { ..boost("oath"), source: "knight" })
+  board.cast("hunt", :named("dragon"), plus(1))
+  board.add_effect(Effect { ..boost("fear"), source: "dragon" })
+  expect board.step("roar").source == "dragon" and board.step("hunt").source is none
+
+  expect board.remove_piece("dragon") == ["roar", "fear"]
+  board.add_piece("dragon")
+  expect board.order() == "oath hunt"
+  expect board.remove_piece("dragon").is_empty()
+  expect board.add_effect(boost("roar")) succeeds
+}
+
+test "an effect is refused if its source doesn't exist" {
+  var board = sample_board()
+  expect board.add_effect(Effect { ..boost("x"), source: "ghost" }) fails :unknown(:piece, "ghost")
+  expect board == sample_board()
+}

@@ -155,12 +155,13 @@ internal spec fn after_layers(layers: [Text], effects: [Effect], base: [Token]) 
   stage_at(own.size, own, after_layers(layers[..layers.size - 1], effects, base)).tokens
 }
 
-// Whether the step is of the effect whose turn it is, and lists just its loop and its changes.
+// Whether the step is of the effect whose turn it is, and says just what's true of it.
 internal spec fn is_step_at(stage: Stage, step: Step, effects: [Effect]) -> Bool {
   opaque
   mates = row(stage.after_turn(effects).standing.mates, stage.next(effects))
   effects.get(stage.next(effects)) is some(effect)
     and step.effect == effect.name
+    and step.source == effect.source
     and step.loop_mates == mates.map(mate => name_of(mate, effects))
     and are_changes_of(step.changes, effect, stage.tokens)
 }

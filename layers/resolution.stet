@@ -14,6 +14,7 @@ pub data Step {
   waits: List<Wait>,       // why younger effects went first, if any did
   loop_mates: List<Text>,  // the others in its loop, oldest first, if it was in one
   changes: List<Change>,
+  source: Text? = none,
 }
 
 // `waiter` had to wait for `awaited`. The waiter is the step's own effect, or another that was in a

@@ -177,6 +177,7 @@ fn take_turn(
     waits: waits[turn.effect].values(),
     loop_mates: queue.loop_of(turn.effect).map(mate => effects[mate].name),
     changes: apply(edit pieces, effects[turn.effect]),
+    source: effects[turn.effect].source,
   }
 
   prove stage.after_turn(effects) == stage_of(pieces, queue) by { unfold stage.after_turn(effects) }

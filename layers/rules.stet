@@ -82,6 +82,7 @@ internal fn Rules.blank_piece(self, name: Str) -> Piece {
 // Whether the effect only names layers, attributes and pieces that exist.
 internal spec fn Rules.knows_effect(self, effect: Effect, pieces: Map<Text, Piece>) -> Bool {
   @layers.has(effect.layer)
+    and (if effect.source is some(source) { pieces.has(source) })
     and @knows_filter(effect.targets, pieces)
     and every action in effect.actions {
       match action {
@@ -117,6 +118,7 @@ internal fn Rules.check_effect(self, effect: Effect, pieces: Map<Text, Piece>) f
   claim succeeds == @knows_effect(effect, pieces)
 
   if not @layers.has(effect.layer) { fail :unknown(:layer, effect.layer) }
+  if effect.source is some(source) and not pieces.has(source) { fail :unknown(:piece, source) }
   @check_filter(effect.targets, pieces)
   for action in effect.actions { @check_action(action, pieces) }
 }

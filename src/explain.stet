@@ -10,7 +10,7 @@ pub fn explain(board: Board, resolution: Resolution, pieces: Set<Text>) -> List<
   for layer in resolution.layers {
     if not layer.steps.is_empty() { lines.push("  layer {layer.name}") }
     for step in layer.steps {
-      lines.push("    {step.effect}")
+      lines.push("    {describe_effect(step)}")
       for detail in describe_step(step, pieces) { lines.push("      {detail}") }
     }
   }
@@ -24,6 +24,10 @@ fn describe_piece(piece: Piece) -> Text {
   if piece.attributes.is_empty() { return piece.name }
   values = piece.attributes.map((attribute, value) => "{attribute} = {value}")
   "{piece.name}: {values.join(", ")}"
+}
+
+fn describe_effect(step: Step) -> Text {
+  if step.source is some(source) { "{step.effect} (from {source})" } else { step.effect }
 }
 
 fn describe_step(step: Step, pieces: Set<Text>) -> List<Text> {

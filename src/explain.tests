@@ -36,6 +36,12 @@ test "a step prints all its waits and all its changes, in order" {
       + List.filled_by(6, at => "pawn: n{at} 0 -> 1")
 }
 
+test "an effect's line gives its source" {
+  step = Step { effect: "aura", waits: [], loop_mates: [], changes: [] }
+  expect describe_effect(step) == "aura"
+  expect describe_effect(Step { ..step, source: "king" }) == "aura (from king)"
+}
+
 test "a layer with no effects is left out" {
   var board = Board(Rules { layers: ["unused"] })
   board.add_piece("pawn")

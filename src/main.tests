@@ -70,6 +70,57 @@ test "a file whose lines end with CR alone is refused" with scenarios {
   })
 }
 
+// A scenario's own lines are numbered from 7.
+const court = """
+  layers traits, boosts
+  numbers strength
+  words color, skills
+
+  piece king: strength = 2, color = white, skills = leader
+  piece knight: strength = 3, color = white
+  """
+
+fn at_court(lines: Str) -> CommandResult { run_command("", input: "{court}\n{lines}\n") }
+fn printed(lines: Str) -> CommandResult { CommandResult { stdout: "{lines}\n" } }
+
+test "an effect ends with its source, and a later piece doesn't bring it back" with scenarios {
+  with_tool(() => {
+    expect at_court("""
+      effect aura in boosts from king on all: strength += 1
+      effect envy in boosts on knight: strength += king.strength
+      effect dye in traits from king on knight: color = red
+      remove piece king
+      piece king: strength = 5
+      effect aura in boosts on king: strength += 1
+      """)
+      == printed("""
+        at line 10: aura ended
+        at line 10: dye ended
+        at the end
+          base
+            knight: strength = 3, color = white, skills = (none)
+            king: strength = 5, color = (none), skills = (none)
+          layer boosts
+            aura
+              king: strength 5 -> 6
+            envy
+              waited for aura, which would change what it does to strength
+              knight: strength 3 -> 9
+          result
+            knight: strength = 9, color = white, skills = (none)
+            king: strength = 6, color = (none), skills = (none)
+        """)
+  })
+}
+
+test "a mistake in an effect's optional parts is refused like any other" with scenarios {
+  with_tool(() => {
+    for (parts, message) in [("from ghost", "line 7: there's no piece named ghost")] {
+      expect at_court("effect e in boosts {parts} on all: strength += 1") == refused(message)
+    }
+  })
+}
+
 test "a missing file or a wrong option exits with 2" with scenarios {
   with_tool(() => {
     expect run_command("x")

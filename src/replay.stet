@@ -48,7 +48,7 @@ fn Replay.run(edit self, take statement: Statement) -> List<Text> fails Mistake 
       @has_started = true
       @board.add_effect(effect)
     }
-    :remove_piece(name) => @board.remove_piece(name)
+    :remove_piece(name) => return describe_endings(@line, @board.remove_piece(name))
     :remove_effect(name) => @board.remove_effect(name)
     :show(names) => {
       @has_shown = true
@@ -74,6 +74,10 @@ fn Replay.set_base(edit self, name: Str, settings: [Setting]) fails Refusal {
       :words(words) => @board.set_words(name, attribute, words)
     }
   }
+}
+
+fn describe_endings(line: Int, effects: [Text]) -> List<Text> {
+  effects.map(effect => "at line {line}: {effect} ended")
 }
 
 // With no names, this shows every piece.

@@ -111,6 +111,12 @@ fn parse_effect(edit input: Scanner, rules: Rules) -> Effect {
   name = parse_name(edit input, "an effect")
   if not eat_keyword(edit input, "in") { fail input.error("expected in, and then a layer") }
   layer = parse_name(edit input, "a layer")
+  source: Text? = if eat_keyword(edit input, "from") {
+    parse_name(edit input, "a piece")
+  } else {
+    none
+  }
+
   if not eat_keyword(edit input, "on") { fail input.error("expected on, and then the targets") }
   targets = parse_filter(edit input)
   input.expect_token(":")
@@ -119,6 +125,7 @@ fn parse_effect(edit input: Scanner, rules: Rules) -> Effect {
     layer,
     targets,
     actions: comma_list(edit input, rest => parse_action(edit rest, rules)),
+    source,
   }
 }
 

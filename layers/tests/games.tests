@@ -55,6 +55,7 @@ fn random_effect(edit rng: Rng, name: Str) -> Effect {
     layer: if rng.below(5) == 0 { "early" } else { "late" },
     targets: random_filter(edit rng),
     actions: List.filled_by(list_size(edit rng), _ => random_action(edit rng)),
+    source: if rng.below(5) == 0 { pick(edit rng, piece_names) } else { none },
   }
 }
 

@@ -84,6 +84,7 @@ fn apply_layer(edit tokens: List<Token>, effects: [Effect]) -> List<Step> fails 
         .filter(other => looped.has((next, other)))
         .map(other => effects[other].name),
       changes: changes_between(tokens, afterward),
+      source: effects[next].source,
     })
 
     tokens = afterward
