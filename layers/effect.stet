@@ -16,7 +16,11 @@ pub data Effect {
   actions: List<Action>,
 
   source: Text? = none,  // The effect ends when this piece is removed.
+  duration: Countdown? = none,
 }
+
+// The effect ends once this event has ended `count` more times.
+pub data Countdown { count: Int, event: Text }
 
 pub type Filter =
   | every_piece

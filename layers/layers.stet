@@ -18,6 +18,7 @@ pub type Piece = piece.Piece
 pub type Value = piece.Value
 
 pub type Effect = effect.Effect
+pub type Countdown = effect.Countdown
 pub type Filter = effect.Filter
 pub type Comparison = effect.Comparison
 pub type Action = effect.Action
@@ -44,9 +45,12 @@ pub type Board {
   // No effect is in a layer that would never be applied.
   claim every active in @effects { @rules.layers.has(active.layer) }
 
-  // No effect outlives its source.
+  // No effect outlives its source or its count.
   claim every active in @effects {
     if active.source is some(source) { @base.has(source) }
+  }
+  claim every active in @effects {
+    if active.duration is some(left) { left.count >= 1 }
   }
 
   // No two layers or effects share a name.
@@ -60,7 +64,10 @@ pub type Board {
   claim every name, found in @base { found.name == name }
 
 pub fn Board.new(take rules: Rules) -> Board fails Refusal {
-  claim succeeds == (has_no_repeats(rules.layers) and has_no_repeats(rules.numbers + rules.words))
+  claim succeeds
+    == (has_no_repeats(rules.layers)
+      and has_no_repeats(rules.numbers + rules.words)
+      and has_no_repeats(rules.events))
   claim if succeeds {
     result.rules == rules and result.base.is_empty() and result.effects.is_empty()
   }
@@ -193,6 +200,30 @@ pub fn Board.remove_effect(edit self, name: Str) fails Refusal {
 
   if not @has_effect(name) { fail :unknown(:effect, name) }
   @effects.retain(active => active.name != name)
+}
+
+// Counts down the effects that last for this event. Returns the names of those that it ends, oldest
+// first.
+pub fn Board.end_event(edit self, event: Str) -> ignorable List<Text> fails Refusal {
+  spec expired = (old @effects).filter(active => meaning.runs_out(active, event))
+  spec others = (old @effects).filter(active => not meaning.runs_out(active, event))
+
+  claim if @rules.events.has(event) { succeeds } else { fails :unknown(:event, event) }
+  claim if fails { identical(self, old self) }
+  claim identical(self, Board { ..old self, effects: @effects })
+  claim if succeeds { result == expired.map(ended => ended.name) }
+  claim if succeeds {
+    @effects == others.map(active => meaning.counted_down(active, event))
+  }
+
+  @rules.check_event(event)
+  last = Countdown { count: 1, event }
+  ended = @end_effects(active => active.duration == last)
+  for edit active in @effects {
+    if edit active.duration is some(left) and left.event == event { left.count -= 1 }
+  }
+
+  ended
 }
 
 // Removes the effects that are over, and returns their names, oldest first.

@@ -1,7 +1,11 @@
 // A white knight of strength 3, and a red dragon of strength 5.
 fn sample_board() -> Board {
-  var board =
-    Board.new(Rules { layers: ["early", "late"], numbers: ["strength", "speed"], words: ["color"] })
+  var board = Board.new(Rules {
+    layers: ["early", "late"],
+    numbers: ["strength", "speed"],
+    words: ["color"],
+    events: ["turn", "combat"],
+  })
 
   for (name, strength, color) in [("knight", 3, "white"), ("dragon", 5, "red")] {
     board.add_piece(name)
@@ -31,7 +35,8 @@ test "removing a piece keeps the others in order" {
 test "rules can't use a name twice" {
   expect Board.new(Rules { layers: ["a", "b", "a"] }) fails :duplicate(:layer, "a")
   expect Board.new(Rules { numbers: ["a"], words: ["a"] }) fails :duplicate(:attribute, "a")
-  expect Board.new(Rules { layers: ["color"], words: ["color"] }) succeeds
+  expect Board.new(Rules { events: ["a", "b", "a"] }) fails :duplicate(:event, "a")
+  expect Board.new(Rules { layers: ["color"], words: ["color"], events: ["color"] }) succeeds
 }
 
 test "a change to the pieces is refused if a name is wrong" {
@@ -387,4 +392,47 @@ test "an effect is refused if its source doesn't exist" {
   var board = sample_board()
   expect board.add_effect(Effect { ..boost("x"), source: "ghost" }) fails :unknown(:piece, "ghost")
   expect board == sample_board()
+}
+
+fn on_knight_for(name: Str, count: Int, event: Str, action: Action) -> Effect {
+  duration = Countdown { count, event }
+  Effect { name, layer: "early", targets: :named("knight"), actions: [action], duration }
+}
+
+test "an effect ends when its own event has ended often enough, and keeps its age until then" {
+  var board = sample_board()
+  board.add_effect(on_knight_for("rage", 2, "turn", double()))
+  board.add_effect(on_knight_for("charge", 1, "combat", plus(1)))
+  board.add_effect(on_knight_for("cheer", 1, "turn", plus(10)))
+  expect board.end_event("turn") == ["cheer"] and board.strength("knight") == 7
+  expect board.step("rage").duration == Countdown { count: 1, event: "turn" }
+
+  before = board
+  expect board.end_event("round") fails :unknown(:event, "round")
+  expect board == before
+
+  expect board.end_event("turn") == ["rage"] and board.strength("knight") == 4
+  expect board.end_event("turn").is_empty() and board.strength("knight") == 4
+}
+
+test "a duration needs a declared event, and a count from 1 up" {
+  var board = sample_board()
+  expect board.add_effect(on_knight_for("x", 1, "round", double())) fails :unknown(:event, "round")
+  count = each(0, -1, Int.min_value())
+  expect board.add_effect(on_knight_for("x", count, "turn", double())) fails :count_below_one(count)
+  expect board == sample_board()
+  expect board.add_effect(on_knight_for("x", Int.max_value(), "turn", double())) succeeds
+}
+
+test "an effect ends with its source or its duration, even on a board that has no answer" {
+  var board = sample_board()
+  for (name, count) in [("brief", 1), ("long", 2)] {
+    titan = on_knight_for(name, count, "turn", plus(Int.max_value()))
+    board.add_effect(Effect { ..titan, source: "dragon" })
+  }
+
+  expect board.end_event("turn") == ["brief"]
+  expect board.resolve() fails Unresolvable { effect: "long", .. }
+  expect board.remove_piece("dragon") == ["long"]
+  expect board.end_event("turn").is_empty() and board.strength("knight") == 3
 }

@@ -1,7 +1,8 @@
 // What effects mean, in the plainest terms. The claims on the library's code are written in these
 // definitions, which never run, so they take no shortcuts and call none of that code.
 import ./effect {
-  Action, Amount, Arithmetic, ArithmeticFault, Comparison, Effect, Filter, Unresolvable, WordChange,
+  Action, Amount, Arithmetic, ArithmeticFault, Comparison, Countdown, Effect, Filter, Unresolvable,
+  WordChange,
 }
 import ./order { where_true }
 import ./piece { Piece, Value }
@@ -239,4 +240,16 @@ internal spec fn changes_amount(
 // For each effect, the positions of those that would change it.
 internal spec fn dependencies_among(effects: [Effect], tokens: [Token]) -> [List<Int>] {
   effects.map(effect => where_true(effects.map(other => would_change(other, effect, tokens))))
+}
+
+// Whether this event is the last that the effect lasts for.
+internal spec fn runs_out(effect: Effect, event: Str) -> Bool {
+  effect.duration is some(left) and left.event == event and left.count <= 1
+}
+
+// An effect that outlasts this event, once the event has ended.
+internal spec fn counted_down(effect: Effect, event: Str) -> Effect {
+  left = effect.duration else return effect
+  if left.event != event or left.count <= 1 { return effect }
+  Effect { ..effect, duration: Countdown { ..left, count: left.count - 1 } }
 }

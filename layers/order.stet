@@ -162,6 +162,7 @@ internal spec fn is_step_at(stage: Stage, step: Step, effects: [Effect]) -> Bool
   effects.get(stage.next(effects)) is some(effect)
     and step.effect == effect.name
     and step.source == effect.source
+    and step.duration == effect.duration
     and step.loop_mates == mates.map(mate => name_of(mate, effects))
     and are_changes_of(step.changes, effect, stage.tokens)
 }

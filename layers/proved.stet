@@ -9,6 +9,7 @@ pub type Move =
   | set_words(Text, Text, List<Text>)
   | add_effect(Effect)
   | remove_effect(Text)
+  | end_event(Text)
 
 // Two equal boards get the same moves, but one has an extra effect added before them and removed
 // after them. They end up identical, and `resolve` reads nothing but its board.
@@ -70,6 +71,10 @@ fn play_on_both(edit visited: Board, edit untouched: Board, move: Move, name: St
       visited.remove_effect(removed) catch _ {}
       untouched.remove_effect(removed) catch _ {}
       prove if applies { differ_only_by(visited, untouched, name) }
+    }
+    :end_event(event) => {
+      visited.end_event(event) catch _ {}
+      untouched.end_event(event) catch _ {}
     }
     :add_piece(piece) => {
       visited.add_piece(piece) catch _ {}

@@ -1,4 +1,5 @@
 // The answer that a board gives: each piece as it is now, and how it got that way.
+import ./effect { Countdown }
 import ./piece { Piece, Value }
 
 pub data Resolution {
@@ -15,6 +16,7 @@ pub data Step {
   loop_mates: List<Text>,  // the others in its loop, oldest first, if it was in one
   changes: List<Change>,
   source: Text? = none,
+  duration: Countdown? = none,  // what's left of it
 }
 
 // `waiter` had to wait for `awaited`. The waiter is the step's own effect, or another that was in a

@@ -178,6 +178,7 @@ fn take_turn(
     loop_mates: queue.loop_of(turn.effect).map(mate => effects[mate].name),
     changes: apply(edit pieces, effects[turn.effect]),
     source: effects[turn.effect].source,
+    duration: effects[turn.effect].duration,
   }
 
   prove stage.after_turn(effects) == stage_of(pieces, queue) by { unfold stage.after_turn(effects) }

@@ -7,6 +7,7 @@ pub data Rules {
   layers: List<Text> = [],   // in the order that they apply
   numbers: List<Text> = [],  // attributes that hold a whole number, such as strength
   words: List<Text> = [],    // attributes that hold a set of words, such as color
+  events: List<Text> = [],   // what durations are counted in, such as turns
 }
 
 pub table Kind | noun: Str {
@@ -16,15 +17,17 @@ pub table Kind | noun: Str {
   words        | "word attribute"
   piece        | "piece"
   effect       | "effect"
+  event        | "event"
 }
 
-pub type Refusal = unknown(Kind, name: Text) | duplicate(Kind, name: Text)
+pub type Refusal = unknown(Kind, name: Text) | duplicate(Kind, name: Text) | count_below_one(Int)
 
 Refusal is Shown {
   fn text(self) -> Text {
     match self {
       :unknown(kind, name) => "there's no {kind.noun} named {name}"
       :duplicate(kind, name) => "the {kind.noun} name {name} is already in use"
+      :count_below_one(count) => "a duration's count has to be at least 1, and not {count}"
     }
   }
 }
@@ -32,6 +35,7 @@ Refusal is Shown {
 internal fn Rules.check(self) fails Refusal {
   check_distinct(:layer, @layers)
   check_distinct(:attribute, @numbers + @words)
+  check_distinct(:event, @events)
 }
 
 internal spec fn has_no_repeats(names: [Text]) -> Bool {
@@ -59,6 +63,10 @@ internal fn Rules.check_words(self, attribute: Str) fails Refusal {
   if not @words.has(attribute) { fail :unknown(:words, attribute) }
 }
 
+internal fn Rules.check_event(self, event: Str) fails Refusal {
+  if not @events.has(event) { fail :unknown(:event, event) }
+}
+
 // Whether the piece has just the declared attributes, with each number 0 and no words.
 internal spec fn Rules.is_blank(self, piece: Piece) -> Bool {
   every attribute: Text {
@@ -79,10 +87,12 @@ internal fn Rules.blank_piece(self, name: Str) -> Piece {
   Piece { name, attributes }
 }
 
-// Whether the effect only names layers, attributes and pieces that exist.
+// Whether the effect only names layers, attributes, events and pieces that exist, and has some time
+// left.
 internal spec fn Rules.knows_effect(self, effect: Effect, pieces: Map<Text, Piece>) -> Bool {
   @layers.has(effect.layer)
     and (if effect.source is some(source) { pieces.has(source) })
+    and (if effect.duration is some(left) { left.count >= 1 and @events.has(left.event) })
     and @knows_filter(effect.targets, pieces)
     and every action in effect.actions {
       match action {
@@ -119,6 +129,11 @@ internal fn Rules.check_effect(self, effect: Effect, pieces: Map<Text, Piece>) f
 
   if not @layers.has(effect.layer) { fail :unknown(:layer, effect.layer) }
   if effect.source is some(source) and not pieces.has(source) { fail :unknown(:piece, source) }
+  if effect.duration is some(left) {
+    if left.count < 1 { fail :count_below_one(left.count) }
+    @check_event(left.event)
+  }
+
   @check_filter(effect.targets, pieces)
   for action in effect.actions { @check_action(action, pieces) }
 }

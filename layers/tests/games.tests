@@ -1,7 +1,8 @@
 // Plays random games. They have few pieces, attributes and values, so that effects often collide.
 import random { Rng }
 import ../layers {
-  Action, Amount, Arithmetic, Board, Comparison, Effect, Filter, Rules, Step, Wait, WordChange,
+  Action, Amount, Arithmetic, Board, Comparison, Countdown, Effect, Filter, Rules, Step, Wait,
+  WordChange,
 }
 import ./model
 
@@ -9,6 +10,7 @@ const piece_names: List<Text> = ["ant", "bee", "cat"]
 const number_names: List<Text> = ["strength", "speed"]
 const word_names: List<Text> = ["color", "aura"]  // They share their words, so a mix-up shows.
 const colors: List<Text> = ["red", "green", "blue"]
+const event_names: List<Text> = ["turn", "combat"]
 const games_per_seed = 20
 
 fn pick<T: Copy + Owned>(edit rng: Rng, choices: [T]) -> T { choices[rng.below(choices.size)] }
@@ -49,6 +51,13 @@ fn random_action(edit rng: Rng) -> Action {
   :number(pick(edit rng, number_names), pick(edit rng, Arithmetic.all), amount)
 }
 
+fn random_duration(edit rng: Rng) -> Countdown {
+  Countdown {
+    count: pick(edit rng, [1, 2, 3, Int.max_value()]),
+    event: pick(edit rng, event_names),
+  }
+}
+
 fn random_effect(edit rng: Rng, name: Str) -> Effect {
   Effect {
     name,
@@ -56,6 +65,7 @@ fn random_effect(edit rng: Rng, name: Str) -> Effect {
     targets: random_filter(edit rng),
     actions: List.filled_by(list_size(edit rng), _ => random_action(edit rng)),
     source: if rng.below(5) == 0 { pick(edit rng, piece_names) } else { none },
+    duration: if rng.below(3) == 0 { random_duration(edit rng) } else { none },
   }
 }
 
@@ -74,7 +84,13 @@ fn add_random_piece(edit rng: Rng, edit board: Board, name: Str) {
 }
 
 fn random_board(edit rng: Rng) -> Board {
-  var board = Board(Rules { layers: ["early", "late"], numbers: number_names, words: word_names })
+  var board = Board(Rules {
+    layers: ["early", "late"],
+    numbers: number_names,
+    words: word_names,
+    events: event_names,
+  })
+
   for name in piece_names { add_random_piece(edit rng, edit board, name) }
 
   // Long loops, and loops that wait, need many effects.
@@ -134,6 +150,57 @@ test "an effect that came and went leaves no trace" (seed: u64) {
     visited.remove_effect("visitor")
     expect answer_of(visited) == answer_of(without)
   }
+}
+
+// The second board's effects have no source or duration, and this test removes them by hand.
+test "effects end just when a game that did the bookkeeping would remove them" (seed: u64) {
+  var rng = random.new(seed)
+  var board = random_board(edit rng)
+  for effect in copy board.effects { board.remove_effect(effect.name) }
+  var by_hand = copy board, ended_events = List<Text>()
+
+  // Each effect as it was added, and how many events had ended by then.
+  var book = List<(Effect, Int)>()
+  for _ in 0..60 {
+    var reported = List<Text>()
+    match rng.below(4) {
+      0 => {
+        event = pick(edit rng, event_names)
+        reported = board.end_event(event)
+        ended_events.push(event)
+      }
+      1 => {
+        piece = pick(edit rng, piece_names)
+        if board.base.has(piece) {
+          reported = board.remove_piece(piece)
+          by_hand.remove_piece(piece)
+        } else {
+          board.add_piece(piece)
+          by_hand.add_piece(piece)
+        }
+      }
+      else => {
+        effect = random_effect(edit rng, "e{rng.below(20)}")
+        board.add_effect(effect) catch _ { continue }  // Its name is in use, or a piece is missing.
+        by_hand.add_effect(Effect { ..effect, source: none, duration: none })
+        book.push((effect, ended_events.size))
+      }
+    }
+
+    over = book.filter(((effect, start)) => is_over(effect, ended_events[start..], by_hand))
+    expect reported == over.map(((effect, _)) => effect.name)
+    for name in reported { by_hand.remove_effect(name) }
+    book.retain(entry => not over.has(entry))
+    expect board.base == by_hand.base
+    expect board.effects.map(effect => Effect { ..effect, source: none, duration: none })
+      == by_hand.effects
+  }
+}
+
+fn is_over(effect: Effect, events_since: [Text], board: Board) -> Bool {
+  if effect.source is some(source) and not board.base.has(source) { return true }
+  effect.duration is some(given)
+    and events_since.count(event => event == given.event) == given.count
 }
 
 // The same game, in which each piece also has gold that no effect reads. Some effects multiply or

@@ -85,6 +85,7 @@ fn apply_layer(edit tokens: List<Token>, effects: [Effect]) -> List<Step> fails 
         .map(other => effects[other].name),
       changes: changes_between(tokens, afterward),
       source: effects[next].source,
+      duration: effects[next].duration,
     })
 
     tokens = afterward
