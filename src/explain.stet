@@ -27,7 +27,10 @@ fn describe_piece(piece: Piece) -> Text {
 }
 
 fn describe_effect(step: Step) -> Text {
-  if step.source is some(source) { "{step.effect} (from {source})" } else { step.effect }
+  var parts = List<Text>()
+  if step.source is some(source) { parts.push("from {source}") }
+  if step.duration is some(left) { parts.push("for {left.count} {left.event}") }
+  if parts.is_empty() { step.effect } else { "{step.effect} ({parts.join(", ")})" }
 }
 
 fn describe_step(step: Step, pieces: Set<Text>) -> List<Text> {

@@ -1,4 +1,4 @@
-import layers { Change, Rules }
+import layers { Change, Countdown, Rules }
 
 test "a wait says who waited, and why" {
   expect describe_wait("a", Wait { waiter: "a", awaited: "c", reason: :changes_targets("pawn") })
@@ -36,10 +36,15 @@ test "a step prints all its waits and all its changes, in order" {
       + List.filled_by(6, at => "pawn: n{at} 0 -> 1")
 }
 
-test "an effect's line gives its source" {
+test "an effect's line gives its source and what's left of its duration" {
   step = Step { effect: "aura", waits: [], loop_mates: [], changes: [] }
   expect describe_effect(step) == "aura"
   expect describe_effect(Step { ..step, source: "king" }) == "aura (from king)"
+
+  duration = Countdown { count: 2, event: "turn" }
+  expect describe_effect(Step { ..step, duration }) == "aura (for 2 turn)"
+  expect describe_effect(Step { ..step, source: "king", duration })
+    == "aura (from king, for 2 turn)"
 }
 
 test "a layer with no effects is left out" {

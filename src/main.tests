@@ -75,7 +75,7 @@ const court = """
   layers traits, boosts
   numbers strength
   words color, skills
-
+  events turn, combat
   piece king: strength = 2, color = white, skills = leader
   piece knight: strength = 3, color = white
   """
@@ -86,7 +86,7 @@ fn printed(lines: Str) -> CommandResult { CommandResult { stdout: "{lines}\n" } 
 test "an effect ends with its source, and a later piece doesn't bring it back" with scenarios {
   with_tool(() => {
     expect at_court("""
-      effect aura in boosts from king on all: strength += 1
+      effect aura in boosts from king for 3 turn on all: strength += 1
       effect envy in boosts on knight: strength += king.strength
       effect dye in traits from king on knight: color = red
       remove piece king
@@ -113,9 +113,67 @@ test "an effect ends with its source, and a later piece doesn't bring it back" w
   })
 }
 
+test "an effect ends when its count runs out" with scenarios {
+  with_tool(() => {
+    expect at_court("""
+      effect rage in boosts for 2 turn on knight: strength *= 2
+      effect charge in boosts for 1 combat on knight: strength += 1
+      effect cheer in boosts for 1 turn on knight: strength += 10
+      end turn
+      show knight
+      end turn
+      end turn
+      """)
+      == printed("""
+        at line 10: cheer ended
+        at line 11
+          base
+            knight: strength = 3, color = white, skills = (none)
+          layer boosts
+            rage (for 1 turn)
+              knight: strength 3 -> 6
+            charge (for 1 combat)
+              knight: strength 6 -> 7
+          result
+            knight: strength = 7, color = white, skills = (none)
+        at line 12: rage ended
+        """)
+  })
+}
+
+test "ending an effect works with no answer, isn't a show, and is silent by hand" with scenarios {
+  with_tool(() => {
+    expect run_command(
+      "",
+      input: "events turn\nevents combat\n" + header + """
+        effect e in l for 1 turn on a: n /= 0
+        effect f in l from a for 1 combat on a: n /= 0
+        end turn
+        remove effect f
+        end combat
+        """,
+    ) == printed("at line 8: e ended\nat the end\n  base\n    a: n = 1\n  result\n    a: n = 1")
+  })
+}
+
+test "events are declared first, and only once" with scenarios {
+  with_tool(() => {
+    expect at_court("end round") == refused("line 7: there's no event named round")
+    expect at_court("events round")
+      == refused("line 7: events have to come before the first piece or effect")
+    expect run_command("", input: "events turn\nevents turn")
+      == refused("line 2: the event name turn is already in use")
+  })
+}
+
 test "a mistake in an effect's optional parts is refused like any other" with scenarios {
   with_tool(() => {
-    for (parts, message) in [("from ghost", "line 7: there's no piece named ghost")] {
+    for (parts, message) in [
+      ("from ghost", "line 7: there's no piece named ghost"),
+      ("for 0 turn", "line 7: a duration's count has to be at least 1, and not 0"),
+      ("for 1 round", "line 7: there's no event named round"),
+      ("for 1 turn from king", "line 7, column 31: expected on, and then the targets"),
+    ] {
       expect at_court("effect e in boosts {parts} on all: strength += 1") == refused(message)
     }
   })

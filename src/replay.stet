@@ -38,6 +38,8 @@ fn Replay.run(edit self, take statement: Statement) -> List<Text> fails Mistake 
     :layers(names) => @declare(Rules { ..@board.rules, layers: @board.rules.layers + names })
     :numbers(names) => @declare(Rules { ..@board.rules, numbers: @board.rules.numbers + names })
     :words(names) => @declare(Rules { ..@board.rules, words: @board.rules.words + names })
+    :events(names) =>
+      @declare(Rules { ..@board.rules, events: @board.rules.events + names }, "events")
     :piece(name, settings) => {
       @has_started = true
       @board.add_piece(name)
@@ -50,6 +52,7 @@ fn Replay.run(edit self, take statement: Statement) -> List<Text> fails Mistake 
     }
     :remove_piece(name) => return describe_endings(@line, @board.remove_piece(name))
     :remove_effect(name) => @board.remove_effect(name)
+    :end_event(event) => return describe_endings(@line, @board.end_event(event))
     :show(names) => {
       @has_shown = true
       return @show("at line {@line}", names)
@@ -59,9 +62,10 @@ fn Replay.run(edit self, take statement: Statement) -> List<Text> fails Mistake 
   []
 }
 
-fn Replay.declare(edit self, take rules: Rules) fails Mistake | Refusal {
+fn Replay.declare(edit self, take rules: Rules, what: Str = "layers and attributes")
+    fails Mistake | Refusal {
   if @has_started {
-    fail @mistake("layers and attributes have to come before the first piece or effect")
+    fail @mistake("{what} have to come before the first piece or effect")
   }
 
   @board = Board(rules)

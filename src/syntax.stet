@@ -1,16 +1,20 @@
 // Reads one line of a scenario file. README.md describes the format.
-import layers { Action, Amount, Arithmetic, Comparison, Effect, Filter, Rules, Value, WordChange }
+import layers {
+  Action, Amount, Arithmetic, Comparison, Countdown, Effect, Filter, Rules, Value, WordChange,
+}
 import scan { Scanner }
 
 pub type Statement =
   | layers(List<Text>)
   | numbers(List<Text>)
   | words(List<Text>)
+  | events(List<Text>)
   | piece(name: Text, List<Setting>)
   | base(name: Text, List<Setting>)
   | effect(Effect)
   | remove_piece(Text)
   | remove_effect(Text)
+  | end_event(Text)
   | show(pieces: List<Text>)
 
 pub data Setting { attribute: Text, value: Value }
@@ -66,6 +70,7 @@ fn parse_statement(edit input: Scanner, rules: Rules) -> Statement {
     "layers" => :layers(comma_list(edit input, rest => parse_name(edit rest, "a layer")))
     "numbers" => :numbers(comma_list(edit input, rest => parse_new_name(edit rest, "an attribute")))
     "words" => :words(comma_list(edit input, rest => parse_new_name(edit rest, "an attribute")))
+    "events" => :events(comma_list(edit input, rest => parse_name(edit rest, "an event")))
     "piece" => {
       name = parse_new_name(edit input, "a piece")
       :piece(name, if input.eat_token(":") { parse_settings(edit input, rules) } else { [] })
@@ -84,13 +89,14 @@ fn parse_statement(edit input: Scanner, rules: Rules) -> Statement {
       if not eat_keyword(edit input, "effect") { fail input.error("expected effect or piece") }
       :remove_effect(parse_name(edit input, "an effect"))
     }
+    "end" => :end_event(parse_name(edit input, "an event"))
     "show" => {
       if input.skip_to_token() is none { return :show([]) }
       :show(comma_list(edit input, rest => parse_name(edit rest, "a piece")))
     }
     else => fail input.error_at(
       start,
-      "expected layers, numbers, words, piece, base, effect, remove or show",
+      "expected layers, numbers, words, events, piece, base, effect, remove, end or show",
     )
   }
 }
@@ -117,6 +123,12 @@ fn parse_effect(edit input: Scanner, rules: Rules) -> Effect {
     none
   }
 
+  duration: Countdown? = if eat_keyword(edit input, "for") {
+    parse_duration(edit input)
+  } else {
+    none
+  }
+
   if not eat_keyword(edit input, "on") { fail input.error("expected on, and then the targets") }
   targets = parse_filter(edit input)
   input.expect_token(":")
@@ -126,7 +138,13 @@ fn parse_effect(edit input: Scanner, rules: Rules) -> Effect {
     targets,
     actions: comma_list(edit input, rest => parse_action(edit rest, rules)),
     source,
+    duration,
   }
+}
+
+fn parse_duration(edit input: Scanner) -> Countdown {
+  count = parse_number(edit input)
+  Countdown { count, event: parse_name(edit input, "an event") }
 }
 
 // `and` binds more tightly than `or`.

@@ -29,6 +29,7 @@ test "each kind of statement is read" {
     == :base("a", [Setting { attribute: "color", value: :words([]) }])
   expect parse("remove piece a") == :remove_piece("a")
   expect parse("remove effect a") == :remove_effect("a")
+  expect parse("events a, all") == :events(["a", "all"]) and parse("end a") == :end_event("a")
   expect parse("show") == :show([]) and parse("show a, b") == :show(["a", "b"])
   expect effect_of("effect rage in boosts on knight: strength *= 2, color += red") == Effect {
     name: "rage",
@@ -61,7 +62,7 @@ test action_of {
 }
 
 test mistake_in {
-  " dance"                                  => "2: expected layers, numbers, words, piece, base, effect, remove or show"
+  " dance"                                  => "2: expected layers, numbers, words, events, piece, base, effect, remove, end or show"
   "layers a,"                               => "10: expected a layer"
   "piece all"                               => "7: a piece can't be named all"
   "piece 9a"                                => "7: a name can't start with a digit"
@@ -70,6 +71,11 @@ test mistake_in {
   "piece a: strength = 9223372036854775808" => "21: this number doesn't fit in 64 bits"
   "piece a: color ="                        => "17: expected a word"
   "remove rage"                             => "8: expected effect or piece"
+  "end"                                     => "4: expected an event"
+  "effect e in l from"                      => "19: expected a piece"
+  "effect e in l for turn"                  => "19: expected a number"
+  "effect e in l for 1"                     => "20: expected an event"
+  "effect e in l for 9223372036854775808 t" => "19: this number doesn't fit in 64 bits"
   "effect e on all: strength = 1"           => "10: expected in, and then a layer"
   "effect e in l: strength = 1"             => "14: expected on, and then the targets"
   "effect e in l on all: color *= 2"        => "29: expected =, += or -="
