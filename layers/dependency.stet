@@ -5,7 +5,7 @@ import ./effect { Action, Amount, Effect, Filter, is_outcome }
 import ./explanation { is_how_it_changes }
 import ./meaning {
   Token, after_actions, after_effect, applied, changes_amount, changes_targeting,
-  dependencies_among, is_keyed_by_name, passes, token_of, tokens_of, would_change,
+  dependencies_among, is_keyed_by_name, is_on, passes, token_of, tokens_of, would_change,
 }
 import ./piece { Piece }
 import ./queue { Dependencies }
@@ -18,6 +18,7 @@ internal type Trials {
   footprints: [Footprint],
   internal readonly pieces: read Map<Text, Piece>,
   outcomes: Map<Size, List<Piece>>,  // of those that have been tried
+  match_counts: Map<Size, Int>,  // how many pieces match the filter in each condition that was read
 }
   claim is_keyed_by_name(@pieces)
   claim are_footprints_of(@footprints, @effects)
@@ -25,6 +26,13 @@ internal type Trials {
   // A remembered outcome is never stale.
   claim every at, outcome in @outcomes {
     @effects.get(at) is some(effect) and is_outcome(outcome, effect, tokens_of(@pieces))
+  }
+
+  // Nor is a remembered count.
+  claim every at, count in @match_counts {
+    @effects.get(at) is some(effect)
+      and effect.condition is some(condition)
+      and count == tokens_of(@pieces).count(token => passes(condition.filter, token))
   }
 
 internal fn Trials.new(
@@ -36,7 +44,7 @@ internal fn Trials.new(
 
   claim result.effects == effects and identical(result.pieces, pieces)
 
-  Trials { effects, footprints, pieces, outcomes: Map() }
+  Trials { effects, footprints, pieces, outcomes: Map(), match_counts: Map() }
 }
 
 // Returns how the other effect would change the waiter, if it would.
@@ -59,7 +67,23 @@ internal fn Trials.reason_to_wait(edit self, waiter: Size, other: Size) -> Reaso
 
   // A failure only counts on the effect's own turn.
   updated = @outcomes.get_or_insert_by(other, () => @effects[other].outcome(@pieces).updated)
-  change_to(@effects[waiter], @pieces, updated, proof_only(@effects[other]))
+  effect = @effects[waiter]
+  if effect.condition is some(condition) {
+    proof count_follows_updates(condition.filter, updated, @effects[other], @pieces)
+    matching = @match_counts.get_or_insert_by(waiter, () => condition.filter.count_in(@pieces))
+    is_on_now = condition.holds_for(matching)
+    would_be_on = condition.holds_for(matching + count_change(condition.filter, @pieces, updated))
+    match (is_on_now, would_be_on) {
+      (true, true) => {}
+      (false, false) => return none
+
+      // It would lose all the targets that it has now, or gain all that it would have then.
+      (true, false) => return :changes_targets(try first_match(effect.targets, @pieces, []))
+      (false, true) => return :changes_targets(try first_match(effect.targets, @pieces, updated))
+    }
+  }
+
+  change_to(effect, @pieces, updated, proof_only(@effects[other]))
 }
 
 pub Trials is Dependencies {
@@ -70,7 +94,29 @@ pub Trials is Dependencies {
   }
 }
 
-// Returns how `effect` would be changed by `other`, given the pieces that `other` would update.
+// Returns the name of the first piece that would match after these updates.
+fn first_match(filter: Filter, pieces: Map<Text, Piece>, updated: [Piece]) -> Text? {
+  flipped = Set.of(
+    updated
+      .filter(after => filter.matches(after) != filter.matches(pieces[after.name]))
+      .map(after => after.name)
+  )
+
+  for name, piece in pieces {
+    if filter.matches(piece) != flipped.has(name) { return name }
+  }
+
+  none
+}
+
+// Returns how many more pieces would match after these updates.
+fn count_change(filter: Filter, pieces: Map<Text, Piece>, updated: [Piece]) -> Int {
+  updated.count(after => filter.matches(after))
+    - updated.count(after => filter.matches(pieces[after.name]))
+}
+
+// Returns how `effect`, which is on either way, would be changed by `other`, given the pieces that
+// `other` would update.
 //
 // A filter only looks at the piece that it's testing, so the other pieces needn't be compared.
 fn change_to(
@@ -81,6 +127,7 @@ fn change_to(
 ) -> Reason? {
   spec tokens = tokens_of(pieces)
   proved require is_keyed_by_name(pieces) and is_outcome(updated, other, tokens)
+  proved require is_on(effect, tokens) and is_on(effect, applied(other, tokens))
 
   claim (result is not none) == would_change(other, effect, tokens)
   claim if result is some(reason) { is_how_it_changes(reason, other, effect, tokens) }
@@ -129,8 +176,7 @@ fn is_amount_changed(
       updated.any(after => targets.matches(after) and differs(after, pieces, attribute))
     :piece(name, attribute) =>
       updated.any(after => after.name == name and differs(after, pieces, attribute))
-    :count(filter) => updated.count(after => filter.matches(after))
-      != updated.count(after => filter.matches(pieces[after.name]))
+    :count(filter) => count_change(filter, pieces, updated) != 0
   }
 }
 
@@ -164,7 +210,12 @@ spec fn Footprint.covers(self, effect: Effect) -> Bool {
 
 spec fn effect_reads(effect: Effect, attribute: Str) -> Bool {
   filter_reads(effect.targets, attribute)
+    or condition_reads(effect, attribute)
     or any action in effect.actions { action_reads(action, attribute) }
+}
+
+spec fn condition_reads(effect: Effect, attribute: Str) -> Bool {
+  effect.condition is some(condition) and filter_reads(condition.filter, attribute)
 }
 
 // Whether `other` can't apply to any piece that `effect` looks at, whatever their values are.
@@ -175,7 +226,9 @@ spec fn are_apart(other: Effect, effect: Effect) -> Bool {
 }
 
 spec fn looks_at(effect: Effect, name: Str) -> Bool {
-  may_match(effect.targets, name) or any action in effect.actions { action_looks_at(action, name) }
+  may_match(effect.targets, name)
+    or (effect.condition is some(condition) and may_match(condition.filter, name))
+    or any action in effect.actions { action_looks_at(action, name) }
 }
 
 // Whether the action's amount may come from this piece, even if that isn't a target.
@@ -221,10 +274,12 @@ internal fn Footprint.of(effect: Effect) -> Footprint {
   }
 
   footprint.add_filter(effect.targets)
+  if effect.condition is some(condition) { footprint.add_filter(condition.filter) }
   for at, action in effect.actions {
     invariant every attribute: Text {
       footprint.reads.has(attribute)
           == (filter_reads(effect.targets, attribute)
+            or condition_reads(effect, attribute)
             or any earlier in effect.actions[..at] { action_reads(earlier, attribute) })
         and footprint.writes.has(attribute) == actions_write(effect.actions[..at], attribute)
     }
@@ -239,6 +294,7 @@ fn pieces_looked_at(effect: Effect) -> Reach {
   claim every name: Text { result.has(name) == looks_at(effect, name) }
 
   var reach = Reach.of(effect.targets)
+  if effect.condition is some(condition) { reach = reach.union(Reach.of(condition.filter)) }
   for action in effect.actions {
     :number(_, _, amount) = action else continue
     match amount {

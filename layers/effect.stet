@@ -3,7 +3,7 @@
 // Effects are plain data and not callbacks, so the resolver can see what each one reads.
 import ./meaning {
   Token, after_actions, after_effect, amount_for, changed_words, exact_answer, fault_in, has_answer,
-  is_fault_of, is_fault_on, is_faultless, is_keyed_by_name, passes, token_of, tokens_of,
+  is_fault_of, is_fault_on, is_faultless, is_keyed_by_name, is_on, passes, token_of, tokens_of,
 }
 import ./piece { Piece, Value }
 
@@ -17,10 +17,14 @@ pub data Effect {
 
   source: Text? = none,  // The effect ends when this piece is removed.
   duration: Countdown? = none,
+  condition: Condition? = none,  // While this doesn't hold, the effect applies to no piece.
 }
 
 // The effect ends once this event has ended `count` more times.
 pub data Countdown { count: Int, event: Text }
+
+// Compares the number of pieces that match with `count`. By default, it holds if any piece does.
+pub data Condition { filter: Filter, comparison: Comparison = :at_least, count: Int = 1 }
 
 pub type Filter =
   | every_piece
@@ -75,6 +79,22 @@ internal fn Filter.matches(self, piece: Piece) -> Bool {
   }
 }
 
+internal fn Filter.count_in(self, pieces: Map<Text, Piece>) -> Int {
+  claim result == tokens_of(pieces).count(token => passes(self, token))
+
+  pieces.count((_, piece) => @matches(piece))
+}
+
+// Whether the condition holds when this many pieces match its filter.
+internal fn Condition.holds_for(self, matching: Int) -> Bool { @comparison.holds(matching, @count) }
+
+internal fn Effect.is_on(self, pieces: Map<Text, Piece>) -> Bool {
+  claim result == is_on(self, tokens_of(pieces))
+
+  condition = @condition else return true
+  condition.holds_for(condition.filter.count_in(pieces))
+}
+
 fn Comparison.holds(self, number: Int, limit: Int) -> Bool {
   match self {
     :below => number < limit
@@ -126,7 +146,7 @@ fn Amount.shared_value(self, pieces: Map<Text, Piece>) -> Int? {
     :fixed(number) => number
     :own(_) => none
     :piece(name, attribute) => (try pieces.get(name)).declared_number(attribute)
-    :count(filter) => pieces.count((_, piece) => filter.matches(piece))
+    :count(filter) => filter.count_in(pieces)
   }
 }
 
@@ -152,6 +172,8 @@ internal fn Effect.outcome(self, pieces: Map<Text, Piece>) -> Outcome {
   claim is_outcome(result.updated, self, tokens)
   claim (result.failure is none) == has_answer(self, tokens)
   claim if result.failure is some(failure) { is_fault_of(failure, self, tokens) }
+
+  if not @is_on(pieces) { return Outcome { updated: [], failure: none } }
 
   shared_amounts = @actions.map(action => match action {
     :number(_, _, amount) => amount.shared_value(pieces)

@@ -2,8 +2,8 @@
 import ./effect { Effect }
 import ./loops { row }
 import ./meaning {
-  Content, Token, after_effect, changes_amount, changes_targeting, content_of, dependencies_among,
-  passes,
+  Content, Token, after_effect, applies_to, changes_amount, content_of, dependencies_among,
+  gains_or_loses,
 }
 import ./order { Stage, stage_at }
 import ./resolution { Change, Reason, Wait }
@@ -128,12 +128,13 @@ internal spec fn is_how_it_changes(
   any token in tokens {
     match reason {
       :changes_targets(piece) =>
-        token.name == piece and changes_targeting(other, effect.targets, token, tokens)
-      :changes_amount(attribute) => passes(effect.targets, token) and any action in effect.actions {
-        action is :number(changed, _, amount)
-          and changed == attribute
-          and changes_amount(other, amount, token, tokens)
-      }
+        token.name == piece and gains_or_loses(other, effect, token, tokens)
+      :changes_amount(attribute) => applies_to(effect, token, tokens)
+        and any action in effect.actions {
+          action is :number(changed, _, amount)
+            and changed == attribute
+            and changes_amount(other, amount, token, tokens)
+        }
       :older_in_loop => false
     }
   }

@@ -19,6 +19,7 @@ pub type Value = piece.Value
 
 pub type Effect = effect.Effect
 pub type Countdown = effect.Countdown
+pub type Condition = effect.Condition
 pub type Filter = effect.Filter
 pub type Comparison = effect.Comparison
 pub type Action = effect.Action

@@ -436,3 +436,61 @@ test "an effect ends with its source or its duration, even on a board that has n
   expect board.remove_piece("dragon") == ["long"]
   expect board.end_event("turn").is_empty() and board.strength("knight") == 3
 }
+
+fn Board.cast_while(edit self, name: Str, filter: Filter, targets: Filter, action: Action) {
+  @add_effect(Effect { ..boost(name), targets, actions: [action], condition: Condition { filter } })
+}
+
+test "an effect that's off takes its turn, can't fail and still counts down" {
+  var board = sample_board()
+  ruin = on_knight_for("ruin", 1, "turn", :number("strength", :divide, :fixed(0)))
+  board.add_effect(Effect { ..ruin, condition: Condition { filter: colored("blue") } })
+  board.cast("sword", :named("knight"), plus(1))
+  expect board.order() == "ruin sword" and board.strength("knight") == 4
+  expect board.step("ruin").is_off and not board.step("sword").is_off
+  expect board.end_event("turn") == ["ruin"]
+}
+
+test "a condition can only name pieces that exist, and finds one that comes back" {
+  var board = sample_board()
+  expect board.cast_while("x", :named("ghost"), :every_piece, plus(1)) fails :unknown(
+    :piece,
+    "ghost",
+  )
+  expect board.cast_while("x", :has("speed", "a"), :every_piece, plus(1)) fails :unknown(
+    :words,
+    "speed",
+  )
+  board.cast_while("fear", :named("dragon"), :named("knight"), plus(-1))
+  expect board.remove_piece("dragon").is_empty() and board.strength("knight") == 3
+  board.add_piece("dragon")
+  expect board.strength("knight") == 2
+}
+
+test "an effect that would be switched names the first piece that it would really gain or lose" {
+  var board = sample_board()
+  board.cast_while("off", colored("white"), :unless(colored("white")), plus(1))
+  board.cast_while("on", colored("blue"), :unless(colored("blue")), plus(1))
+  board.cast("dye", :named("knight"), paint("blue"))
+
+  // The knight only matches each one's targets while that one is off.
+  for name in ["off", "on"] {
+    expect board.step(name).waits.map(wait => wait.reason) == [:changes_targets("dragon")]
+  }
+}
+
+test "an effect doesn't wait to be switched if it would have no pieces either way" {
+  var board = sample_board()
+  board.cast_while("dawn", colored("blue"), colored("white"), plus(1))
+  board.cast_while("dusk", colored("white"), colored("blue"), plus(1))
+  board.cast("dye", :named("knight"), paint("blue"))
+  expect board.order() == "dawn dusk dye" and board.strength("knight") == 3
+}
+
+test "an effect doesn't wait for one that's off, even if a third would switch that on" {
+  var board = sample_board()
+  board.cast("banner", colored("red"), plus(1))
+  board.cast_while("dye", colored("blue"), :named("knight"), paint("red"))
+  board.cast("frost", :named("dragon"), :words("color", :add, ["blue"]))
+  expect board.order() == "banner frost dye" and board.strength("knight") == 3
+}

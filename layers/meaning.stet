@@ -66,6 +66,20 @@ internal spec fn passes(filter: Filter, token: Token) -> Bool {
   }
 }
 
+// Whether the effect's condition holds, if it has one.
+internal spec fn is_on(effect: Effect, tokens: [Token]) -> Bool {
+  condition = effect.condition else return true
+  compares(
+    tokens.count(token => passes(condition.filter, token)),
+    condition.comparison,
+    condition.count,
+  )
+}
+
+internal spec fn applies_to(effect: Effect, token: Token, tokens: [Token]) -> Bool {
+  is_on(effect, tokens) and passes(effect.targets, token)
+}
+
 spec fn compares(number: Int, comparison: Comparison, limit: Int) -> Bool {
   if number < limit {
     comparison is :below | :at_most | :not_equal
@@ -167,7 +181,7 @@ internal spec fn is_faultless(
 
 internal spec fn has_answer(effect: Effect, tokens: [Token]) -> Bool {
   every token in tokens {
-    if passes(effect.targets, token) {
+    if applies_to(effect, token, tokens) {
       is_faultless(effect.actions, effect.actions.size, token, tokens)
     }
   }
@@ -192,7 +206,7 @@ internal spec fn is_fault_on(
 
 internal spec fn is_fault_of(failure: Unresolvable, effect: Effect, tokens: [Token]) -> Bool {
   any token in tokens {
-    passes(effect.targets, token) and is_fault_on(failure, effect, token, tokens)
+    applies_to(effect, token, tokens) and is_fault_on(failure, effect, token, tokens)
   }
 }
 
@@ -200,7 +214,11 @@ internal spec fn is_fault_of(failure: Unresolvable, effect: Effect, tokens: [Tok
 internal spec fn after_effect(effect: Effect, token: Token, tokens: [Token]) -> Token {
   claim result.name == token.name
 
-  if passes(effect.targets, token) { after_actions(effect.actions, token, tokens) } else { token }
+  if applies_to(effect, token, tokens) {
+    after_actions(effect.actions, token, tokens)
+  } else {
+    token
+  }
 }
 
 internal spec fn applied(effect: Effect, tokens: [Token]) -> [Token] {
@@ -211,11 +229,22 @@ internal spec fn applied(effect: Effect, tokens: [Token]) -> [Token] {
 // uses on one of them. It's no excuse that some of its arithmetic has no answer yet.
 internal spec fn would_change(other: Effect, effect: Effect, tokens: [Token]) -> Bool {
   any token in tokens {
-    changes_targeting(other, effect.targets, token, tokens)
-      or (passes(effect.targets, token) and any action in effect.actions {
+    gains_or_loses(other, effect, token, tokens)
+      or (applies_to(effect, token, tokens) and any action in effect.actions {
         action is :number(_, _, amount) and changes_amount(other, amount, token, tokens)
       })
   }
+}
+
+// Whether `effect` would gain or lose this token, either by its targets or by its condition.
+internal spec fn gains_or_loses(
+  other: Effect,
+  effect: Effect,
+  token: Token,
+  tokens: [Token],
+) -> Bool {
+  applies_to(effect, after_effect(other, token, tokens), applied(other, tokens))
+    != applies_to(effect, token, tokens)
 }
 
 internal spec fn changes_targeting(

@@ -4,7 +4,7 @@
 import ./effect { Effect, Unresolvable }
 import ./explanation { are_changes_of, are_waits_at }
 import ./loops { leads_to, row, share_a_loop }
-import ./meaning { Token, applied, dependencies_among, has_answer, is_fault_of }
+import ./meaning { Token, applied, dependencies_among, has_answer, is_fault_of, is_on }
 import ./resolution { Layer, Step }
 
 internal spec data Standing {
@@ -163,6 +163,7 @@ internal spec fn is_step_at(stage: Stage, step: Step, effects: [Effect]) -> Bool
     and step.effect == effect.name
     and step.source == effect.source
     and step.duration == effect.duration
+    and step.is_off == not is_on(effect, stage.tokens)
     and step.loop_mates == mates.map(mate => name_of(mate, effects))
     and are_changes_of(step.changes, effect, stage.tokens)
 }

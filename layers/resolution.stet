@@ -17,6 +17,7 @@ pub data Step {
   changes: List<Change>,
   source: Text? = none,
   duration: Countdown? = none,  // what's left of it
+  is_off: Bool = false,         // Its condition didn't hold at its turn.
 }
 
 // `waiter` had to wait for `awaited`. The waiter is the step's own effect, or another that was in a

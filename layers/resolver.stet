@@ -172,6 +172,7 @@ fn take_turn(
 
   proof holdups_are_all_noted(waits, turn.holdups, stage, effects)
 
+  is_off = not effects[turn.effect].is_on(pieces)
   step = Step {
     effect: effects[turn.effect].name,
     waits: waits[turn.effect].values(),
@@ -179,6 +180,7 @@ fn take_turn(
     changes: apply(edit pieces, effects[turn.effect]),
     source: effects[turn.effect].source,
     duration: effects[turn.effect].duration,
+    is_off,
   }
 
   prove stage.after_turn(effects) == stage_of(pieces, queue) by { unfold stage.after_turn(effects) }

@@ -93,6 +93,7 @@ internal spec fn Rules.knows_effect(self, effect: Effect, pieces: Map<Text, Piec
   @layers.has(effect.layer)
     and (if effect.source is some(source) { pieces.has(source) })
     and (if effect.duration is some(left) { left.count >= 1 and @events.has(left.event) })
+    and (if effect.condition is some(condition) { @knows_filter(condition.filter, pieces) })
     and @knows_filter(effect.targets, pieces)
     and every action in effect.actions {
       match action {
@@ -134,6 +135,7 @@ internal fn Rules.check_effect(self, effect: Effect, pieces: Map<Text, Piece>) f
     @check_event(left.event)
   }
 
+  if effect.condition is some(condition) { @check_filter(condition.filter, pieces) }
   @check_filter(effect.targets, pieces)
   for action in effect.actions { @check_action(action, pieces) }
 }

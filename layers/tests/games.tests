@@ -1,8 +1,8 @@
 // Plays random games. They have few pieces, attributes and values, so that effects often collide.
 import random { Rng }
 import ../layers {
-  Action, Amount, Arithmetic, Board, Comparison, Countdown, Effect, Filter, Rules, Step, Wait,
-  WordChange,
+  Action, Amount, Arithmetic, Board, Comparison, Condition, Countdown, Effect, Filter, Rules, Step,
+  Wait, WordChange,
 }
 import ./model
 
@@ -58,6 +58,12 @@ fn random_duration(edit rng: Rng) -> Countdown {
   }
 }
 
+fn random_condition(edit rng: Rng) -> Condition {
+  filter = random_filter(edit rng)
+  if rng.below(2) == 0 { return Condition { filter } }
+  Condition { filter, comparison: pick(edit rng, Comparison.all), count: small_number(edit rng) }
+}
+
 fn random_effect(edit rng: Rng, name: Str) -> Effect {
   Effect {
     name,
@@ -66,6 +72,7 @@ fn random_effect(edit rng: Rng, name: Str) -> Effect {
     actions: List.filled_by(list_size(edit rng), _ => random_action(edit rng)),
     source: if rng.below(5) == 0 { pick(edit rng, piece_names) } else { none },
     duration: if rng.below(3) == 0 { random_duration(edit rng) } else { none },
+    condition: if rng.below(3) == 0 { random_condition(edit rng) } else { none },
   }
 }
 
@@ -305,7 +312,7 @@ fn is_true_reason(wait: Wait, board: Board, steps: [Step], tokens: [model.Token]
     :changes_targets(piece) => {
       afterward = model.tried(awaited, tokens)
       at = tokens.find_where(token => token.name == piece) else return false
-      model.passes(waiter.targets, tokens[at]) != model.passes(waiter.targets, afterward[at])
+      model.applies(waiter, tokens[at], tokens) != model.applies(waiter, afterward[at], afterward)
     }
     :changes_amount(attribute) => {
       actions =
@@ -367,8 +374,17 @@ test "the random games have long loops, each kind of wait, and failures" {
     for step in resolution.layers.flat_map(layer => layer.steps) {
       if step.loop_mates.size >= 6 { seen.add("long loop") }
       if step.waits.size >= 5 { seen.add("many waits") }
+      if step.is_off and not step.loop_mates.is_empty() { seen.add("off in a loop") }
       for wait in step.waits {
         if wait.waiter != step.effect { seen.add("with its loop") }
+
+        // Only its condition can change which pieces such an effect applies to.
+        if wait.waiter == step.effect
+            and wait.reason is :changes_targets(_)
+            and board.effects[age_of(board, step.effect)].targets is :every_piece {
+          seen.add(if step.is_off { "switched off" } else { "switched on" })
+        }
+
         seen.add(match wait.reason {
           :changes_targets(_) => "targets"
           :changes_amount(_) => "amount"
@@ -379,7 +395,7 @@ test "the random games have long loops, each kind of wait, and failures" {
   }
 
   expect seen.keys().sorted() == [
-    "amount", "division_by_zero", "long loop", "many waits", "older in loop", "overflow", "targets",
-    "with its loop",
+    "amount", "division_by_zero", "long loop", "many waits", "off in a loop", "older in loop",
+    "overflow", "switched off", "switched on", "targets", "with its loop",
   ]
 }

@@ -86,6 +86,7 @@ fn apply_layer(edit tokens: List<Token>, effects: [Effect]) -> List<Step> fails 
       changes: changes_between(tokens, afterward),
       source: effects[next].source,
       duration: effects[next].duration,
+      is_off: is_off(effects[next], tokens),
     })
 
     tokens = afterward
@@ -139,7 +140,7 @@ pub fn depends(effect: Effect, other: Effect, tokens: [Token]) -> Bool {
 // The first target that's gained or lost, or else the first action whose amount changes.
 fn reason_for(effect: Effect, tokens: [Token], afterward: [Token]) -> Reason {
   for at, token in tokens {
-    if passes(effect.targets, token) != passes(effect.targets, afterward[at]) {
+    if applies(effect, token, tokens) != applies(effect, afterward[at], afterward) {
       return :changes_targets(token.name)
     }
   }
@@ -155,7 +156,7 @@ fn reason_for(effect: Effect, tokens: [Token], afterward: [Token]) -> Reason {
 
 // What an effect applies to and what it does: each target, with the amount of each action.
 fn intent(effect: Effect, tokens: [Token]) -> List<(Text, List<Int?>)> {
-  tokens.filter(token => passes(effect.targets, token)).map(token => {
+  tokens.filter(token => applies(effect, token, tokens)).map(token => {
     amounts = effect.actions.map(action => match action {
       :number(_, _, amount) => value_of(amount, token, tokens)
       :words(_, _, _) => none
@@ -177,7 +178,7 @@ pub fn tried(effect: Effect, tokens: [Token]) -> List<Token> { run_actions(effec
 fn run_actions(effect: Effect, tokens: [Token]) -> (List<Token>, List<Unresolvable>) {
   var changed = copy tokens, failures = List<Unresolvable>()
   for at, token in tokens {
-    if not passes(effect.targets, token) { continue }
+    if not applies(effect, token, tokens) { continue }
     edit target = changed[at]
     for action in effect.actions {
       match action {
@@ -225,7 +226,24 @@ fn value_of(amount: Amount, target: Token, tokens: [Token]) -> Int? {
   }
 }
 
-pub fn passes(filter: Filter, token: Token) -> Bool {
+pub fn applies(effect: Effect, token: Token, tokens: [Token]) -> Bool {
+  passes(effect.targets, token) and not is_off(effect, tokens)
+}
+
+fn is_off(effect: Effect, tokens: [Token]) -> Bool {
+  condition = effect.condition else return false
+  surplus = i128(tokens.count(token => passes(condition.filter, token))) - i128(condition.count)
+  match condition.comparison {
+    :below => surplus >= 0
+    :at_most => surplus > 0
+    :equal => surplus != 0
+    :not_equal => surplus == 0
+    :at_least => surplus < 0
+    :above => surplus <= 0
+  }
+}
+
+fn passes(filter: Filter, token: Token) -> Bool {
   match filter {
     :every_piece => true
     :named(name) => name == token.name
