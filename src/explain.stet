@@ -44,7 +44,9 @@ fn describe_step(step: Step, pieces: Set<Text>) -> List<Text> {
     lines.push("{change.piece}: {change.attribute} {change.before} -> {change.after}")
   }
 
-  if changes.is_empty() {
+  if step.is_off {
+    lines.push("is off, since its condition doesn't hold")
+  } else if changes.is_empty() {
     lines.push(
       if step.changes.is_empty() { "changes nothing" } else { "changes only other pieces" }
     )

@@ -166,12 +166,131 @@ test "events are declared first, and only once" with scenarios {
   })
 }
 
+test "an effect waits for one that switches it off, and is back once that ends" with scenarios {
+  with_tool(() => {
+    expect at_court("""
+      effect aura in boosts from king for 2 turn while king and skills has leader on knight: strength += 2
+      effect silence in boosts for 1 turn on king: skills = (none)
+      show knight
+      end turn
+      show knight
+      """)
+      == printed("""
+        at line 9
+          base
+            knight: strength = 3, color = white, skills = (none)
+          layer boosts
+            silence (for 1 turn)
+              changes only other pieces
+            aura (from king, for 2 turn)
+              waited for silence, which would change whether it applies to knight
+              is off, since its condition doesn't hold
+          result
+            knight: strength = 3, color = white, skills = (none)
+        at line 10: silence ended
+        at line 11
+          base
+            knight: strength = 3, color = white, skills = (none)
+          layer boosts
+            aura (from king, for 1 turn)
+              knight: strength 3 -> 5
+          result
+            knight: strength = 5, color = white, skills = (none)
+        """)
+  })
+}
+
+// Returns what's printed after the base values, for a scenario that has to succeed.
+fn turns_at_court(lines: Str) -> Text {
+  run = at_court(lines)
+  expect run.exit_code == 0 and run.stderr == ""
+  run.stdout.lines()[4..].map(line => line.trim_prefix("  ")).join("\n")
+}
+
+fn pack_in(layer: Str) -> Text {
+  """
+    base king: color = red
+    effect pack in {layer} while count(color has red) >= 2 on all: strength += 1
+    effect dye in boosts on knight: color = red
+    """
+}
+
+test "an effect waits for a younger one that switches it on, but only in its layer" with scenarios {
+  with_tool(() => {
+    expect turns_at_court(pack_in("boosts")) == """
+      layer boosts
+        dye
+          knight: color white -> red
+        pack
+          waited for dye, which would change whether it applies to king
+          king: strength 2 -> 3
+          knight: strength 3 -> 4
+      result
+        king: strength = 3, color = red, skills = leader
+        knight: strength = 4, color = red, skills = (none)
+      """
+
+    expect turns_at_court(pack_in("traits")) == """
+      layer traits
+        pack
+          is off, since its condition doesn't hold
+      layer boosts
+        dye
+          knight: color white -> red
+      result
+        king: strength = 2, color = red, skills = leader
+        knight: strength = 3, color = red, skills = (none)
+      """
+  })
+}
+
+test "a loop through conditions goes oldest first" with scenarios {
+  with_tool(() => {
+    expect turns_at_court("""
+      effect hush in traits while knight and color has white on king: skills = (none)
+      effect paint in traits while king and skills has leader on knight: color = red
+      """)
+      == """
+        layer traits
+          hush
+            is in a loop with paint, so they go oldest first
+            king: skills leader -> (none)
+          paint
+            is in a loop with hush, so they go oldest first
+            is off, since its condition doesn't hold
+        result
+          king: strength = 2, color = white, skills = (none)
+          knight: strength = 3, color = white, skills = (none)
+        """
+  })
+}
+
+test "an effect that's off either way doesn't wait, or divide by zero" with scenarios {
+  with_tool(() => {
+    expect turns_at_court("""
+      effect share in boosts while color has red on knight: strength = king.strength, strength /= count(color has red)
+      effect grow in boosts on king: strength += 1
+      """)
+      == """
+        layer boosts
+          share
+            is off, since its condition doesn't hold
+          grow
+            king: strength 2 -> 3
+        result
+          king: strength = 3, color = white, skills = leader
+          knight: strength = 3, color = white, skills = (none)
+        """
+  })
+}
+
 test "a mistake in an effect's optional parts is refused like any other" with scenarios {
   with_tool(() => {
     for (parts, message) in [
       ("from ghost", "line 7: there's no piece named ghost"),
       ("for 0 turn", "line 7: a duration's count has to be at least 1, and not 0"),
       ("for 1 round", "line 7: there's no event named round"),
+      ("while ghost", "line 7: there's no piece named ghost"),
       ("for 1 turn from king", "line 7, column 31: expected on, and then the targets"),
     ] {
       expect at_court("effect e in boosts {parts} on all: strength += 1") == refused(message)

@@ -1,6 +1,7 @@
 // Reads one line of a scenario file. README.md describes the format.
 import layers {
-  Action, Amount, Arithmetic, Comparison, Countdown, Effect, Filter, Rules, Value, WordChange,
+  Action, Amount, Arithmetic, Comparison, Condition, Countdown, Effect, Filter, Rules, Value,
+  WordChange,
 }
 import scan { Scanner }
 
@@ -129,6 +130,12 @@ fn parse_effect(edit input: Scanner, rules: Rules) -> Effect {
     none
   }
 
+  condition: Condition? = if eat_keyword(edit input, "while") {
+    parse_condition(edit input)
+  } else {
+    none
+  }
+
   if not eat_keyword(edit input, "on") { fail input.error("expected on, and then the targets") }
   targets = parse_filter(edit input)
   input.expect_token(":")
@@ -139,12 +146,30 @@ fn parse_effect(edit input: Scanner, rules: Rules) -> Effect {
     actions: comma_list(edit input, rest => parse_action(edit rest, rules)),
     source,
     duration,
+    condition,
   }
 }
 
 fn parse_duration(edit input: Scanner) -> Countdown {
   count = parse_number(edit input)
   Countdown { count, event: parse_name(edit input, "an event") }
+}
+
+fn parse_condition(edit input: Scanner) -> Condition {
+  filter = eat_count(edit input) else return Condition { filter: parse_filter(edit input) }
+  comparison =
+    eat_symbol(edit input, comparisons) else fail input.error("expected <, <=, ==, !=, >= or >")
+  Condition { filter, comparison, count: parse_number(edit input) }
+}
+
+// Reads `count(TARGETS)`, if that's next. With no bracket, `count` is a name like any other.
+fn eat_count(edit input: Scanner) -> Filter? {
+  var ahead = input
+  if not eat_keyword(edit ahead, "count") or not ahead.eat_token("(") { return none }
+  input = ahead
+  filter = parse_filter(edit input)
+  input.expect_token(")")
+  filter
 }
 
 // `and` binds more tightly than `or`.
@@ -158,14 +183,14 @@ fn parse_conjunction(edit input: Scanner) -> Filter {
   var tests = List<Filter>()
   while tests.is_empty() or eat_keyword(edit input, "and") {
     is_negated = eat_keyword(edit input, "not")
-    condition = parse_condition(edit input)
-    tests.push(if is_negated { :unless(condition) } else { condition })
+    filter = parse_test(edit input)
+    tests.push(if is_negated { :unless(filter) } else { filter })
   }
 
   if tests is [only] { only } else { :all_of(tests) }
 }
 
-fn parse_condition(edit input: Scanner) -> Filter {
+fn parse_test(edit input: Scanner) -> Filter {
   if eat_keyword(edit input, "all") { return :every_piece }
   name = parse_name(edit input, "a piece or an attribute")
   if eat_keyword(edit input, "has") { return :has(name, parse_name(edit input, "a word")) }
@@ -190,12 +215,10 @@ fn parse_amount(edit input: Scanner) -> Amount {
     return :fixed(parse_number(edit input))
   }
 
+  if eat_count(edit input) is some(filter) { return :count(filter) }
   name = parse_name(edit input, "an amount")
   if input.eat(".") { return :piece(name, parse_name(edit input, "an attribute")) }
-  if name != "count" or not input.eat_token("(") { return :own(name) }
-  filter = parse_filter(edit input)
-  input.expect_token(")")
-  :count(filter)
+  :own(name)
 }
 
 fn parse_words(edit input: Scanner) -> List<Text> {

@@ -61,6 +61,34 @@ test action_of {
   "color -= red blue"                => :words("color", :remove, ["red", "blue"])
 }
 
+fn condition_of(text: Str) -> Condition? {
+  effect_of("effect e in l while {text} on all: strength = 1").condition
+}
+
+test condition_of {
+  "king and all"      => Condition { filter: :all_of([:named("king"), :every_piece]), comparison: :at_least, count: 1 }
+  "count(king) != -1" => Condition { filter: :named("king"), comparison: :not_equal, count: -1 }
+  "count ( all )<2"   => Condition { filter: :every_piece, comparison: :below, count: 2 }
+  "count"             => Condition { filter: :named("count"), comparison: :at_least, count: 1 }
+  "count > 2"         => Condition { filter: :compare("count", :above, 2), comparison: :at_least, count: 1 }
+}
+
+test "the words that start an effect's parts can still be names" {
+  name = each("from", "for", "while", "on", "end", "events", "count")
+  expect effect_of(
+    "effect {name} in {name} from {name} for 1 {name} while {name} on {name}: color = {name}"
+  )
+    == Effect {
+      name,
+      layer: name,
+      targets: :named(name),
+      actions: [:words("color", :set, [name])],
+      source: name,
+      duration: Countdown { count: 1, event: name },
+      condition: Condition { filter: :named(name) },
+    }
+}
+
 test mistake_in {
   " dance"                                  => "2: expected layers, numbers, words, events, piece, base, effect, remove, end or show"
   "layers a,"                               => "10: expected a layer"
@@ -76,6 +104,8 @@ test mistake_in {
   "effect e in l for turn"                  => "19: expected a number"
   "effect e in l for 1"                     => "20: expected an event"
   "effect e in l for 9223372036854775808 t" => "19: this number doesn't fit in 64 bits"
+  "effect e in l while count(a) on a"       => "30: expected <, <=, ==, !=, >= or >"
+  "effect e in l while a for 1 t"           => "23: expected on, and then the targets"
   "effect e on all: strength = 1"           => "10: expected in, and then a layer"
   "effect e in l: strength = 1"             => "14: expected on, and then the targets"
   "effect e in l on all: color *= 2"        => "29: expected =, += or -="
