@@ -42,7 +42,12 @@ pub type Board {
   pub readonly rules: Rules,
   pub readonly base: Map<Text, Piece>,  // the pieces without any effects, by name
   pub readonly effects: List<Effect>,   // oldest first
+
+  // How many effects have a source. While none has, removing a piece needn't look through them.
+  sourced_count: Int = 0,
 }
+  claim @sourced_count == @effects.count(active => active.source is not none)
+
   // No effect is in a layer that would never be applied.
   claim every active in @effects { @rules.layers.has(active.layer) }
 
@@ -99,13 +104,24 @@ pub fn Board.remove_piece(edit self, name: Str) -> ignorable List<Text> fails Re
   spec others = (old @effects).filter(active => active.source != name)
 
   claim if fails { identical(self, old self) }
-  claim identical(self, Board { ..old self, base: @base, effects: others })
+  claim identical(self, Board {
+    ..old self,
+    base: @base,
+    effects: others,
+    sourced_count: @sourced_count,
+  })
+
   claim if succeeds { result == its_own.map(ended => ended.name) }
   claim if (old @base).has(name) { succeeds } else { fails :unknown(:piece, name) }
   claim identical(@base.entry_list(), (old @base).entry_list().filter(entry => entry.key != name))
 
   if not @base.has(name) { fail :unknown(:piece, name) }
-  ended = @end_effects(active => active.source == name)
+  ended: List<Text> = if @sourced_count == 0 {
+    []
+  } else {
+    @end_effects(active => active.source == name)
+  }
+
   @base.retain((other, _) => other != name)
   ended
 }
@@ -185,11 +201,16 @@ pub fn Board.add_effect(edit self, take added: Effect) fails Refusal {
   claim succeeds == (not (old self).has_effect(added.name) and @rules.knows_effect(added, @base))
   claim if fails { identical(self, old self) }
   claim if succeeds {
-    identical(self, Board { ..old self, effects: old @effects + [old added] })
+    identical(self, Board {
+      ..old self,
+      effects: old @effects + [old added],
+      sourced_count: @sourced_count,
+    })
   }
 
   if @has_effect(added.name) { fail :duplicate(:effect, added.name) }
   @rules.check_effect(added, @base)
+  if added.source is not none { @sourced_count += 1 }
   @effects.push(added)
 }
 
@@ -197,10 +218,10 @@ pub fn Board.remove_effect(edit self, name: Str) fails Refusal {
   spec others = (old @effects).filter(active => active.name != name)
 
   claim succeeds == (old self).has_effect(name)
-  claim identical(self, Board { ..old self, effects: others })
+  claim identical(self, Board { ..old self, effects: others, sourced_count: @sourced_count })
 
-  if not @has_effect(name) { fail :unknown(:effect, name) }
-  @effects.retain(active => active.name != name)
+  at = @effects.find_where(active => active.name == name) else fail :unknown(:effect, name)
+  if @effects.remove(at).source is not none { @sourced_count -= 1 }
 }
 
 // Counts down the effects that last for this event. Returns the names of those that it ends, oldest
@@ -211,7 +232,7 @@ pub fn Board.end_event(edit self, event: Str) -> ignorable List<Text> fails Refu
 
   claim if @rules.events.has(event) { succeeds } else { fails :unknown(:event, event) }
   claim if fails { identical(self, old self) }
-  claim identical(self, Board { ..old self, effects: @effects })
+  claim identical(self, Board { ..old self, effects: @effects, sourced_count: @sourced_count })
   claim if succeeds { result == expired.map(ended => ended.name) }
   claim if succeeds {
     @effects == others.map(active => meaning.counted_down(active, event))
@@ -230,7 +251,11 @@ pub fn Board.end_event(edit self, event: Str) -> ignorable List<Text> fails Refu
 // Removes the effects that are over, and returns their names, oldest first.
 fn Board.end_effects(edit self, is_over: pure fn(Effect) -> Bool) -> List<Text> {
   ended = @effects.filter(is_over).map(active => active.name)
-  if not ended.is_empty() { @effects.retain(active => not is_over(active)) }
+  if not ended.is_empty() {
+    @effects.retain(active => not is_over(active))
+    @sourced_count = @effects.count(active => active.source is not none)
+  }
+
   ended
 }
 
