@@ -73,13 +73,17 @@ internal fn Trials.reason_to_wait(edit self, waiter: Size, other: Size) -> Reaso
     matching = @match_counts.get_or_insert_by(waiter, () => condition.filter.count_in(@pieces))
     is_on_now = condition.holds_for(matching)
     would_be_on = condition.holds_for(matching + count_change(condition.filter, @pieces, updated))
+    prove is_on_now == is_on(effect, tokens_of(@pieces))
+    prove would_be_on == is_on(effect, applied(@effects[other], tokens_of(@pieces)))
     match (is_on_now, would_be_on) {
       (true, true) => {}
       (false, false) => return none
 
       // It would lose all the targets that it has now, or gain all that it would have then.
-      (true, false) => return :changes_targets(try first_match(effect.targets, @pieces, []))
-      (false, true) => return :changes_targets(try first_match(effect.targets, @pieces, updated))
+      (true, false) => return :changes_targets(try first_match(effect.targets, @pieces))
+      (false, true) => return :changes_targets(
+        try first_match_after(effect.targets, @pieces, updated, proof_only(@effects[other]))
+      )
     }
   }
 
@@ -94,16 +98,60 @@ pub Trials is Dependencies {
   }
 }
 
-// Returns the name of the first piece that would match after these updates.
-fn first_match(filter: Filter, pieces: Map<Text, Piece>, updated: [Piece]) -> Text? {
-  flipped = Set.of(
-    updated
-      .filter(after => filter.matches(after) != filter.matches(pieces[after.name]))
-      .map(after => after.name)
-  )
+fn first_match(filter: Filter, pieces: Map<Text, Piece>) -> Text? {
+  spec tokens = tokens_of(pieces)
 
-  for name, piece in pieces {
-    if filter.matches(piece) != flipped.has(name) { return name }
+  claim (result is not none) == any token in tokens { passes(filter, token) }
+  claim if result is some(name) {
+    any token in tokens { token.name == name and passes(filter, token) }
+  }
+
+  for _, piece in pieces {
+    if filter.matches(piece) { return piece.name }
+  }
+
+  none
+}
+
+// Returns the first piece that would match once `other` had updated these.
+fn first_match_after(
+  filter: Filter,
+  pieces: Map<Text, Piece>,
+  updated: [Piece],
+  other: ProofOnly<Effect>,
+) -> Text? {
+  spec tokens = tokens_of(pieces)
+  proved require is_keyed_by_name(pieces) and is_outcome(updated, other, tokens)
+
+  claim (result is not none)
+    == any token in tokens { passes(filter, after_effect(other, token, tokens)) }
+  claim if result is some(name) {
+    any token in tokens {
+      token.name == name and passes(filter, after_effect(other, token, tokens))
+    }
+  }
+
+  proof updates_are_the_changes(updated, other, pieces)
+  var flipped = Set<Text>()
+  for done, after in updated {
+    invariant every name: Text {
+      flipped.has(name) == any earlier in updated[..done] {
+        earlier.name == name
+          and pieces.get(name) is some(before)
+          and passes(filter, token_of(earlier)) != passes(filter, token_of(before))
+      }
+    }
+
+    if filter.matches(after) != filter.matches(pieces[after.name]) { flipped.add(after.name) }
+  }
+
+  for at in 0..pieces.size {
+    invariant every token in tokens[..at] { not passes(filter, after_effect(other, token, tokens)) }
+
+    piece = pieces.value_at(at)
+    prove token_of(piece) == tokens[at]
+    prove flipped.has(piece.name) == changes_targeting(other, filter, tokens[at], tokens)
+    if filter.matches(piece) != flipped.has(piece.name) { return piece.name }
   }
 
   none

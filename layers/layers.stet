@@ -252,11 +252,25 @@ pub fn Board.end_event(edit self, event: Str) -> ignorable List<Text> fails Refu
 fn Board.end_effects(edit self, is_over: pure fn(Effect) -> Bool) -> List<Text> {
   ended = @effects.filter(is_over).map(active => active.name)
   if not ended.is_empty() {
+    proof names_stay_distinct(@effects, active => not is_over(active))
     @effects.retain(active => not is_over(active))
     @sourced_count = @effects.count(active => active.source is not none)
   }
 
   ended
+}
+
+proof fn names_stay_distinct(effects: [Effect], stays: fn(Effect) -> Bool) {
+  spec left = effects.filter(stays)
+
+  require every active in effects { effects.count(other => other.name == active.name) == 1 }
+
+  claim every active in left { left.count(other => other.name == active.name) == 1 }
+
+  prove every active in left {
+    left.count(other => other.name == active.name)
+      <= effects.count(other => other.name == active.name)
+  }
 }
 
 pub fn Board.has_effect(self, name: Str) -> Bool {

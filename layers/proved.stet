@@ -1,5 +1,6 @@
 // Laws about several calls on a board. This file is only here for its proofs.
 import ./layers { Board, Effect }
+import ./meaning { counted_down, runs_out }
 
 // Every way to change a board.
 pub type Move =
@@ -12,7 +13,8 @@ pub type Move =
   | end_event(Text)
 
 // Two equal boards get the same moves, but one has an extra effect added before them and removed
-// after them. They end up identical, and `resolve` reads nothing but its board.
+// after them, unless one of them has ended it. They end up identical either way, and `resolve`
+// reads nothing but its board.
 pub fn removal_leaves_no_trace(
   edit visited: Board,
   edit untouched: Board,
@@ -73,6 +75,7 @@ fn play_on_both(edit visited: Board, edit untouched: Board, move: Move, name: St
       prove if applies { differ_only_by(visited, untouched, name) }
     }
     :end_event(event) => {
+      proof counting_down_commutes(visited.effects, name, event)
       visited.end_event(event) catch _ {}
       untouched.end_event(event) catch _ {}
     }
@@ -81,6 +84,7 @@ fn play_on_both(edit visited: Board, edit untouched: Board, move: Move, name: St
       untouched.add_piece(piece) catch _ {}
     }
     :remove_piece(piece) => {
+      proof losing_a_source_commutes(visited.effects, name, piece)
       visited.remove_piece(piece) catch _ {}
       untouched.remove_piece(piece) catch _ {}
     }
@@ -100,4 +104,18 @@ proof fn removals_commute(effects: [Effect], a: Str, b: Str) {
     effects.filter(effect => effect.name != a).filter(effect => effect.name != b),
     effects.filter(effect => effect.name != b).filter(effect => effect.name != a),
   )
+}
+
+proof fn losing_a_source_commutes(effects: [Effect], name: Str, piece: Str) {
+  claim effects.filter(effect => effect.source != piece).filter(effect => effect.name != name)
+    == effects.filter(effect => effect.name != name).filter(effect => effect.source != piece)
+}
+
+spec fn after_event(effects: [Effect], event: Str) -> [Effect] {
+  effects.filter(effect => not runs_out(effect, event)).map(effect => counted_down(effect, event))
+}
+
+proof fn counting_down_commutes(effects: [Effect], name: Str, event: Str) {
+  claim after_event(effects, event).filter(effect => effect.name != name)
+    == after_event(effects.filter(effect => effect.name != name), event)
 }

@@ -81,6 +81,16 @@ proof fn only_what_is_looked_at_matters(other: Effect, effect: Effect, tokens: [
     match_is_in_reach(other.targets, token)
   }
 
+  if effect.condition is some(condition) {
+    prove every token in tokens {
+      not changes_targeting(other, condition.filter, token, tokens)
+    } by {
+      match_is_in_reach(condition.filter, token)
+      match_is_in_reach(condition.filter, after_effect(other, token, tokens))
+    }
+  }
+
+  prove is_on(effect, applied(other, tokens)) == is_on(effect, tokens)
   prove every token in tokens {
     not changes_targeting(other, effect.targets, token, tokens)
       and if passes(effect.targets, token) { looks_at(effect, token.name) }
@@ -134,6 +144,15 @@ proof fn only_what_is_read_matters(other: Effect, effect: Effect, tokens: [Token
 
   claim not would_change(other, effect, tokens)
 
+  if effect.condition is some(condition) {
+    prove every token in tokens {
+      not changes_targeting(other, condition.filter, token, tokens)
+    } by {
+      unwritten_filter_stays(other, condition.filter, token, tokens)
+    }
+  }
+
+  prove is_on(effect, applied(other, tokens)) == is_on(effect, tokens)
   prove every token in tokens { not changes_targeting(other, effect.targets, token, tokens) } by {
     unwritten_filter_stays(other, effect.targets, token, tokens)
   }
