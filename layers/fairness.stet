@@ -1,7 +1,7 @@
 // What a player should never see, stated for claims. It's worded from a layer's steps alone,
 // without order.stet's rules, so that a mistake in those doesn't excuse one here.
 import ./effect { Effect }
-import ./meaning { Token, applied, would_change }
+import ./meaning { Token, applied, is_on, passes, would_change }
 import ./resolution { Layer, Step }
 
 internal spec fn are_fair(layers: [Layer], effects: [Effect], base: [Token]) -> Bool {
@@ -37,14 +37,30 @@ internal spec fn is_fair_step(
     return false
   }
 
+  // An effect changes a piece only if its condition holds at its turn.
+  if not step.changes.is_empty() and not is_on(effects[age], tokens) { return false }
+
   every other_age, other in effects {
     if step.loop_mates.has(other.name) {
       // In a loop, no effect goes before an older one.
       has_gone(other, earlier) == (other_age < age)
     } else {
-      // Outside one, no effect goes before another that would change it.
-      other_age == age or has_gone(other, earlier) or not would_change(other, effects[age], tokens)
+      // Outside one, no effect goes before another that would change it, or switch it on or off.
+      other_age == age
+        or has_gone(other, earlier)
+        or not (would_change(other, effects[age], tokens)
+          or would_switch(other, effects[age], tokens))
     }
+  }
+}
+
+// Whether the effect would be on just before or just after `other`, and has a target then.
+internal spec fn would_switch(other: Effect, effect: Effect, tokens: [Token]) -> Bool {
+  after = applied(other, tokens)
+  match (is_on(effect, tokens), is_on(effect, after)) {
+    (true, false) => any token in tokens { passes(effect.targets, token) }
+    (false, true) => any token in after { passes(effect.targets, token) }
+    else => false
   }
 }
 

@@ -302,8 +302,8 @@ pub fn Board.resolve(self) -> Resolution fails Unresolvable {
   claim if succeeds { meaning.is_keyed_by_name(result.pieces) }
 
   // No effect goes before one that would change it, unless they're in a loop, which goes by age.
-  // One that's overtaken says what it waited for. The pieces are what comes of applying the effects
-  // in the order that the steps give.
+  // One that's overtaken says what it waited for, and one that's off changes nothing. The pieces
+  // are what comes of applying the effects in the order that the steps give.
   claim if succeeds { fairness.are_fair(result.layers, @effects, base) }
   claim if succeeds {
     meaning.tokens_of(result.pieces) == fairness.replayed_layers(result.layers, @effects, base)

@@ -164,6 +164,7 @@ internal spec fn is_step_at(stage: Stage, step: Step, effects: [Effect]) -> Bool
     and step.source == effect.source
     and step.duration == effect.duration
     and step.is_off == not is_on(effect, stage.tokens)
+    and (if step.is_off { step.changes.is_empty() })
     and step.loop_mates == mates.map(mate => name_of(mate, effects))
     and are_changes_of(step.changes, effect, stage.tokens)
 }

@@ -36,6 +36,69 @@ pub fn removal_leaves_no_trace(
   visited.remove_effect(visitor.name) catch _ {}
 }
 
+// Whatever else happens, an effect stays until its source is removed or its event has ended as many
+// times as it was given, and never longer.
+pub fn effect_ends_on_time(edit board: Board, visitor: Effect, moves: [Move]) {
+  proved require every move in moves { not is_about(move, visitor.name) }
+
+  claim succeeds
+    == (not (old board).has_effect(visitor.name)
+      and board.rules.knows_effect(visitor, old board.base))
+  claim if succeeds {
+    board.has_effect(visitor.name) == not is_over(visitor, moves)
+  }
+
+  board.add_effect(visitor)
+  for at, move in moves {
+    invariant identical(board.rules, old board.rules)
+    invariant is_on_time(board, visitor, moves[..at])
+
+    play(edit board, move, proof_only(visitor), proof_only(moves[..at]))
+  }
+}
+
+spec fn times_ended(event: Str, moves: [Move]) -> Int {
+  moves.count(move => move is :end_event(ended) and ended == event)
+}
+
+spec fn is_over(effect: Effect, moves: [Move]) -> Bool {
+  (any move in moves { move is :remove_piece(piece) and effect.source == piece })
+    or (effect.duration is some(given) and times_ended(given.event, moves) >= given.count)
+}
+
+// Whether the visitor has ended just if these moves end it, and otherwise has the rest of its time.
+spec fn is_on_time(board: Board, visitor: Effect, moves: [Move]) -> Bool {
+  board.has_effect(visitor.name) == not is_over(visitor, moves)
+    and (if visitor.duration is some(given) { board.rules.events.has(given.event) })
+    and every active in board.effects {
+      if active.name == visitor.name {
+        active.source == visitor.source and match visitor.duration {
+          some(given) => active.duration is some(left)
+            and left.event == given.event
+            and left.count == given.count - times_ended(given.event, moves)
+          none => active.duration is none
+        }
+      }
+    }
+}
+
+fn play(edit board: Board, move: Move, visitor: ProofOnly<Effect>, earlier: ProofOnly<List<Move>>) {
+  proved require is_on_time(board, visitor, earlier) and not is_about(move, visitor.name)
+
+  claim identical(board.rules, old board.rules)
+  claim is_on_time(board, visitor, earlier + [move])
+
+  match move {
+    :add_piece(piece) => board.add_piece(piece) catch _ {}
+    :remove_piece(piece) => board.remove_piece(piece) catch _ {}
+    :set_number(piece, attribute, number) => board.set_number(piece, attribute, number) catch _ {}
+    :set_words(piece, attribute, words) => board.set_words(piece, attribute, words) catch _ {}
+    :add_effect(effect) => board.add_effect(effect) catch _ {}
+    :remove_effect(removed) => board.remove_effect(removed) catch _ {}
+    :end_event(event) => board.end_event(event) catch _ {}
+  }
+}
+
 spec fn is_about(move: Move, name: Str) -> Bool {
   match move {
     :add_effect(effect) => effect.name == name

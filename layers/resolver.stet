@@ -9,11 +9,12 @@ import ./explanation {
 }
 import ./fairness {
   are_fair, are_fair_steps, has_gone, have_distinct_names, is_fair_step, replayed, replayed_layers,
+  would_switch,
 }
 import ./loops { row }
 import ./meaning {
   Token, after_effect, applied, dependencies_among, has_answer, is_fault_of, is_keyed_by_name,
-  token_of, tokens_of,
+  is_on, token_of, tokens_of, would_change,
 }
 import ./order {
   Stage, Standing, after_layers, are_steps_of, follow_the_rules, has_answer_at, has_answers,
@@ -235,6 +236,7 @@ fn apply(edit pieces: Map<Text, Piece>, effect: Effect) -> List<Change> fails Un
   claim succeeds == has_answer(effect, tokens)
   claim if succeeds { tokens_of(pieces) == applied(effect, tokens) }
   claim if succeeds { are_changes_of(result, effect, tokens) }
+  claim if succeeds { result.is_empty() or is_on(effect, tokens) }
   claim if fails failure { is_fault_of(failure, effect, tokens) }
 
   outcome = effect.outcome(pieces)

@@ -129,6 +129,7 @@ proof fn fair_pick_is_a_fair_step(
     after.pending.has(younger) or not step.waits.is_empty()
   }
 
+  require step.changes.is_empty() or is_on(effects[age], tokens)
   require step.loop_mates == mates.map(mate => name_of(mate, effects))
   require every at, effect in effects {
     at == age or after.pending.has(at) != has_gone(effect, earlier)
@@ -139,6 +140,15 @@ proof fn fair_pick_is_a_fair_step(
 
   unfold is_fair_step(step, earlier, effects, tokens)
   prove effects.find_where(effect => effect.name == step.effect) == age
+  prove every other in effects {
+    if would_switch(other, effects[age], tokens) { would_change(other, effects[age], tokens) }
+  } by {
+    switching_is_a_change(other, effects[age], tokens)
+  }
+}
+
+proof fn switching_is_a_change(other: Effect, effect: Effect, tokens: [Token]) {
+  claim if would_switch(other, effect, tokens) { would_change(other, effect, tokens) }
 }
 
 // A token that an effect leaves alone has no differences to list.
