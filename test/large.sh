@@ -64,3 +64,47 @@ timeout 20 "$PROGRAM" scenario > output || { echo "independent effects took over
 test "$(tail -n 2 output)" = "    p0: n = 6
     p4999: n = 4"
 test "$(grep -c 'waited for' output)" -eq 0
+
+# Of 5,000 effects, half run out one by one, and all but two of the rest go with their sources.
+awk 'BEGIN {
+  print "layers l\nnumbers n\nevents turn"
+  for (i = 0; i < 1250; i++) print "piece p" i
+  for (i = 0; i < 5000; i++) print "effect e" i " in l from p" (i % 1250) " for " (i + 1) " turn on all: n += 1"
+  for (i = 0; i < 2500; i++) print "end turn"
+  for (i = 1; i < 1250; i++) print "remove piece p" i
+}' > scenario
+expect_result "p0: n = 2"
+"$PROGRAM" scenario > output
+test "$(grep ' ended$' output | cut -d: -f2 | sort -u | wc -l)" -eq 4998
+grep -q '^    e3750 (from p0, for 1251 turn)$' output
+
+# Each of 300 effects is switched on by the next. Each waits for it only once that one is on, so
+# those that have had their turn by then stay off.
+awk 'BEGIN {
+  print "layers l\nnumbers n"
+  for (i = 0; i <= 300; i++) print "piece p" i ": n = " (i == 300)
+  for (i = 0; i < 300; i++) print "effect e" i " in l while p" (i + 1) " and n > 0 on p" i ": n = 1"
+  print "show p298"
+}' > scenario
+expect_result "p298: n = 1"
+test "$("$PROGRAM" scenario | grep -c 'is off')" -eq 298
+
+# Each of these 300 would switch all the others off, so they're a loop and only the oldest applies.
+awk 'BEGIN {
+  print "layers l\nnumbers n"
+  for (i = 0; i < 100; i++) print "piece p" i
+  for (i = 1; i <= 300; i++) print "effect e" i " in l while count(n > 0) == 0 on all: n = " i
+  print "show p0"
+}' > scenario
+expect_result "p0: n = 1"
+test "$("$PROGRAM" scenario | grep -c 'is off')" -eq 299
+
+# A condition that names its piece keeps 5,000 effects independent, though it reads what they change.
+awk 'BEGIN {
+  print "layers l\nnumbers n\npiece king: n = 1"
+  for (i = 0; i < 1000; i++) print "piece p" i
+  for (i = 0; i < 5000; i++) print "effect e" i " in l while king and n > 0 on p" (i % 1000) ": n += 1"
+  print "show p0"
+}' > scenario
+timeout 20 "$PROGRAM" scenario > output || { echo "independent conditions took over 20 s"; exit 1; }
+test "$(tail -n 1 output)" = "    p0: n = 5"
