@@ -266,11 +266,6 @@ proof fn names_stay_distinct(effects: [Effect], stays: fn(Effect) -> Bool) {
   require every active in effects { effects.count(other => other.name == active.name) == 1 }
 
   claim every active in left { left.count(other => other.name == active.name) == 1 }
-
-  prove every active in left {
-    left.count(other => other.name == active.name)
-      <= effects.count(other => other.name == active.name)
-  }
 }
 
 pub fn Board.has_effect(self, name: Str) -> Bool {

@@ -50,7 +50,7 @@ pub fn effect_ends_on_time(edit board: Board, visitor: Effect, moves: [Move]) {
 
   board.add_effect(visitor)
   for at, move in moves {
-    invariant identical(board.rules, old board.rules)
+    // The prover could find this itself, but it's the reason that the law holds.
     invariant is_on_time(board, visitor, moves[..at])
 
     play(edit board, move, proof_only(visitor), proof_only(moves[..at]))

@@ -85,12 +85,10 @@ proof fn only_what_is_looked_at_matters(other: Effect, effect: Effect, tokens: [
     prove every token in tokens {
       not changes_targeting(other, condition.filter, token, tokens)
     } by {
-      match_is_in_reach(condition.filter, token)
       match_is_in_reach(condition.filter, after_effect(other, token, tokens))
     }
   }
 
-  prove is_on(effect, applied(other, tokens)) == is_on(effect, tokens)
   prove every token in tokens {
     not changes_targeting(other, effect.targets, token, tokens)
       and if passes(effect.targets, token) { looks_at(effect, token.name) }
@@ -152,7 +150,6 @@ proof fn only_what_is_read_matters(other: Effect, effect: Effect, tokens: [Token
     }
   }
 
-  prove is_on(effect, applied(other, tokens)) == is_on(effect, tokens)
   prove every token in tokens { not changes_targeting(other, effect.targets, token, tokens) } by {
     unwritten_filter_stays(other, effect.targets, token, tokens)
   }
