@@ -3,6 +3,8 @@ A library that works out game pieces' attributes from stacked temporary effects,
 
 Effects apply in layers, in the order that the game declares. Within a layer the oldest goes first, except that an effect waits for any other that would change which pieces it applies to, or an amount that it uses. The resolver finds that out by trying the effects on the pieces at hand, again after each one. Effects that wait for each other in a loop go oldest first.
 
+An effect may have a source or a duration, and then it ends by itself. It may also have a condition, and is off while that doesn't hold.
+
 - [layers/](layers/README.md) is the library, and examples/demo/main.stet is a program that uses it.
 - src/ is the command.
 - NOTES.md has the choices that were made where the spec is silent.
@@ -46,33 +48,40 @@ Each line is one statement and ends with LF or CR LF, and `#` starts a comment. 
 
 | Statement | What it does |
 |-|-|
-| `layers a, b`, `numbers a, b`, `words a, b` | Declare the layers in order, and the attributes that hold a number or a set of words. These come first. |
+| `layers a, b`, `numbers a, b`, `words a, b`, `events a, b` | Declare the layers in order, the attributes that hold a number or a set of words, and the events that durations count. These come first. |
 | `piece NAME`, `piece NAME: strength = 3, color = red blue` | Adds a piece. |
 | `base NAME: strength = 4` | Changes its base values. |
 | `effect NAME in LAYER on TARGETS: ACTION, ACTION` | Adds an effect. |
-| `remove effect NAME`, `remove piece NAME` | Removes one. |
+| `effect NAME in LAYER from PIECE for COUNT EVENT while CONDITION on …` | Adds one with a source, a duration or a condition. Each is optional, and they come in that order. |
+| `remove effect NAME`, `remove piece NAME` | Removes one. Removing a piece ends the effects whose source it is. |
+| `end EVENT` | Counts down the effects that last for that event, and ends those that run out. |
 | `show`, `show NAME, NAME` | Explains every piece, or just these. A scenario with no `show` gets one at its end. |
 
 - **Targets** are `all`, a piece's name, `color has red`, or `strength >= 3` with any of `<`, `<=`, `==`, `!=`, `>=` and `>`. Combine them with `not`, `and` and `or`, which bind in that order.
 - **A number's actions** are `=`, `+=`, `-=`, `*=` and `/=`. The amount is a number, the target's own attribute (`armor`), another piece's (`king.armor`), or `count(TARGETS)`.
 - **The actions on words** are `=`, `+=` and `-=`, with one or more words, or `(none)`.
+- **A condition** is either TARGETS, which holds if any piece matches, or `count(TARGETS) >= 2` with any of the six comparisons.
+
+Each effect that `remove piece` or `end` ends gets a line such as `at line 9: rage ended`, oldest first. That doesn't count as a `show`. An explanation gives an effect's source and what's left of its duration, as in `aura (from king, for 2 turn)`, and says if it `is off, since its condition doesn't hold`.
 
 ## What's proved
 The claims are on the calls in layers/layers.stet. They're written in definitions that never run: meaning.stet says what an effect does and when it would change another, order.stet whose turn it is, explanation.stet what a step has to list, and fairness.stet what a player should never see.
 
 **Changing a board**
-- Adding an effect, making any other changes and then removing it leaves the same board as making only those changes. The pieces are worked out from the board alone (layers/proved.stet).
-- A change is refused just if it uses an unknown name or takes one that's in use, and then the board is as it was. Otherwise it makes just the change that was asked for.
+- Adding an effect, making any other changes and then removing it leaves the same board as making only those changes. So does letting it end by itself. The pieces are worked out from the board alone (layers/proved.stet).
+- Unless it's removed by name, an effect stays until its source is removed or its event has ended as many times as its count, and no longer. The call that ends it reports just the effects that ended, oldest first, and the others keep their order.
+- A change is refused just if it uses an unknown name, takes one that's in use or gives a count below 1, and then the board is as it was. Otherwise it makes just the change that was asked for.
 
 **Resolving it**
 - Resolving always ends. An answer lists the layers in their declared order, and each active effect exactly once, in its own layer.
-- No effect goes before one that would change its targets or its amounts, unless the two are in a loop, and a loop goes oldest first. "Would change" means if it went next, leaving out any action that has no answer yet.
+- No effect goes before one that would change its targets or its amounts, unless the two are in a loop, and a loop goes oldest first. That includes gaining or losing a piece by being switched on or off. "Would change" means if it went next, reading its own condition and leaving out any action that has no answer yet.
+- An effect changes a piece only if its condition holds at its turn. One that's off can't fail.
 - Each turn goes to the oldest effect that isn't waiting. A loop waits as a whole until its oldest effect has gone. After that, each of the rest waits for its older mates, and for any outsider that would change it. None of the resolver's shortcuts changes the order.
 - The pieces are just what comes of applying the effects in that order, with exact arithmetic. So the same board always gives the same order and values.
 - It fails just if some effect's arithmetic has no 64-bit answer on its turn. The failure names the first such effect, a piece and an attribute on which that happened, and whether it was an overflow or a division by zero.
 
 **The explanation**
-- A step lists just the values that its effect changed, from what and to what, and just the others in its loop.
+- A step lists just the values that its effect changed, from what and to what, and just the others in its loop. It gives the effect's source, what's left of its duration, and whether it was off.
 - A step's waits name everything that it was waiting for, alone or as part of a whole loop, whenever a younger effect went ahead, and each reason was true at such a turn. An effect that was overtaken always has one.
 
 ## What's checked at run time
@@ -82,6 +91,7 @@ The proofs are about calls that give an answer or fail. They don't rule out a pa
 
 ## What's only tested
 - That the definitions say what the spec means. Random games are compared, down to the whole explanation or failure, with a slow, plain resolver that doesn't share them (layers/tests/). The order is also checked for every way that four effects can depend on each other.
+- That a `Condition` with only a filter holds if any piece matches. The claims see it as a count of at least 1.
 - The choices among true answers: the order of a step's waits, that none is repeated, which reason each gives, which piece a failure names if several would do, and which name is blamed when an effect or the rules are refused.
 - Looking up a value with `number` or `words` in an answer, and the wording of messages.
 - The command, its file format and all that it prints.
@@ -89,4 +99,4 @@ The proofs are about calls that give an answer or fail. They don't rule out a pa
 ## Speed
 With 100 pieces and 100 tangled effects in one layer, resolving takes up to about 0.1 s, and with 300 of each, one to five seconds. The time grows with up to the cube of the number of effects that interact in a layer, times the number of pieces.
 
-Effects are much cheaper if none changes an attribute that another reads, or if they name different pieces: 5,000 on 1,000 pieces take under a second. Any others have to be tried again at each turn, even if none ends up waiting. So 1,000 effects such as `on strength >= 0: strength += 1`, each on all of 1,000 pieces, take about three minutes.
+Effects are much cheaper if none changes an attribute that another reads, or if they name different pieces: 5,000 on 1,000 pieces take under a second. What a condition reads and names counts as its effect's. Any others have to be tried again at each turn, even if none ends up waiting. So 1,000 effects such as `on strength >= 0: strength += 1`, each on all of 1,000 pieces, take about three minutes.
