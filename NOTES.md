@@ -1,7 +1,8 @@
 # Notes
 
 ## Open questions about the spec
-There are none.
+- **Does a replaced effect come back when the one that replaced it is removed or ends?** Here it does. The ticket doesn't say, but the spec says that removing an effect leaves every piece as if it had never been added, and without `sun` there would still be `rain`. To be rid of `rain` for good, remove it too. Dropping it when it's replaced would need an exception to rules 1 and 7.
+- **Can a new effect take the name of one that was replaced earlier?** Here it can't, so going from `rain` to `sun` and back to `rain` means removing the first `rain`, or just removing `sun`. The second `rain` would have been refused if `sun` had never been added, so accepting it would let `sun` leave a trace.
 
 ## Rules that must always hold
 1. Removing an effect leaves every piece exactly as if that effect had never been added.
@@ -13,6 +14,8 @@ There are none.
 7. An effect ends exactly when its source goes or its count runs out, and leaves the board as if I'd removed it by hand.
 8. An effect changes a piece only if its condition holds at its turn.
 9. An effect never goes before one that would change its pieces by switching it on or off, unless the two are in a loop.
+10. No two effects of one group are ever active together.
+11. An effect that's refused replaces nothing.
 
 ## Other rules
 - What an effect "does" is its operation and its amount. So "double its strength" doesn't wait for an effect that adds to strength, but "add its own strength" does.
@@ -21,7 +24,7 @@ There are none.
 - If one effect of a loop depends on an effect outside it, all of the loop waits for that one until the loop has started. Once its oldest has gone, only that effect and its younger mates wait, and the older ones go ahead.
 - The order doesn't bend to avoid a division by zero or an overflow. If a loop's oldest effect divides by zero, the board has no answer, even if another order would have one.
 - A board has no size limit. A hundred effects in a layer are quick, and a thousand that all read and change every piece may take minutes.
-- An effect's age is the order in which it was added. One that's removed and added again is the youngest. Counting down, or being off, doesn't alter it.
+- An effect's age is the order in which it was added. One that's removed and added again is the youngest. Counting down, being off, or being replaced and coming back doesn't alter it.
 - An effect that waited goes as soon as it's the oldest that can go. A loop doesn't overtake an unrelated older effect, so its members may have others between them.
 - An effect's waits list all that it or its loop was waiting for whenever a younger effect went ahead of it, each once and with the first reason that was found. In a loop that has started, an effect lists the older mate that holds it up, and not what that mate waits for. A reason names the first piece that would be gained or lost, or else the first action whose amount would change.
 - An effect never waits for one in a later layer, and one with no targets doesn't wait for its amounts.
@@ -35,5 +38,10 @@ There are none.
 - Events are declared under the same rules as layers: no two share a name, but one may have the name of a layer, an attribute or a piece.
 - A condition is read at the effect's turn, along with the targets. If it doesn't hold, the effect is off: it stays and takes its turn, but applies to no piece, so its arithmetic can't fail. Trying an effect early reads its condition too.
 - An effect waits for one that would switch it on or off only if it would gain or lose a piece by that. One that would be off either way has no reason to wait.
+- Of a group's effects, the youngest is the active one, whatever their layers and targets, and even if it's off. The others are replaced: they take no turn, can't fail, make nothing wait and aren't in the explanation. An effect with no group is always active.
+- A replaced effect stays on the board, and is active again once all the younger ones in its group have gone. Nothing is printed or reported when it comes back.
+- A replaced effect keeps its name, can be removed, counts down and ends with its source. Its ending is reported like any other.
+- Adding an effect reports only the one that was active in its group, and works even on a board that has no answer.
+- Groups aren't declared, and one may have the name of anything else. In the library, an empty name is a group like any other.
 - Words aren't declared, so a misspelled one matches nothing. They're listed in byte order, and all names are case-sensitive.
 - In a scenario, a piece or an attribute can't be named `all` or `not`. No other name is reserved, and a name may have any printable character outside ASCII.
