@@ -46,22 +46,22 @@ pub type Board {
   // How many effects have a source. While none has, removing a piece needn't look through them.
   sourced_count: Int = 0,
 }
-  claim @sourced_count == @effects.count(active => active.source is not none)
+  claim @sourced_count == @effects.count(listed => listed.source is not none)
 
   // No effect is in a layer that would never be applied.
-  claim every active in @effects { @rules.layers.has(active.layer) }
+  claim every listed in @effects { @rules.layers.has(listed.layer) }
 
   // No effect outlives its source or its count.
-  claim every active in @effects {
-    if active.source is some(source) { @base.has(source) }
+  claim every listed in @effects {
+    if listed.source is some(source) { @base.has(source) }
   }
-  claim every active in @effects {
-    if active.duration is some(left) { left.count >= 1 }
+  claim every listed in @effects {
+    if listed.duration is some(left) { left.count >= 1 }
   }
 
   // No two layers or effects share a name.
   claim every name in @rules.layers { @rules.layers.count(other => other == name) == 1 }
-  claim every active in @effects { @effects.count(other => other.name == active.name) == 1 }
+  claim every listed in @effects { @effects.count(other => other.name == listed.name) == 1 }
 
   // No attribute holds both a number and words.
   claim every attribute in @rules.numbers { not @rules.words.has(attribute) }
@@ -98,10 +98,10 @@ pub fn Board.add_piece(edit self, name: Str) fails Refusal {
 }
 
 // Ends the effects whose source it is, and returns their names, oldest first. Others that name the
-// piece stay active, and will find any later piece of the same name.
+// piece stay, and will find any later piece of the same name.
 pub fn Board.remove_piece(edit self, name: Str) -> ignorable List<Text> fails Refusal {
-  spec its_own = (old @effects).filter(active => active.source == name)
-  spec others = (old @effects).filter(active => active.source != name)
+  spec its_own = (old @effects).filter(listed => listed.source == name)
+  spec others = (old @effects).filter(listed => listed.source != name)
 
   claim if fails { identical(self, old self) }
   claim identical(self, Board {
@@ -119,7 +119,7 @@ pub fn Board.remove_piece(edit self, name: Str) -> ignorable List<Text> fails Re
   ended: List<Text> = if @sourced_count == 0 {
     []
   } else {
-    @end_effects(active => active.source == name)
+    @end_effects(listed => listed.source == name)
   }
 
   @base.retain((other, _) => other != name)
@@ -215,34 +215,34 @@ pub fn Board.add_effect(edit self, take added: Effect) fails Refusal {
 }
 
 pub fn Board.remove_effect(edit self, name: Str) fails Refusal {
-  spec others = (old @effects).filter(active => active.name != name)
+  spec others = (old @effects).filter(listed => listed.name != name)
 
   claim succeeds == (old self).has_effect(name)
   claim identical(self, Board { ..old self, effects: others, sourced_count: @sourced_count })
 
-  at = @effects.find_where(active => active.name == name) else fail :unknown(:effect, name)
+  at = @effects.find_where(listed => listed.name == name) else fail :unknown(:effect, name)
   if @effects.remove(at).source is not none { @sourced_count -= 1 }
 }
 
 // Counts down the effects that last for this event. Returns the names of those that it ends, oldest
 // first.
 pub fn Board.end_event(edit self, event: Str) -> ignorable List<Text> fails Refusal {
-  spec expired = (old @effects).filter(active => meaning.runs_out(active, event))
-  spec others = (old @effects).filter(active => not meaning.runs_out(active, event))
+  spec expired = (old @effects).filter(listed => meaning.runs_out(listed, event))
+  spec others = (old @effects).filter(listed => not meaning.runs_out(listed, event))
 
   claim if @rules.events.has(event) { succeeds } else { fails :unknown(:event, event) }
   claim if fails { identical(self, old self) }
   claim identical(self, Board { ..old self, effects: @effects, sourced_count: @sourced_count })
   claim if succeeds { result == expired.map(ended => ended.name) }
   claim if succeeds {
-    @effects == others.map(active => meaning.counted_down(active, event))
+    @effects == others.map(listed => meaning.counted_down(listed, event))
   }
 
   @rules.check_event(event)
   last = Countdown { count: 1, event }
-  ended = @end_effects(active => active.duration == last)
-  for edit active in @effects {
-    if edit active.duration is some(left) and left.event == event { left.count -= 1 }
+  ended = @end_effects(listed => listed.duration == last)
+  for edit listed in @effects {
+    if edit listed.duration is some(left) and left.event == event { left.count -= 1 }
   }
 
   ended
@@ -250,11 +250,11 @@ pub fn Board.end_event(edit self, event: Str) -> ignorable List<Text> fails Refu
 
 // Removes the effects that are over, and returns their names, oldest first.
 fn Board.end_effects(edit self, is_over: pure fn(Effect) -> Bool) -> List<Text> {
-  ended = @effects.filter(is_over).map(active => active.name)
+  ended = @effects.filter(is_over).map(listed => listed.name)
   if not ended.is_empty() {
-    proof names_stay_distinct(@effects, active => not is_over(active))
-    @effects.retain(active => not is_over(active))
-    @sourced_count = @effects.count(active => active.source is not none)
+    proof names_stay_distinct(@effects, listed => not is_over(listed))
+    @effects.retain(listed => not is_over(listed))
+    @sourced_count = @effects.count(listed => listed.source is not none)
   }
 
   ended
@@ -263,16 +263,16 @@ fn Board.end_effects(edit self, is_over: pure fn(Effect) -> Bool) -> List<Text> 
 proof fn names_stay_distinct(effects: [Effect], stays: fn(Effect) -> Bool) {
   spec left = effects.filter(stays)
 
-  require every active in effects { effects.count(other => other.name == active.name) == 1 }
+  require every listed in effects { effects.count(other => other.name == listed.name) == 1 }
 
-  claim every active in left { left.count(other => other.name == active.name) == 1 }
+  claim every listed in left { left.count(other => other.name == listed.name) == 1 }
 }
 
 pub fn Board.has_effect(self, name: Str) -> Bool {
   // The claims on adding and removing an effect call this, so they'd share a mistake in it.
-  claim result == @effects.map(active => active.name).has(name)
+  claim result == @effects.map(listed => listed.name).has(name)
 
-  @effects.any(active => active.name == name)
+  @effects.any(listed => listed.name == name)
 }
 
 // Works out every piece from its base values. Keep the answer until the board changes, since each
