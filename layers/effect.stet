@@ -18,6 +18,7 @@ pub data Effect {
   source: Text? = none,  // The effect ends when this piece is removed.
   duration: Countdown? = none,
   condition: Condition? = none,  // While this doesn't hold, the effect applies to no piece.
+  group: Text? = none,           // Only a group's youngest effect is active.
 }
 
 // The effect ends once this event has ended `count` more times.

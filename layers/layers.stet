@@ -41,7 +41,7 @@ pub type Change = resolution.Change
 pub type Board {
   pub readonly rules: Rules,
   pub readonly base: Map<Text, Piece>,  // the pieces without any effects, by name
-  pub readonly effects: List<Effect>,   // oldest first
+  pub readonly effects: List<Effect>,   // oldest first, with any that are replaced
 
   // How many effects have a source. While none has, removing a piece needn't look through them.
   sourced_count: Int = 0,
@@ -196,7 +196,7 @@ spec fn keeps_other_values(
     }
 }
 
-// Adds an effect, which is younger than all the others.
+// Adds an effect, which is younger than all the others. It replaces the active one in its group.
 pub fn Board.add_effect(edit self, take added: Effect) fails Refusal {
   claim succeeds == (not (old self).has_effect(added.name) and @rules.knows_effect(added, @base))
   claim if fails { identical(self, old self) }
@@ -268,6 +268,7 @@ proof fn names_stay_distinct(effects: [Effect], stays: fn(Effect) -> Bool) {
   claim every listed in left { left.count(other => other.name == listed.name) == 1 }
 }
 
+// Whether the name is in use, even by an effect that's replaced.
 pub fn Board.has_effect(self, name: Str) -> Bool {
   // The claims on adding and removing an effect call this, so they'd share a mistake in it.
   claim result == @effects.map(listed => listed.name).has(name)
@@ -275,23 +276,40 @@ pub fn Board.has_effect(self, name: Str) -> Bool {
   @effects.any(listed => listed.name == name)
 }
 
+// Returns the effects that aren't replaced, oldest first. A replaced one stays on the board, since
+// removing the effect that replaced it has to leave things as if that had never been added.
+pub fn Board.active_effects(self) -> List<Effect> {
+  claim result == meaning.active_among(@effects)
+
+  var youngest = Map<Text, Text>()
+  for listed in @effects {
+    if listed.group is some(group) { youngest[group] = listed.name }
+  }
+
+  @effects.filter(listed => {
+    group = listed.group else return true
+    youngest.get(group) == listed.name
+  })
+}
+
 // Works out every piece from its base values. Keep the answer until the board changes, since each
 // call starts afresh.
 pub fn Board.resolve(self) -> Resolution fails Unresolvable {
   spec base = meaning.tokens_of(@base)
+  spec active = meaning.active_among(@effects)
 
   claim if succeeds { result.layers.map(layer => layer.name) == @rules.layers }
   claim if succeeds {
-    every layer in result.layers { resolver.has_one_turn_each(layer, @effects) }
+    every layer in result.layers { resolver.has_one_turn_each(layer, active) }
   }
 
   // The steps and the pieces are just those that order.stet and meaning.stet define.
   claim if succeeds {
-    order.follow_the_rules(result.layers, @rules.layers, @effects, base)
+    order.follow_the_rules(result.layers, @rules.layers, active, base)
   }
 
   claim if succeeds {
-    meaning.tokens_of(result.pieces) == order.after_layers(@rules.layers, @effects, base)
+    meaning.tokens_of(result.pieces) == order.after_layers(@rules.layers, active, base)
   }
 
   claim if succeeds { meaning.is_keyed_by_name(result.pieces) }
@@ -299,16 +317,21 @@ pub fn Board.resolve(self) -> Resolution fails Unresolvable {
   // No effect goes before one that would change it, unless they're in a loop, which goes by age.
   // One that's overtaken says what it waited for, and one that's off changes nothing. The pieces
   // are what comes of applying the effects in the order that the steps give.
-  claim if succeeds { fairness.are_fair(result.layers, @effects, base) }
+  claim if succeeds { fairness.are_fair(result.layers, active, base) }
   claim if succeeds {
-    meaning.tokens_of(result.pieces) == fairness.replayed_layers(result.layers, @effects, base)
+    meaning.tokens_of(result.pieces) == fairness.replayed_layers(result.layers, active, base)
   }
 
   // It fails just if an effect has no answer on its turn, and then it names the first that hasn't.
-  claim succeeds == order.layers_have_answers(@rules.layers.size, @rules.layers, @effects, base)
-  claim if fails failure { order.is_first_fault(failure, @rules.layers, @effects, base) }
+  claim succeeds == order.layers_have_answers(@rules.layers.size, @rules.layers, active, base)
+  claim if fails failure { order.is_first_fault(failure, @rules.layers, active, base) }
 
   claim terminates
 
-  resolver.resolve(@rules.layers, @base, @effects)
+  // With no groups, there's no need to copy the effects.
+  if @effects.all(listed => listed.group is none) {
+    return resolver.resolve(@rules.layers, @base, @effects)
+  }
+
+  resolver.resolve(@rules.layers, @base, @active_effects())
 }

@@ -494,3 +494,71 @@ test "an effect doesn't wait for one that's off, even if a third would switch th
   board.cast("frost", :named("dragon"), :words("color", :add, ["blue"]))
   expect board.order() == "banner frost dye" and board.strength("knight") == 3
 }
+
+fn weather(name: Str, action: Action) -> Effect {
+  Effect { ..boost(name), actions: [action], group: "weather" }
+}
+
+test "only a group's youngest effect is active, whatever their layers and targets" {
+  var board = sample_board()
+  board.add_effect(Effect { ..weather("rain", plus(-1)), layer: "late", source: "dragon" })
+  board.cast("rage", :named("knight"), double())
+  board.add_effect(Effect { ..boost("gale"), group: "Weather" })
+  board.add_effect(Effect { ..weather("sun", plus(4)), targets: :named("knight") })
+  expect board.order() == "rage gale sun"
+  expect board.active_effects().map(active => active.name) == ["rage", "gale", "sun"]
+  expect board.strength("knight") == 11 and board.strength("dragon") == 6
+  expect board.step("sun").group == "weather" and board.step("sun").source is none
+  expect board.step("rage").group is none
+}
+
+test "a replaced effect can't fail or make another wait, even if its replacement is off" {
+  var board = sample_board()
+  board.cast("banner", colored("red"), plus(1))
+  board.add_effect(Effect {
+    ..weather("storm", paint("red")),
+    actions: [paint("red"), :number("strength", :divide, :fixed(0))],
+  })
+
+  expect board.resolve() fails Unresolvable { effect: "storm", .. }
+  condition = Condition { filter: colored("green") }
+  board.add_effect(Effect { ..weather("calm", paint("blue")), condition })
+  expect board.order() == "banner calm" and board.strength("knight") == 3
+  expect board.step("banner").waits.is_empty() and board.step("calm").is_off
+}
+
+test "a replaced effect comes back with its age, however its replacement goes" {
+  var board = sample_board()
+  board.add_effect(weather("rain", plus(-1)))
+  board.cast("rage", :named("knight"), double())
+  duration = Countdown { count: 1, event: "turn" }
+  board.add_effect(Effect { ..weather("sun", plus(4)), source: "dragon", duration })
+  expect board.order() == "rage sun"
+  match each(0..3) {
+    0 => board.remove_effect("sun")
+    1 => board.end_event("turn")
+    else => board.remove_piece("dragon")
+  }
+
+  expect board.order() == "rain rage" and board.strength("knight") == 4
+}
+
+test "a replaced effect keeps its name, can be removed, and ends on time" {
+  var board = sample_board()
+  board.add_effect(weather("mist", plus(1)))
+  board.add_effect(Effect {
+    ..weather("rain", plus(2)),
+    duration: Countdown { count: 2, event: "turn" },
+  })
+
+  board.add_effect(Effect { ..weather("smoke", plus(3)), source: "dragon" })
+  board.add_effect(weather("fog", plus(4)))
+  board.add_effect(weather("sun", plus(5)))
+  expect board.add_effect(weather("rain", plus(6))) fails :duplicate(:effect, "rain")
+
+  board.remove_effect("fog")
+  expect board.end_event("turn").is_empty() and board.remove_piece("dragon") == ["smoke"]
+  expect board.end_event("turn") == ["rain"] and board.order() == "sun"
+  board.remove_effect("sun")
+  expect board.order() == "mist"
+}

@@ -282,3 +282,15 @@ internal spec fn counted_down(effect: Effect, event: Str) -> Effect {
   if left.event != event or left.count <= 1 { return effect }
   Effect { ..effect, duration: Countdown { ..left, count: left.count - 1 } }
 }
+
+internal spec fn share_a_group(a: Effect, b: Effect) -> Bool {
+  a.group is not none and a.group == b.group
+}
+
+// The effects that are active once these have been added in order. Each replaces the one that's
+// active in its group.
+internal spec fn active_among(effects: [Effect]) -> [Effect] {
+  added = effects.last() else return []
+  active_among(effects[..effects.size - 1]).filter(older => not share_a_group(older, added))
+    + [added]
+}

@@ -161,6 +161,7 @@ internal spec fn is_step_at(stage: Stage, step: Step, effects: [Effect]) -> Bool
   mates = row(stage.after_turn(effects).standing.mates, stage.next(effects))
   effects.get(stage.next(effects)) is some(effect)
     and step.effect == effect.name
+    and step.group == effect.group
     and step.source == effect.source
     and step.duration == effect.duration
     and step.is_off == not is_on(effect, stage.tokens)

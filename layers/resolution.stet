@@ -18,6 +18,7 @@ pub data Step {
   source: Text? = none,
   duration: Countdown? = none,  // what's left of it
   is_off: Bool = false,         // Its condition didn't hold at its turn.
+  group: Text? = none,
 }
 
 // `waiter` had to wait for `awaited`. The waiter is the step's own effect, or another that was in a

@@ -182,6 +182,7 @@ fn take_turn(
     source: effects[turn.effect].source,
     duration: effects[turn.effect].duration,
     is_off,
+    group: effects[turn.effect].group,
   }
 
   prove stage.after_turn(effects) == stage_of(pieces, queue) by { unfold stage.after_turn(effects) }

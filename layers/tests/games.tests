@@ -11,6 +11,7 @@ const number_names: List<Text> = ["strength", "speed"]
 const word_names: List<Text> = ["color", "aura"]  // They share their words, so a mix-up shows.
 const colors: List<Text> = ["red", "green", "blue"]
 const event_names: List<Text> = ["turn", "combat"]
+const group_names: List<Text> = ["weather", "stance", ""]
 const games_per_seed = 20
 
 fn pick<T: Copy + Owned>(edit rng: Rng, choices: [T]) -> T { choices[rng.below(choices.size)] }
@@ -122,6 +123,22 @@ fn random_board(edit rng: Rng) -> Board {
   board
 }
 
+fn maybe_grouped(edit rng: Rng, effect: Effect) -> Effect {
+  Effect { ..effect, group: if rng.below(2) == 0 { pick(edit rng, group_names) } else { none } }
+}
+
+// Groups leave fewer effects to collide, so these games are played as well as those without any.
+fn random_board_with_groups(edit rng: Rng) -> Board {
+  var board = random_board(edit rng)
+  for effect in copy board.effects {
+    // One that names a piece that was removed is refused, and so is left out.
+    board.remove_effect(effect.name)
+    board.add_effect(maybe_grouped(edit rng, effect)) catch _ {}
+  }
+
+  board
+}
+
 fn answer_of(board: Board) -> model.Answer {
   resolution = board.resolve() catch e { return :failed(e) }
   :resolved(resolution.layers, model.tokens_of(resolution.pieces))
@@ -131,6 +148,15 @@ test "the pieces, the whole explanation and any failure match the plain model's"
   var rng = random.new(seed)
   for _ in 0..games_per_seed {
     board = random_board(edit rng)
+    expect answer_of(board) == model.resolve(board)
+  }
+}
+
+test "games with groups match the plain model too" (seed: u64) {
+  var rng = random.new(seed)
+  for _ in 0..games_per_seed {
+    board = random_board_with_groups(edit rng)
+    expect board.active_effects() == model.active_effects(board)
     expect answer_of(board) == model.resolve(board)
   }
 }

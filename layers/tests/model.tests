@@ -24,12 +24,22 @@ pub fn tokens_of(pieces: Map<Text, layers.Piece>) -> List<Token> {
 pub fn resolve(board: Board) -> Answer {
   var tokens = tokens_of(board.base), explained = List<Layer>()
   for name in board.rules.layers {
-    effects = board.effects.filter(effect => effect.layer == name)
+    effects = active_effects(board).filter(effect => effect.layer == name)
     steps = apply_layer(edit tokens, effects) catch e { return :failed(e) }
     explained.push(Layer { name, steps })
   }
 
   :resolved(explained, tokens)
+}
+
+pub fn active_effects(board: Board) -> List<Effect> {
+  var active = List<Effect>()
+  for added in board.effects {
+    if added.group is some(group) { active.retain(older => older.group != group) }
+    active.push(added)
+  }
+
+  active
 }
 
 // Here an effect is known by its age, from 0 for the oldest.
@@ -87,6 +97,7 @@ fn apply_layer(edit tokens: List<Token>, effects: [Effect]) -> List<Step> fails 
       source: effects[next].source,
       duration: effects[next].duration,
       is_off: is_off(effects[next], tokens),
+      group: effects[next].group,
     })
 
     tokens = afterward
