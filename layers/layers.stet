@@ -196,8 +196,9 @@ spec fn keeps_other_values(
     }
 }
 
-// Adds an effect, which is younger than all the others. It replaces the active one in its group.
-pub fn Board.add_effect(edit self, take added: Effect) fails Refusal {
+// Adds an effect, which is younger than all the others. Returns the name of the one that it
+// replaces, if one was active in its group.
+pub fn Board.add_effect(edit self, take added: Effect) -> ignorable Text? fails Refusal {
   claim succeeds == (not (old self).has_effect(added.name) and @rules.knows_effect(added, @base))
   claim if fails { identical(self, old self) }
   claim if succeeds {
@@ -210,8 +211,15 @@ pub fn Board.add_effect(edit self, take added: Effect) fails Refusal {
 
   if @has_effect(added.name) { fail :duplicate(:effect, added.name) }
   @rules.check_effect(added, @base)
+  replaced: Text? = if added.group is none {
+    none
+  } else {
+    @effects.last_where(listed => listed.group == added.group)?.name
+  }
+
   if added.source is not none { @sourced_count += 1 }
   @effects.push(added)
+  replaced
 }
 
 pub fn Board.remove_effect(edit self, name: Str) fails Refusal {

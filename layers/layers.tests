@@ -562,3 +562,22 @@ test "a replaced effect keeps its name, can be removed, and ends on time" {
   board.remove_effect("sun")
   expect board.order() == "mist"
 }
+
+test "adding an effect reports the one that it replaced, and one that's refused replaces nothing" {
+  var board = sample_board()
+  board.set_number("dragon", "strength", 2)
+  rage = Effect { ..boost("rage"), targets: :named("knight"), actions: [double()] }
+  expect board.add_effect(weather("rain", plus(-1))) is none and board.add_effect(rage) is none
+  expect board.strength("knight") == 4
+
+  before = board
+  sun = Effect { ..on_knight_for("sun", 2, "turn", plus(4)), group: "weather" }
+  expect board.add_effect(Effect { ..sun, source: "ghost" }) fails :unknown(:piece, "ghost")
+  expect board == before and board.strength("knight") == 4
+  expect board.add_effect(weather("rain", plus(9))) fails :duplicate(:effect, "rain")
+  expect board == before and board.strength("knight") == 4
+
+  expect board.add_effect(sun) == "rain"
+  expect board.strength("knight") == 10 and board.strength("dragon") == 2
+  expect board.step("sun").group == "weather"
+}

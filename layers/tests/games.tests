@@ -185,6 +185,54 @@ test "an effect that came and went leaves no trace" (seed: u64) {
   }
 }
 
+// Returns the name of any effect that the move replaced. A move that's refused is ignored.
+fn make_random_move(edit rng: Rng, edit board: Board) -> Text? {
+  match rng.below(8) {
+    0 => board.end_event(pick(edit rng, event_names))
+    1 => board.remove_piece(pick(edit rng, piece_names)) catch _ {}
+    2 => board.add_piece(pick(edit rng, piece_names)) catch _ {}
+    3 => board.remove_effect("e{rng.below(12).zero_pad(2)}") catch _ {}
+    else => {
+      effect = random_effect(edit rng, "e{rng.below(12).zero_pad(2)}")
+      return board.add_effect(maybe_grouped(edit rng, effect)) catch _ { none }
+    }
+  }
+
+  none
+}
+
+test "a move reports just the effect that stayed on the board but stopped being active" (
+  seed: u64,
+) {
+  var rng = random.new(seed)
+  var board = random_board_with_groups(edit rng)
+  for _ in 0..60 {
+    before = model.active_effects(board).map(effect => effect.name)
+    reported = make_random_move(edit rng, edit board)
+    after = model.active_effects(board).map(effect => effect.name)
+    stopped = before.filter(name => board.has_effect(name) and not after.has(name))
+    expect stopped.size <= 1 and reported == stopped.first()
+  }
+}
+
+test "an effect that replaced another and then went leaves no trace" (seed: u64) {
+  var rng = random.new(seed)
+  for _ in 0..games_per_seed {
+    var without = random_board_with_groups(edit rng)
+    var visited = copy without
+    group = pick(edit rng, group_names)
+    visited.add_effect(Effect { ..random_effect(edit rng, "visitor"), group }) catch _ { continue }
+    for _ in 0..8 {
+      var same_rng = copy rng
+      _ = make_random_move(edit rng, edit without)
+      _ = make_random_move(edit same_rng, edit visited)
+    }
+
+    if visited.has_effect("visitor") { visited.remove_effect("visitor") }
+    expect visited == without and answer_of(visited) == answer_of(without)
+  }
+}
+
 // The second board's effects have no source or duration, and this test removes them by hand.
 test "effects end just when a game that did the bookkeeping would remove them" (seed: u64) {
   var rng = random.new(seed)
