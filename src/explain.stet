@@ -28,6 +28,7 @@ fn describe_piece(piece: Piece) -> Text {
 
 fn describe_effect(step: Step) -> Text {
   var parts = List<Text>()
+  if step.group is some(group) { parts.push("as {group}") }
   if step.source is some(source) { parts.push("from {source}") }
   if step.duration is some(left) { parts.push("for {left.count} {left.event}") }
   if parts.is_empty() { step.effect } else { "{step.effect} ({parts.join(", ")})" }

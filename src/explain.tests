@@ -36,7 +36,7 @@ test "a step prints all its waits and all its changes, in order" {
       + List.filled_by(6, at => "pawn: n{at} 0 -> 1")
 }
 
-test "an effect's line gives its source and what's left of its duration" {
+test "an effect's line gives its group, its source and what's left of its duration" {
   step = Step { effect: "aura", waits: [], loop_mates: [], changes: [] }
   expect describe_effect(step) == "aura"
   expect describe_effect(Step { ..step, source: "king" }) == "aura (from king)"
@@ -45,6 +45,9 @@ test "an effect's line gives its source and what's left of its duration" {
   expect describe_effect(Step { ..step, duration }) == "aura (for 2 turn)"
   expect describe_effect(Step { ..step, source: "king", duration })
     == "aura (from king, for 2 turn)"
+  expect describe_effect(Step { ..step, group: "mood" }) == "aura (as mood)"
+  expect describe_effect(Step { ..step, group: "mood", source: "king", duration })
+    == "aura (as mood, from king, for 2 turn)"
 }
 
 test "a layer with no effects is left out" {

@@ -298,6 +298,166 @@ test "a mistake in an effect's optional parts is refused like any other" with sc
   })
 }
 
+test "an effect replaces the active one in its group, and says so" with scenarios {
+  with_tool(() => {
+    expect at_court("""
+      effect rain in boosts as weather on all: strength -= 1
+      effect rage in boosts on knight: strength *= 2
+      effect sun in boosts as weather for 2 turn on knight: strength += 4
+      show knight
+      """)
+      == printed("""
+        at line 9: sun replaces rain
+        at line 10
+          base
+            knight: strength = 3, color = white, skills = (none)
+          layer boosts
+            rage
+              knight: strength 3 -> 6
+            sun (as weather, for 2 turn)
+              knight: strength 6 -> 10
+          result
+            knight: strength = 10, color = white, skills = (none)
+        """)
+  })
+}
+
+const court_at_the_end = """
+  at the end
+    base
+      king: strength = 2, color = white, skills = leader
+      knight: strength = 3, color = white, skills = (none)
+  """
+
+test "effects replace each other across layers, and a group is case-sensitive" with scenarios {
+  with_tool(() => {
+    expect at_court("""
+      effect wolf in traits as form on knight: skills = bite
+      effect bless in boosts as Form on knight: strength += 1
+      effect bear in boosts as form on knight: strength += 5
+      effect crow in traits as form from king on king: color = black
+      """)
+      == printed("""
+        at line 9: bear replaces wolf
+        at line 10: crow replaces bear
+        {court_at_the_end}
+          layer traits
+            crow (as form, from king)
+              king: color white -> black
+          layer boosts
+            bless (as Form)
+              knight: strength 3 -> 4
+          result
+            king: strength = 2, color = black, skills = leader
+            knight: strength = 4, color = white, skills = (none)
+        """)
+  })
+}
+
+test "an effect that's off still replaces one, even on a board with no answer" with scenarios {
+  with_tool(() => {
+    expect at_court("""
+      effect banner in boosts on color has red: strength += 1
+      effect dye in boosts as paint on knight: color = red, strength /= 0
+      effect wash in boosts as paint while color has green on knight: color = blue
+      """)
+      == printed("""
+        at line 9: wash replaces dye
+        {court_at_the_end}
+          layer boosts
+            banner
+              changes nothing
+            wash (as paint)
+              is off, since its condition doesn't hold
+          result
+            king: strength = 2, color = white, skills = leader
+            knight: strength = 3, color = white, skills = (none)
+        """)
+  })
+}
+
+test "an effect that has ended or been removed isn't there to replace" with scenarios {
+  with_tool(() => {
+    expect at_court("""
+      effect rain in boosts as weather for 1 turn on all: strength -= 1
+      end turn
+      effect fog in boosts as weather on all: strength = 0
+      remove effect fog
+      effect sun in boosts as weather on knight: strength += 4
+      """)
+      == printed("""
+        at line 8: rain ended
+        {court_at_the_end}
+          layer boosts
+            sun (as weather)
+              knight: strength 3 -> 7
+          result
+            king: strength = 2, color = white, skills = leader
+            knight: strength = 7, color = white, skills = (none)
+        """)
+  })
+}
+
+test "a replaced effect comes back silently, and has counted down meanwhile" with scenarios {
+  with_tool(() => {
+    expect at_court("""
+      effect rain in boosts as weather for 3 turn on knight: strength -= 1
+      effect sun in boosts as weather for 1 turn on knight: strength += 4
+      end turn
+      effect fog in boosts as weather on all: strength = 0
+      remove effect fog
+      """)
+      == printed("""
+        at line 8: sun replaces rain
+        at line 9: sun ended
+        at line 10: fog replaces rain
+        {court_at_the_end}
+          layer boosts
+            rain (as weather, for 2 turn)
+              knight: strength 3 -> 2
+          result
+            king: strength = 2, color = white, skills = leader
+            knight: strength = 2, color = white, skills = (none)
+        """)
+  })
+}
+
+test "groups reserve no name" with scenarios {
+  with_tool(() => {
+    expect at_court("""
+      piece as
+      effect as in boosts as as from as on as: strength += 1
+      effect king in boosts as king on as: strength += 2
+      """)
+      == printed("""
+        {court_at_the_end}
+            as: strength = 0, color = (none), skills = (none)
+          layer boosts
+            as (as as, from as)
+              as: strength 0 -> 1
+            king (as king)
+              as: strength 1 -> 3
+          result
+            king: strength = 2, color = white, skills = leader
+            knight: strength = 3, color = white, skills = (none)
+            as: strength = 3, color = (none), skills = (none)
+        """)
+  })
+}
+
+test "an effect has at most one group, with a proper name, right after its layer" with scenarios {
+  with_tool(() => {
+    for (parts, message) in [
+      ("from king as weather", "line 7, column 30: expected on, and then the targets"),
+      ("as weather as form", "line 7, column 31: expected on, and then the targets"),
+      ("as 1st", "line 7, column 23: a name can't start with a digit"),
+      ("as", "line 7, column 26: expected on, and then the targets"),
+    ] {
+      expect at_court("effect e in boosts {parts} on all: strength += 1") == refused(message)
+    }
+  })
+}
+
 test "a missing file or a wrong option exits with 2" with scenarios {
   with_tool(() => {
     expect run_command("x")

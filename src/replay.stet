@@ -48,7 +48,10 @@ fn Replay.run(edit self, take statement: Statement) -> List<Text> fails Mistake 
     :base(name, settings) => @set_base(name, settings)
     :effect(effect) => {
       @has_started = true
-      @board.add_effect(effect)
+      name = effect.name
+      if @board.add_effect(effect) is some(replaced) {
+        return ["at line {@line}: {name} replaces {replaced}"]
+      }
     }
     :remove_piece(name) => return describe_endings(@line, @board.remove_piece(name))
     :remove_effect(name) => @board.remove_effect(name)

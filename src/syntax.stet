@@ -118,6 +118,12 @@ fn parse_effect(edit input: Scanner, rules: Rules) -> Effect {
   name = parse_name(edit input, "an effect")
   if not eat_keyword(edit input, "in") { fail input.error("expected in, and then a layer") }
   layer = parse_name(edit input, "a layer")
+  group: Text? = if eat_keyword(edit input, "as") {
+    parse_name(edit input, "a group")
+  } else {
+    none
+  }
+
   source: Text? = if eat_keyword(edit input, "from") {
     parse_name(edit input, "a piece")
   } else {
@@ -147,6 +153,7 @@ fn parse_effect(edit input: Scanner, rules: Rules) -> Effect {
     source,
     duration,
     condition,
+    group,
   }
 }
 

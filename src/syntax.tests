@@ -74,9 +74,9 @@ test condition_of {
 }
 
 test "the words that start an effect's parts can still be names" {
-  name = each("from", "for", "while", "on", "end", "events", "count")
+  name = each("as", "from", "for", "while", "on", "end", "events", "count")
   expect effect_of(
-    "effect {name} in {name} from {name} for 1 {name} while {name} on {name}: color = {name}"
+    "effect {name} in {name} as {name} from {name} for 1 {name} while {name} on {name}: color = {name}"
   )
     == Effect {
       name,
@@ -86,6 +86,7 @@ test "the words that start an effect's parts can still be names" {
       source: name,
       duration: Countdown { count: 1, event: name },
       condition: Condition { filter: :named(name) },
+      group: name,
     }
 }
 
@@ -100,6 +101,7 @@ test mistake_in {
   "piece a: color ="                        => "17: expected a word"
   "remove rage"                             => "8: expected effect or piece"
   "end"                                     => "4: expected an event"
+  "effect e in l as"                        => "17: expected a group"
   "effect e in l from"                      => "19: expected a piece"
   "effect e in l for turn"                  => "19: expected a number"
   "effect e in l for 1"                     => "20: expected an event"
