@@ -288,7 +288,7 @@ fn is_name_char(c: Char) -> Bool {
 
 // Scanner's own `eat_keyword` would take the "all" of "allée" for a whole word.
 fn eat_keyword(edit input: Scanner, keyword: Str) -> Bool {
-  _ = input.skip_to_token()
+  if input.skip_to_token() != keyword.get(0) { return false }
   var ahead = input
   if eat_name(edit ahead) != keyword { return false }
   input = ahead
