@@ -2,9 +2,11 @@
 
 pub module
 
+part proofs/groups
+
 import ./effect
 import ./fairness
-import ./meaning
+import ./meaning { active_among, share_a_group }
 import ./order
 import ./piece
 import ./resolution
@@ -287,13 +289,16 @@ pub fn Board.has_effect(self, name: Str) -> Bool {
 // Returns the effects that aren't replaced, oldest first. A replaced one stays on the board, since
 // removing the effect that replaced it has to leave things as if that had never been added.
 pub fn Board.active_effects(self) -> List<Effect> {
-  claim result == meaning.active_among(@effects)
+  claim result == active_among(@effects)
 
   var youngest = Map<Text, Text>()
-  for listed in @effects {
+  for at, listed in @effects {
+    invariant every group: Text { youngest.get(group) == youngest_in(group, @effects[..at]) }
+
     if listed.group is some(group) { youngest[group] = listed.name }
   }
 
+  proof the_youngest_are_active(@effects)
   @effects.filter(listed => {
     group = listed.group else return true
     youngest.get(group) == listed.name
@@ -304,7 +309,7 @@ pub fn Board.active_effects(self) -> List<Effect> {
 // call starts afresh.
 pub fn Board.resolve(self) -> Resolution fails Unresolvable {
   spec base = meaning.tokens_of(@base)
-  spec active = meaning.active_among(@effects)
+  spec active = active_among(@effects)
 
   claim if succeeds { result.layers.map(layer => layer.name) == @rules.layers }
   claim if succeeds {
@@ -336,10 +341,12 @@ pub fn Board.resolve(self) -> Resolution fails Unresolvable {
 
   claim terminates
 
-  // With no groups, there's no need to copy the effects.
-  if @effects.all(listed => listed.group is none) {
-    return resolver.resolve(@rules.layers, @base, @effects)
-  }
+  proof active_names_are_distinct(@effects)
+  proof without_groups_all_are_active(@effects)
 
-  resolver.resolve(@rules.layers, @base, @active_effects())
+  // With no groups, there's no need to copy the effects.
+  has_groups = @effects.any(listed => listed.group is not none)
+  effects: [Effect] = if has_groups { @active_effects() } else { @effects }
+  prove effects == active
+  resolver.resolve(@rules.layers, @base, effects)
 }

@@ -46,10 +46,7 @@ internal fn resolve(layer_names: [Text], base: Map<Text, Piece>, effects: [Effec
     tokens_of(result.pieces) == after_layers(layer_names, effects, tokens)
   }
 
-  claim if succeeds {
-    layers_have_answers(layer_names.size, layer_names, effects, tokens)
-  }
-
+  claim succeeds == layers_have_answers(layer_names.size, layer_names, effects, tokens)
   claim if succeeds { are_fair(result.layers, effects, tokens) }
   claim if succeeds {
     tokens_of(result.pieces) == replayed_layers(result.layers, effects, tokens)
