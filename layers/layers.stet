@@ -201,6 +201,8 @@ spec fn keeps_other_values(
 // Adds an effect, which is younger than all the others. Returns the name of the one that it
 // replaces, if one was active in its group.
 pub fn Board.add_effect(edit self, take added: Effect) -> ignorable Text? fails Refusal {
+  spec was_active = active_among(old @effects)
+
   claim succeeds == (not (old self).has_effect(added.name) and @rules.knows_effect(added, @base))
   claim if fails { identical(self, old self) }
   claim if succeeds {
@@ -211,6 +213,16 @@ pub fn Board.add_effect(edit self, take added: Effect) -> ignorable Text? fails 
     })
   }
 
+  // It reports the effect that was active in its group, and only that one stops being active.
+  claim if succeeds {
+    result == was_active.first_where(listed => share_a_group(listed, old added))?.name
+  }
+
+  claim if succeeds {
+    active_among(@effects) == was_active.filter(listed => result != listed.name) + [old added]
+  }
+
+  proof the_youngest_are_active(@effects)
   if @has_effect(added.name) { fail :duplicate(:effect, added.name) }
   @rules.check_effect(added, @base)
   replaced: Text? = if added.group is none {
@@ -219,6 +231,12 @@ pub fn Board.add_effect(edit self, take added: Effect) -> ignorable Text? fails 
     @effects.last_where(listed => listed.group == added.group)?.name
   }
 
+  prove every listed in was_active { share_a_group(listed, added) == (replaced == listed.name) }
+  proof filter_same(
+    was_active,
+    listed => not share_a_group(listed, added),
+    listed => replaced != listed.name,
+  )
   if added.source is not none { @sourced_count += 1 }
   @effects.push(added)
   replaced
@@ -290,6 +308,17 @@ pub fn Board.has_effect(self, name: Str) -> Bool {
 // removing the effect that replaced it has to leave things as if that had never been added.
 pub fn Board.active_effects(self) -> List<Effect> {
   claim result == active_among(@effects)
+
+  // No two effects of one group are active together.
+  claim every a in result {
+    every b in result { a.name == b.name or a.group is none or a.group != b.group }
+  }
+
+  // An effect is only left out for another of its own group.
+  claim every listed in @effects {
+    result.has(listed)
+      or (listed.group is not none and result.any(other => other.group == listed.group))
+  }
 
   var youngest = Map<Text, Text>()
   for at, listed in @effects {
