@@ -108,3 +108,16 @@ awk 'BEGIN {
 }' > scenario
 timeout 20 "$PROGRAM" scenario > output || { echo "independent conditions took over 20 s"; exit 1; }
 test "$(tail -n 1 output)" = "    p0: n = 5"
+
+# Each of 5,000 effects in 100 groups replaces the last. The younger half are then removed, which
+# brings back each group's youngest among the rest.
+awk 'BEGIN {
+  print "layers l\nnumbers n\npiece p"
+  for (i = 0; i < 5000; i++) print "effect e" i " in l as g" (i % 100) " on p: n += " i
+  for (i = 2500; i < 5000; i++) print "remove effect e" i
+}' > scenario
+expect_result "p: n = 244950"
+"$PROGRAM" scenario > output
+test "$(grep -c ' replaces ' output)" -eq 4900
+grep -q '^at line 5003: e4999 replaces e4899$' output
+test "$(grep -c ' (as g' output)" -eq 100
