@@ -5,6 +5,8 @@ Effects apply in layers, in the order that the game declares. Within a layer the
 
 An effect may have a source or a duration, and then it ends by itself. It may also have a condition, and is off while that doesn't hold.
 
+Effects in one group don't stack: a new one replaces the one that's active. The replaced effect takes no turn, but it stays on the board, keeps its name and still counts down. It comes back if its replacement is removed or ends, since that has to leave things as if the replacement had never been added.
+
 - [layers/](layers/README.md) is the library, and examples/demo/main.stet is a program that uses it.
 - src/ is the command.
 - NOTES.md has the choices that were made where the spec is silent.
@@ -52,7 +54,7 @@ Each line is one statement and ends with LF or CR LF, and `#` starts a comment. 
 | `piece NAME`, `piece NAME: strength = 3, color = red blue` | Adds a piece. |
 | `base NAME: strength = 4` | Changes its base values. |
 | `effect NAME in LAYER on TARGETS: ACTION, ACTION` | Adds an effect. |
-| `effect NAME in LAYER from PIECE for COUNT EVENT while CONDITION on …` | Adds one with a source, a duration or a condition. Each is optional, and they come in that order. |
+| `effect NAME in LAYER as GROUP from PIECE for COUNT EVENT while CONDITION on …` | Adds one with a group, a source, a duration or a condition. Each is optional, and they come in that order. |
 | `remove effect NAME`, `remove piece NAME` | Removes one. Removing a piece ends the effects whose source it is. |
 | `end EVENT` | Counts down the effects that last for that event, and ends those that run out. |
 | `show`, `show NAME, NAME` | Explains every piece, or just these. A scenario with no `show` gets one at its end. |
@@ -62,18 +64,19 @@ Each line is one statement and ends with LF or CR LF, and `#` starts a comment. 
 - **The actions on words** are `=`, `+=` and `-=`, with one or more words, or `(none)`.
 - **A condition** is either TARGETS, which holds if any piece matches, or `count(TARGETS) >= 2` with any of the six comparisons.
 
-Each effect that `remove piece` or `end` ends gets a line such as `at line 9: rage ended`, oldest first. That doesn't count as a `show`. An explanation gives an effect's source and what's left of its duration, as in `aura (from king, for 2 turn)`, and says if it `is off, since its condition doesn't hold`.
+Each effect that `remove piece` or `end` ends gets a line such as `at line 9: rage ended`, oldest first, and an effect that replaces another gets one such as `at line 9: sun replaces rain`. Neither counts as a `show`. An explanation gives an effect's group, its source and what's left of its duration, as in `sun (as weather, from king, for 2 turn)`, and says if it `is off, since its condition doesn't hold`.
 
 ## What's proved
-The claims are on the calls in layers/layers.stet. They're written in definitions that never run: meaning.stet says what an effect does and when it would change another, order.stet whose turn it is, explanation.stet what a step has to list, and fairness.stet what a player should never see.
+The claims are on the calls in layers/layers.stet. They're written in definitions that never run: meaning.stet says what an effect does, when it would change another and which are active, order.stet whose turn it is, explanation.stet what a step has to list, and fairness.stet what a player should never see.
 
 **Changing a board**
-- Adding an effect, making any other changes and then removing it leaves the same board as making only those changes. So does letting it end by itself. The pieces are worked out from the board alone (layers/proved.stet).
+- Adding an effect, making any other changes and then removing it leaves the same board as making only those changes. So does letting it end by itself, and both hold even if it replaced another. The pieces are worked out from the board alone (layers/proved.stet).
 - Unless it's removed by name, an effect stays until its source is removed or its event has ended as many times as its count, and no longer. The call that ends it reports just the effects that ended, oldest first, and the others keep their order.
-- A change is refused just if it uses an unknown name, takes one that's in use or gives a count below 1, and then the board is as it was. Otherwise it makes just the change that was asked for.
+- No two effects of one group are active together. An added effect is active, and replaces just the one that was active in its group, which is the one that it reports. Effects with no group never replace and are never replaced.
+- A change is refused just if it uses an unknown name, takes one that's in use or gives a count below 1, and then the board is as it was, so a refused effect replaces nothing. Otherwise it makes just the change that was asked for.
 
 **Resolving it**
-- Resolving always ends. An answer lists the layers in their declared order, and each active effect exactly once, in its own layer.
+- Resolving always ends. An answer lists the layers in their declared order, and each active effect exactly once, in its own layer. A replaced effect plays no part in the answer or in a failure.
 - No effect goes before one that would change its targets or its amounts, unless the two are in a loop, and a loop goes oldest first. That includes gaining or losing a piece by being switched on or off. "Would change" means if it went next, reading its own condition and leaving out any action that has no answer yet.
 - An effect changes a piece only if its condition holds at its turn. One that's off can't fail.
 - Each turn goes to the oldest effect that isn't waiting. A loop waits as a whole until its oldest effect has gone. After that, each of the rest waits for its older mates, and for any outsider that would change it. None of the resolver's shortcuts changes the order.
@@ -81,7 +84,7 @@ The claims are on the calls in layers/layers.stet. They're written in definition
 - It fails just if some effect's arithmetic has no 64-bit answer on its turn. The failure names the first such effect, a piece and an attribute on which that happened, and whether it was an overflow or a division by zero.
 
 **The explanation**
-- A step lists just the values that its effect changed, from what and to what, and just the others in its loop. It gives the effect's source, what's left of its duration, and whether it was off.
+- A step lists just the values that its effect changed, from what and to what, and just the others in its loop. It gives the effect's group and source, what's left of its duration, and whether it was off.
 - A step's waits name everything that it was waiting for, alone or as part of a whole loop, whenever a younger effect went ahead, and each reason was true at such a turn. An effect that was overtaken always has one.
 
 ## What's checked at run time

@@ -7,10 +7,11 @@ Works out game pieces' attributes from their base values and a stack of temporar
 | `add_piece(name)` | A new piece's numbers are 0, and it has no words. |
 | `remove_piece(name)` | Also ends the effects whose source it is, and returns their names, oldest first. |
 | `set_number(piece, attribute, n)`, `set_words(piece, attribute, words)` | Sets a base value. |
-| `add_effect(Effect { name, layer, targets, actions })` | Adds the youngest effect. It may also have a `source`, a `duration` and a `condition`. |
-| `remove_effect(name)`, `has_effect(name)` | Removes or looks for one. |
+| `add_effect(Effect { name, layer, targets, actions })` | Adds the youngest effect. It may also have a `group`, a `source`, a `duration` and a `condition`. Returns the name of the effect that it replaces in its group, or none. |
+| `remove_effect(name)`, `has_effect(name)` | Removes or looks for one, even if it's replaced. Removing a group's active effect brings back the next youngest. |
+| `active_effects()` | Returns the effects that aren't replaced, oldest first. The board's `effects` has the replaced ones too. |
 | `end_event(event)` | Counts down the effects that last for it, and returns the names of those that end, oldest first. |
-| `resolve()` | Returns a `Resolution`, with `number(piece, attribute)`, `words(piece, attribute)`, all the `pieces`, and the `layers` whose steps explain them. A step has its effect's `source`, what's left of its `duration`, and whether it `is_off`. |
+| `resolve()` | Returns a `Resolution`, with `number(piece, attribute)`, `words(piece, attribute)`, all the `pieces`, and the `layers` whose steps explain them. A step has its effect's `group` and `source`, what's left of its `duration`, and whether it `is_off`. |
 
 A change that uses an unknown name, takes one that's in use or gives a duration's count below 1 fails with a `Refusal`. `resolve` fails with `Unresolvable` if an effect overflows a 64-bit number or divides by zero. It starts afresh at each call, so keep its answer until the board changes.
 
@@ -21,6 +22,7 @@ A change that uses an unknown name, takes one that's in use or gives a duration'
 | a number action | `:number(attribute, how, amount)`, where `how` is `:set`, `:add`, `:subtract`, `:multiply` or `:divide` |
 | its amount | `:fixed(n)`, the target's `:own(attribute)`, another `:piece(name, attribute)`, or `:count(filter)` |
 | a word action | `:words(attribute, how, words)`, where `how` is `:set`, `:add` or `:remove` |
+| `group` | any name, which isn't declared |
 | `source` | a piece's name |
 | `duration` | `Countdown { count: 2, event: "turn" }` |
 | `condition` | `Condition { filter }`, which holds if any piece matches, or `Condition { filter, comparison, count }`, which compares how many do |
