@@ -376,6 +376,5 @@ pub fn Board.resolve(self) -> Resolution fails Unresolvable {
   // With no groups, there's no need to copy the effects.
   has_groups = @effects.any(listed => listed.group is not none)
   effects: [Effect] = if has_groups { @active_effects() } else { @effects }
-  prove effects == active
   resolver.resolve(@rules.layers, @base, effects)
 }

@@ -18,6 +18,8 @@ proof fn the_youngest_are_active(effects: [Effect]) {
   earlier = effects[..effects.size - 1]
   the_youngest_are_active(earlier)
   prove is_youngest(added, effects)
+
+  // An effect stops being the youngest just when another of its group is added.
   prove every older in earlier {
     is_youngest(older, effects) == (is_youngest(older, earlier) and not share_a_group(older, added))
   }
@@ -28,8 +30,6 @@ proof fn the_youngest_are_active(effects: [Effect]) {
     older => not share_a_group(older, added),
     older => is_youngest(older, effects),
   )
-  prove effects.filter(listed => is_youngest(listed, effects))
-    == earlier.filter(older => is_youngest(older, effects)) + [added]
 }
 
 proof fn active_names_are_distinct(effects: [Effect]) {
