@@ -70,18 +70,22 @@ Each effect that `remove piece` or `end` ends gets a line such as `at line 9: ra
 The claims are on the calls in layers/layers.stet. They're written in definitions that never run: meaning.stet says what an effect does, when it would change another and which are active, order.stet whose turn it is, explanation.stet what a step has to list, and fairness.stet what a player should never see.
 
 **Changing a board**
-- Adding an effect, making any other changes and then removing it leaves the same board as making only those changes. So does letting it end by itself, and both hold even if it replaced another. The pieces are worked out from the board alone (layers/proved.stet).
-- Unless it's removed by name, an effect stays until its source is removed or its event has ended as many times as its count, and no longer. The call that ends it reports just the effects that ended, oldest first, and the others keep their order.
+- Adding an effect, making other changes and then removing it leaves the same board, and so the same pieces, as making only those changes. So does letting it end by itself, and both hold even if it replaced another. The other changes can be anything except adding or removing an effect with its name (layers/proved.stet).
+- Unless it's removed by name, an effect stays on the board until its source is removed or its count runs out, and no longer, even if it's been replaced. The call that ends it reports just the effects that ended, oldest first, and the others keep their order.
 - No two effects of one group are active together. An added effect is active, and replaces just the one that was active in its group, which is the one that it reports. Effects with no group never replace and are never replaced.
 - A change is refused just if it uses an unknown name, takes one that's in use or gives a count below 1, and then the board is as it was, so a refused effect replaces nothing. Otherwise it makes just the change that was asked for.
 
 **Resolving it**
 - Resolving always ends. An answer lists the layers in their declared order, and each active effect exactly once, in its own layer. A replaced effect plays no part in the answer or in a failure.
-- No effect goes before one that would change its targets or its amounts, unless the two are in a loop, and a loop goes oldest first. That includes gaining or losing a piece by being switched on or off. "Would change" means if it went next, reading its own condition and leaving out any action that has no answer yet.
+- No effect goes before one in its layer that would change it, unless the two are in a loop. A loop goes oldest first.
 - An effect changes a piece only if its condition holds at its turn. One that's off can't fail.
-- Each turn goes to the oldest effect that isn't waiting. A loop waits as a whole until its oldest effect has gone. After that, each of the rest waits for its older mates, and for any outsider that would change it. None of the resolver's shortcuts changes the order.
+- Each turn goes to the oldest effect that isn't waiting. A loop waits as a whole until its oldest effect has gone. After that, each of the rest waits for its older mates, and for any outsider that would change it.
 - The pieces are just what comes of applying the effects in that order, with exact arithmetic. So the same board always gives the same order and values.
 - It fails just if some effect's arithmetic has no 64-bit answer on its turn. The failure names the first such effect, a piece and an attribute on which that happened, and whether it was an overflow or a division by zero.
+
+Two of those terms set limits on what's proved:
+- **"Would change"** looks just one effect ahead. B would change A if applying B next would alter which pieces A applies to, even by switching A on or off, or an amount that A uses. That trial obeys B's condition, and skips any action that would overflow or divide by zero. So A doesn't wait for a change that takes two other effects to bring about.
+- **A loop** can grow once it has started. Its effects then wait for each other by age, and an outsider that closes a circle with those waits joins the loop. So it goes by age too, and may come after an effect that it would have changed.
 
 **The explanation**
 - A step lists just the values that its effect changed, from what and to what, and just the others in its loop. It gives the effect's group and source, what's left of its duration, and whether it was off.
