@@ -458,6 +458,81 @@ test "an effect has at most one group, with a proper name, right after its layer
   })
 }
 
+test "an effect that was in two loops lists each of them" with scenarios {
+  with_tool(() => {
+    expect run_command("", input: """
+      layers l
+      numbers strength, armor
+      words color
+      piece king: strength = 1, color = red
+      piece knight: strength = 1, armor = 1
+      effect brace in l on all: strength += armor
+      effect dye in l on armor > 0: color = red
+      effect plate in l on color has red: armor += strength
+      """)
+      == printed("""
+        at the end
+          base
+            king: strength = 1, armor = 0, color = red
+            knight: strength = 1, armor = 1, color = (none)
+          layer l
+            dye
+              is in a loop with plate, so they go oldest first
+              knight: color (none) -> red
+            brace
+              waited for plate, which would change what it does to strength
+              is in a loop with plate, so they go oldest first
+              knight: strength 1 -> 2
+            plate
+              is in a loop with dye, so they go oldest first
+              is in a loop with brace, so they go oldest first
+              king: armor 0 -> 1
+              knight: armor 1 -> 3
+          result
+            king: strength = 1, armor = 1, color = red
+            knight: strength = 2, armor = 3, color = red
+        """)
+  })
+}
+
+test "a loop that takes in an outsider starts another loop" with scenarios {
+  with_tool(() => {
+    output = run_command("", input: """
+      layers l
+      numbers a, b, d
+      piece k: b = 1, d = 1
+      effect w in l on k: d += a
+      effect x in l on k: a += b
+      effect y in l on k: b += a, b += d
+      effect z in l on k: a += b
+      """)
+    expect output == printed("""
+      at the end
+        base
+          k: a = 0, b = 1, d = 1
+        layer l
+          x
+            is in a loop with y, z, so they go oldest first
+            k: a 0 -> 1
+          w
+            waited for x, which would change what it does to d
+            waited for z, which would change what it does to d
+            is in a loop with y, z, so they go oldest first
+            k: d 1 -> 2
+          y
+            is in a loop with x, z, so they go oldest first
+            is in a loop with w, z, so they go oldest first
+            k: b 1 -> 4
+          z
+            is in a loop with x, y, so they go oldest first
+            is in a loop with w, y, so they go oldest first
+            k: a 1 -> 5
+        result
+          k: a = 5, b = 4, d = 2
+      """)
+  })
+}
+
 test "a missing file or a wrong option exits with 2" with scenarios {
   with_tool(() => {
     expect run_command("x")
