@@ -376,6 +376,47 @@ test "an effect says what it waited for exactly if it was overtaken, and loops g
   }
 }
 
+// The ages of all the effects in each loop that the step lists, oldest first.
+fn whole_loops(step: Step, board: Board) -> List<List<Int>> {
+  if step.loop_mates.is_empty() { return [] }
+  [(step.loop_mates + [step.effect]).map(name => age_of(board, name)).sorted()]
+}
+
+// Whether each member waits for all the others, however indirectly. Two that already share a loop
+// wait by age.
+fn is_circle(members: [Int], started: [List<Int>], board: Board, tokens: [model.Token]) -> Bool {
+  links = members.flat_map(a => members.map(b => (a, b))).filter(((a, b)) => {
+    if started.any(earlier => earlier.has(a) and earlier.has(b)) { return b < a }
+    model.depends(board.effects[a], board.effects[b], tokens)
+  })
+
+  model.chains_of(links, members).size == members.size * members.size
+}
+
+test "each listed loop started as one circle, went oldest first and is listed by all of it" (
+  seed: u64,
+) {
+  var rng = random.new(seed)
+  for _ in 0..games_per_seed {
+    board = random_board(edit rng)
+    resolution = board.resolve() catch _ { continue }
+    steps = resolution.layers.flat_map(layer => layer.steps)
+    order = steps.map(step => age_of(board, step.effect))
+    var tokens = model.tokens_of(board.base), started = List<List<Int>>()
+    for turn, step in steps {
+      listed = whole_loops(step, board)
+      if listed.first_where(members => members[0] == order[turn]) is some(members) {
+        expect is_circle(members, started, board, tokens)
+        expect order.filter(age => members.has(age)) == members
+        started.push(members)
+      }
+
+      expect listed == started.filter(members => members.has(order[turn]))
+      tokens = model.applied(board.effects[order[turn]], tokens)
+    }
+  }
+}
+
 // Whether the wait's reason was true of these pieces.
 fn is_true_reason(wait: Wait, board: Board, steps: [Step], tokens: [model.Token]) -> Bool {
   waiter = board.effects[age_of(board, wait.waiter)]

@@ -108,7 +108,7 @@ fn apply_layer(edit tokens: List<Token>, effects: [Effect]) -> List<Step> fails 
 }
 
 // Returns each pair that's joined by a chain of any number of links, even none.
-fn chains_of(links: [(Int, Int)], nodes: [Int]) -> Set<(Int, Int)> {
+pub fn chains_of(links: [(Int, Int)], nodes: [Int]) -> Set<(Int, Int)> {
   var chains = Set.of(links)
   for via in nodes {
     chains.add((via, via))
