@@ -16,11 +16,12 @@
 9. An effect never goes before one that would change its pieces by switching it on or off, unless the two are in a loop.
 10. No two effects of one group are ever active together.
 11. An effect that's refused replaces nothing.
+12. Each loop that an explanation lists really started as one loop, and its effects went oldest first.
 
 ## Other rules
 - What an effect "does" is its operation and its amount. So "double its strength" doesn't wait for an effect that adds to strength, but "add its own strength" does.
 - "Would change" looks one effect ahead, for conditions too: A waits for B if applying B to the pieces as they are now would change A. This is worked out again after each effect. So with "boost red pieces", "turn blue pieces red" and "turn the knight blue", in that order and with no blue piece yet, the boost goes first and misses the knight.
-- A loop stays oldest first once its oldest effect has gone, even if the rest no longer form a loop by themselves. That order can pull an outsider in: if the second of three then depends on an effect that depends on the third, those three count as a loop, and go by age.
+- A loop starts when its oldest effect goes, and then stays oldest first, even if the rest no longer form a loop by themselves. That order can pull an outsider in: if the second of three then depends on an effect that depends on the third, those three start another loop, and go by age.
 - If one effect of a loop depends on an effect outside it, all of the loop waits for that one until the loop has started. Once its oldest has gone, only that effect and its younger mates wait, and the older ones go ahead.
 - The order doesn't bend to avoid a division by zero or an overflow. If a loop's oldest effect divides by zero, the board has no answer, even if another order would have one.
 - A board has no size limit. A hundred effects in a layer are quick, and a thousand that all read and change every piece may take minutes.

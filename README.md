@@ -1,7 +1,7 @@
 # Layered modifier resolver
 A library that works out game pieces' attributes from stacked temporary effects, and a command that replays a scenario and explains each result.
 
-Effects apply in layers, in the order that the game declares. Within a layer the oldest goes first, except that an effect waits for any other that would change which pieces it applies to, or an amount that it uses. The resolver finds that out by trying the effects on the pieces at hand, again after each one. Effects that wait for each other in a loop go oldest first.
+Effects apply in layers, in the order that the game declares. Within a layer the oldest goes first, except that an effect waits for any other that would change which pieces it applies to, or an amount that it uses. The resolver finds that out by trying the effects on the pieces at hand, again after each one. Effects that wait for each other in a loop go oldest first. An effect can be in several loops, and its explanation lists each one, in the order that they started.
 
 An effect may have a source or a duration, and then it ends by itself. It may also have a condition, and is off while that doesn't hold.
 
@@ -88,7 +88,7 @@ Two of those terms set limits on what's proved:
 - **A loop** can grow once it has started. Its effects then wait for each other by age, and an outsider that closes a circle with those waits joins the loop. So it goes by age too, and may come after an effect that it would have changed.
 
 **The explanation**
-- A step lists just the values that its effect changed, from what and to what, and just the others in its loop. It gives the effect's group and source, what's left of its duration, and whether it was off.
+- A step lists just the values that its effect changed, from what and to what, and just the loops that started with it in them, each apart and in the order that they started. It gives the effect's group and source, what's left of its duration, and whether it was off.
 - A step's waits name everything that it was waiting for, alone or as part of a whole loop, whenever a younger effect went ahead, and each reason was true at such a turn. An effect that was overtaken always has one.
 
 ## What's checked at run time

@@ -41,7 +41,7 @@ internal spec fn is_fair_step(
   if not step.changes.is_empty() and not is_on(effects[age], tokens) { return false }
 
   every other_age, other in effects {
-    if step.loop_mates.has(other.name) {
+    if any mates in step.loops { mates.has(other.name) } {
       // In a loop, no effect goes before an older one.
       has_gone(other, earlier) == (other_age < age)
     } else {

@@ -228,7 +228,7 @@ test "an effect doesn't wait if its count would stay the same" {
 
   // This makes the dragon the fast one, in place of the knight.
   board.cast("trade", :every_piece, :number("speed", :set, :own("strength")))
-  expect board.order() == "tally trade" and board.step("tally").loop_mates.is_empty()
+  expect board.order() == "tally trade" and board.step("tally").loops.is_empty()
 }
 
 test "an effect with no targets doesn't wait for its amount" {
@@ -272,8 +272,8 @@ test "effects in a loop go oldest first" {
   board.cast("whiten", colored("red"), paint("white"))
   expect board.order() == "redden whiten"
   expect board.resolve().words("knight", "color") is some(["white"])
-  expect board.step("redden").loop_mates == ["whiten"]
-  expect board.step("whiten").loop_mates == ["redden"]
+  expect board.step("redden").loops == [["whiten"]]
+  expect board.step("whiten").loops == [["redden"]]
 
   board.remove_effect("redden")
   board.cast("redden", colored("white"), paint("red"))
@@ -350,9 +350,26 @@ test "each effect in a long ring lists all the others, and no outsider" {
   }
 
   for step in board.resolve().layers[0].steps {
-    others = if ring.has(step.effect) { ring.filter(pawn => pawn != step.effect) } else { [] }
-    expect step.loop_mates == others and step.waits.is_empty()
+    others = ring.filter(pawn => pawn != step.effect)
+    loops: List<List<Text>> = if ring.has(step.effect) { [others] } else { [] }
+    expect step.loops == loops and step.waits.is_empty()
   }
+}
+
+test "a step gives its loops apart, in the order that they started" {
+  var board = Board(Rules { layers: ["early"], numbers: ["strength", "armor"], words: ["color"] })
+  for name in ["king", "knight"] {
+    board.add_piece(name)
+    board.set_number(name, "strength", 1)
+  }
+
+  board.set_words("king", "color", ["red"])
+  board.set_number("knight", "armor", 1)
+  board.cast("brace", :every_piece, :number("strength", :add, :own("armor")))
+  board.cast("dye", :compare("armor", :above, 0), paint("red"))
+  board.cast("plate", colored("red"), :number("armor", :add, :own("strength")))
+  expect board.order() == "dye brace plate"
+  expect board.step("plate").loops == [["dye"], ["brace"]]
 }
 
 test "an effect that's held back by an older one in its loop says so" {

@@ -10,10 +10,11 @@ import ./resolution { Layer, Step }
 internal spec data Standing {
   pending: List<Int>,      // the effects that haven't had a turn, oldest first
   mates: List<List<Int>>,  // for each effect, the others that it has started a loop with
+  loops: List<List<Int>>,  // the effects of each loop, in the order that the loops started
 }
 
 internal spec fn first_standing(count: Int) -> Standing {
-  Standing { pending: range_list(0, count), mates: range_list(0, count).map(_ => []) }
+  Standing { pending: range_list(0, count), mates: range_list(0, count).map(_ => []), loops: [] }
 }
 
 // The positions of the true flags, in order.
@@ -109,7 +110,15 @@ internal spec fn Standing.after(self, gone: Int, its_loop: [Int]) -> Standing {
   Standing {
     pending: @pending.filter(effect => effect != gone),
     mates: with_loop(@mates, its_loop),
+    loops: if its_loop.size > 1 { @loops + [its_loop] } else { @loops },
   }
+}
+
+// The others in each loop that has started with this effect in it.
+internal spec fn Standing.loops_of(self, effect: Int) -> [List<Int>] {
+  @loops
+    .filter(members => members.has(effect))
+    .map(members => members.filter(mate => mate != effect))
 }
 
 internal spec fn Standing.after_turn(self, dependencies: [List<Int>]) -> Standing {
@@ -158,7 +167,7 @@ internal spec fn after_layers(layers: [Text], effects: [Effect], base: [Token]) 
 // Whether the step is of the effect whose turn it is, and says just what's true of it.
 internal spec fn is_step_at(stage: Stage, step: Step, effects: [Effect]) -> Bool {
   opaque
-  mates = row(stage.after_turn(effects).standing.mates, stage.next(effects))
+  its_loops = stage.after_turn(effects).standing.loops_of(stage.next(effects))
   effects.get(stage.next(effects)) is some(effect)
     and step.effect == effect.name
     and step.group == effect.group
@@ -166,7 +175,7 @@ internal spec fn is_step_at(stage: Stage, step: Step, effects: [Effect]) -> Bool
     and step.duration == effect.duration
     and step.is_off == not is_on(effect, stage.tokens)
     and (if step.is_off { step.changes.is_empty() })
-    and step.loop_mates == mates.map(mate => name_of(mate, effects))
+    and step.loops == its_loops.map(mates => mates.map(mate => name_of(mate, effects)))
     and are_changes_of(step.changes, effect, stage.tokens)
 }
 

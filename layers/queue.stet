@@ -27,6 +27,8 @@ internal type Queue {
   // For each effect, the others that it has started a loop with. This is remembered because taking
   // the oldest out of a loop often breaks it, and the rest still have to go oldest first.
   loop_mates: List<Set<Size>>,
+
+  started: List<List<Size>>,  // the effects of each loop, in the order that the loops started
 }
   claim every b in 0..@pending.size {
     every a in 0..b { @pending[a] < @pending[b] }
@@ -35,7 +37,21 @@ internal type Queue {
   claim every mates in @loop_mates {
     every mate in mates { mate < @loop_mates.size }
   }
-  claim is_sound(Standing { pending: @pending, mates: mate_lists(@loop_mates) })
+  claim is_sound(Standing { pending: @pending, mates: mate_lists(@loop_mates), loops: @started })
+  claim mates_match_loops(mate_lists(@loop_mates), @started)
+
+// Whether two effects are mates just if one of the loops has them both.
+internal spec fn mates_match_loops(mates: [List<Int>], started: [List<Int>]) -> Bool {
+  opaque
+  (every members in started {
+    every member in members { 0 <= member < mates.size }
+  })
+    and every a in 0..mates.size {
+      every b in 0..mates.size {
+        mates[a].has(b) == (a != b and any members in started { members.has(a) and members.has(b) })
+      }
+    }
+}
 
 // Whether being loop mates is mutual, and no effect has gone before an older mate.
 spec fn is_sound(standing: Standing) -> Bool {
@@ -63,7 +79,7 @@ internal spec fn is_fair_pick(effect: Int, lists: [List<Int>], after: Standing) 
 }
 
 internal spec fn Queue.standing(self) -> Standing {
-  Standing { pending: @pending, mates: mate_lists(@loop_mates) }
+  Standing { pending: @pending, mates: mate_lists(@loop_mates), loops: @started }
 }
 
 spec fn mate_lists(loop_mates: [Set<Size>]) -> [List<Int>] {
@@ -101,7 +117,7 @@ internal spec fn lists_holdup(holdups: [Holdup], delayed: Int, awaited: Int) -> 
 internal fn Queue.new(count: Size) -> Queue {
   claim result.standing() == first_standing(count)
 
-  Queue { pending: positions(count), loop_mates: List.filled(count, Set()) }
+  Queue { pending: positions(count), loop_mates: List.filled(count, Set()), started: [] }
 }
 
 // Removes the next effect from the queue.
@@ -154,7 +170,9 @@ fn Queue.give_turn(edit self, at: Size, members: [Size]) -> Size {
   claim result == old @pending[at] and @standing() == after
   claim is_permutation(@pending + [result], old @pending)
 
+  proof mates_still_match(@standing(), @pending[at], members)
   remember_loop(edit @loop_mates, members)
+  if members.size > 1 { @started.push(members) }
   prove @pending.without(at) == after.pending
   @pending.remove(at)
 }
@@ -173,16 +191,13 @@ internal fn Queue.are_loop_mates(self, a: Size, b: Size) -> Bool {
   @loop_mates[a].has(b)
 }
 
-// Returns the others in the effect's loop, oldest first.
-internal fn Queue.loop_of(self, effect: Size) -> List<Size> {
-  claim result == row(@standing().mates, effect)
+// Returns the others in each loop that has started with this effect in it.
+internal fn Queue.loops_of(self, effect: Size) -> List<List<Size>> {
+  claim result == @standing().loops_of(effect)
 
-  mates = @loop_mates[effect].keys().sorted()
-  proof lists_the_true_flags(
-    mates,
-    range_list(0, @loop_mates.size).map(other => @loop_mates[effect].has(other)),
-  )
-  mates
+  @started
+    .filter(members => members.has(effect))
+    .map(members => members.filter(mate => mate != effect))
 }
 
 fn remember_loop(edit loop_mates: List<Set<Size>>, members: [Size]) {

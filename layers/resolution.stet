@@ -12,8 +12,11 @@ pub data Layer { name: Text, steps: List<Step> }
 // One effect's turn.
 pub data Step {
   effect: Text,
-  waits: List<Wait>,       // why younger effects went first, if any did
-  loop_mates: List<Text>,  // the others in its loop, oldest first, if it was in one
+  waits: List<Wait>,  // why younger effects went first, if any did
+
+  // Its loops, in the order that they started. Each lists the other effects in it, oldest first.
+  loops: List<List<Text>>,
+
   changes: List<Change>,
   source: Text? = none,
   duration: Countdown? = none,  // what's left of it

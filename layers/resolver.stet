@@ -21,7 +21,7 @@ import ./order {
   is_first_fault, is_first_fault_in, is_step_at, layers_have_answers, name_of, stage_at,
 }
 import ./piece { Piece }
-import ./queue { Holdup, Queue, are_holdups_of, is_fair_pick }
+import ./queue { Holdup, Queue, are_holdups_of, is_fair_pick, mates_match_loops }
 import ./resolution { Change, Layer, Reason, Resolution, Step, Wait }
 
 // Whether the layer has one step for each of its effects, and no others.
@@ -109,7 +109,7 @@ fn apply_layer(edit pieces: Map<Text, Piece>, effects: [Effect]) -> List<Step> f
   proof nothing_has_gone(effects, tokens)
   while not queue.pending.is_empty() {
     decreases queue.pending.size
-    invariant every age in queue.pending { age < effects.size }
+    invariant queue.standing().mates.size == effects.size
     invariant is_keyed_by_name(pieces) and are_footprints_of(footprints, effects)
     invariant stage_of(pieces, queue) == stage_at(steps.size, effects, tokens)
     invariant is_history(steps, effects, tokens) and are_notes(waits, steps.size, effects, tokens)
@@ -139,11 +139,11 @@ fn take_turn(
   footprints: [Footprint],
 ) -> Step fails Unresolvable {
   proved require is_keyed_by_name(pieces) and are_footprints_of(footprints, effects)
-  proved require every age in queue.pending { age < effects.size }
+  proved require queue.standing().mates.size == effects.size
   spec stage = stage_of(old pieces, old queue)
 
   claim is_keyed_by_name(pieces) and queue.pending.size < old queue.pending.size
-  claim every age in queue.pending { age < effects.size }
+  claim queue.standing().mates.size == effects.size
   claim if succeeds { stage_of(pieces, queue) == stage.after_turn(effects) }
   claim if succeeds {
     is_step_at(stage, result, effects) and is_good_turn(stage, effects)
@@ -174,7 +174,7 @@ fn take_turn(
   step = Step {
     effect: effects[turn.effect].name,
     waits: waits[turn.effect].values(),
-    loop_mates: queue.loop_of(turn.effect).map(mate => effects[mate].name),
+    loops: queue.loops_of(turn.effect).map(mates => mates.map(mate => effects[mate].name)),
     changes: apply(edit pieces, effects[turn.effect]),
     source: effects[turn.effect].source,
     duration: effects[turn.effect].duration,

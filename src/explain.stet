@@ -36,8 +36,8 @@ fn describe_effect(step: Step) -> Text {
 
 fn describe_step(step: Step, pieces: Set<Text>) -> List<Text> {
   var lines = step.waits.map(wait => describe_wait(step.effect, wait))
-  if not step.loop_mates.is_empty() {
-    lines.push("is in a loop with {step.loop_mates.join(", ")}, so they go oldest first")
+  for mates in step.loops {
+    lines.push("is in a loop with {mates.join(", ")}, so they go oldest first")
   }
 
   changes = step.changes.filter(change => pieces.has(change.piece))

@@ -17,11 +17,11 @@ test "a step lists its loop, and only the chosen pieces' changes" {
     after: :words(["a", "b"]),
   }
 
-  step = Step { effect: "x", waits: [], loop_mates: ["y", "z"], changes: [change] }
+  step = Step { effect: "x", waits: [], loops: [["y", "z"]], changes: [change] }
   expect describe_step(step, Set<Text>.of(["pawn"]))
     == ["is in a loop with y, z, so they go oldest first", "pawn: color (none) -> a b"]
-  expect describe_step(Step { ..step, loop_mates: [] }, Set()) == ["changes only other pieces"]
-  expect describe_step(Step { ..step, loop_mates: [], changes: [] }, Set()) == ["changes nothing"]
+  expect describe_step(Step { ..step, loops: [] }, Set()) == ["changes only other pieces"]
+  expect describe_step(Step { ..step, loops: [], changes: [] }, Set()) == ["changes nothing"]
 }
 
 test "a step prints all its waits and all its changes, in order" {
@@ -30,14 +30,14 @@ test "a step prints all its waits and all its changes, in order" {
     Change { piece: "pawn", attribute: "n{at}", before: :number(0), after: :number(1) }
   })
 
-  step = Step { effect: "x", waits, loop_mates: [], changes }
+  step = Step { effect: "x", waits, loops: [], changes }
   expect describe_step(step, Set<Text>.of(["pawn"]))
     == List.filled_by(6, at => "waited for e{at}, which is older, and shares a loop with y")
       + List.filled_by(6, at => "pawn: n{at} 0 -> 1")
 }
 
 test "an effect's line gives its group, its source and what's left of its duration" {
-  step = Step { effect: "aura", waits: [], loop_mates: [], changes: [] }
+  step = Step { effect: "aura", waits: [], loops: [], changes: [] }
   expect describe_effect(step) == "aura"
   expect describe_effect(Step { ..step, source: "king" }) == "aura (from king)"
 

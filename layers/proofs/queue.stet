@@ -244,6 +244,24 @@ proof fn mates_with_loop(mates: [List<Int>], members: [Int], a: Int, b: Int) {
   }
 }
 
+proof fn mates_still_match(before: Standing, gone: Int, members: [Int]) {
+  spec after = before.after(gone, members)
+
+  require mates_match_loops(before.mates, before.loops)
+  require every member in members { 0 <= member < before.mates.size }
+
+  claim mates_match_loops(after.mates, after.loops)
+
+  prove every a in 0..before.mates.size {
+    every b in 0..before.mates.size {
+      after.mates[a].has(b)
+        == (before.mates[a].has(b) or (a != b and members.has(a) and members.has(b)))
+    }
+  } by {
+    mates_with_loop(before.mates, members, a, b)
+  }
+}
+
 proof fn chosen_group_is_the_next_loop(
   members: [Int],
   before: Standing,

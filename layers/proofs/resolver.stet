@@ -11,7 +11,8 @@ spec fn is_good_turn(stage: Stage, effects: [Effect]) -> Bool {
     and (every older in stage.standing.pending {
       if older < age { is_delayed_at(stage, older, effects) }
     })
-    and every mate in row(after.mates, age) { 0 <= mate < effects.size }
+    and mates_match_loops(after.mates, after.loops)
+    and after.mates.size == effects.size
 }
 
 spec fn is_delayed_at(stage: Stage, delayed: Int, effects: [Effect]) -> Bool {
@@ -124,19 +125,26 @@ proof fn fair_pick_is_a_fair_step(
 
   require have_distinct_names(effects), 0 <= age < effects.size, step.effect == effects[age].name
   require is_fair_pick(age, dependencies_among(effects, tokens), after)
-  require every mate in mates { 0 <= mate < effects.size }
+  require mates_match_loops(after.mates, after.loops), after.mates.size == effects.size
   require every younger in age + 1..effects.size {
     after.pending.has(younger) or not step.waits.is_empty()
   }
 
   require step.changes.is_empty() or is_on(effects[age], tokens)
-  require step.loop_mates == mates.map(mate => name_of(mate, effects))
+  require step.loops
+    == after.loops_of(age).map(others => others.map(mate => name_of(mate, effects)))
   require every at, effect in effects {
     at == age or after.pending.has(at) != has_gone(effect, earlier)
   }
 
   claim is_fair_step(step, earlier, effects, tokens)
   claim effects.first_where(effect => effect.name == step.effect) == effects[age]
+
+  prove every at, other in effects {
+    mates.has(at) == any names in step.loops { names.has(other.name) }
+  } by {
+    loops_name_the_mates(step, effects, age, at, after)
+  }
 
   unfold is_fair_step(step, earlier, effects, tokens)
   prove effects.find_where(effect => effect.name == step.effect) == age
@@ -145,6 +153,30 @@ proof fn fair_pick_is_a_fair_step(
   } by {
     switching_is_a_change(other, effects[age], tokens)
   }
+}
+
+proof fn loops_name_the_mates(
+  step: Step,
+  effects: [Effect],
+  age: Int,
+  other: Int,
+  after: Standing,
+) {
+  spec its_loops = after.loops_of(age)
+
+  require have_distinct_names(effects), 0 <= age < effects.size, 0 <= other < effects.size
+  require mates_match_loops(after.mates, after.loops), after.mates.size == effects.size
+  require step.loops == its_loops.map(mates => mates.map(mate => name_of(mate, effects)))
+
+  claim row(after.mates, age).has(other)
+    == any names in step.loops { names.has(effects[other].name) }
+
+  prove row(after.mates, age).has(other) == any mates in its_loops { mates.has(other) }
+  prove every mates in its_loops {
+    every mate in mates { 0 <= mate < effects.size }
+  }
+
+  prove every at, mates in its_loops { step.loops[at].has(effects[other].name) == mates.has(other) }
 }
 
 proof fn switching_is_a_change(other: Effect, effect: Effect, tokens: [Token]) {

@@ -370,7 +370,9 @@ test "an effect says what it waited for exactly if it was overtaken, and loops g
         age = age_of(board, step.effect)
         earlier = layer.steps[..at].map(other => other.effect)
         expect earlier.any(other => age_of(board, other) > age) == not step.waits.is_empty()
-        expect step.loop_mates.all(mate => earlier.has(mate) == (age_of(board, mate) < age))
+        for mates in step.loops {
+          expect mates.all(mate => earlier.has(mate) == (age_of(board, mate) < age))
+        }
       }
     }
   }
@@ -378,8 +380,7 @@ test "an effect says what it waited for exactly if it was overtaken, and loops g
 
 // The ages of all the effects in each loop that the step lists, oldest first.
 fn whole_loops(step: Step, board: Board) -> List<List<Int>> {
-  if step.loop_mates.is_empty() { return [] }
-  [(step.loop_mates + [step.effect]).map(name => age_of(board, name)).sorted()]
+  step.loops.map(mates => (mates + [step.effect]).map(name => age_of(board, name)).sorted())
 }
 
 // Whether each member waits for all the others, however indirectly. Two that already share a loop
@@ -423,7 +424,7 @@ fn is_true_reason(wait: Wait, board: Board, steps: [Step], tokens: [model.Token]
   awaited = board.effects[age_of(board, wait.awaited)]
   match wait.reason {
     :older_in_loop => age_of(board, wait.awaited) < age_of(board, wait.waiter)
-      and steps.any(step => step.effect == wait.waiter and step.loop_mates.has(wait.awaited))
+      and steps.any(step => step.effect == wait.waiter and step.loops.flatten().has(wait.awaited))
     :changes_targets(piece) => {
       afterward = model.tried(awaited, tokens)
       at = tokens.find_where(token => token.name == piece) else return false
@@ -487,9 +488,10 @@ test "the random games have long loops, each kind of wait, and failures" {
     }
 
     for step in resolution.layers.flat_map(layer => layer.steps) {
-      if step.loop_mates.size >= 6 { seen.add("long loop") }
+      if step.loops.any(mates => mates.size >= 6) { seen.add("long loop") }
+      if step.loops.size >= 2 { seen.add("two loops") }
       if step.waits.size >= 5 { seen.add("many waits") }
-      if step.is_off and not step.loop_mates.is_empty() { seen.add("off in a loop") }
+      if step.is_off and not step.loops.is_empty() { seen.add("off in a loop") }
       for wait in step.waits {
         if wait.waiter != step.effect { seen.add("with its loop") }
 
@@ -511,6 +513,6 @@ test "the random games have long loops, each kind of wait, and failures" {
 
   expect seen.keys().sorted() == [
     "amount", "division_by_zero", "long loop", "many waits", "off in a loop", "older in loop",
-    "overflow", "switched off", "switched on", "targets", "with its loop",
+    "overflow", "switched off", "switched on", "targets", "two loops", "with its loop",
   ]
 }

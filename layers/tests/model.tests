@@ -46,6 +46,7 @@ pub fn active_effects(board: Board) -> List<Effect> {
 fn apply_layer(edit tokens: List<Token>, effects: [Effect]) -> List<Step> fails Unresolvable {
   var left = List.filled_by(effects.size, at => at), looped = Set<(Int, Int)>()
   var steps = List<Step>(), waited = List.filled(effects.size, List<Wait>())
+  var loops = List.filled(effects.size, List<List<Text>>())
   while not left.is_empty() {
     var reasons = Map<(Int, Int), Reason>()
     for a in left {
@@ -80,19 +81,16 @@ fn apply_layer(edit tokens: List<Token>, effects: [Effect]) -> List<Step> fails 
 
     mates = left.filter(other => reaches.has((next, other)))
     for a in mates {
-      for b in mates {
-        if a != b { looped.add((a, b)) }
-      }
+      others = mates.filter(b => b != a)
+      for b in others { looped.add((a, b)) }
+      if not others.is_empty() { loops[a].push(others.map(b => effects[b].name)) }
     }
 
     afterward = applied(effects[next], tokens)
     steps.push(Step {
       effect: effects[next].name,
       waits: waited[next],
-      loop_mates: List
-        .filled_by(effects.size, at => at)
-        .filter(other => looped.has((next, other)))
-        .map(other => effects[other].name),
+      loops: loops[next],
       changes: changes_between(tokens, afterward),
       source: effects[next].source,
       duration: effects[next].duration,
