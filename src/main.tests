@@ -533,6 +533,43 @@ test "a loop that takes in an outsider starts another loop" with scenarios {
   })
 }
 
+const five_lines = """
+  layers l
+  words color, skills
+  events turn
+  piece king: skills = lead from front
+  piece knight: color = white
+  """
+
+test "a clause after an action on words is refused" with scenarios {
+  with_tool(() => {
+    for (actions, column, word) in [
+      ("skills += fly while color has green", 40, "while"),
+      ("skills = fly high from king", 44, "from"),
+      ("skills -= fly as stance, color = red", 40, "as"),
+      ("skills += fly for 2 turn", 40, "for"),
+    ] {
+      expect run_command("", input: "{five_lines}\neffect e in l on knight: {actions}\n")
+        == refused("line 6, column {column}: the {word} clause belongs before on")
+    }
+  })
+}
+
+test "the words that start clauses are still words elsewhere" with scenarios {
+  with_tool(() => {
+    output = run_command("", input: """
+      {five_lines}
+      effect e in l on knight: skills = as fly From, skills += while format
+      effect f in l on skills has from: color = for
+      """)
+    expect output.exit_code == 0
+      and output.stdout.lines().last_items(2) == [
+        "    king: color = for, skills = from front lead",
+        "    knight: color = white, skills = From as fly format while",
+      ]
+  })
+}
+
 test "a missing file or a wrong option exits with 2" with scenarios {
   with_tool(() => {
     expect run_command("x")
