@@ -117,3 +117,47 @@ test mistake_in {
 test "nothing may follow a statement" {
   expect parse("piece a: strength = 1 2") fails scan.ParseError { column: 23, .. }
 }
+
+test "wherever a clause is put after `on`, the effect is refused" {
+  clause = each("as g", "from king", "for 2 turn", "while king", "while count(all) > 1")
+  actions = [
+    "color = red",
+    "color += red blue",
+    "color -= as",
+    "color = (none)",
+    "strength += 1",
+    "strength = count",
+    "strength *= king.count",
+    "strength -= count(all)",
+  ]
+
+  var parts: List<Text> = [
+    "effect e in l on {each("all", "color has red")}",
+    ": {actions[each(0..actions.size)]}",
+    ", {actions[each(0..actions.size)]}",
+  ]
+
+  expect parse(parts.join("")) succeeds
+  parts[each(0..3)] += " {clause}"
+  expect parse(parts.join("")) fails scan.ParseError { .. }
+}
+
+type WordChoice = Int where 0 <= it < 8
+
+test "an action's words are read as written, up to the first clause after its first word" (
+  first: WordChoice,
+  others: List<WordChoice>,
+) {
+  vocabulary: List<Text> = ["as", "from", "for", "while", "red", "From", "format", "on"]
+  words = ([first] + others).map(at => vocabulary[at])
+  written = "color = {words.join(" ")}"
+  if others.first_where(at => at < 4) is some(at) {
+    expect mistake_in("effect e in l on all: {written}")
+      .ends_with(": the {vocabulary[at]} clause belongs before on")
+  } else {
+    expect action_of(written) == :words("color", :set, words)
+  }
+
+  expect parse("base a: {written}")
+    == :base("a", [Setting { attribute: "color", value: :words(words) }])
+}
