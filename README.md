@@ -61,7 +61,7 @@ Each line is one statement and ends with LF or CR LF, and `#` starts a comment. 
 
 - **Targets** are `all`, a piece's name, `color has red`, or `strength >= 3` with any of `<`, `<=`, `==`, `!=`, `>=` and `>`. Combine them with `not`, `and` and `or`, which bind in that order.
 - **A number's actions** are `=`, `+=`, `-=`, `*=` and `/=`. The amount is a number, the target's own attribute (`armor`), another piece's (`king.armor`), or `count(TARGETS)`.
-- **The actions on words** are `=`, `+=` and `-=`, with one or more words, or `(none)`.
+- **The actions on words** are `=`, `+=` and `-=`, with one or more words, or `(none)`. No word after the first can be `as`, `from`, `for` or `while`, which is refused as a clause that belongs before `on`. To add such a word, put it first, as in `skills += fly, skills += while`. Those four are ordinary words in base values, in filters and in the library.
 - **A condition** is either TARGETS, which holds if any piece matches, or `count(TARGETS) >= 2` with any of the six comparisons.
 
 Each effect that `remove piece` or `end` ends gets a line such as `at line 9: rage ended`, oldest first, and an effect that replaces another gets one such as `at line 9: sun replaces rain`. Neither counts as a `show`. An explanation gives an effect's group, its source and what's left of its duration, as in `sun (as weather, from king, for 2 turn)`, and says if it `is off, since its condition doesn't hold`.

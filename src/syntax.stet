@@ -107,7 +107,7 @@ fn parse_settings(edit input: Scanner, rules: Rules) -> List<Setting> {
     attribute = parse_attribute(edit rest, rules)
     rest.expect_token("=")
     if rules.words.has(attribute) {
-      return Setting { attribute, value: :words(parse_words(edit rest)) }
+      return Setting { attribute, value: :words(parse_words(edit rest, is_action: false)) }
     }
 
     Setting { attribute, value: :number(parse_number(edit rest)) }
@@ -209,7 +209,7 @@ fn parse_action(edit input: Scanner, rules: Rules) -> Action {
   attribute = parse_attribute(edit input, rules)
   if rules.words.has(attribute) {
     change = eat_symbol(edit input, word_symbols) else fail input.error("expected =, += or -=")
-    return :words(attribute, change, parse_words(edit input))
+    return :words(attribute, change, parse_words(edit input, is_action: true))
   }
 
   arithmetic =
@@ -228,11 +228,17 @@ fn parse_amount(edit input: Scanner) -> Amount {
   :own(name)
 }
 
-fn parse_words(edit input: Scanner) -> List<Text> {
+// A clause that was put after an action is refused, as it would otherwise be read as more words.
+fn parse_words(edit input: Scanner, is_action: Bool) -> List<Text> {
   if input.eat_token("(none)") { return [] }
   var words = List<Text>()
   while words.is_empty() or input.skip_to_token() is not (none | some(',')) {
-    words.push(parse_name(edit input, "a word"))
+    word = parse_name(edit input, "a word")
+    if is_action and not words.is_empty() and word is "as" | "from" | "for" | "while" {
+      fail input.error_at(input.offset() - word.size, "the {word} clause belongs before on")
+    }
+
+    words.push(word)
   }
 
   words
