@@ -114,11 +114,11 @@ internal spec fn Standing.after(self, gone: Int, its_loop: [Int]) -> Standing {
   }
 }
 
-// The others in each loop that has started with this effect in it.
-internal spec fn Standing.loops_of(self, effect: Int) -> [List<Int>] {
-  @loops
-    .filter(members => members.has(effect))
-    .map(members => members.filter(mate => mate != effect))
+// The other effects in each of these loops that has this one.
+internal spec fn others_in(started: [List<Int>], effect: Int) -> [List<Int>] {
+  last = started.last() else return []
+  earlier = others_in(started[..started.size - 1], effect)
+  if last.has(effect) { earlier + [last.filter(mate => mate != effect)] } else { earlier }
 }
 
 internal spec fn Standing.after_turn(self, dependencies: [List<Int>]) -> Standing {
@@ -167,7 +167,7 @@ internal spec fn after_layers(layers: [Text], effects: [Effect], base: [Token]) 
 // Whether the step is of the effect whose turn it is, and says just what's true of it.
 internal spec fn is_step_at(stage: Stage, step: Step, effects: [Effect]) -> Bool {
   opaque
-  its_loops = stage.after_turn(effects).standing.loops_of(stage.next(effects))
+  its_loops = others_in(stage.after_turn(effects).standing.loops, stage.next(effects))
   effects.get(stage.next(effects)) is some(effect)
     and step.effect == effect.name
     and step.group == effect.group

@@ -8,7 +8,7 @@ import ./loops {
   are_groups_of, chain_stays_inside, chains_join, is_closed, leads_to, row, same_links_same_chains,
   share_a_loop,
 }
-import ./order { Standing, first_standing, may_go, oldest_to_go, where_true, with_loop }
+import ./order { Standing, first_standing, may_go, oldest_to_go, others_in, where_true, with_loop }
 
 // Says which effects would change which, as things stand. It may keep a cache, so long as asking
 // changes no answer.
@@ -193,11 +193,16 @@ internal fn Queue.are_loop_mates(self, a: Size, b: Size) -> Bool {
 
 // Returns the others in each loop that has started with this effect in it.
 internal fn Queue.loops_of(self, effect: Size) -> List<List<Size>> {
-  claim result == @standing().loops_of(effect)
+  claim result == others_in(@standing().loops, effect)
 
-  @started
-    .filter(members => members.has(effect))
-    .map(members => members.filter(mate => mate != effect))
+  var found = List<List<Size>>()
+  for at, members in @started {
+    invariant found == others_in(@started[..at], effect)
+
+    if members.has(effect) { found.push(members.filter(mate => mate != effect)) }
+  }
+
+  found
 }
 
 fn remember_loop(edit loop_mates: List<Set<Size>>, members: [Size]) {

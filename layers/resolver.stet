@@ -18,7 +18,7 @@ import ./meaning {
 }
 import ./order {
   Stage, Standing, after_layers, are_steps_of, follow_the_rules, has_answer_at, has_answers,
-  is_first_fault, is_first_fault_in, is_step_at, layers_have_answers, name_of, stage_at,
+  is_first_fault, is_first_fault_in, is_step_at, layers_have_answers, name_of, others_in, stage_at,
 }
 import ./piece { Piece }
 import ./queue { Holdup, Queue, are_holdups_of, is_fair_pick, mates_match_loops }

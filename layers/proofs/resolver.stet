@@ -132,7 +132,7 @@ proof fn fair_pick_is_a_fair_step(
 
   require step.changes.is_empty() or is_on(effects[age], tokens)
   require step.loops
-    == after.loops_of(age).map(others => others.map(mate => name_of(mate, effects)))
+    == others_in(after.loops, age).map(others => others.map(mate => name_of(mate, effects)))
   require every at, effect in effects {
     at == age or after.pending.has(at) != has_gone(effect, earlier)
   }
@@ -162,7 +162,7 @@ proof fn loops_name_the_mates(
   other: Int,
   after: Standing,
 ) {
-  spec its_loops = after.loops_of(age)
+  spec its_loops = others_in(after.loops, age)
 
   require have_distinct_names(effects), 0 <= age < effects.size, 0 <= other < effects.size
   require mates_match_loops(after.mates, after.loops), after.mates.size == effects.size
@@ -171,12 +171,30 @@ proof fn loops_name_the_mates(
   claim row(after.mates, age).has(other)
     == any names in step.loops { names.has(effects[other].name) }
 
+  others_are_the_rest(after.loops, age, other, effects.size)
   prove row(after.mates, age).has(other) == any mates in its_loops { mates.has(other) }
   prove every mates in its_loops {
     every mate in mates { 0 <= mate < effects.size }
   }
 
   prove every at, mates in its_loops { step.loops[at].has(effects[other].name) == mates.has(other) }
+}
+
+proof fn others_are_the_rest(started: [List<Int>], age: Int, other: Int, count: Int) {
+  require every members in started {
+    every member in members { 0 <= member < count }
+  }
+
+  claim every mates in others_in(started, age) {
+    every mate in mates { 0 <= mate < count }
+  }
+
+  claim (any mates in others_in(started, age) { mates.has(other) })
+    == (age != other and any members in started { members.has(age) and members.has(other) })
+
+  if not started.is_empty() {
+    others_are_the_rest(started[..started.size - 1], age, other, count)
+  }
 }
 
 proof fn switching_is_a_change(other: Effect, effect: Effect, tokens: [Token]) {
