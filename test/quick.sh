@@ -1,0 +1,26 @@
+#!/bin/sh
+# Replays large boards that have to take under ten seconds, and checks their whole explanations.
+set -e
+
+# Compares the steps and the result with the file `expected`.
+expect_quickly() {
+  (ulimit -t 10; "$PROGRAM" scenario > output) || { echo "$1: failed or took over 10 s"; exit 1; }
+  sed 1,4d output | cmp - expected
+}
+
+awk 'BEGIN {
+  print "layers l\nnumbers n\nwords c"
+  for (j = 0; j < 20; j++) print "numbers a" j "\nwords w" j
+  for (i = 0; i < 300; i++) {
+    print "piece p" i ": n = 3"
+    for (j = 0; j < 20; j++) print "base p" i ": w" j " = red blue green"
+  }
+  for (i = 0; i < 300; i++) print "effect e" i " in l on n > 0: n += 1"
+  print "show p0"
+}' > scenario
+awk 'BEGIN {
+  for (i = 0; i < 300; i++) print "    e" i "\n      p0: n " (i + 3) " -> " (i + 4)
+  for (j = 0; j < 20; j++) { numbers = numbers ", a" j " = 0"; words = words ", w" j " = blue green red" }
+  print "  result\n    p0: n = 303" numbers ", c = (none)" words
+}' > expected
+expect_quickly "unused attributes"
