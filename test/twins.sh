@@ -1,0 +1,52 @@
+#!/bin/sh
+# Draws large boards of the kinds that have to be quick, and compares each with an easier twin.
+set -e
+
+# Prints a scenario. The awk code has `twin`, which is 1 for the easier board, and these functions.
+draw() {
+  awk -v seed="$seed" -v twin="$1" '
+    function below(n) { seed = (seed * 16807) % 2147483647; return seed % n }
+    function pick(choices,  parts, size) { size = split(choices, parts, "|"); return parts[below(size) + 1] }
+    BEGIN { '"$2"' }'
+}
+
+# Replays a file, and prints how many milliseconds of processor time that took.
+time_of() (
+  ulimit -t 30
+  "$PROGRAM" "$1" > "$1.out" || { echo "$kind, seed $seed: failed or took over 30 s" >&2; exit 1; }
+  times > used
+  awk -F '[ms ]+' 'NR == 2 { print int(1000 * (60 * ($1 + $3) + $2 + $4)) }' used
+)
+
+# Arguments: the kind of board, how many times slower than its twin it may be, a sed script for the
+# lines that the two have to share, and the awk code. A quarter of a second is allowed for noise.
+compare() {
+  kind=$1
+  for seed in 1 2 3; do
+    draw 0 "$4" > board
+    draw 1 "$4" > twin
+    slow=$(time_of board)
+    quick=$(time_of twin)
+    sed -n "$3" twin.out > expected
+    test -s expected
+    sed -n "$3" board.out | cmp - expected
+    echo "$kind, seed $seed: $slow ms, against $quick ms"
+    test "$slow" -le $(($2 * quick + 250))
+  done
+}
+
+# The twin has only the attributes that are used.
+compare "unused attributes" 2 '/^  layer/,/^  result/p' '
+  unused = twin ? 0 : 20
+  print "layers l"
+  for (j = 0; j < unused; j++) print "numbers a" j "\nwords w" j
+  print "numbers n, m\nwords c"
+  for (i = 0; i < 150; i++) {
+    print "piece p" i ": n = " (1 + below(9)) ", m = " below(3) ", c = " pick("red|red blue")
+    for (j = 0; j < unused; j++) print "base p" i ": w" j " = red blue green"
+  }
+  for (i = 0; i < 150; i++) {
+    head = "effect e" i " in l " pick("on|on|while n > 0 on") " " pick("n > 0|c has red|not n < 0")
+    print head ": " pick("n += 1|n += m|n += p0.m|n += count(c has red)|c += green|c -= green")
+  }
+  print "show p0"'
