@@ -1,7 +1,7 @@
 // Discovers whether one effect depends on another, by trying the other on the pieces at hand.
 part proofs/dependency
 
-import ./effect { Action, Amount, Effect, Filter, is_outcome }
+import ./effect { Action, Amount, Effect, Filter, Update, is_outcome }
 import ./explanation { is_how_it_changes }
 import ./meaning {
   Token, after_actions, after_effect, applied, changes_amount, changes_targeting,
@@ -17,7 +17,7 @@ internal type Trials {
   internal readonly effects: [Effect],
   footprints: [Footprint],
   internal readonly pieces: read Map<Text, Piece>,
-  outcomes: Map<Size, List<Piece>>,  // of those that have been tried
+  outcomes: Map<Size, List<Update>>,  // of those that have been tried
   match_counts: Map<Size, Int>,  // how many pieces match the filter in each condition that was read
 }
   claim is_keyed_by_name(@pieces)
@@ -66,13 +66,13 @@ internal fn Trials.reason_to_wait(edit self, waiter: Size, other: Size) -> Reaso
   }
 
   // A failure only counts on the effect's own turn.
-  updated = @outcomes.get_or_insert_by(other, () => @effects[other].outcome(@pieces).updated)
+  updates = @outcomes.get_or_insert_by(other, () => @effects[other].outcome(@pieces).updates)
   effect = @effects[waiter]
   if effect.condition is some(condition) {
-    proof count_follows_updates(condition.filter, updated, @effects[other], @pieces)
+    proof count_follows_updates(condition.filter, updates, @effects[other], tokens_of(@pieces))
     matching = @match_counts.get_or_insert_by(waiter, () => condition.filter.count_in(@pieces))
     is_on_now = condition.holds_for(matching)
-    would_be_on = condition.holds_for(matching + count_change(condition.filter, @pieces, updated))
+    would_be_on = condition.holds_for(matching + count_change(condition.filter, @pieces, updates))
     prove is_on_now == is_on(effect, tokens_of(@pieces))
     prove would_be_on == is_on(effect, applied(@effects[other], tokens_of(@pieces)))
     match (is_on_now, would_be_on) {
@@ -82,12 +82,12 @@ internal fn Trials.reason_to_wait(edit self, waiter: Size, other: Size) -> Reaso
       // It would lose all the targets that it has now, or gain all that it would have then.
       (true, false) => return :changes_targets(try first_match(effect.targets, @pieces))
       (false, true) => return :changes_targets(
-        try first_match_after(effect.targets, @pieces, updated, proof_only(@effects[other]))
+        try first_match_after(effect.targets, @pieces, updates, proof_only(@effects[other]))
       )
     }
   }
 
-  change_to(effect, @pieces, updated, proof_only(@effects[other]))
+  change_to(effect, @pieces, updates, proof_only(@effects[other]))
 }
 
 pub Trials is Dependencies {
@@ -113,15 +113,15 @@ fn first_match(filter: Filter, pieces: Map<Text, Piece>) -> Text? {
   none
 }
 
-// Returns the first piece that would match once `other` had updated these.
+// Returns the first piece that would match once `other` had made these updates.
 fn first_match_after(
   filter: Filter,
   pieces: Map<Text, Piece>,
-  updated: [Piece],
+  updates: [Update],
   other: ProofOnly<Effect>,
 ) -> Text? {
   spec tokens = tokens_of(pieces)
-  proved require is_keyed_by_name(pieces) and is_outcome(updated, other, tokens)
+  proved require is_keyed_by_name(pieces) and is_outcome(updates, other, tokens)
 
   claim (result is not none)
     == any token in tokens { passes(filter, after_effect(other, token, tokens)) }
@@ -131,18 +131,16 @@ fn first_match_after(
     }
   }
 
-  proof updates_are_the_changes(updated, other, pieces)
-  var flipped = Set<Text>()
-  for done, after in updated {
-    invariant every name: Text {
-      flipped.has(name) == any earlier in updated[..done] {
-        earlier.name == name
-          and pieces.get(name) is some(before)
-          and passes(filter, token_of(earlier)) != passes(filter, token_of(before))
+  proof updates_are_the_changes(updates, other, pieces)
+  var flipped = Set<Size>()
+  for done, update in updates {
+    invariant every at: Size {
+      flipped.has(at) == any earlier in updates[..done] {
+        earlier.at == at and changes_targeting(other, filter, earlier.before(tokens), tokens)
       }
     }
 
-    if filter.matches(after) != filter.matches(pieces[after.name]) { flipped.add(after.name) }
+    if flips(filter, pieces, update) { flipped.add(update.at) }
   }
 
   for at in 0..pieces.size {
@@ -150,17 +148,33 @@ fn first_match_after(
 
     piece = pieces.value_at(at)
     prove token_of(piece) == tokens[at]
-    prove flipped.has(piece.name) == changes_targeting(other, filter, tokens[at], tokens)
-    if filter.matches(piece) != flipped.has(piece.name) { return piece.name }
+    prove flipped.has(at) == changes_targeting(other, filter, tokens[at], tokens)
+    if filter.matches(piece) != flipped.has(at) { return piece.name }
   }
 
   none
 }
 
 // Returns how many more pieces would match after these updates.
-fn count_change(filter: Filter, pieces: Map<Text, Piece>, updated: [Piece]) -> Int {
-  updated.count(after => filter.matches(after))
-    - updated.count(after => filter.matches(pieces[after.name]))
+fn count_change(filter: Filter, pieces: Map<Text, Piece>, updates: [Update]) -> Int {
+  spec tokens = tokens_of(pieces)
+
+  claim result
+    == updates.count(update => passes(filter, update.after(tokens)))
+      - updates.count(update => passes(filter, update.before(tokens)))
+
+  updates.count(update => filter.matches_with(pieces.value_at(update.at), update.patch))
+    - updates.count(update => filter.matches(pieces.value_at(update.at)))
+}
+
+// Whether the update changes whether its piece matches.
+fn flips(filter: Filter, pieces: Map<Text, Piece>, update: Update) -> Bool {
+  spec tokens = tokens_of(pieces)
+
+  claim result == (passes(filter, update.after(tokens)) != passes(filter, update.before(tokens)))
+
+  piece = pieces.value_at(update.at)
+  filter.matches_with(piece, update.patch) != filter.matches(piece)
 }
 
 // Returns how `effect`, which is on either way, would be changed by `other`, given the pieces that
@@ -170,26 +184,26 @@ fn count_change(filter: Filter, pieces: Map<Text, Piece>, updated: [Piece]) -> I
 fn change_to(
   effect: Effect,
   pieces: Map<Text, Piece>,
-  updated: [Piece],
+  updates: [Update],
   other: ProofOnly<Effect>,
 ) -> Reason? {
   spec tokens = tokens_of(pieces)
-  proved require is_keyed_by_name(pieces) and is_outcome(updated, other, tokens)
+  proved require is_keyed_by_name(pieces) and is_outcome(updates, other, tokens)
   proved require is_on(effect, tokens) and is_on(effect, applied(other, tokens))
 
   claim (result is not none) == would_change(other, effect, tokens)
   claim if result is some(reason) { is_how_it_changes(reason, other, effect, tokens) }
 
-  proof updates_are_the_changes(updated, other, pieces)
-  for after in updated {
-    if effect.targets.matches(after) != effect.targets.matches(pieces[after.name]) {
-      return :changes_targets(after.name)
+  proof updates_are_the_changes(updates, other, pieces)
+  for update in updates {
+    if flips(effect.targets, pieces, update) {
+      return :changes_targets(pieces.value_at(update.at).name)
     }
   }
 
   for action in effect.actions {
     :number(attribute, _, amount) = action else continue
-    if is_amount_changed(amount, effect.targets, pieces, updated, other) {
+    if is_amount_changed(amount, effect.targets, pieces, updates, other) {
       // An effect with no targets does nothing, whatever its amounts are.
       if not pieces.any((_, piece) => effect.targets.matches(piece)) { return none }
       return :changes_amount(attribute)
@@ -203,11 +217,11 @@ fn is_amount_changed(
   amount: Amount,
   targets: Filter,
   pieces: Map<Text, Piece>,
-  updated: [Piece],
+  updates: [Update],
   other: ProofOnly<Effect>,
 ) -> Bool {
   spec tokens = tokens_of(pieces)
-  proved require is_keyed_by_name(pieces) and is_outcome(updated, other, tokens)
+  proved require is_keyed_by_name(pieces) and is_outcome(updates, other, tokens)
   proved require every token in tokens { not changes_targeting(other, targets, token, tokens) }
 
   claim if any token in tokens { passes(targets, token) } {
@@ -216,20 +230,28 @@ fn is_amount_changed(
     }
   }
 
-  proof updates_are_the_changes(updated, other, pieces)
-  proof if amount is :count(filter) { count_follows_updates(filter, updated, other, pieces) }
+  proof updates_are_the_changes(updates, other, pieces)
+  proof if amount is :count(filter) { count_follows_updates(filter, updates, other, tokens) }
   match amount {
     :fixed(_) => false
-    :own(attribute) =>
-      updated.any(after => targets.matches(after) and differs(after, pieces, attribute))
-    :piece(name, attribute) =>
-      updated.any(after => after.name == name and differs(after, pieces, attribute))
-    :count(filter) => count_change(filter, pieces, updated) != 0
+    :own(attribute) => updates.any(
+      update => differs(update, pieces, attribute) and targets.matches(pieces.value_at(update.at))
+    )
+    :piece(name, attribute) => updates.any(
+      update => pieces.value_at(update.at).name == name and differs(update, pieces, attribute)
+    )
+    :count(filter) => count_change(filter, pieces, updates) != 0
   }
 }
 
-fn differs(after: Piece, pieces: Map<Text, Piece>, attribute: Str) -> Bool {
-  after.declared_number(attribute) != pieces[after.name].declared_number(attribute)
+fn differs(update: Update, pieces: Map<Text, Piece>, attribute: Str) -> Bool {
+  spec tokens = tokens_of(pieces)
+
+  claim result
+    == (update.after(tokens).number(attribute) != update.before(tokens).number(attribute))
+
+  piece = pieces.value_at(update.at)
+  piece.declared_number(attribute, update.patch) != piece.declared_number(attribute)
 }
 
 // The attributes and pieces that an effect involves. It can only depend on one that writes what it

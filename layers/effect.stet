@@ -5,7 +5,7 @@ import ./meaning {
   Token, after_actions, after_effect, amount_for, changed_words, exact_answer, fault_in, has_answer,
   is_fault_of, is_fault_on, is_faultless, is_keyed_by_name, is_on, passes, token_of, tokens_of,
 }
-import ./piece { Piece, Value }
+import ./piece { Patch, Piece, Value, no_patch, patched }
 
 pub data Effect {
   name: Text,
@@ -68,15 +68,22 @@ Unresolvable is Shown {
 internal fn Filter.matches(self, piece: Piece) -> Bool {
   claim result == passes(self, token_of(piece))
 
+  prove patched(token_of(piece), no_patch) == token_of(piece)
+  @matches_with(piece, no_patch)
+}
+
+internal fn Filter.matches_with(self, piece: Piece, patch: Patch) -> Bool {
+  claim result == passes(self, patched(token_of(piece), patch))
+
   match self {
     :every_piece => true
     :named(name) => piece.name == name
-    :has(attribute, word) => piece.declared_words(attribute).has(word)
+    :has(attribute, word) => piece.declared_words(attribute, patch).has(word)
     :compare(attribute, comparison, limit) =>
-      comparison.holds(piece.declared_number(attribute), limit)
-    :unless(filter) => not filter.matches(piece)
-    :all_of(filters) => filters.all(filter => filter.matches(piece))
-    :any_of(filters) => filters.any(filter => filter.matches(piece))
+      comparison.holds(piece.declared_number(attribute, patch), limit)
+    :unless(filter) => not filter.matches_with(piece, patch)
+    :all_of(filters) => filters.all(filter => filter.matches_with(piece, patch))
+    :any_of(filters) => filters.any(filter => filter.matches_with(piece, patch))
   }
 }
 
@@ -151,18 +158,33 @@ fn Amount.shared_value(self, pieces: Map<Text, Piece>) -> Int? {
   }
 }
 
-// Whether `updated` is the new version of each token that the effect changes, in order.
-internal spec fn is_outcome(updated: [Piece], effect: Effect, tokens: [Token]) -> Bool {
-  updated.map(piece => token_of(piece))
-    == tokens
-      .filter(token => after_effect(effect, token, tokens) != token)
-      .map(token => after_effect(effect, token, tokens))
+// A change to the piece at this position.
+internal data Update { at: Size, patch: Patch }
+
+internal spec fn Update.before(self, tokens: [Token]) -> Token {
+  tokens.get(@at) else Token { name: "", slots: [] }
+}
+
+internal spec fn Update.after(self, tokens: [Token]) -> Token { patched(@before(tokens), @patch) }
+
+// Whether there's an update for just each token that the effect changes, in order.
+internal spec fn is_outcome(updates: [Update], effect: Effect, tokens: [Token]) -> Bool {
+  are_updates_by(updates, effect, tokens)
+    and updates.map(update => update.before(tokens))
+      == tokens.filter(token => after_effect(effect, token, tokens) != token)
+}
+
+spec fn are_updates_by(updates: [Update], effect: Effect, tokens: [Token]) -> Bool {
+  every update in updates {
+    update.at < tokens.size
+      and update.after(tokens) == after_effect(effect, update.before(tokens), tokens)
+  }
 }
 
 // What an effect would do. An action with no answer is left out and the others still run, since an
 // effect that's tried early may well have an answer by its turn.
 internal data Outcome {
-  updated: List<Piece>,    // the new version of each piece that would change
+  updates: List<Update>,   // for each piece that would change
   failure: Unresolvable?,  // for the first action with no answer
 }
 
@@ -170,38 +192,37 @@ internal fn Effect.outcome(self, pieces: Map<Text, Piece>) -> Outcome {
   proved require is_keyed_by_name(pieces)
   spec tokens = tokens_of(pieces)
 
-  claim is_outcome(result.updated, self, tokens)
+  claim is_outcome(result.updates, self, tokens)
   claim (result.failure is none) == has_answer(self, tokens)
   claim if result.failure is some(failure) { is_fault_of(failure, self, tokens) }
 
-  if not @is_on(pieces) { return Outcome { updated: [], failure: none } }
+  if not @is_on(pieces) { return Outcome { updates: [], failure: none } }
 
   shared_amounts = @actions.map(action => match action {
     :number(_, _, amount) => amount.shared_value(pieces)
     :words(_, _, _) => none
   })
 
-  var updated = List<Piece>(), first_failure: Unresolvable? = none
+  var updates = List<Update>(), first_failure: Unresolvable? = none
   for at in 0..pieces.size {
     invariant (first_failure is none) == every token in tokens[..at] {
       if passes(@targets, token) { is_faultless(@actions, @actions.size, token, tokens) }
     }
 
     invariant if first_failure is some(failure) { is_fault_of(failure, self, tokens) }
-    invariant updated.map(piece => token_of(piece))
-      == tokens[..at]
-        .filter(token => after_effect(self, token, tokens) != token)
-        .map(token => after_effect(self, token, tokens))
+    invariant are_updates_by(updates, self, tokens)
+    invariant updates.map(update => update.before(tokens))
+      == tokens[..at].filter(token => after_effect(self, token, tokens) != token)
 
     before = pieces.value_at(at)
     prove token_of(before) == tokens[at]
     if not @targets.matches(before) { continue }
-    (after, failure) = @apply_to(before, shared_amounts, proof_only(tokens))
-    if after != before { updated.push(after) }
+    (patch, failure) = @apply_to(before, shared_amounts, proof_only(tokens))
+    if before.is_changed_by(patch) { updates.push(Update { at, patch }) }
     if first_failure is none { first_failure = failure }
   }
 
-  Outcome { updated, failure: first_failure }
+  Outcome { updates, failure: first_failure }
 }
 
 fn Effect.apply_to(
@@ -209,7 +230,7 @@ fn Effect.apply_to(
   before: Piece,
   shared_amounts: [Int?],
   tokens: ProofOnly<List<Token>>,
-) -> (Piece, Unresolvable?) {
+) -> (Patch, Unresolvable?) {
   spec target = token_of(before)
   proved require shared_amounts.size == @actions.size
   proved require every at, action in @actions {
@@ -218,17 +239,15 @@ fn Effect.apply_to(
     }
   }
 
-  claim token_of(result.0) == after_actions(@actions, target, tokens)
-  claim (result.0 == before) == (token_of(result.0) == target)
+  claim patched(target, result.0) == after_actions(@actions, target, tokens)
   claim (result.1 is none) == is_faultless(@actions, @actions.size, target, tokens)
   claim if result.1 is some(failure) { is_fault_on(failure, self, target, tokens) }
 
-  var after = before, first_failure: Unresolvable? = none
+  var patch: Patch = Map(), first_failure: Unresolvable? = none
   for at, action in @actions {
-    invariant token_of(after) == after_actions(@actions[..at], target, tokens)
+    invariant patched(target, patch) == after_actions(@actions[..at], target, tokens)
     invariant (first_failure is none) == is_faultless(@actions, at, target, tokens)
     invariant if first_failure is some(failure) { is_fault_on(failure, self, target, tokens) }
-    invariant after.attributes.keys() == before.attributes.keys()
 
     match action {
       :number(attribute, arithmetic, amount) => {
@@ -237,7 +256,7 @@ fn Effect.apply_to(
           :fixed(_) | :piece(_, _) | :count(_) => shared_amounts[at] else continue
         }
 
-        number = arithmetic.apply(after.declared_number(attribute), operand) catch fault {
+        number = arithmetic.apply(before.declared_number(attribute, patch), operand) catch fault {
           if first_failure is none {
             first_failure = Unresolvable { effect: @name, piece: before.name, attribute, fault }
           }
@@ -245,12 +264,23 @@ fn Effect.apply_to(
           continue
         }
 
-        after.attributes[attribute] = :number(number)
+        put(edit patch, attribute, :number(number), proof_only(target))
       }
-      :words(attribute, change, words) =>
-        after.attributes[attribute] = change.apply(after.declared_words(attribute), words)
+      :words(attribute, change, words) => put(
+        edit patch,
+        attribute,
+        change.apply(before.declared_words(attribute, patch), words),
+        proof_only(target),
+      )
     }
   }
 
-  (after, first_failure)
+  (patch, first_failure)
+}
+
+fn put(edit patch: Patch, attribute: Str, take value: Value, target: ProofOnly<Token>) {
+  claim patched(target, patch)
+    == patched(target, old patch).with_content(attribute, meaning.content_of(old value))
+
+  patch[attribute] = value
 }

@@ -19,7 +19,11 @@ fn sample_pieces() -> Map<Text, Piece> {
 fn outcome_of(targets: Filter, actions: List<Action>) -> List<Piece> {
   outcome = Effect { name: "spell", layer: "any", targets, actions }.outcome(sample_pieces())
   if outcome.failure is some(failure) { fail failure }
-  outcome.updated
+  outcome.updates.map(update => {
+    var piece = copy sample_pieces().value_at(update.at)
+    piece.apply(update.patch)
+    piece
+  })
 }
 
 fn matching(filter: Filter) -> Text {

@@ -1,5 +1,5 @@
 // A game piece and the values of its attributes.
-import ./meaning { as_set, token_of }
+import ./meaning { Slot, Token, as_set, content_of, token_of }
 
 // Words are sorted and never repeated, so equal sets of words are equal lists.
 pub type Value = number(Int) | words(List<Text>)
@@ -37,14 +37,82 @@ pub fn Piece.words(self, attribute: Str) -> [Text]? {
   words
 }
 
-internal fn Piece.declared_number(self, attribute: Str) -> Int {
-  claim result == token_of(self).number(attribute)
+// New values for some of a piece's attributes. Trying an effect only makes these, and never copies
+// a piece, so its cost doesn't depend on the attributes that it leaves alone.
+internal type Patch = Map<Text, Value>
 
-  @number(attribute) else panic("a board only accepts effects whose attributes are declared")
+internal const no_patch: Patch = Map()
+
+internal spec fn patched(token: Token, patch: Patch) -> Token {
+  slots = token.slots.map(slot => {
+    if patch.get(slot.attribute) is some(value) {
+      Slot { ..slot, content: content_of(value) }
+    } else {
+      slot
+    }
+  })
+
+  Token { name: token.name, slots }
 }
 
-internal fn Piece.declared_words(self, attribute: Str) -> [Text] {
-  claim result == token_of(self).words(attribute)
+internal fn Piece.declared_number(self, attribute: Str, patch: Patch = no_patch) -> Int {
+  claim result == patched(token_of(self), patch).number(attribute)
+  claim if not patch.has(attribute) { result == token_of(self).number(attribute) }
 
-  @words(attribute) else panic("a board only accepts effects whose attributes are declared")
+  some(:number(number)) = @value_with(attribute, patch)
+    else panic("a board only accepts effects whose attributes are declared")
+  number
+}
+
+internal fn Piece.declared_words(self, attribute: Str, patch: Patch = no_patch) -> [Text] {
+  claim result == patched(token_of(self), patch).words(attribute)
+  claim if not patch.has(attribute) { result == token_of(self).words(attribute) }
+
+  some(:words(words)) = @value_with(attribute, patch)
+    else panic("a board only accepts effects whose attributes are declared")
+  words
+}
+
+fn Piece.value_with(self, attribute: Str, patch: Patch) -> read Value? {
+  claim if result is some(value) {
+    patched(token_of(self), patch).content(attribute) == content_of(value)
+      and (patch.has(attribute) or token_of(self).content(attribute) == content_of(value))
+  }
+
+  own = try @attributes.get(attribute)
+  prove token_of(self).content(attribute) == content_of(own)
+  proof patched_content(token_of(self), patch, attribute)
+  patch.get(attribute) else own
+}
+
+internal fn Piece.is_changed_by(self, patch: Patch) -> Bool {
+  claim result == (patched(token_of(self), patch) != token_of(self))
+
+  for attribute, value in patch {
+    if @attributes[attribute] != value {
+      prove token_of(self).content(attribute) == content_of(@attributes[attribute])
+      proof patched_content(token_of(self), patch, attribute)
+      return true
+    }
+  }
+
+  false
+}
+
+internal fn Piece.apply(edit self, patch: Patch) {
+  claim @name == old @name and token_of(self) == patched(token_of(old self), patch)
+
+  for attribute, value in patch {
+    edit stored = @attributes[attribute]
+    stored = value
+  }
+}
+
+internal proof fn patched_content(token: Token, patch: Patch, attribute: Str) {
+  claim patched(token, patch).content(attribute)
+    == if token.content(attribute) is not none and patch.get(attribute) is some(value) {
+      some(content_of(value))
+    } else {
+      token.content(attribute)
+    }
 }

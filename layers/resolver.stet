@@ -20,7 +20,7 @@ import ./order {
   Stage, Standing, after_layers, are_steps_of, follow_the_rules, has_answer_at, has_answers,
   is_first_fault, is_first_fault_in, is_step_at, layers_have_answers, name_of, others_in, stage_at,
 }
-import ./piece { Piece }
+import ./piece { Patch, Piece, patched }
 import ./queue { Holdup, Queue, are_holdups_of, is_fair_pick, mates_match_loops }
 import ./resolution { Change, Layer, Reason, Resolution, Step, Wait }
 
@@ -242,63 +242,58 @@ fn apply(edit pieces: Map<Text, Piece>, effect: Effect) -> List<Change> fails Un
 
   var changes = List<Change>()
   spec changed = tokens.filter(token => after_effect(effect, token, tokens) != token)
-  prove changed.size == outcome.updated.size
-  prove every at, updated in outcome.updated {
-    token_of(updated) == after_effect(effect, changed[at], tokens)
-  }
+  prove changed.size == outcome.updates.size
+  prove every at, update in outcome.updates { update.before(tokens) == changed[at] }
 
   prove every b in 0..changed.size {
     every a in 0..b { changed[a].name != changed[b].name }
   }
 
-  for done, updated in outcome.updated {
+  for done, update in outcome.updates {
     invariant changes.map(change => difference_of(change))
       == changed[..done].flat_map(token => differences(token, after_effect(effect, token, tokens)))
     invariant is_keyed_by_name(pieces)
     invariant pieces.size == tokens.size
     invariant every at, token in tokens {
       tokens_of(pieces)[at]
-        == if outcome.updated[..done].any(piece => piece.name == token.name) {
+        == if outcome.updates[..done].any(earlier => earlier.at == at) {
           after_effect(effect, token, tokens)
         } else {
           token
         }
     }
 
-    prove not outcome.updated[..done].any(piece => piece.name == changed[done].name)
-    prove pieces.get(updated.name) is some(found) and token_of(found) == changed[done]
-    edit piece = pieces[updated.name]
-    list_changes(edit changes, piece, updated)
-    piece = updated
+    prove not outcome.updates[..done].any(earlier => earlier.at == update.at)
+    prove token_of(pieces.value_at(update.at)) == changed[done]
+    edit piece = pieces.value_at(update.at)
+    list_changes(edit changes, piece, update.patch)
+    piece.apply(update.patch)
   }
 
-  prove every token in tokens {
-    after_effect(effect, token, tokens) == token
-      or outcome.updated.any(piece => piece.name == token.name)
+  prove every at, token in tokens {
+    after_effect(effect, token, tokens) == token or outcome.updates.any(update => update.at == at)
   }
 
   proof only_changed_tokens_differ(effect, old pieces)
   changes
 }
 
-fn list_changes(edit changes: List<Change>, piece: Piece, updated: Piece) {
+fn list_changes(edit changes: List<Change>, piece: Piece, patch: Patch) {
   spec listed = (old changes).map(change => difference_of(change))
+  spec updated = patched(token_of(piece), patch)
 
   claim changes.map(change => difference_of(change))
-    == listed + differences(token_of(piece), token_of(updated))
+    == listed + differences(token_of(piece), updated)
 
-  for at in 0..updated.attributes.size {
+  for at in 0..piece.attributes.size {
     invariant changes.map(change => difference_of(change))
-      == listed + differences(token_of(piece), Token {
-        name: updated.name,
-        slots: token_of(updated).slots[..at],
-      })
+      == listed
+        + differences(token_of(piece), Token { name: updated.name, slots: updated.slots[..at] })
 
-    attribute = updated.attributes.key_at(at)
-    before = piece.attributes[attribute]
-    after = updated.attributes.value_at(at)
+    attribute = piece.attributes.key_at(at)
+    before = piece.attributes.value_at(at)
     prove token_of(piece).content(attribute) == meaning.content_of(before)
-    if after != before {
+    if patch.get(attribute) is some(after) and after != before {
       changes.push(Change { piece: piece.name, attribute, before, after })
     }
   }

@@ -1,53 +1,44 @@
 // Why the shortcuts in dependency.stet lose nothing.
 part of dependency
 
-// Each updated piece comes from the piece of the same name, and any other token stays as it is.
-proof fn updates_are_the_changes(updated: [Piece], other: Effect, pieces: Map<Text, Piece>) {
+// Each update is of one of the pieces, and any other token stays as it is.
+proof fn updates_are_the_changes(updates: [Update], other: Effect, pieces: Map<Text, Piece>) {
   spec tokens = tokens_of(pieces)
 
-  require is_keyed_by_name(pieces), is_outcome(updated, other, tokens)
+  require is_outcome(updates, other, tokens)
 
-  claim every after in updated {
-    pieces.get(after.name) is some(before)
-      and tokens.has(token_of(before))
-      and token_of(after) == after_effect(other, token_of(before), tokens)
+  claim every update in updates {
+    update.at < pieces.size
+      and update.before(tokens) == token_of(pieces.value_at(update.at))
+      and tokens.has(update.before(tokens))
   }
 
   claim every token in tokens {
-    after_effect(other, token, tokens) == token or any after in updated {
-      pieces.get(after.name) is some(before) and token_of(before) == token
-    }
+    after_effect(other, token, tokens) == token
+      or any update in updates { update.before(tokens) == token }
   }
 }
 
 // A count moves by as much as it does among the updated pieces.
-proof fn count_follows_updates(
-  filter: Filter,
-  updated: [Piece],
-  other: Effect,
-  pieces: Map<Text, Piece>,
-) {
-  spec tokens = tokens_of(pieces)
-
-  require is_keyed_by_name(pieces), is_outcome(updated, other, tokens)
+proof fn count_follows_updates(filter: Filter, updates: [Update], other: Effect, tokens: [Token]) {
+  require is_outcome(updates, other, tokens)
 
   claim applied(other, tokens).count(token => passes(filter, token))
       - tokens.count(token => passes(filter, token))
-    == updated.count(after => passes(filter, token_of(after))) - updated.count(
-      after => pieces.get(after.name) is some(before) and passes(filter, token_of(before))
-    )
+    == updates.count(update => passes(filter, update.after(tokens)))
+      - updates.count(update => passes(filter, update.before(tokens)))
 
   changed = tokens.filter(token => after_effect(other, token, tokens) != token)
-  prove every at, after in updated { token_of(after) == after_effect(other, changed[at], tokens) }
-  prove every at, after in updated {
-    pieces.get(after.name) is some(before) and token_of(before) == changed[at]
+  prove changed.size == updates.size
+  prove every at, update in updates { update.before(tokens) == changed[at] }
+  prove every at, update in updates {
+    update.after(tokens) == after_effect(other, changed[at], tokens)
   }
 
-  prove updated.count(after => passes(filter, token_of(after)))
+  prove updates.count(update => passes(filter, update.after(tokens)))
     == changed.count(token => passes(filter, after_effect(other, token, tokens)))
-  prove updated.count(
-    after => pieces.get(after.name) is some(before) and passes(filter, token_of(before))
-  ) == changed.count(token => passes(filter, token))
+  prove updates.count(update => passes(filter, update.before(tokens)))
+    == changed.count(token => passes(filter, token))
 }
 
 proof fn footprints_lose_nothing(other: Effect, effect: Effect, pieces: Map<Text, Piece>) {
