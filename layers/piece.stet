@@ -103,6 +103,17 @@ internal fn Piece.apply(edit self, patch: Patch) {
   claim @name == old @name and token_of(self) == patched(token_of(old self), patch)
 
   for attribute, value in patch {
+    invariant @name == old @name and @attributes.keys() == (old @attributes).keys()
+    invariant every at in 0..@attributes.size {
+      key = @attributes.key_at(at)
+      @attributes.value_at(at)
+        == if patch.has(key) and not _rest.has(key) {
+          patch[key]
+        } else {
+          (old @attributes).value_at(at)
+        }
+    }
+
     edit stored = @attributes[attribute]
     stored = value
   }
