@@ -50,3 +50,15 @@ compare "unused attributes" 2 '/^  layer/,/^  result/p' '
     print head ": " pick("n += 1|n += m|n += p0.m|n += count(c has red)|c += green|c -= green")
   }
   print "show p0"'
+
+# These effects read nothing, so all their time goes on applying them and listing their changes.
+compare "unused attributes, with no trials" 2 '/^  layer/,/^  result/p' '
+  unused = twin ? 0 : 100
+  print "layers l\nnumbers n"
+  for (j = 0; j < unused; j++) print "numbers a" j "\nwords w" j
+  print "numbers m\nwords c"
+  for (i = 0; i < 400; i++) print "piece p" i ": n = " below(9)
+  for (i = 0; i < 2000; i++) {
+    print "effect e" i " in l on all: " pick("n += 1|m -= 1, n += 2|c = red, n -= 1|c = blue")
+  }
+  print "show p0"'
