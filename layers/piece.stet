@@ -99,6 +99,25 @@ internal fn Piece.is_changed_by(self, patch: Patch) -> Bool {
   false
 }
 
+// Returns the positions of the attributes that the patch has, in order.
+internal fn Piece.positions_in(self, patch: Patch) -> List<Int> {
+  claim every at in result {
+    0 <= at < @attributes.size and patch.has(@attributes.key_at(at))
+  }
+
+  claim every at in 0..@attributes.size {
+    if patch.has(@attributes.key_at(at)) { result.has(at) }
+  }
+
+  claim every b in 0..result.size {
+    every a in 0..b { result[a] < result[b] }
+  }
+
+  var positions = patch.filter_map((attribute, _) => @attributes.position(attribute))
+  positions.sort()
+  positions
+}
+
 internal fn Piece.apply(edit self, patch: Patch) {
   claim @name == old @name and token_of(self) == patched(token_of(old self), patch)
 

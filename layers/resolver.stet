@@ -4,8 +4,8 @@ part proofs/resolver, proofs/waits
 import ./dependency { Footprint, Trials, are_footprints_of }
 import ./effect { Effect, Unresolvable }
 import ./explanation {
-  are_changes_of, are_waits_at, difference_of, differences, is_held_up_at, is_true_at, was_held_up,
-  was_true,
+  Difference, are_changes_of, are_waits_at, difference_of, differences, is_held_up_at, is_true_at,
+  was_held_up, was_true,
 }
 import ./fairness {
   are_fair, are_fair_steps, has_gone, have_distinct_names, is_fair_step, replayed, replayed_layers,
@@ -285,16 +285,26 @@ fn list_changes(edit changes: List<Change>, piece: Piece, patch: Patch) {
   claim changes.map(change => difference_of(change))
     == listed + differences(token_of(piece), updated)
 
-  for at in 0..piece.attributes.size {
+  // A patch is in the order of its effect's actions, and changes are in the order of the
+  // attributes.
+  positions = piece.positions_in(patch)
+  spec var done = 0
+  for index, at in positions {
+    invariant done == if index == 0 { 0 } else { positions[index - 1] + 1 }
     invariant changes.map(change => difference_of(change))
-      == listed
-        + differences(token_of(piece), Token { name: updated.name, slots: updated.slots[..at] })
+      == listed + differences_among(done, token_of(piece), updated)
 
     attribute = piece.attributes.key_at(at)
     before = piece.attributes.value_at(at)
+    after = patch[attribute]
     prove token_of(piece).content(attribute) == meaning.content_of(before)
-    if patch.get(attribute) is some(after) and after != before {
+    proof unpatched_slots_are_the_same(piece, patch, done, at)
+    if after != before {
       changes.push(Change { piece: piece.name, attribute, before, after })
     }
+
+    spec done = at + 1
   }
+
+  proof unpatched_slots_are_the_same(piece, patch, done, piece.attributes.size)
 }

@@ -218,3 +218,24 @@ proof fn only_changed_tokens_differ(effect: Effect, pieces: Map<Text, Piece>) {
     token => differences(token, after_effect(effect, token, tokens)),
   )
 }
+
+// The differences in the first `count` slots.
+spec fn differences_among(count: Int, before: Token, after: Token) -> [Difference] {
+  differences(before, Token { name: after.name, slots: after.slots.first_items(max(count, 0)) })
+}
+
+proof fn unpatched_slots_are_the_same(piece: Piece, patch: Patch, from: Int, to: Int) {
+  spec before = token_of(piece)
+  spec after = patched(before, patch)
+
+  require 0 <= from <= to <= piece.attributes.size
+  require every at in from..to { not patch.has(piece.attributes.key_at(at)) }
+  decreases to
+
+  claim differences_among(to, before, after) == differences_among(from, before, after)
+
+  if from < to {
+    unpatched_slots_are_the_same(piece, patch, from, to - 1)
+    prove before.content(after.slots[to - 1].attribute) == after.slots[to - 1].content
+  }
+}
