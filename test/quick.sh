@@ -24,3 +24,22 @@ awk 'BEGIN {
   print "  result\n    p0: n = 303" numbers ", c = (none)" words
 }' > expected
 expect_quickly "unused attributes"
+
+awk 'BEGIN {
+  print "layers l\nnumbers n\nwords c"
+  for (i = 0; i < 300; i++) print "piece p" i ": n = 3"
+  for (i = 0; i < 200; i++) print "effect counter" i " in l on n > 0: n += count(c has red)"
+  for (i = 0; i < 100; i++) print "effect dye" i " in l on p" i ": c = red"
+  print "show p0"
+}' > scenario
+awk 'BEGIN {
+  print "    dye0\n      p0: c (none) -> red"
+  for (i = 1; i < 100; i++) print "    dye" i "\n      changes only other pieces"
+  for (i = 0; i < 200; i++) {
+    print "    counter" i
+    for (j = 0; j < 100; j++) print "      waited for dye" j ", which would change what it does to n"
+    print "      p0: n " (100 * i + 3) " -> " (100 * i + 103)
+  }
+  print "  result\n    p0: n = 20003, c = red"
+}' > expected
+expect_quickly "counters, and then dyes"
