@@ -62,3 +62,18 @@ compare "unused attributes, with no trials" 2 '/^  layer/,/^  result/p' '
     print "effect e" i " in l on all: " pick("n += 1|m -= 1, n += 2|c = red, n -= 1|c = blue")
   }
   print "show p0"'
+
+# The twin's dyes come first, so its effects go in the same order without waiting.
+compare "waiting for a count" 5 '/waited for/d; /^  layer/,$p' '
+  print "layers l\nnumbers n, m\nwords c, d"
+  for (i = 0; i < 240; i++) print "piece p" i ": n = " (1 + below(9999)) ", m = " (i == 239)
+  for (i = 0; i < 80; i++) dyes = dyes "effect dye" i " in l on p" (3 * i + below(3)) ": c = red\n"
+  if (twin) printf "%s", dyes
+  for (i = 0; i < 160; i++) {
+    targets = pick("all|n > 0|n > -" i "|m > 0|not d has w" i "|n != 0 and not d has y")
+    counted = pick("c has red|not c has red|c has red and n > 0")
+    head = "effect e" i " in l " pick("on|on|while count(n > 0) > " i " on") " " targets
+    print head ": n += count(" counted ")" pick("||, n += m|, n += p239.m|, d += x")
+  }
+  if (!twin) printf "%s", dyes
+  print "show p0"'
