@@ -11,21 +11,54 @@ import ./piece { Piece }
 import ./queue { Dependencies }
 import ./reach { Reach, may_match }
 import ./resolution { Reason }
+import ./shifts { Shifts }
+
+// Up to this many updates are quicker to look through than to sum up.
+const few_updates = 2
+
+// What one effect would do if it went next.
+data Trial { updates: List<Update>, shifts: Shifts? }
+
+spec fn is_trial(trial: Trial, effect: Effect, tokens: [Token]) -> Bool {
+  is_outcome(trial.updates, effect, tokens)
+    and if trial.shifts is some(shifts) { shifts.cover_all(trial.updates, tokens) }
+}
+
+fn Trial.of(effect: Effect, pieces: Map<Text, Piece>) -> Trial {
+  proved require is_keyed_by_name(pieces)
+
+  claim is_trial(result, effect, tokens_of(pieces))
+
+  updates = effect.outcome(pieces).updates  // A failure only counts on the effect's own turn.
+  shifts: Shifts? = if updates.size > few_updates { Shifts.of(updates, pieces) } else { none }
+  Trial { updates, shifts }
+}
+
+fn Trial.may_flip(self, filter: Filter) -> Bool {
+  shifts = @shifts else return true
+  shifts.may_flip(filter)
+}
+
+fn Trial.may_change(self, attribute: Str) -> Bool {
+  shifts = @shifts else return true
+  shifts.may_change(attribute)
+}
 
 // What each of a layer's effects would do if it went next. An effect is known by its position.
 internal type Trials {
   internal readonly effects: [Effect],
   footprints: [Footprint],
   internal readonly pieces: read Map<Text, Piece>,
-  outcomes: Map<Size, List<Update>>,  // of those that have been tried
+  outcomes: Map<Size, Trial>,  // of those that have been tried
   match_counts: Map<Size, Int>,  // how many pieces match the filter in each condition that was read
+  first_targets: Map<Size, Text?>,  // the first piece that each effect's targets match, if needed
 }
   claim is_keyed_by_name(@pieces)
   claim are_footprints_of(@footprints, @effects)
 
   // A remembered outcome is never stale.
   claim every at, outcome in @outcomes {
-    @effects.get(at) is some(effect) and is_outcome(outcome, effect, tokens_of(@pieces))
+    @effects.get(at) is some(effect) and is_trial(outcome, effect, tokens_of(@pieces))
   }
 
   // Nor is a remembered count.
@@ -33,6 +66,11 @@ internal type Trials {
     @effects.get(at) is some(effect)
       and effect.condition is some(condition)
       and count == tokens_of(@pieces).count(token => passes(condition.filter, token))
+  }
+
+  // Nor is a remembered target.
+  claim every at, name in @first_targets {
+    @effects.get(at) is some(effect) and is_a_match(name, effect.targets, tokens_of(@pieces))
   }
 
 internal fn Trials.new(
@@ -44,7 +82,7 @@ internal fn Trials.new(
 
   claim result.effects == effects and identical(result.pieces, pieces)
 
-  Trials { effects, footprints, pieces, outcomes: Map(), match_counts: Map() }
+  Trials { effects, footprints, pieces, outcomes: Map(), match_counts: Map(), first_targets: Map() }
 }
 
 // Returns how the other effect would change the waiter, if it would.
@@ -65,14 +103,13 @@ internal fn Trials.reason_to_wait(edit self, waiter: Size, other: Size) -> Reaso
     return none
   }
 
-  // A failure only counts on the effect's own turn.
-  updates = @outcomes.get_or_insert_by(other, () => @effects[other].outcome(@pieces).updates)
+  trial = @outcomes.get_or_insert_by(other, () => Trial.of(@effects[other], @pieces))
   effect = @effects[waiter]
   if effect.condition is some(condition) {
-    proof count_follows_updates(condition.filter, updates, @effects[other], tokens_of(@pieces))
     matching = @match_counts.get_or_insert_by(waiter, () => condition.filter.count_in(@pieces))
     is_on_now = condition.holds_for(matching)
-    would_be_on = condition.holds_for(matching + count_change(condition.filter, @pieces, updates))
+    more = count_change(condition.filter, @pieces, trial, proof_only(@effects[other]))
+    would_be_on = condition.holds_for(matching + more)
     prove is_on_now == is_on(effect, tokens_of(@pieces))
     prove would_be_on == is_on(effect, applied(@effects[other], tokens_of(@pieces)))
     match (is_on_now, would_be_on) {
@@ -80,14 +117,27 @@ internal fn Trials.reason_to_wait(edit self, waiter: Size, other: Size) -> Reaso
       (false, false) => return none
 
       // It would lose all the targets that it has now, or gain all that it would have then.
-      (true, false) => return :changes_targets(try first_match(effect.targets, @pieces))
+      (true, false) => return :changes_targets(try @first_target(waiter))
       (false, true) => return :changes_targets(
-        try first_match_after(effect.targets, @pieces, updates, proof_only(@effects[other]))
+        try first_match_after(effect.targets, @pieces, trial.updates, proof_only(@effects[other]))
       )
     }
   }
 
-  change_to(effect, @pieces, updates, proof_only(@effects[other]))
+  reason = try change_to(effect, @pieces, trial, proof_only(@effects[other]))
+
+  // An effect with no targets does nothing, whatever its amounts are.
+  if reason is :changes_amount(_) and @first_target(waiter) is none { return none }
+  reason
+}
+
+fn Trials.first_target(edit self, at: Size) -> Text? {
+  require at < @effects.size
+
+  claim identical(self, Trials { ..old self, first_targets: @first_targets })
+  claim is_a_match(result, @effects[at].targets, tokens_of(@pieces))
+
+  @first_targets.get_or_insert_by(at, () => first_match(@effects[at].targets, @pieces))
 }
 
 pub Trials is Dependencies {
@@ -98,13 +148,16 @@ pub Trials is Dependencies {
   }
 }
 
-fn first_match(filter: Filter, pieces: Map<Text, Piece>) -> Text? {
-  spec tokens = tokens_of(pieces)
-
-  claim (result is not none) == any token in tokens { passes(filter, token) }
-  claim if result is some(name) {
-    any token in tokens { token.name == name and passes(filter, token) }
+// Whether this names a token that matches, or is none because none does.
+spec fn is_a_match(found: Text?, filter: Filter, tokens: [Token]) -> Bool {
+  match found {
+    some(name) => any token in tokens { token.name == name and passes(filter, token) }
+    none => every token in tokens { not passes(filter, token) }
   }
+}
+
+fn first_match(filter: Filter, pieces: Map<Text, Piece>) -> Text? {
+  claim is_a_match(result, filter, tokens_of(pieces))
 
   for _, piece in pieces {
     if filter.matches(piece) { return piece.name }
@@ -155,16 +208,24 @@ fn first_match_after(
   none
 }
 
-// Returns how many more pieces would match after these updates.
-fn count_change(filter: Filter, pieces: Map<Text, Piece>, updates: [Update]) -> Int {
+// Returns how many more pieces would match after `other`.
+fn count_change(
+  filter: Filter,
+  pieces: Map<Text, Piece>,
+  trial: Trial,
+  other: ProofOnly<Effect>,
+) -> Int {
   spec tokens = tokens_of(pieces)
+  proved require is_trial(trial, other, tokens)
 
   claim result
-    == updates.count(update => passes(filter, update.after(tokens)))
-      - updates.count(update => passes(filter, update.before(tokens)))
+    == applied(other, tokens).count(token => passes(filter, token))
+      - tokens.count(token => passes(filter, token))
 
-  updates.count(update => filter.matches_with(pieces.value_at(update.at), update.patch))
-    - updates.count(update => filter.matches(pieces.value_at(update.at)))
+  proof count_follows_updates(filter, trial.updates, other, tokens)
+  if not trial.may_flip(filter) { return 0 }
+  trial.updates.count(update => filter.matches_with(pieces.value_at(update.at), update.patch))
+    - trial.updates.count(update => filter.matches(pieces.value_at(update.at)))
 }
 
 // Whether the update changes whether its piece matches.
@@ -177,35 +238,39 @@ fn flips(filter: Filter, pieces: Map<Text, Piece>, update: Update) -> Bool {
   filter.matches_with(piece, update.patch) != filter.matches(piece)
 }
 
-// Returns how `effect`, which is on either way, would be changed by `other`, given the pieces that
-// `other` would update.
+// Returns how `effect`, which is on either way, would be changed by `other`. If it has no targets,
+// this may still name an amount.
 //
 // A filter only looks at the piece that it's testing, so the other pieces needn't be compared.
 fn change_to(
   effect: Effect,
   pieces: Map<Text, Piece>,
-  updates: [Update],
+  trial: Trial,
   other: ProofOnly<Effect>,
 ) -> Reason? {
   spec tokens = tokens_of(pieces)
-  proved require is_keyed_by_name(pieces) and is_outcome(updates, other, tokens)
+  proved require is_keyed_by_name(pieces) and is_trial(trial, other, tokens)
   proved require is_on(effect, tokens) and is_on(effect, applied(other, tokens))
 
-  claim (result is not none) == would_change(other, effect, tokens)
-  claim if result is some(reason) { is_how_it_changes(reason, other, effect, tokens) }
+  claim if result is some(:changes_amount(_)) and is_a_match(none, effect.targets, tokens) {
+    not would_change(other, effect, tokens)
+  } else {
+    (result is not none) == would_change(other, effect, tokens)
+      and if result is some(reason) { is_how_it_changes(reason, other, effect, tokens) }
+  }
 
-  proof updates_are_the_changes(updates, other, pieces)
-  for update in updates {
-    if flips(effect.targets, pieces, update) {
-      return :changes_targets(pieces.value_at(update.at).name)
+  proof updates_are_the_changes(trial.updates, other, pieces)
+  if trial.may_flip(effect.targets) {
+    for update in trial.updates {
+      if flips(effect.targets, pieces, update) {
+        return :changes_targets(pieces.value_at(update.at).name)
+      }
     }
   }
 
   for action in effect.actions {
     :number(attribute, _, amount) = action else continue
-    if is_amount_changed(amount, effect.targets, pieces, updates, other) {
-      // An effect with no targets does nothing, whatever its amounts are.
-      if not pieces.any((_, piece) => effect.targets.matches(piece)) { return none }
+    if is_amount_changed(amount, effect.targets, pieces, trial, other) {
       return :changes_amount(attribute)
     }
   }
@@ -217,11 +282,11 @@ fn is_amount_changed(
   amount: Amount,
   targets: Filter,
   pieces: Map<Text, Piece>,
-  updates: [Update],
+  trial: Trial,
   other: ProofOnly<Effect>,
 ) -> Bool {
   spec tokens = tokens_of(pieces)
-  proved require is_keyed_by_name(pieces) and is_outcome(updates, other, tokens)
+  proved require is_keyed_by_name(pieces) and is_trial(trial, other, tokens)
   proved require every token in tokens { not changes_targeting(other, targets, token, tokens) }
 
   claim if any token in tokens { passes(targets, token) } {
@@ -230,17 +295,18 @@ fn is_amount_changed(
     }
   }
 
-  proof updates_are_the_changes(updates, other, pieces)
-  proof if amount is :count(filter) { count_follows_updates(filter, updates, other, tokens) }
+  proof updates_are_the_changes(trial.updates, other, pieces)
   match amount {
     :fixed(_) => false
-    :own(attribute) => updates.any(
-      update => differs(update, pieces, attribute) and targets.matches(pieces.value_at(update.at))
-    )
-    :piece(name, attribute) => updates.any(
-      update => pieces.value_at(update.at).name == name and differs(update, pieces, attribute)
-    )
-    :count(filter) => count_change(filter, pieces, updates) != 0
+    :own(attribute) => trial.may_change(attribute)
+      and trial.updates.any(
+        update => differs(update, pieces, attribute) and targets.matches(pieces.value_at(update.at))
+      )
+    :piece(name, attribute) => trial.may_change(attribute)
+      and trial.updates.any(
+        update => pieces.value_at(update.at).name == name and differs(update, pieces, attribute)
+      )
+    :count(filter) => count_change(filter, pieces, trial, other) != 0
   }
 }
 

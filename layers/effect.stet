@@ -103,7 +103,7 @@ internal fn Effect.is_on(self, pieces: Map<Text, Piece>) -> Bool {
   condition.holds_for(condition.filter.count_in(pieces))
 }
 
-fn Comparison.holds(self, number: Int, limit: Int) -> Bool {
+internal fn Comparison.holds(self, number: Int, limit: Int) -> Bool {
   match self {
     :below => number < limit
     :at_most => number <= limit
