@@ -43,3 +43,39 @@ awk 'BEGIN {
   print "  result\n    p0: n = 20003, c = red"
 }' > expected
 expect_quickly "counters, and then dyes"
+
+awk 'BEGIN {
+  print "layers l\nnumbers n\nwords c"
+  for (i = 0; i < 1000; i++) print "piece p" i ": n = 3"
+  for (i = 0; i < 5000; i++) print "effect e" i " in l on p" (i % 1000) ": n += n"
+  print "show p0"
+}' > scenario
+awk 'BEGIN {
+  n = 3
+  for (i = 0; i < 5000; i++) {
+    mates = ""
+    for (j = i % 1000; j < 5000; j += 1000) if (j != i) mates = mates "e" j ", "
+    print "    e" i "\n      is in a loop with " mates "so they go oldest first"
+    if (i % 1000) print "      changes only other pieces"
+    else { print "      p0: n " n " -> " (2 * n); n *= 2 }
+  }
+  print "  result\n    p0: n = 96, c = (none)"
+}' > expected
+expect_quickly "five on each piece"
+
+awk 'BEGIN {
+  print "layers l\nnumbers n\nwords c"
+  for (i = 0; i < 1000; i++) print "piece p" i ": n = 3"
+  for (i = 0; i < 1000; i++) print "effect boost" i " in l on p" i " and c has red: n += 1"
+  for (i = 0; i < 1000; i++) print "effect dye" i " in l on p" i ": c = red"
+  print "show p0"
+}' > scenario
+awk 'BEGIN {
+  for (i = 0; i < 1000; i++) {
+    print "    dye" i "\n      " (i ? "changes only other pieces" : "p0: c (none) -> red")
+    print "    boost" i "\n      waited for dye" i ", which would change whether it applies to p" i
+    print "      " (i ? "changes only other pieces" : "p0: n 3 -> 4")
+  }
+  print "  result\n    p0: n = 4, c = red"
+}' > expected
+expect_quickly "a boost and a dye on each piece"
