@@ -77,3 +77,17 @@ compare "waiting for a count" 5 '/waited for/d; /^  layer/,$p' '
   }
   if (!twin) printf "%s", dyes
   print "show p0"'
+
+# Each effect keeps to one piece, and the twin gives each piece a layer, which has to leave them the
+# same. Effects that wait are looked at again at each turn, so the twin is still much quicker.
+compare "a few effects on each piece" 100 '/^  result/,$p' '
+  print "numbers n, m\nwords c"
+  for (i = 0; i < 600; i++) print "layers l" i
+  for (i = 0; i < 600; i++) print "piece p" i ": n = " below(9) ", m = " below(5) ", c = " pick("red|blue")
+  for (i = 0; i < 3000; i++) {
+    at = below(600)
+    p = "p" at
+    head = "effect e" i " in l" (twin ? at : 0) " " pick("on|on|while " p " and m > 2 on")
+    action = pick("n += n|n += m|m += 1|c = red|c = blue|m = " p ".n|m += count(" p " and c has red)")
+    print head " " p pick("| and c has red| and n > 4") ": " action
+  }'
