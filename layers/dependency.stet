@@ -9,7 +9,7 @@ import ./meaning {
 }
 import ./piece { Piece }
 import ./queue { Dependencies }
-import ./reach { Reach, may_match }
+import ./reach { Reach, Span, match_is_in_reach, may_match }
 import ./resolution { Reason }
 import ./shifts { Shifts }
 
@@ -157,9 +157,17 @@ spec fn is_a_match(found: Text?, filter: Filter, tokens: [Token]) -> Bool {
 }
 
 fn first_match(filter: Filter, pieces: Map<Text, Piece>) -> Text? {
-  claim is_a_match(result, filter, tokens_of(pieces))
+  proved require is_keyed_by_name(pieces)
+  spec tokens = tokens_of(pieces)
 
-  for _, piece in pieces {
+  claim is_a_match(result, filter, tokens)
+
+  span = Span.of(filter, pieces)
+  for at in span.from..span.to {
+    invariant every token in tokens[..at] { not passes(filter, token) }
+
+    piece = pieces.value_at(at)
+    prove token_of(piece) == tokens[at]
     if filter.matches(piece) { return piece.name }
   }
 
@@ -196,7 +204,14 @@ fn first_match_after(
     if flips(filter, pieces, update) { flipped.add(update.at) }
   }
 
-  for at in 0..pieces.size {
+  span = Span.of(filter, pieces)
+  prove every at, token in tokens {
+    if passes(filter, after_effect(other, token, tokens)) { span.from <= at < span.to }
+  } by {
+    match_is_in_reach(filter, after_effect(other, token, tokens))
+  }
+
+  for at in span.from..span.to {
     invariant every token in tokens[..at] { not passes(filter, after_effect(other, token, tokens)) }
 
     piece = pieces.value_at(at)

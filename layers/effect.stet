@@ -6,6 +6,7 @@ import ./meaning {
   is_fault_of, is_fault_on, is_faultless, is_keyed_by_name, is_on, passes, token_of, tokens_of,
 }
 import ./piece { Patch, Piece, Value, no_patch, patched }
+import ./reach { Span }
 
 pub data Effect {
   name: Text,
@@ -88,15 +89,29 @@ internal fn Filter.matches_with(self, piece: Piece, patch: Patch) -> Bool {
 }
 
 internal fn Filter.count_in(self, pieces: Map<Text, Piece>) -> Int {
-  claim result == tokens_of(pieces).count(token => passes(self, token))
+  proved require is_keyed_by_name(pieces)
+  spec tokens = tokens_of(pieces)
 
-  pieces.count((_, piece) => @matches(piece))
+  claim result == tokens.count(token => passes(self, token))
+
+  span = Span.of(self, pieces)
+  var count = 0
+  for at in span.from..span.to {
+    invariant count == tokens[..at].count(token => passes(self, token))
+
+    prove token_of(pieces.value_at(at)) == tokens[at]
+    if @matches(pieces.value_at(at)) { count += 1 }
+  }
+
+  count
 }
 
 // Whether the condition holds when this many pieces match its filter.
 internal fn Condition.holds_for(self, matching: Int) -> Bool { @comparison.holds(matching, @count) }
 
 internal fn Effect.is_on(self, pieces: Map<Text, Piece>) -> Bool {
+  proved require is_keyed_by_name(pieces)
+
   claim result == is_on(self, tokens_of(pieces))
 
   condition = @condition else return true
@@ -146,7 +161,9 @@ fn WordChange.apply(self, had: [Text], words: [Text]) -> Value {
 
 // Returns the amount, unless it differs from target to target or its piece is gone.
 fn Amount.shared_value(self, pieces: Map<Text, Piece>) -> Int? {
-  claim if is_keyed_by_name(pieces) and self is not :own(_) {
+  proved require is_keyed_by_name(pieces)
+
+  claim if self is not :own(_) {
     result == amount_for(self, Token { name: "", slots: [] }, tokens_of(pieces))
   }
 
@@ -204,7 +221,8 @@ internal fn Effect.outcome(self, pieces: Map<Text, Piece>) -> Outcome {
   })
 
   var updates = List<Update>(), first_failure: Unresolvable? = none
-  for at in 0..pieces.size {
+  span = Span.of(@targets, pieces)
+  for at in span.from..span.to {
     invariant (first_failure is none) == every token in tokens[..at] {
       if passes(@targets, token) { is_faultless(@actions, @actions.size, token, tokens) }
     }

@@ -1,5 +1,7 @@
 // Which pieces a filter could ever match, going by their names alone.
 import ./effect { Filter }
+import ./meaning { Token, is_keyed_by_name, passes, tokens_of }
+import ./piece { Piece }
 
 // This is only false if the names in the filter rule the piece out.
 internal spec fn may_match(filter: Filter, name: Str) -> Bool {
@@ -8,6 +10,18 @@ internal spec fn may_match(filter: Filter, name: Str) -> Bool {
     :named(only) => only == name
     :all_of(filters) => every inner in filters { may_match(inner, name) }
     :any_of(filters) => any inner in filters { may_match(inner, name) }
+  }
+}
+
+internal proof fn match_is_in_reach(filter: Filter, token: Token) {
+  claim if passes(filter, token) { may_match(filter, token.name) }
+
+  if filter is :all_of(filters) | :any_of(filters) {
+    prove every inner in filters {
+      if passes(inner, token) { may_match(inner, token.name) }
+    } by {
+      match_is_in_reach(inner, token)
+    }
   }
 }
 
@@ -65,4 +79,53 @@ internal fn Reach.overlaps(self, other: Reach) -> Bool {
     (:any_piece, :only(names)) | (:only(names), :any_piece) => not names.is_empty()
     (:only(names), :only(others)) => names.has_any(others)
   }
+}
+
+// The pieces at the positions `from..to`.
+internal data Span { from: Size, to: Size }
+
+// Returns a span that has every piece that the filter may match, so that an effect that names its
+// piece needn't visit the others.
+internal fn Span.of(filter: Filter, pieces: Map<Text, Piece>) -> Span {
+  proved require is_keyed_by_name(pieces)
+
+  claim result.from <= result.to <= pieces.size
+  claim every at, token in tokens_of(pieces) {
+    if may_match(filter, token.name) { result.from <= at < result.to }
+  }
+
+  claim every at, token in tokens_of(pieces) {
+    if passes(filter, token) { result.from <= at < result.to }
+  } by {
+    match_is_in_reach(filter, token)
+  }
+
+  match filter {
+    :every_piece | :has(_, _) | :compare(_, _, _) | :unless(_) => Span { from: 0, to: pieces.size }
+    :named(name) => {
+      at = pieces.position(name) else return Span { from: 0, to: 0 }
+      Span { from: at, to: at + 1 }
+    }
+    :all_of(filters) => {
+      var span = Span { from: 0, to: pieces.size }
+      for inner in filters { span = span.intersection(Span.of(inner, pieces)) }
+      span
+    }
+    :any_of(filters) => {
+      var span = Span { from: 0, to: 0 }
+      for inner in filters { span = span.around(Span.of(inner, pieces)) }
+      span
+    }
+  }
+}
+
+fn Span.intersection(self, other: Span) -> Span {
+  from = max(@from, other.from)
+  Span { from, to: max(from, min(@to, other.to)) }
+}
+
+fn Span.around(self, other: Span) -> Span {
+  if @from == @to { return other }
+  if other.from == other.to { return self }
+  Span { from: min(@from, other.from), to: max(@to, other.to) }
 }

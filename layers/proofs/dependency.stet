@@ -113,18 +113,6 @@ proof fn unreached_amount_stays(other: Effect, action: Action, target: Token, to
   }
 }
 
-proof fn match_is_in_reach(filter: Filter, token: Token) {
-  claim if passes(filter, token) { may_match(filter, token.name) }
-
-  if filter is :all_of(filters) | :any_of(filters) {
-    prove every inner in filters {
-      if passes(inner, token) { may_match(inner, token.name) }
-    } by {
-      match_is_in_reach(inner, token)
-    }
-  }
-}
-
 // An effect that writes nothing that another reads can't change it.
 proof fn only_what_is_read_matters(other: Effect, effect: Effect, tokens: [Token]) {
   require every attribute: Text {
