@@ -9,7 +9,7 @@ import ./meaning {
 }
 import ./piece { Piece }
 import ./queue { Dependencies }
-import ./reach { Reach, Span, match_is_in_reach, may_match }
+import ./reach { Reach, ReachIndex, Span, match_is_in_reach, may_match }
 import ./resolution { Reason }
 import ./shifts { Shifts }
 
@@ -142,6 +142,19 @@ fn Trials.first_target(edit self, at: Size) -> Text? {
 
 pub Trials is Dependencies {
   spec fn lists(self) -> [List<Int>] { dependencies_among(@effects, tokens_of(@pieces)) }
+
+  fn suspects(self, waiter: Size) -> [Size]? {
+    suspects = try @footprints[waiter].suspects
+    prove every other in 0..@effects.size {
+      if would_change(@effects[other], @effects[waiter], tokens_of(@pieces)) { suspects.has(other) }
+    } by {
+      if not may_change(@effects[other], @effects[waiter]) {
+        footprints_lose_nothing(@effects[other], @effects[waiter], @pieces)
+      }
+    }
+
+    suspects
+  }
 
   fn depends(edit self, waiter: Size, other: Size) -> Bool {
     @reason_to_wait(waiter, other) is not none
@@ -342,10 +355,28 @@ internal data Footprint {
   writes: Set<Text> = Set(),
   looked_at: Reach,
   targets: Reach,
+
+  // All that it could ever depend on in its layer, if that's only a few.
+  suspects: List<Size>? = none,
 }
 
 internal spec fn are_footprints_of(footprints: [Footprint], effects: [Effect]) -> Bool {
-  footprints.size == effects.size and every at, effect in effects { footprints[at].covers(effect) }
+  footprints.size == effects.size and every at, effect in effects {
+    footprints[at].covers(effect)
+      and if footprints[at].suspects is some(suspects) { are_suspects(suspects, effect, effects) }
+  }
+}
+
+spec fn are_suspects(suspects: [Size], effect: Effect, effects: [Effect]) -> Bool {
+  every at, other in effects {
+    if may_change(other, effect) { suspects.has(at) }
+  }
+}
+
+spec fn may_change(other: Effect, effect: Effect) -> Bool {
+  not are_apart(other, effect) and any attribute: Text {
+    effect_reads(effect, attribute) and actions_write(other.actions, attribute)
+  }
 }
 
 spec fn Footprint.covers(self, effect: Effect) -> Bool {
@@ -416,8 +447,52 @@ spec fn actions_write(actions: [Action], attribute: Str) -> Bool {
   }
 }
 
-internal fn Footprint.of(effect: Effect) -> Footprint {
-  claim result.covers(effect)
+internal fn footprints_of(effects: [Effect]) -> List<Footprint> {
+  claim are_footprints_of(result, effects)
+
+  var footprints = effects.map(effect => Footprint.of(effect)), targeted = ReachIndex()
+  for at, footprint in footprints {
+    invariant every other in 0..at {
+      every name: Text {
+        if may_match(effects[other].targets, name) { targeted.has(other, name) }
+      }
+    }
+
+    targeted.add(at, footprint.targets)
+  }
+
+  for at in 0..effects.size {
+    invariant are_footprints_of(footprints, effects)
+
+    footprints[at].suspects = suspects_of(footprints[at], footprints, targeted)
+  }
+
+  footprints
+}
+
+fn suspects_of(footprint: Footprint, footprints: [Footprint], targeted: ReachIndex) -> List<Size>? {
+  proved require every at, other in footprints {
+    every name: Text {
+      if other.targets.has(name) { targeted.has(at, name) }
+    }
+  }
+
+  claim if result is some(suspects) {
+    every at, other in footprints {
+      if footprint.may_depend_on(other) { suspects.has(at) }
+    }
+  }
+
+  if footprint.reads.is_empty() { return [] }
+  near = try targeted.near(footprint.looked_at, footprints.size)
+  suspects = near.filter(other => footprint.may_depend_on(footprints[other]))
+
+  // A longer list would save little time, and one for each effect could take a lot of memory.
+  if suspects.size <= 16 + footprints.size / 32 { suspects } else { none }
+}
+
+fn Footprint.of(effect: Effect) -> Footprint {
+  claim result.covers(effect) and result.suspects is none
 
   var footprint = Footprint {
     looked_at: pieces_looked_at(effect),

@@ -16,6 +16,13 @@ internal trait Dependencies {
   // For each effect, those that would change it.
   spec lists(self) -> [List<Int>]
 
+  // A few effects, in any order, among which are all that would change the waiter. With none, any
+  // effect might.
+  suspects(self, waiter: Size) -> [Size]?
+    claim if result is some(suspects) {
+      every other in row(@lists(), waiter) { suspects.has(other) }
+    }
+
   depends(edit self, waiter: Size, other: Size) -> Bool
     claim result == row(@lists(), waiter).has(other)
     claim @lists() == (old self).lists()
@@ -295,16 +302,66 @@ fn Queue.awaited_by(self, at: Size, edit dependencies: any Dependencies) -> List
 
   claim dependencies.lists() == lists and result == @standing().waits(lists)[at]
 
+  spec flags = @pending.map(other => @standing().waits_for(lists, @pending[at], other))
+  candidates = @candidates(@pending[at], dependencies)
   var awaited = List<Int>()
-  for other in 0..@pending.size {
+  for done, other in candidates {
     invariant dependencies.lists() == lists
-    invariant awaited
-      == where_true(@pending.map(b => @standing().waits_for(lists, @pending[at], b))[..other])
+    invariant awaited == candidates[..done].filter(earlier => flags[earlier])
 
     if @waits_for(@pending[at], @pending[other], edit dependencies) { awaited.push(other) }
   }
 
+  proof lists_the_true_flags(awaited, flags)
   awaited
+}
+
+// Returns the positions of the effects that the waiter might wait for, in order.
+fn Queue.candidates(self, waiter: Size, dependencies: any Dependencies) -> List<Size> {
+  claim every at in result { at < @pending.size }
+  claim every b in 0..result.size {
+    every a in 0..b { result[a] < result[b] }
+  }
+
+  claim every at, other in @pending {
+    if @standing().waits_for(dependencies.lists(), waiter, other) { result.has(at) }
+  }
+
+  suspects = dependencies.suspects(waiter) else return positions(@pending.size)
+  others = suspects + @loop_mates[waiter].keys()
+  prove every other in @pending {
+    if @standing().waits_for(dependencies.lists(), waiter, other) { others.has(other) }
+  }
+
+  @positions_of(others)
+}
+
+// Returns the positions of those that are pending, in order and without repeats.
+fn Queue.positions_of(self, effects: [Size]) -> List<Size> {
+  claim every at in result { at < @pending.size }
+  claim every b in 0..result.size {
+    every a in 0..b { result[a] < result[b] }
+  }
+
+  claim every at, effect in @pending {
+    if effects.has(effect) { result.has(at) }
+  }
+
+  var found = effects.filter_map(effect => @position_of(effect))
+  prove every at, effect in @pending {
+    if effects.has(effect) { found.has(at) }
+  }
+
+  found.sort()
+  found.dedup()
+  found
+}
+
+fn Queue.position_of(self, effect: Size) -> Size? {
+  claim if result is some(at) { @pending.get(at) == effect } else { not @pending.has(effect) }
+
+  at = @pending.partition_point(other => other < effect)
+  if @pending.get(at) == effect { at } else { none }
 }
 
 fn Queue.waits_for(self, waiter: Size, other: Size, edit dependencies: any Dependencies) -> Bool {

@@ -7,6 +7,7 @@ Pairs is Dependencies {
     range_list(0, count).map(a => @pairs.filter(pair => pair.0 == a).map(pair => pair.1))
   }
 
+  fn suspects(self, _waiter: Size) -> [Size]? { none }
   fn depends(edit self, waiter: Size, other: Size) -> Bool { @pairs.has((waiter, other)) }
 }
 

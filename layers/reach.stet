@@ -81,6 +81,66 @@ internal fn Reach.overlaps(self, other: Reach) -> Bool {
   }
 }
 
+// Finds which of a list of reaches have a piece, without looking at them all.
+internal type ReachIndex { by_name: Map<Text, List<Size>>, everywhere: List<Size> }
+
+internal spec fn ReachIndex.has(self, at: Int, name: Str) -> Bool {
+  @everywhere.has(at) or (@by_name.get(name) is some(listed) and listed.has(at))
+}
+
+internal fn ReachIndex.new() -> ReachIndex { ReachIndex { by_name: Map(), everywhere: [] } }
+
+internal fn ReachIndex.add(edit self, at: Size, reach: Reach) {
+  claim every other: Size {
+    every name: Text {
+      @has(other, name) == ((old self).has(other, name) or (other == at and reach.has(name)))
+    }
+  }
+
+  match reach {
+    :any_piece => @everywhere.push(at)
+    :only(names) => for name in names {
+      invariant every other: Size {
+        every done: Text {
+          @has(other, done)
+            == ((old self).has(other, done)
+              or (other == at and names.has(done) and not _rest.has(done)))
+        }
+      }
+
+      @by_name.get_or_insert(name, []).push(at)
+    }
+  }
+}
+
+// Returns all that may overlap this reach, in any order and perhaps with repeats, unless there are
+// more than `limit`.
+internal fn ReachIndex.near(self, reach: Reach, limit: Size) -> List<Size>? {
+  claim if result is some(found) {
+    every at: Size {
+      every name: Text {
+        if reach.has(name) and @has(at, name) { found.has(at) }
+      }
+    }
+  }
+
+  :only(names) = reach else return none
+  var found = @everywhere
+  for name in names {
+    invariant every at in @everywhere { found.has(at) }
+    invariant every at: Size {
+      every done: Text {
+        if names.has(done) and not _rest.has(done) and @has(at, done) { found.has(at) }
+      }
+    }
+
+    if @by_name.get(name) is some(listed) { found.extend(listed) }
+    if found.size > limit { return none }
+  }
+
+  found
+}
+
 // The pieces at the positions `from..to`.
 internal data Span { from: Size, to: Size }
 

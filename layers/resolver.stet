@@ -1,7 +1,7 @@
 // Applies a board's effects to its pieces.
 part proofs/resolver, proofs/waits
 
-import ./dependency { Footprint, Trials, are_footprints_of }
+import ./dependency { Footprint, Trials, are_footprints_of, footprints_of }
 import ./effect { Effect, Unresolvable }
 import ./explanation {
   Difference, are_changes_of, are_waits_at, difference_of, differences, is_held_up_at, is_true_at,
@@ -100,7 +100,7 @@ fn apply_layer(edit pieces: Map<Text, Piece>, effects: [Effect]) -> List<Step> f
     is_permutation(result.map(step => step.effect), effects.map(effect => effect.name))
   }
 
-  footprints = effects.map(effect => Footprint.of(effect))
+  footprints = footprints_of(effects)
   var queue = Queue.new(effects.size), steps = List<Step>()
 
   // For each effect, its first reason to wait for each of the others.
