@@ -239,8 +239,8 @@ fn remember_loop(edit loop_mates: List<Set<Size>>, members: [Size]) {
 }
 
 // Returns what each effect waits for. Asking is the costly part of resolving a board, so this stops
-// at the oldest effect that waits for nothing, since no younger one can be next. Of the younger
-// ones, it only asks about those that are waited for, and leaves the other lists empty.
+// once it finds an effect that may go, since no younger one can be next. Of the younger ones, it
+// only asks about those that are waited for, and leaves the other lists empty.
 //
 // For the proof, it also returns which it asked about, and how many of the oldest it began from.
 fn Queue.find_waits(
@@ -259,6 +259,10 @@ fn Queue.find_waits(
 
   count = @pending.size
   var waits = List.filled(count, List<Int>()), is_asked = List.filled(count, false)
+
+  // There's only a loop if the search comes back to an effect. Looking for one visits them all, so
+  // it's done less and less often.
+  var comebacks = 0, next_look = 1
   for start in 0..count {
     invariant dependencies.lists() == lists and waits.size == count and is_asked.size == count
     invariant every at in 0..start { is_asked[at] }
@@ -284,16 +288,47 @@ fn Queue.find_waits(
         }
       }
 
-      if is_asked[at] { continue }
+      if is_asked[at] {
+        comebacks += 1
+        continue
+      }
+
       is_asked[at] = true
       waits[at] = @awaited_by(at, edit dependencies)
       to_ask.extend(waits[at])
     }
 
-    if waits[start].is_empty() { return (waits, proof_only(is_asked), proof_only(start + 1)) }
+    if waits[start].is_empty() {
+      proof free_effect_may_go(waits, start)
+      return (waits, proof_only(is_asked), proof_only(start + 1))
+    }
+
+    if comebacks >= next_look and is_asked.has(false) {
+      if may_any_go(start + 1, waits) {
+        return (waits, proof_only(is_asked), proof_only(start + 1))
+      }
+
+      next_look = 8 * comebacks
+    }
   }
 
   (waits, proof_only(is_asked), proof_only(count))
+}
+
+// Whether any of the oldest `count` effects may go.
+fn may_any_go(count: Size, waits: [List<Int>]) -> Bool {
+  proved require every awaited in waits {
+    every other in awaited { 0 <= other < waits.size }
+  }
+
+  claim if result {
+    any at in 0..count { may_go(waits, at) }
+  }
+
+  groups = loops.group(waits)
+  oldest = oldest_ready(waits, groups)
+  proof ready_group_may_go(waits, groups, oldest)
+  oldest < count
 }
 
 fn Queue.awaited_by(self, at: Size, edit dependencies: any Dependencies) -> List<Int> {

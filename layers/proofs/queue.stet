@@ -2,12 +2,12 @@
 part of queue
 
 // Whether `waits` is `full` for the first `count` effects and for all that they lead to, and stops
-// early only after an effect that waits for nothing.
+// early only if one of those first effects may go.
 spec fn is_enough_of(waits: [List<Int>], full: [List<Int>], is_asked: [Bool], count: Int) -> Bool {
   waits.size == full.size
     and is_asked.size == full.size
     and 0 < count <= full.size
-    and (count == full.size or full[count - 1].is_empty())
+    and (count == full.size or any at in 0..count { may_go(waits, at) })
     and (every at in 0..count { is_asked[at] })
     and is_closed(full, is_asked)
     and every at in 0..full.size {
@@ -61,13 +61,17 @@ proof fn early_stop_is_safe(
     ready_group_may_go(waits, groups, at)
   }
 
-  if count < full.size {
-    prove every other in 0..full.size {
-      if leads_to(full, count - 1, other) { other == count - 1 }
-    }
-  }
-
   prove range_list(0, full.size)[chosen] == chosen
+}
+
+proof fn free_effect_may_go(waits: [List<Int>], at: Int) {
+  require row(waits, at).is_empty()
+
+  claim may_go(waits, at)
+
+  prove every other in 0..waits.size {
+    if leads_to(waits, at, other) { other == at }
+  }
 }
 
 proof fn ready_group_may_go(waits: [List<Int>], groups: [u32], at: Int) {
