@@ -166,6 +166,12 @@ internal fn Span.of(filter: Filter, pieces: Map<Text, Piece>) -> Span {
       at = pieces.position(name) else return Span { from: 0, to: 0 }
       Span { from: at, to: at + 1 }
     }
+
+    // Looking up this many names could take longer than visiting every piece.
+    :all_of(filters) | :any_of(filters) if filters.size > pieces.size => Span {
+      from: 0,
+      to: pieces.size,
+    }
     :all_of(filters) => {
       var span = Span { from: 0, to: pieces.size }
       for inner in filters { span = span.intersection(Span.of(inner, pieces)) }
