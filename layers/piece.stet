@@ -82,7 +82,7 @@ fn Piece.value_with(self, attribute: Str, patch: Patch) -> read Value? {
   own = try @attributes.get(attribute)
   prove token_of(self).content(attribute) == content_of(own)
   proof patched_content(token_of(self), patch, attribute)
-  patch.get(attribute) else own
+  if patch.is_empty() { own } else { patch.get(attribute) else own }
 }
 
 internal fn Piece.is_changed_by(self, patch: Patch) -> Bool {
