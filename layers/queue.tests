@@ -1,5 +1,5 @@
 // Each pair (a, b) means that a depends on b.
-type Pairs { pairs: List<(Int, Int)> }
+type Pairs { pairs: List<(Int, Int)>, asked_about: Set<Int> = Set() }
 
 Pairs is Dependencies {
   spec fn lists(self) -> [List<Int>] {
@@ -8,7 +8,10 @@ Pairs is Dependencies {
   }
 
   fn suspects(self, _waiter: Size) -> [Size]? { none }
-  fn depends(edit self, waiter: Size, other: Size) -> Bool { @pairs.has((waiter, other)) }
+  fn depends(edit self, waiter: Size, other: Size) -> Bool {
+    @asked_about.add(waiter)
+    @pairs.has((waiter, other))
+  }
 }
 
 fn Queue.next_given(edit self, pairs: [(Int, Int)]) -> Turn {
@@ -62,6 +65,13 @@ test "a loop that has started still waits for a new outsider, and stays in order
   expect queue.loops_of(1) == [[0, 2]]
   expect queue.next_given([(1, 3)]).effect == 3
   expect queue.next_given([(1, 2)]).effect == 1
+}
+
+test "once a loop can start, nothing is asked about younger effects that it doesn't wait for" {
+  var queue = Queue.new(6)
+  var dependencies = Pairs { pairs: [(0, 3), (3, 0), (1, 4), (4, 1), (2, 5), (5, 2)] }
+  expect queue.next(edit dependencies).effect == 0
+  expect dependencies.asked_about == Set.of([0, 3])
 }
 
 // A queue of four, in which 0, 1 and 2 formed a ring, and 0 has gone.
