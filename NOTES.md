@@ -1,8 +1,7 @@
 # Notes
 
 ## Open questions about the spec
-- **Does a replaced effect come back when the one that replaced it is removed or ends?** Here it does. The ticket doesn't say, but the spec says that removing an effect leaves every piece as if it had never been added, and without `sun` there would still be `rain`. To be rid of `rain` for good, remove it too. Dropping it when it's replaced would need an exception to rules 1 and 7.
-- **Can a new effect take the name of one that was replaced earlier?** Here it can't, so going from `rain` to `sun` and back to `rain` means removing the first `rain`, or just removing `sun`. The second `rain` would have been refused if `sun` had never been added, so accepting it would let `sun` leave a trace.
+None.
 
 ## Rules that must always hold
 1. Removing an effect leaves every piece exactly as if that effect had never been added.
@@ -41,7 +40,7 @@
 - An effect waits for one that would switch it on or off only if it would gain or lose a piece by that. One that would be off either way has no reason to wait.
 - Of a group's effects, the youngest is the active one, whatever their layers and targets, and even if it's off. The others are replaced: they take no turn, can't fail, make nothing wait and aren't in the explanation. An effect with no group is always active.
 - A replaced effect stays on the board, and is active again once all the younger ones in its group have gone. Nothing is printed or reported when it comes back.
-- A replaced effect keeps its name, can be removed, counts down and ends with its source. Its ending is reported like any other.
+- A replaced effect keeps its name, so no new effect can take that. It can be removed, counts down and ends with its source. Its ending is reported like any other.
 - Adding an effect reports only the one that was active in its group, and works even on a board that has no answer.
 - Groups aren't declared, and one may have the name of anything else. In the library, an empty name is a group like any other.
 - Words aren't declared, so a misspelled one matches nothing. They're listed in byte order, and all names are case-sensitive.

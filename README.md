@@ -5,7 +5,7 @@ Effects apply in layers, in the order that the game declares. Within a layer the
 
 An effect may have a source or a duration, and then it ends by itself. It may also have a condition, and is off while that doesn't hold.
 
-Effects in one group don't stack: a new one replaces the one that's active. The replaced effect takes no turn, but it stays on the board, keeps its name and still counts down. It comes back if its replacement is removed or ends, since that has to leave things as if the replacement had never been added.
+Effects in one group don't stack: a new one replaces the one that's active. The replaced effect takes no turn, but it stays on the board, keeps its name and still counts down. It comes back if its replacement is removed or ends, since that has to leave things as if the replacement had never been added, and nothing announces that. To be rid of it for good, remove the name that adding reports: after `sun replaces rain`, write `remove effect rain`.
 
 - [layers/](layers/README.md) is the library, and examples/demo/main.stet is a program that uses it.
 - src/ is the command.
@@ -62,9 +62,9 @@ Each line is one statement and ends with LF or CR LF, and `#` starts a comment. 
 - **Targets** are `all`, a piece's name, `color has red`, or `strength >= 3` with any of `<`, `<=`, `==`, `!=`, `>=` and `>`. Combine them with `not`, `and` and `or`, which bind in that order.
 - **A number's actions** are `=`, `+=`, `-=`, `*=` and `/=`. The amount is a number, the target's own attribute (`armor`), another piece's (`king.armor`), or `count(TARGETS)`.
 - **The actions on words** are `=`, `+=` and `-=`, with one or more words, or `(none)`. No word after the first can be `as`, `from`, `for` or `while`, which is refused as a clause that belongs before `on`. To add such a word, put it first, as in `skills += fly, skills += while`. Those four are ordinary words in base values, in filters and in the library.
-- **A condition** is either TARGETS, which holds if any piece matches, or `count(TARGETS) >= 2` with any of the six comparisons.
+- **A condition** is either TARGETS, which holds if any piece matches, or `count(TARGETS) >= 2` with any of the six comparisons. So "no piece is red" is `count(color has red) == 0`, while `not color has red` holds if any piece isn't red.
 
-Each effect that `remove piece` or `end` ends gets a line such as `at line 9: rage ended`, oldest first, and an effect that replaces another gets one such as `at line 9: sun replaces rain`. Neither counts as a `show`. An explanation gives an effect's group, its source and what's left of its duration, as in `sun (as weather, from king, for 2 turn)`, and says if it `is off, since its condition doesn't hold`.
+Each effect that `remove piece` or `end` ends gets a line such as `at line 9: rage ended`, oldest first, and an effect that replaces another gets one such as `at line 9: sun replaces rain`. Neither counts as a `show`. An explanation gives an effect's group, its source and what's left of its duration, as in `sun (as weather, from king, for 2 turn)`, and says if it `is off, since its condition doesn't hold`. A wait tells what was true at an earlier turn, so it may name an effect that then goes later, or a loop that broke up before it started.
 
 ## What's proved
 The claims are on the calls in layers/layers.stet. They're written in definitions that never run: meaning.stet says what an effect does, when it would change another and which are active, order.stet whose turn it is, explanation.stet what a step has to list, and fairness.stet what a player should never see.
@@ -85,7 +85,7 @@ The claims are on the calls in layers/layers.stet. They're written in definition
 
 Two of those terms set limits on what's proved:
 - **"Would change"** looks just one effect ahead. B would change A if applying B next would alter which pieces A applies to, even by switching A on or off, or an amount that A uses. That trial obeys B's condition, and skips any action that would overflow or divide by zero. So A doesn't wait for a change that takes two other effects to bring about.
-- **A loop** can grow once it has started. Its effects then wait for each other by age, and an outsider that closes a circle with those waits joins the loop. So it goes by age too, and may come after an effect that it would have changed.
+- **A loop** can take in an outsider once it has started. Its effects then wait for each other by age, and an outsider that closes a circle with those waits starts another loop with the effects in that circle. So it goes by age too, and may come after an effect that it would have changed.
 
 **The explanation**
 - A step lists just the values that its effect changed, from what and to what, and just the loops that started with it in them, each apart and in the order that they started. It gives the effect's group and source, what's left of its duration, and whether it was off.

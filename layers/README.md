@@ -13,6 +13,8 @@ Works out game pieces' attributes from their base values and a stack of temporar
 | `end_event(event)` | Counts down the effects that last for it, and returns the names of those that end, oldest first. |
 | `resolve()` | Returns a `Resolution`, with `number(piece, attribute)`, `words(piece, attribute)`, all the `pieces`, and the `layers` whose steps explain them. A step has its effect's `group` and `source`, what's left of its `duration`, and whether it `is_off`. Its `loops` are in the order that they started, and each lists the other effects in it, oldest first. |
 
+A replaced effect keeps its name, and comes back unannounced when its replacement goes. To be rid of it for good, pass the name that `add_effect` returns to `remove_effect`.
+
 A change that uses an unknown name, takes one that's in use or gives a duration's count below 1 fails with a `Refusal`. `resolve` fails with `Unresolvable` if an effect overflows a 64-bit number or divides by zero. It starts afresh at each call, so keep its answer until the board changes.
 
 ## The vocabulary of effects
