@@ -92,7 +92,7 @@ Two of those terms set limits on what's proved:
 - A step's waits name everything that it was waiting for, alone or as part of a whole loop, whenever a younger effect went ahead, and each reason was true at such a turn. An effect that was overtaken always has one.
 
 ## What's checked at run time
-The proofs are about calls that give an answer or fail. They don't rule out a panic. The only one that's known is running out of stack, on a filter that's nested a million deep. The program also panics if one of these checks fails:
+The proofs are about calls that give an answer or fail. They don't rule out a panic. The only one that's known is running out of stack, on a filter that's nested about 150,000 deep or more. The program also panics if one of these checks fails:
 - The loops come from Stet's graph library, which doesn't prove them, so they're checked on every turn that has a wait. It's proved that only the right loops pass that check.
 - The library's own assumptions hold, such as that some effect can always go, and that an accepted effect only names declared attributes.
 
@@ -102,8 +102,35 @@ The proofs are about calls that give an answer or fail. They don't rule out a pa
 - The choices among true answers: the order of a step's waits, that none is repeated, which reason each gives, which piece a failure names if several would do, and which name is blamed when an effect or the rules are refused.
 - Looking up a value with `number` or `words` in an answer, and the wording of messages.
 - The command, its file format and all that it prints.
+- Speed. test/quick.sh gives four large boards ten seconds each, and test/twins.sh times drawn boards against easier twins.
 
 ## Speed
-With 100 pieces and 100 tangled effects in one layer, resolving takes up to about 0.1 s, and with 300 of each, one to five seconds. The time grows with up to the cube of the number of effects that interact in a layer, times the number of pieces.
+These are the built command's times, on one core, with all the effects in one layer. Attributes that no effect uses add little to them.
 
-Effects are much cheaper if none changes an attribute that another reads, or if they name different pieces: 5,000 on 1,000 pieces take under a second. What a condition reads and names counts as its effect's. Any others have to be tried again at each turn, even if none ends up waiting. So 1,000 effects such as `on strength >= 0: strength += 1`, each on all of 1,000 pieces, take about three minutes.
+| Board | Time |
+|-|-|
+| 100 tangled effects on 100 pieces | under 0.1 s |
+| 300 tangled effects on 300 pieces | 3 s |
+| 300 effects `on n > 0: n += 1` on 300 pieces, with or without 40 unused attributes | 1.5 s |
+| 200 effects that count the red pieces among 300, and wait for 100 dyes | 1.5 s |
+| 5,000 effects that each name a piece and never wait, even if each piece's five are a loop | under 0.5 s |
+| A boost that waits for a dye on each of 1,000 pieces, or of 2,500 | 0.4 s, or 2 s |
+| A random mix of 5,000 effects that each keep to one of 1,000 pieces | 4 s |
+
+Two effects are only tried against each other if one changes an attribute that the other reads, on a piece that its names don't rule out. What a condition reads and names counts as its effect's. But those trials are made again at each turn, for the oldest effects up to the one that goes. That leaves these as **the slowest kinds of board:**
+
+| Kind | Example | Time |
+|-|-|-|
+| Many effects read and change many pieces, even if none waits. The time grows with the square of the effects, times the pieces. | 1,000 effects `on n > 0: n += 1` on 1,000 pieces | 1 minute |
+| The same, on long lists of words, which are copied in each trial. | 300 effects `on not c has z` that each add their own word to 300 pieces | 1.5 minutes |
+| Many effects wait for many others. The time grows with the cube of the effects. | On one piece, 500 effects `n += m` wait for 500 effects `m += 1`, or 1,000 for 1,000 | 20 s, or 3 minutes |
+| While they wait, they would also change part of each other's filters, or each other's counts. That multiplies the cube by the pieces. | The 200 counters above, but `on n > 3 or m == 0`, or in a loop through `m += count(n > 3)` | 45 s, or 30 s |
+| Thousands of effects wait for thousands of turns, even on separate pieces. The time grows with the two multiplied. | On each of 1,000 pieces, a loop of four waits for a dye, and the dyes are the youngest | 12 s |
+
+An answer holds every change to every piece, and every loop and wait, even to show one piece. So these are **the hungriest:**
+
+| Board | Memory | Time |
+|-|-|-|
+| 5,000 effects `on all: n += 1` on 1,000 pieces | 785 MB | 1 s |
+| 300 effects that each add their own word to 300 pieces, or 500 to 500 | 1.1 GB, or 4.9 GB | 2 s, or 9 s |
+| One loop of 5,000 effects | 2.2 GB | 4 s |
