@@ -95,7 +95,7 @@ internal fn Trials.reason_to_wait(edit self, waiter: Size, other: Size) -> Reaso
     is_how_it_changes(reason, @effects[other], @effects[waiter], tokens_of(@pieces))
   }
 
-  // A trial visits every piece, so none is spent on effects whose names keep them apart.
+  // A trial may visit every piece, so none is spent on effects whose names keep them apart.
   claim if are_apart(@effects[other], @effects[waiter]) { identical(@outcomes, old @outcomes) }
 
   if not @footprints[waiter].may_depend_on(@footprints[other]) {
