@@ -570,6 +570,166 @@ test "the words that start clauses are still words elsewhere" with scenarios {
   })
 }
 
+fn replayed(lines: Str) -> CommandResult { run_command("", input: "{lines}\n") }
+
+// Returns what's printed after the base values, without its indent, of a run that has to succeed.
+fn turns_of(run: CommandResult) -> Text {
+  expect run.exit_code == 0 and run.stderr == ""
+  lines = run.stdout.lines()
+  start = lines.find_where(line => line.starts_with("  layer")) else panic("no effect had a turn")
+  lines[start..].map(line => line.trim_prefix("  ")).join("\n")
+}
+
+test "a board is only resolved at a show" with scenarios {
+  with_tool(() => {
+    lines = """
+      layers l
+      numbers n
+      piece a: n = 1
+      show
+      effect e in l on a: n /= 0
+      """
+    shown = printed("at line 4\n  base\n    a: n = 1\n  result\n    a: n = 1")
+    expect replayed(lines) == shown
+    expect replayed("{lines}\nshow")
+      == CommandResult { ..refused("line 6: e divides a's n by zero"), stdout: shown.stdout }
+  })
+}
+
+test "pieces are shown once and in the order named, but changes in the board's" with scenarios {
+  with_tool(() => {
+    expect replayed("""
+      layers l
+      numbers n
+      piece a: n = 1
+      piece b: n = 2
+      piece c: n = 3
+      effect e in l on all: n *= 2
+      show c, a, c
+      """)
+      == printed("""
+        at line 7
+          base
+            c: n = 3
+            a: n = 1
+          layer l
+            e
+              a: n 1 -> 2
+              c: n 3 -> 6
+          result
+            c: n = 6
+            a: n = 2
+        """)
+  })
+}
+
+test "a condition that's only a filter holds if any one piece matches it" with scenarios {
+  with_tool(() => {
+    run = replayed("""
+      layers l
+      numbers n
+      words c
+      piece a: c = red
+      piece b
+      effect e in l while not c has red on a: n += 1
+      effect f in l while count(c has red) == 0 on a: n += 10
+      effect g in l while a and b on a: n += 100
+      """)
+    expect turns_of(run) == """
+      layer l
+        e
+          a: n 0 -> 1
+        f
+          is off, since its condition doesn't hold
+        g
+          is off, since its condition doesn't hold
+      result
+        a: n = 1, c = red
+        b: n = 0, c = (none)
+      """
+  })
+}
+
+test "a wait may name an effect that then goes later" with scenarios {
+  with_tool(() => {
+    run = replayed("""
+      layers l
+      numbers n
+      words c
+      piece k: c = wet
+      effect boost in l on c has red: n += 1
+      effect dye in l on c has wet: c += red
+      effect dry in l on k: c -= wet
+      """)
+    expect turns_of(run) == """
+      layer l
+        dry
+          k: c wet -> (none)
+        boost
+          waited for dye, which would change whether it applies to k
+          changes nothing
+        dye
+          waited for dry, which would change whether it applies to k
+          changes nothing
+      result
+        k: n = 0, c = (none)
+      """
+  })
+}
+
+test "a loop that breaks up before it starts is in a wait, but no step lists it" with scenarios {
+  with_tool(() => {
+    run = replayed("""
+      layers l
+      numbers a, b
+      words c
+      piece k: a = 1, b = 1, c = red
+      effect x in l on k: a += b
+      effect y in l on k: b += 1, b += count(a == 1 and c has red)
+      effect z in l on k: c = blue
+      """)
+    expect turns_of(run) == """
+      layer l
+        z
+          k: c red -> blue
+        y
+          waited for z, which would change what it does to b
+          k: b 1 -> 2
+        x
+          waited for z, which would change what y (in its loop) does to b
+          waited for y, which would change what it does to a
+          k: a 1 -> 3
+      result
+        k: a = 3, b = 2, c = blue
+      """
+  })
+}
+
+test "in an action on words, `none`, `and` and an attribute's name are only words" with scenarios {
+  with_tool(() => {
+    run = replayed("""
+      layers l
+      words c, d, s
+      piece k: s = fly
+      effect e in l on k: c = none, d = s, s += red and blue
+      """)
+    expect turns_of(run).ends_with("result\n  k: c = none, d = s, s = and blue fly red")
+  })
+}
+
+test "declarations are over once a piece has been added, even if it's gone" with scenarios {
+  with_tool(() => {
+    lines = "layers l\npiece a\nremove piece a"
+    for keyword in ["layers", "numbers", "words"] {
+      expect replayed("{lines}\n{keyword} m")
+        == refused("line 4: layers and attributes have to come before the first piece or effect")
+    }
+
+    expect replayed("{lines}\nevents m")
+      == refused("line 4: events have to come before the first piece or effect")
+  })
+}
+
 test "a missing file or a wrong option exits with 2" with scenarios {
   with_tool(() => {
     expect run_command("x")
