@@ -1,15 +1,26 @@
 // Discovers whether one effect depends on another, by trying the other on the pieces at hand.
+//
+// Trying every effect against every other, on every piece, would be far too slow. So three
+// shortcuts come first, in this order. Each only skips work that's proved to find nothing.
+// - A Footprint (footprint.stet) rules out a pair of effects for the whole layer, so that no trial
+//   is made. It has the attributes that an effect reads and writes, and a Reach (reach.stet) for
+//   the pieces that it looks at and for those that it targets, going by names alone.
+// - A Span (reach.stet) rules out pieces. It's a range of positions with all that a filter's names
+//   allow, and a trial or a count visits only those.
+// - Shifts (shifts.stet) sum up a trial that has been made. They rule out the filters and amounts
+//   that it can't disturb, so that a waiter needn't look through the pieces that it changed.
 part proofs/dependency
 
-import ./effect { Action, Amount, Effect, Filter, Update, is_outcome }
+import ./effect { Amount, Effect, Filter, Update, is_outcome }
 import ./explanation { is_how_it_changes }
+import ./footprint { Footprint, are_apart, are_footprints_of, footprints_lose_nothing, is_suspect }
 import ./meaning {
-  Token, after_actions, after_effect, applied, changes_amount, changes_targeting,
-  dependencies_among, is_keyed_by_name, is_on, passes, token_of, tokens_of, would_change,
+  Token, after_effect, applied, changes_amount, changes_targeting, dependencies_among,
+  is_keyed_by_name, is_on, passes, token_of, tokens_of, would_change,
 }
 import ./piece { Piece }
 import ./queue { Dependencies }
-import ./reach { Reach, ReachIndex, Span, match_is_in_reach, may_match }
+import ./reach { Span, match_is_in_reach }
 import ./resolution { Reason }
 import ./shifts { Shifts }
 
@@ -49,16 +60,16 @@ internal type Trials {
   internal readonly effects: [Effect],
   footprints: [Footprint],
   internal readonly pieces: read Map<Text, Piece>,
-  outcomes: Map<Size, Trial>,  // of those that have been tried
+  tried: Map<Size, Trial>,  // the trials that have been needed so far
   match_counts: Map<Size, Int>,  // how many pieces match the filter in each condition that was read
   first_targets: Map<Size, Text?>,  // the first piece that each effect's targets match, if needed
 }
   claim is_keyed_by_name(@pieces)
   claim are_footprints_of(@footprints, @effects)
 
-  // A remembered outcome is never stale.
-  claim every at, outcome in @outcomes {
-    @effects.get(at) is some(effect) and is_trial(outcome, effect, tokens_of(@pieces))
+  // A remembered trial is never stale.
+  claim every at, trial in @tried {
+    @effects.get(at) is some(effect) and is_trial(trial, effect, tokens_of(@pieces))
   }
 
   // Nor is a remembered count.
@@ -82,7 +93,7 @@ internal fn Trials.new(
 
   claim result.effects == effects and identical(result.pieces, pieces)
 
-  Trials { effects, footprints, pieces, outcomes: Map(), match_counts: Map(), first_targets: Map() }
+  Trials { effects, footprints, pieces, tried: Map(), match_counts: Map(), first_targets: Map() }
 }
 
 // Returns how the other effect would change the waiter, if it would.
@@ -96,14 +107,14 @@ internal fn Trials.reason_to_wait(edit self, waiter: Size, other: Size) -> Reaso
   }
 
   // A trial may visit every piece, so none is spent on effects whose names keep them apart.
-  claim if are_apart(@effects[other], @effects[waiter]) { identical(@outcomes, old @outcomes) }
+  claim if are_apart(@effects[other], @effects[waiter]) { identical(@tried, old @tried) }
 
   if not @footprints[waiter].may_depend_on(@footprints[other]) {
     proof footprints_lose_nothing(@effects[other], @effects[waiter], @pieces)
     return none
   }
 
-  trial = @outcomes.get_or_insert_by(other, () => Trial.of(@effects[other], @pieces))
+  trial = @tried.get_or_insert_by(other, () => Trial.of(@effects[other], @pieces))
   effect = @effects[waiter]
   if effect.condition is some(condition) {
     matching = @match_counts.get_or_insert_by(waiter, () => condition.filter.count_in(@pieces))
@@ -148,7 +159,7 @@ pub Trials is Dependencies {
     prove every other in 0..@effects.size {
       if would_change(@effects[other], @effects[waiter], tokens_of(@pieces)) { suspects.has(other) }
     } by {
-      if not may_change(@effects[other], @effects[waiter]) {
+      if not is_suspect(@effects[other], @effects[waiter]) {
         footprints_lose_nothing(@effects[other], @effects[waiter], @pieces)
       }
     }
@@ -346,221 +357,4 @@ fn differs(update: Update, pieces: Map<Text, Piece>, attribute: Str) -> Bool {
 
   piece = pieces.value_at(update.at)
   piece.declared_number(attribute, update.patch) != piece.declared_number(attribute)
-}
-
-// The attributes and pieces that an effect involves. It can only depend on one that writes what it
-// reads, on a piece that it looks at, which rules out most pairs without trying them.
-internal data Footprint {
-  reads: Set<Text> = Set(),
-  writes: Set<Text> = Set(),
-  looked_at: Reach,
-  targets: Reach,
-
-  // All that it could ever depend on in its layer, if that's only a few.
-  suspects: List<Size>? = none,
-}
-
-internal spec fn are_footprints_of(footprints: [Footprint], effects: [Effect]) -> Bool {
-  footprints.size == effects.size and every at, effect in effects {
-    footprints[at].covers(effect)
-      and if footprints[at].suspects is some(suspects) { are_suspects(suspects, effect, effects) }
-  }
-}
-
-spec fn are_suspects(suspects: [Size], effect: Effect, effects: [Effect]) -> Bool {
-  every at, other in effects {
-    if may_change(other, effect) { suspects.has(at) }
-  }
-}
-
-spec fn may_change(other: Effect, effect: Effect) -> Bool {
-  not are_apart(other, effect) and any attribute: Text {
-    effect_reads(effect, attribute) and actions_write(other.actions, attribute)
-  }
-}
-
-spec fn Footprint.covers(self, effect: Effect) -> Bool {
-  (every attribute: Text {
-    @reads.has(attribute) == effect_reads(effect, attribute)
-      and @writes.has(attribute) == actions_write(effect.actions, attribute)
-  })
-    and every name: Text {
-      @looked_at.has(name) == looks_at(effect, name)
-        and @targets.has(name) == may_match(effect.targets, name)
-    }
-}
-
-spec fn effect_reads(effect: Effect, attribute: Str) -> Bool {
-  filter_reads(effect.targets, attribute)
-    or condition_reads(effect, attribute)
-    or any action in effect.actions { action_reads(action, attribute) }
-}
-
-spec fn condition_reads(effect: Effect, attribute: Str) -> Bool {
-  effect.condition is some(condition) and filter_reads(condition.filter, attribute)
-}
-
-// Whether `other` can't apply to any piece that `effect` looks at, whatever their values are.
-spec fn are_apart(other: Effect, effect: Effect) -> Bool {
-  every name: Text {
-    not (may_match(other.targets, name) and looks_at(effect, name))
-  }
-}
-
-spec fn looks_at(effect: Effect, name: Str) -> Bool {
-  may_match(effect.targets, name)
-    or (effect.condition is some(condition) and may_match(condition.filter, name))
-    or any action in effect.actions { action_looks_at(action, name) }
-}
-
-// Whether the action's amount may come from this piece, even if that isn't a target.
-spec fn action_looks_at(action: Action, name: Str) -> Bool {
-  match action {
-    :number(_, _, :piece(source, _)) => source == name
-    :number(_, _, :count(filter)) => may_match(filter, name)
-    :number(_, _, :fixed(_) | :own(_)) | :words(_, _, _) => false
-  }
-}
-
-spec fn filter_reads(filter: Filter, attribute: Str) -> Bool {
-  match filter {
-    :every_piece | :named(_) => false
-    :has(source, _) | :compare(source, _, _) => source == attribute
-    :unless(inner) => filter_reads(inner, attribute)
-    :all_of(filters) | :any_of(filters) => any inner in filters { filter_reads(inner, attribute) }
-  }
-}
-
-spec fn action_reads(action: Action, attribute: Str) -> Bool {
-  match action {
-    :number(_, _, :own(source) | :piece(_, source)) => source == attribute
-    :number(_, _, :count(filter)) => filter_reads(filter, attribute)
-    :number(_, _, :fixed(_)) | :words(_, _, _) => false
-  }
-}
-
-spec fn actions_write(actions: [Action], attribute: Str) -> Bool {
-  any action in actions {
-    match action {
-      :number(written, _, _) | :words(written, _, _) => written == attribute
-    }
-  }
-}
-
-internal fn footprints_of(effects: [Effect]) -> List<Footprint> {
-  claim are_footprints_of(result, effects)
-
-  var footprints = effects.map(effect => Footprint.of(effect)), targeted = ReachIndex()
-  for at, footprint in footprints {
-    invariant every other in 0..at {
-      every name: Text {
-        if may_match(effects[other].targets, name) { targeted.has(other, name) }
-      }
-    }
-
-    targeted.add(at, footprint.targets)
-  }
-
-  for at in 0..effects.size {
-    invariant are_footprints_of(footprints, effects)
-
-    footprints[at].suspects = suspects_of(footprints[at], footprints, targeted)
-  }
-
-  footprints
-}
-
-fn suspects_of(footprint: Footprint, footprints: [Footprint], targeted: ReachIndex) -> List<Size>? {
-  proved require every at, other in footprints {
-    every name: Text {
-      if other.targets.has(name) { targeted.has(at, name) }
-    }
-  }
-
-  claim if result is some(suspects) {
-    every at, other in footprints {
-      if footprint.may_depend_on(other) { suspects.has(at) }
-    }
-  }
-
-  if footprint.reads.is_empty() { return [] }
-  near = try targeted.near(footprint.looked_at, footprints.size)
-  suspects = near.filter(other => footprint.may_depend_on(footprints[other]))
-
-  // A longer list would save little time, and one for each effect could take a lot of memory.
-  if suspects.size <= 16 + footprints.size / 32 { suspects } else { none }
-}
-
-fn Footprint.of(effect: Effect) -> Footprint {
-  claim result.covers(effect) and result.suspects is none
-
-  var footprint = Footprint {
-    looked_at: pieces_looked_at(effect),
-    targets: Reach.of(effect.targets),
-  }
-
-  footprint.add_filter(effect.targets)
-  if effect.condition is some(condition) { footprint.add_filter(condition.filter) }
-  for at, action in effect.actions {
-    invariant every attribute: Text {
-      footprint.reads.has(attribute)
-          == (filter_reads(effect.targets, attribute)
-            or condition_reads(effect, attribute)
-            or any earlier in effect.actions[..at] { action_reads(earlier, attribute) })
-        and footprint.writes.has(attribute) == actions_write(effect.actions[..at], attribute)
-    }
-
-    footprint.add_action(action)
-  }
-
-  footprint
-}
-
-fn pieces_looked_at(effect: Effect) -> Reach {
-  claim every name: Text { result.has(name) == looks_at(effect, name) }
-
-  var reach = Reach.of(effect.targets)
-  if effect.condition is some(condition) { reach = reach.union(Reach.of(condition.filter)) }
-  for action in effect.actions {
-    :number(_, _, amount) = action else continue
-    match amount {
-      :fixed(_) | :own(_) => {}
-      :piece(name, _) => reach = reach.union(Reach.of(:named(name)))
-      :count(filter) => reach = reach.union(Reach.of(filter))
-    }
-  }
-
-  reach
-}
-
-fn Footprint.may_depend_on(self, other: Footprint) -> Bool {
-  @reads.has_any(other.writes) and @looked_at.overlaps(other.targets)
-}
-
-fn Footprint.add_filter(edit self, filter: Filter) {
-  claim identical(self, Footprint { ..old self, reads: @reads })
-  claim every attribute: Text {
-    @reads.has(attribute) == ((old @reads).has(attribute) or filter_reads(filter, attribute))
-  }
-
-  match filter {
-    :every_piece | :named(_) => {}
-    :has(attribute, _) | :compare(attribute, _, _) => @reads.add(attribute)
-    :unless(inner) => @add_filter(inner)
-    :all_of(filters) | :any_of(filters) => for inner in filters { @add_filter(inner) }
-  }
-}
-
-fn Footprint.add_action(edit self, action: Action) {
-  match action {
-    :words(attribute, _, _) => @writes.add(attribute)
-    :number(attribute, _, amount) => {
-      @writes.add(attribute)
-      match amount {
-        :fixed(_) => {}
-        :own(source) | :piece(_, source) => @reads.add(source)
-        :count(filter) => @add_filter(filter)
-      }
-    }
-  }
 }

@@ -1,7 +1,7 @@
 // Applies a board's effects to its pieces.
 part proofs/resolver, proofs/waits
 
-import ./dependency { Footprint, Trials, are_footprints_of, footprints_of }
+import ./dependency { Trials }
 import ./effect { Effect, Unresolvable }
 import ./explanation {
   Difference, are_changes_of, are_waits_at, difference_of, differences, is_held_up_at, is_true_at,
@@ -11,6 +11,7 @@ import ./fairness {
   are_fair, are_fair_steps, has_gone, have_distinct_names, is_fair_step, replayed, replayed_layers,
   would_switch,
 }
+import ./footprint { Footprint, are_footprints_of, footprints_of }
 import ./loops { row }
 import ./meaning {
   Token, after_effect, applied, dependencies_among, has_answer, is_fault_of, is_keyed_by_name,
