@@ -135,11 +135,17 @@ internal fn Trials.reason_to_wait(edit self, waiter: Size, other: Size) -> Reaso
     }
   }
 
-  reason = try change_to(effect, @pieces, trial, proof_only(@effects[other]))
+  // It's on either way.
+  if first_flipped(effect.targets, @pieces, trial, proof_only(@effects[other])) is some(name) {
+    return :changes_targets(name)
+  }
 
-  // An effect with no targets does nothing, whatever its amounts are.
-  if reason is :changes_amount(_) and @first_target(waiter) is none { return none }
-  reason
+  attribute = try first_changed_amount(effect, @pieces, trial, proof_only(@effects[other]))
+
+  // An effect with no targets does nothing, whatever its amounts are. This is asked last, since
+  // finding a target may visit every piece.
+  if @first_target(waiter) is none { return none }
+  :changes_amount(attribute)
 }
 
 fn Trials.first_target(edit self, at: Size) -> Text? {
@@ -277,44 +283,74 @@ fn flips(filter: Filter, pieces: Map<Text, Piece>, update: Update) -> Bool {
   filter.matches_with(piece, update.patch) != filter.matches(piece)
 }
 
-// Returns how `effect`, which is on either way, would be changed by `other`. If it has no targets,
-// this may still name an amount.
-//
-// A filter only looks at the piece that it's testing, so the other pieces needn't be compared.
-fn change_to(
+// Returns the first piece that would start or stop matching after `other`. A filter only looks at
+// the piece that it's testing, so those that the trial left alone needn't be compared.
+fn first_flipped(
+  filter: Filter,
+  pieces: Map<Text, Piece>,
+  trial: Trial,
+  other: ProofOnly<Effect>,
+) -> Text? {
+  spec tokens = tokens_of(pieces)
+  proved require is_keyed_by_name(pieces) and is_trial(trial, other, tokens)
+
+  claim match result {
+    some(name) => any token in tokens {
+      token.name == name and changes_targeting(other, filter, token, tokens)
+    }
+    none => every token in tokens { not changes_targeting(other, filter, token, tokens) }
+  }
+
+  proof updates_are_the_changes(trial.updates, other, pieces)
+  if not trial.may_flip(filter) { return none }
+  for update in trial.updates {
+    if flips(filter, pieces, update) { return pieces.value_at(update.at).name }
+  }
+
+  none
+}
+
+// Returns the attribute of the effect's first action whose amount `other` would change.
+fn first_changed_amount(
   effect: Effect,
   pieces: Map<Text, Piece>,
   trial: Trial,
   other: ProofOnly<Effect>,
-) -> Reason? {
+) -> Text? {
   spec tokens = tokens_of(pieces)
   proved require is_keyed_by_name(pieces) and is_trial(trial, other, tokens)
-  proved require is_on(effect, tokens) and is_on(effect, applied(other, tokens))
 
-  claim if result is some(:changes_amount(_)) and is_a_match(none, effect.targets, tokens) {
-    not would_change(other, effect, tokens)
-  } else {
-    (result is not none) == would_change(other, effect, tokens)
-      and if result is some(reason) { is_how_it_changes(reason, other, effect, tokens) }
-  }
-
-  proof updates_are_the_changes(trial.updates, other, pieces)
-  if trial.may_flip(effect.targets) {
-    for update in trial.updates {
-      if flips(effect.targets, pieces, update) {
-        return :changes_targets(pieces.value_at(update.at).name)
+  claim match result {
+    some(attribute) => any action in effect.actions {
+      action is :number(changed, _, amount)
+        and changed == attribute
+        and would_change_amount(other, amount, effect.targets, tokens)
+    }
+    none => every action in effect.actions {
+      if action is :number(_, _, amount) {
+        not would_change_amount(other, amount, effect.targets, tokens)
       }
     }
   }
 
   for action in effect.actions {
     :number(attribute, _, amount) = action else continue
-    if is_amount_changed(amount, effect.targets, pieces, trial, other) {
-      return :changes_amount(attribute)
-    }
+    if is_amount_changed(amount, effect.targets, pieces, trial, other) { return attribute }
   }
 
   none
+}
+
+// A target's own number is read from each target. Any other amount is the same for every piece.
+spec fn would_change_amount(
+  other: Effect,
+  amount: Amount,
+  targets: Filter,
+  tokens: [Token],
+) -> Bool {
+  any token in tokens {
+    changes_amount(other, amount, token, tokens) and if amount is :own(_) { passes(targets, token) }
+  }
 }
 
 fn is_amount_changed(
@@ -326,13 +362,8 @@ fn is_amount_changed(
 ) -> Bool {
   spec tokens = tokens_of(pieces)
   proved require is_keyed_by_name(pieces) and is_trial(trial, other, tokens)
-  proved require every token in tokens { not changes_targeting(other, targets, token, tokens) }
 
-  claim if any token in tokens { passes(targets, token) } {
-    result == any token in tokens {
-      passes(targets, token) and changes_amount(other, amount, token, tokens)
-    }
-  }
+  claim result == would_change_amount(other, amount, targets, tokens)
 
   proof updates_are_the_changes(trial.updates, other, pieces)
   match amount {
