@@ -44,35 +44,35 @@ internal spec fn Standing.waits_for(
 }
 
 // What each pending effect waits for, all by their positions in `pending`.
-internal spec fn Standing.waits(self, dependencies: [List<Int>]) -> [List<Int>] {
+internal spec fn Standing.graph(self, dependencies: [List<Int>]) -> [List<Int>] {
   @pending.map(waiter => {
     where_true(@pending.map(other => @waits_for(dependencies, waiter, other)))
   })
 }
 
 // An effect may go if all that it waits for, however indirectly, is waiting for it too.
-internal spec fn may_go(waits: [List<Int>], at: Int) -> Bool {
-  every other in 0..waits.size {
-    if leads_to(waits, at, other) { leads_to(waits, other, at) }
+internal spec fn may_go(graph: [List<Int>], at: Int) -> Bool {
+  every other in 0..graph.size {
+    if leads_to(graph, at, other) { leads_to(graph, other, at) }
   }
 }
 
 // The code panics if no effect may go, so no claim depends on these two defaults.
-internal spec fn oldest_to_go(waits: [List<Int>]) -> Int {
-  range_list(0, waits.size).find_where(at => may_go(waits, at)) else 0
+internal spec fn oldest_to_go(graph: [List<Int>]) -> Int {
+  range_list(0, graph.size).find_where(at => may_go(graph, at)) else 0
 }
 
 internal spec fn Standing.next(self, dependencies: [List<Int>]) -> Int {
-  @pending.get(oldest_to_go(@waits(dependencies))) else 0
+  @pending.get(oldest_to_go(@graph(dependencies))) else 0
 }
 
 // Whether `delayed` is passed over, as it or another in its loop waits for one outside the loop.
 // These three are positions.
-internal spec fn is_holdup(waits: [List<Int>], delayed: Int, waiter: Int, awaited: Int) -> Bool {
-  delayed < oldest_to_go(waits)
-    and share_a_loop(waits, delayed, waiter)
-    and row(waits, waiter).has(awaited)
-    and not share_a_loop(waits, delayed, awaited)
+internal spec fn is_holdup(graph: [List<Int>], delayed: Int, waiter: Int, awaited: Int) -> Bool {
+  delayed < oldest_to_go(graph)
+    and share_a_loop(graph, delayed, waiter)
+    and row(graph, waiter).has(awaited)
+    and not share_a_loop(graph, delayed, awaited)
 }
 
 // The same, by their ages.
@@ -87,13 +87,13 @@ internal spec fn Standing.has_holdup(
   @pending.find(delayed) is some(delayed_at)
     and @pending.find(waiter) is some(waiter_at)
     and @pending.find(awaited) is some(awaited_at)
-    and is_holdup(@waits(dependencies), delayed_at, waiter_at, awaited_at)
+    and is_holdup(@graph(dependencies), delayed_at, waiter_at, awaited_at)
 }
 
 // The next effect, with any others that are in a loop with it now.
 internal spec fn Standing.next_loop(self, dependencies: [List<Int>]) -> [Int] {
-  waits = @waits(dependencies)
-  where_true(range_list(0, waits.size).map(at => share_a_loop(waits, at, oldest_to_go(waits))))
+  graph = @graph(dependencies)
+  where_true(range_list(0, graph.size).map(at => share_a_loop(graph, at, oldest_to_go(graph))))
     .map(at => @pending.get(at) else 0)
 }
 

@@ -5,8 +5,8 @@
 part proofs/queue
 
 import ./loops {
-  are_groups_of, chain_stays_inside, chains_join, is_closed, leads_to, row, same_links_same_chains,
-  share_a_loop,
+  are_components_of, chain_stays_inside, chains_join, is_closed, leads_to, row,
+  same_links_same_chains, share_a_loop,
 }
 import ./order { Standing, first_standing, may_go, oldest_to_go, others_in, where_true, with_loop }
 
@@ -152,18 +152,18 @@ internal fn Queue.next(edit self, edit dependencies: any Dependencies) -> Turn {
 
   claim is_permutation(@pending + [result.effect], old @pending)
 
-  // From here on, an effect is known by its position in `pending`. A group is a loop, or a single
-  // effect that isn't in one.
-  (waits, is_asked, asked_count) = @find_waits(edit dependencies)
-  groups = loops.group(waits)
-  chosen = oldest_ready(waits, groups)
-  proof early_stop_is_safe(waits, before.waits(lists), is_asked, asked_count, groups, chosen)
-  by_position = holdups_before(chosen, waits, groups)
+  // From here on, an effect is known by its position in `pending`. A component is a loop, or a
+  // single effect that isn't in one.
+  (graph, is_asked, asked_count) = @find_waits(edit dependencies)
+  components = loops.components_of(graph)
+  chosen = oldest_ready(graph, components)
+  proof early_stop_is_safe(graph, before.graph(lists), is_asked, asked_count, components, chosen)
+  by_position = holdups_before(chosen, graph, components)
   holdups = by_position.map(holdup => holdup.by_age(@pending))
-  proof holdups_follow_the_rules(holdups, by_position, before, lists, waits, groups, chosen)
+  proof holdups_follow_the_rules(holdups, by_position, before, lists, graph, components, chosen)
 
-  members = members_of(groups[chosen], groups).map(at => @pending[at])
-  proof chosen_group_is_the_next_loop(members, before, lists, waits, groups, chosen)
+  members = members_of(components[chosen], components).map(at => @pending[at])
+  proof chosen_component_is_the_next_loop(members, before, lists, graph, components, chosen)
   proof turn_is_fair(before, lists, chosen, before.next_loop(lists))
   Turn { effect: @give_turn(chosen, members), holdups }
 }
@@ -184,11 +184,11 @@ fn Queue.give_turn(edit self, at: Size, members: [Size]) -> Size {
   @pending.remove(at)
 }
 
-fn members_of(group: u32, groups: [u32]) -> List<Size> {
-  claim result == where_true(groups.map(other => other == group))
+fn members_of(component: u32, components: [u32]) -> List<Size> {
+  claim result == where_true(components.map(other => other == component))
 
-  members = positions(groups.size).filter(at => groups[at] == group)
-  proof lists_the_true_flags(members, groups.map(other => other == group))
+  members = positions(components.size).filter(at => components[at] == component)
+  proof lists_the_true_flags(members, components.map(other => other == component))
   members
 }
 
@@ -249,7 +249,7 @@ fn Queue.find_waits(
 ) -> (List<List<Int>>, ProofOnly<List<Bool>>, ProofOnly<Int>) {
   require not @pending.is_empty()
   spec lists = (old dependencies).lists()
-  spec full = @standing().waits(lists)
+  spec full = @standing().graph(lists)
 
   claim dependencies.lists() == lists
   claim is_enough_of(result.0, full, result.1, result.2)
@@ -258,16 +258,16 @@ fn Queue.find_waits(
   }
 
   count = @pending.size
-  var waits = List.filled(count, List<Int>()), is_asked = List.filled(count, false)
+  var graph = List.filled(count, List<Int>()), is_asked = List.filled(count, false)
 
   // There's only a loop if the search comes back to an effect. Looking for one visits them all, so
   // it's done less and less often.
   var comebacks = 0, next_look = 1
   for start in 0..count {
-    invariant dependencies.lists() == lists and waits.size == count and is_asked.size == count
+    invariant dependencies.lists() == lists and graph.size == count and is_asked.size == count
     invariant every at in 0..start { is_asked[at] }
     invariant every at in 0..count {
-      waits[at] == if is_asked[at] { full[at] } else { [] }
+      graph[at] == if is_asked[at] { full[at] } else { [] }
     }
 
     invariant is_closed(full, is_asked)
@@ -275,11 +275,11 @@ fn Queue.find_waits(
     var to_ask: List<Int> = [start]
     while to_ask.pop() is some(at) {
       decreases (is_asked.count(was_asked => not was_asked), to_ask.size)
-      invariant dependencies.lists() == lists and waits.size == count and is_asked.size == count
+      invariant dependencies.lists() == lists and graph.size == count and is_asked.size == count
       invariant every a in 0..start { is_asked[a] }
       invariant is_asked[start] or to_ask.has(start)
       invariant every a in 0..count {
-        waits[a] == if is_asked[a] { full[a] } else { [] }
+        graph[a] == if is_asked[a] { full[a] } else { [] }
       }
 
       invariant every a in 0..count {
@@ -294,40 +294,40 @@ fn Queue.find_waits(
       }
 
       is_asked[at] = true
-      waits[at] = @awaited_by(at, edit dependencies)
-      to_ask.extend(waits[at])
+      graph[at] = @awaited_by(at, edit dependencies)
+      to_ask.extend(graph[at])
     }
 
-    if waits[start].is_empty() {
-      proof free_effect_may_go(waits, start)
-      return (waits, proof_only(is_asked), proof_only(start + 1))
+    if graph[start].is_empty() {
+      proof free_effect_may_go(graph, start)
+      return (graph, proof_only(is_asked), proof_only(start + 1))
     }
 
     if comebacks >= next_look and is_asked.has(false) {
-      if may_any_go(start + 1, waits) {
-        return (waits, proof_only(is_asked), proof_only(start + 1))
+      if may_any_go(start + 1, graph) {
+        return (graph, proof_only(is_asked), proof_only(start + 1))
       }
 
       next_look = 8 * comebacks
     }
   }
 
-  (waits, proof_only(is_asked), proof_only(count))
+  (graph, proof_only(is_asked), proof_only(count))
 }
 
 // Whether any of the oldest `count` effects may go.
-fn may_any_go(count: Size, waits: [List<Int>]) -> Bool {
-  proved require every awaited in waits {
-    every other in awaited { 0 <= other < waits.size }
+fn may_any_go(count: Size, graph: [List<Int>]) -> Bool {
+  proved require every awaited in graph {
+    every other in awaited { 0 <= other < graph.size }
   }
 
   claim if result {
-    any at in 0..count { may_go(waits, at) }
+    any at in 0..count { may_go(graph, at) }
   }
 
-  groups = loops.group(waits)
-  oldest = oldest_ready(waits, groups)
-  proof ready_group_may_go(waits, groups, oldest)
+  components = loops.components_of(graph)
+  oldest = oldest_ready(graph, components)
+  proof ready_component_may_go(graph, components, oldest)
   oldest < count
 }
 
@@ -335,7 +335,7 @@ fn Queue.awaited_by(self, at: Size, edit dependencies: any Dependencies) -> List
   require at < @pending.size
   spec lists = (old dependencies).lists()
 
-  claim dependencies.lists() == lists and result == @standing().waits(lists)[at]
+  claim dependencies.lists() == lists and result == @standing().graph(lists)[at]
 
   spec flags = @pending.map(other => @standing().waits_for(lists, @pending[at], other))
   candidates = @candidates(@pending[at], dependencies)
@@ -404,64 +404,75 @@ fn Queue.waits_for(self, waiter: Size, other: Size, edit dependencies: any Depen
   other != waiter and dependencies.depends(waiter, other)
 }
 
-spec fn waits_for_outsider(group: u32, waits: [List<Int>], groups: [u32]) -> Bool {
-  any member in 0..waits.size {
-    groups.get(member) == group and any other in waits[member] { groups.get(other) != group }
+spec fn waits_for_outsider(component: u32, graph: [List<Int>], components: [u32]) -> Bool {
+  any member in 0..graph.size {
+    components.get(member) == component
+      and any other in graph[member] { components.get(other) != component }
   }
 }
 
-// Returns the oldest effect whose group waits for nothing outside itself.
-fn oldest_ready(waits: [List<Int>], groups: [u32]) -> Size {
-  require waits.size == groups.size
+// Returns the oldest effect whose component waits for nothing outside itself.
+fn oldest_ready(graph: [List<Int>], components: [u32]) -> Size {
+  require graph.size == components.size
 
-  claim result < groups.size and not waits_for_outsider(groups[result], waits, groups)
-  claim every older in 0..result { waits_for_outsider(groups[older], waits, groups) }
+  claim result < components.size and not waits_for_outsider(components[result], graph, components)
+  claim every older in 0..result { waits_for_outsider(components[older], graph, components) }
 
   // Nothing that the chosen effect waits for is left behind, unless that's younger and in its loop.
-  claim every other in waits[result] { groups.get(other) == groups[result] and other >= result }
-
-  var blocked = Set<u32>()
-  for waiter, awaited in waits {
-    invariant every group: u32 {
-      blocked.has(group) == waits_for_outsider(group, waits[..waiter], groups)
-    }
-
-    if awaited.any(other => groups[other] != groups[waiter]) { blocked.add(groups[waiter]) }
+  claim every other in graph[result] {
+    components.get(other) == components[result] and other >= result
   }
 
-  groups.find_where(group => not blocked.has(group))
-    else panic("groups can't wait for each other in a circle, or they'd be one group")
+  var blocked = Set<u32>()
+  for waiter, awaited in graph {
+    invariant every component: u32 {
+      blocked.has(component) == waits_for_outsider(component, graph[..waiter], components)
+    }
+
+    if awaited.any(other => components[other] != components[waiter]) {
+      blocked.add(components[waiter])
+    }
+  }
+
+  components.find_where(component => not blocked.has(component))
+    else panic("components can't wait for each other in a circle, or they'd be one component")
 }
 
-// Whether the waiter is in this group, and the awaited effect is an outsider that it waits for.
-spec fn leaves_group(
-  group: u32,
+// Whether the waiter is in this component, and the awaited effect is an outsider that it waits for.
+spec fn leaves_component(
+  component: u32,
   waiter: Int,
   awaited: Int,
-  waits: [List<Int>],
-  groups: [u32],
+  graph: [List<Int>],
+  components: [u32],
 ) -> Bool {
-  groups.get(waiter) == group
-    and row(waits, waiter).has(awaited)
-    and groups.get(awaited) is some(other)
-    and other != group
+  components.get(waiter) == component
+    and row(graph, waiter).has(awaited)
+    and components.get(awaited) is some(other)
+    and other != component
 }
 
 spec fn are_holdups_before(
   holdups: [Holdup],
   chosen: Int,
-  waits: [List<Int>],
-  groups: [u32],
+  graph: [List<Int>],
+  components: [u32],
 ) -> Bool {
-  0 <= chosen <= groups.size
+  0 <= chosen <= components.size
     and (every holdup in holdups {
       holdup.delayed < chosen
-        and leaves_group(groups[holdup.delayed], holdup.waiter, holdup.awaited, waits, groups)
+        and leaves_component(
+          components[holdup.delayed],
+          holdup.waiter,
+          holdup.awaited,
+          graph,
+          components,
+        )
     })
     and every delayed in 0..chosen {
-      every waiter in 0..waits.size {
-        every awaited in waits[waiter] {
-          if leaves_group(groups[delayed], waiter, awaited, waits, groups) {
+      every waiter in 0..graph.size {
+        every awaited in graph[waiter] {
+          if leaves_component(components[delayed], waiter, awaited, graph, components) {
             lists_holdup(holdups, delayed, awaited)
           }
         }
@@ -469,25 +480,25 @@ spec fn are_holdups_before(
     }
 }
 
-fn holdups_before(chosen: Size, waits: [List<Int>], groups: [u32]) -> List<Holdup> {
-  require chosen < groups.size and waits.size == groups.size
+fn holdups_before(chosen: Size, graph: [List<Int>], components: [u32]) -> List<Holdup> {
+  require chosen < components.size and graph.size == components.size
 
-  claim are_holdups_before(result, chosen, waits, groups)
+  claim are_holdups_before(result, chosen, graph, components)
 
-  outsiders = outsiders_of(waits, groups)
+  outsiders = outsiders_of(graph, components)
   var holdups = List<Holdup>()
   for at in 0..chosen {
-    invariant are_holdups_before(holdups, at, waits, groups)
+    invariant are_holdups_before(holdups, at, graph, components)
 
     spec earlier = holdups
-    found = outsiders[groups[at]].map((awaited, member) => {
-      waiter = if member == at or waits[at].has(awaited) { at } else { member }
+    found = outsiders[components[at]].map((awaited, member) => {
+      waiter = if member == at or graph[at].has(awaited) { at } else { member }
       Holdup { delayed: at, waiter, awaited }
     })
 
     prove every holdup in found {
       holdup.delayed == at
-        and leaves_group(groups[at], holdup.waiter, holdup.awaited, waits, groups)
+        and leaves_component(components[at], holdup.waiter, holdup.awaited, graph, components)
     }
 
     holdups.append(found)
@@ -496,24 +507,24 @@ fn holdups_before(chosen: Size, waits: [List<Int>], groups: [u32]) -> List<Holdu
   holdups
 }
 
-// For each group, the outsiders that it waits for, each with the oldest member that does so.
-fn outsiders_of(waits: [List<Int>], groups: [u32]) -> List<Map<Int, Int>> {
-  require waits.size == groups.size
+// For each component, the outsiders that it waits for, each with the oldest member that does so.
+fn outsiders_of(graph: [List<Int>], components: [u32]) -> List<Map<Int, Int>> {
+  require graph.size == components.size
 
-  claim are_outsiders(result, waits.size, waits, groups)
+  claim are_outsiders(result, graph.size, graph, components)
 
-  var outsiders = List.filled(groups.size, Map<Int, Int>())
-  for waiter, awaited in waits {
+  var outsiders = List.filled(components.size, Map<Int, Int>())
+  for waiter, awaited in graph {
     for done, other in awaited {
-      invariant are_outsiders(outsiders, waiter, waits, groups)
+      invariant are_outsiders(outsiders, waiter, graph, components)
       invariant every b in awaited[..done] {
-        if leaves_group(groups[waiter], waiter, b, waits, groups) {
-          outsiders.get(groups[waiter]) is some(found) and found.has(b)
+        if leaves_component(components[waiter], waiter, b, graph, components) {
+          outsiders.get(components[waiter]) is some(found) and found.has(b)
         }
       }
 
-      if groups[other] != groups[waiter] {
-        _ = outsiders[groups[waiter]].get_or_insert(other, waiter)
+      if components[other] != components[waiter] {
+        _ = outsiders[components[waiter]].get_or_insert(other, waiter)
       }
     }
   }
@@ -521,22 +532,25 @@ fn outsiders_of(waits: [List<Int>], groups: [u32]) -> List<Map<Int, Int>> {
   outsiders
 }
 
-// Whether each entry is a wait that leaves its group, and none of the first waiters' is missing.
+// Whether each entry is a wait that leaves its component, and none of the first waiters' is
+// missing.
 spec fn are_outsiders(
   outsiders: [Map<Int, Int>],
   waiters: Int,
-  waits: [List<Int>],
-  groups: [u32],
+  graph: [List<Int>],
+  components: [u32],
 ) -> Bool {
-  (every group in groups {
-    if outsiders.get(group) is some(found) {
-      every awaited, waiter in found { leaves_group(group, waiter, awaited, waits, groups) }
+  (every component in components {
+    if outsiders.get(component) is some(found) {
+      every awaited, waiter in found {
+        leaves_component(component, waiter, awaited, graph, components)
+      }
     }
   })
-    and every waiter, group in groups {
-      every awaited in row(waits, waiter) {
-        if waiter < waiters and leaves_group(group, waiter, awaited, waits, groups) {
-          outsiders.get(group) is some(found) and found.has(awaited)
+    and every waiter, component in components {
+      every awaited in row(graph, waiter) {
+        if waiter < waiters and leaves_component(component, waiter, awaited, graph, components) {
+          outsiders.get(component) is some(found) and found.has(awaited)
         }
       }
     }

@@ -1,5 +1,5 @@
 // Applies a board's effects to its pieces.
-part proofs/resolver, proofs/waits
+part proofs/resolver, proofs/notes
 
 import ./dependency { Trials }
 import ./effect { Effect, Unresolvable }
@@ -104,8 +104,8 @@ fn apply_layer(edit pieces: Map<Text, Piece>, effects: [Effect]) -> List<Step> f
   footprints = footprints_of(effects)
   var queue = Queue.new(effects.size), steps = List<Step>()
 
-  // For each effect, its first reason to wait for each of the others.
-  var waits = List.filled(effects.size, Map<Size, Wait>())
+  // For each effect, its first reason to wait for each of the others, which its step will list.
+  var notes = List.filled(effects.size, Map<Size, Wait>())
 
   proof nothing_has_gone(effects, tokens)
   while not queue.pending.is_empty() {
@@ -113,12 +113,12 @@ fn apply_layer(edit pieces: Map<Text, Piece>, effects: [Effect]) -> List<Step> f
     invariant queue.standing().mates.size == effects.size
     invariant is_keyed_by_name(pieces) and are_footprints_of(footprints, effects)
     invariant stage_of(pieces, queue) == stage_at(steps.size, effects, tokens)
-    invariant is_history(steps, effects, tokens) and are_notes(waits, steps.size, effects, tokens)
+    invariant is_history(steps, effects, tokens) and are_notes(notes, steps.size, effects, tokens)
 
-    spec noted = waits
+    spec earlier = notes
     proof history_so_far(steps, effects, tokens)
-    step = take_turn(edit pieces, edit queue, edit waits, effects, footprints)
-    proof notes_stay_right(noted, waits, step.waits, steps.size, effects, tokens)
+    step = take_turn(edit pieces, edit queue, edit notes, effects, footprints)
+    proof notes_stay_right(earlier, notes, step.waits, steps.size, effects, tokens)
     proof history_grows(steps, step, effects, tokens)
     steps.push(step)
   }
@@ -135,7 +135,7 @@ spec fn stage_of(pieces: Map<Text, Piece>, queue: Queue) -> Stage {
 fn take_turn(
   edit pieces: Map<Text, Piece>,
   edit queue: Queue,
-  edit waits: List<Map<Size, Wait>>,
+  edit notes: List<Map<Size, Wait>>,
   effects: [Effect],
   footprints: [Footprint],
 ) -> Step fails Unresolvable {
@@ -150,10 +150,10 @@ fn take_turn(
     is_step_at(stage, result, effects) and is_good_turn(stage, effects)
   }
 
-  claim notes_grew(old waits, waits, stage, effects) and notes_every_holdup(waits, stage, effects)
+  claim notes_grew(old notes, notes, stage, effects) and notes_every_holdup(notes, stage, effects)
   claim if succeeds {
-    waits.get(stage.next(effects)) is some(notes)
-      and result.waits == notes.entry_list().map(entry => entry.value)
+    notes.get(stage.next(effects)) is some(noted)
+      and result.waits == noted.entry_list().map(entry => entry.value)
   }
 
   claim if fails failure {
@@ -164,17 +164,17 @@ fn take_turn(
   var trials = Trials(effects, footprints, pieces)
   turn = queue.next(edit trials)
   prove turn.effect == stage.next(effects)
-  note_waits(edit waits, turn.holdups, queue, edit trials, proof_only(stage))
+  note_waits(edit notes, turn.holdups, queue, edit trials, proof_only(stage))
   prove every holdup in turn.holdups { is_delayed_at(stage, holdup.delayed, effects) } by {
     holdup_delays(holdup, stage, effects)
   }
 
-  proof holdups_are_all_noted(waits, turn.holdups, stage, effects)
+  proof holdups_are_all_noted(notes, turn.holdups, stage, effects)
 
   is_off = not effects[turn.effect].is_on(pieces)
   step = Step {
     effect: effects[turn.effect].name,
-    waits: waits[turn.effect].values(),
+    waits: notes[turn.effect].values(),
     loops: queue.loops_of(turn.effect).map(mates => mates.map(mate => effects[mate].name)),
     changes: apply(edit pieces, effects[turn.effect]),
     source: effects[turn.effect].source,
@@ -191,7 +191,7 @@ fn take_turn(
 
 // Notes a reason for each holdup that's new.
 fn note_waits(
-  edit waits: List<Map<Size, Wait>>,
+  edit notes: List<Map<Size, Wait>>,
   holdups: [Holdup],
   queue: Queue,
   edit trials: Trials,
@@ -207,11 +207,11 @@ fn note_waits(
         == row(stage.standing.mates, holdup.waiter).has(holdup.awaited)
   }
 
-  claim notes_grew(old waits, waits, stage, effects)
-  claim every holdup in holdups { has_note(waits, holdup.delayed, holdup.awaited) }
+  claim notes_grew(old notes, notes, stage, effects)
+  claim every holdup in holdups { has_note(notes, holdup.delayed, holdup.awaited) }
 
   for Holdup { delayed, waiter, awaited } in holdups {
-    if waits[delayed].has(awaited) { continue }
+    if notes[delayed].has(awaited) { continue }
     reason: Reason = if queue.are_loop_mates(waiter, awaited) {
       :older_in_loop
     } else {
@@ -219,7 +219,7 @@ fn note_waits(
         else panic("outside a loop, an effect only waits for one that it depends on")
     }
 
-    waits[delayed][awaited] = Wait {
+    notes[delayed][awaited] = Wait {
       waiter: trials.effects[waiter].name,
       awaited: trials.effects[awaited].name,
       reason,

@@ -1,9 +1,9 @@
 // Facts about chains of waits.
 part of loops
 
-spec fn is_led(links: [List<Int>], groups: [u32], leaders: [Int], at: Int) -> Bool {
-  groups.get(at) is some(group)
-    and leaders.get(group) is some(leader)
+spec fn is_led(links: [List<Int>], components: [u32], leaders: [Int], at: Int) -> Bool {
+  components.get(at) is some(component)
+    and leaders.get(component) is some(leader)
     and leads_to(links, leader, at)
 }
 
@@ -14,97 +14,97 @@ spec fn is_reversed_from(backward: [List<Int>], forward: [List<Int>]) -> Bool {
   }
 }
 
-spec fn only_leads_down(waits: [List<Int>], groups: [u32]) -> Bool {
-  groups.size == waits.size and every a in 0..waits.size {
-    every b in waits[a] { 0 <= b < groups.size and groups[b] <= groups[a] }
+spec fn only_leads_down(graph: [List<Int>], components: [u32]) -> Bool {
+  components.size == graph.size and every a in 0..graph.size {
+    every b in graph[a] { 0 <= b < components.size and components[b] <= components[a] }
   }
 }
 
-proof fn checked_groups_are_loops(
-  waits: [List<Int>],
+proof fn checked_components_are_loops(
+  graph: [List<Int>],
   waiters: [List<Int>],
-  groups: [u32],
+  components: [u32],
   leaders: [Int],
 ) {
-  require only_leads_down(waits, groups), is_reversed_from(waiters, waits)
-  require every at in 0..groups.size {
-    is_led(waits, groups, leaders, at) and is_led(waiters, groups, leaders, at)
+  require only_leads_down(graph, components), is_reversed_from(waiters, graph)
+  require every at in 0..components.size {
+    is_led(graph, components, leaders, at) and is_led(waiters, components, leaders, at)
   }
 
-  claim are_groups_of(groups, waits)
+  claim are_components_of(components, graph)
 
-  prove every a in 0..groups.size {
-    every b in 0..groups.size {
-      if groups[a] == groups[b] { leads_to(waits, a, b) }
+  prove every a in 0..components.size {
+    every b in 0..components.size {
+      if components[a] == components[b] { leads_to(graph, a, b) }
     }
   } by {
-    if groups[a] == groups[b] {
-      chain_turns_round(waiters, waits, leaders[groups[a]], a)
-      chains_join(waits, a, leaders[groups[a]], b)
+    if components[a] == components[b] {
+      chain_turns_round(waiters, graph, leaders[components[a]], a)
+      chains_join(graph, a, leaders[components[a]], b)
     }
   }
 
-  prove every a in 0..groups.size {
-    every b in 0..groups.size {
-      if leads_to(waits, a, b) { groups[b] <= groups[a] }
+  prove every a in 0..components.size {
+    every b in 0..components.size {
+      if leads_to(graph, a, b) { components[b] <= components[a] }
     }
   } by {
-    chain_stays_inside(waits, groups.map(group => group <= groups[a]), a, b)
+    chain_stays_inside(graph, components.map(component => component <= components[a]), a, b)
   }
 }
 
-proof fn chain_is_found(waits: [List<Int>], a: Int, b: Int, limit: Limit) {
-  claim if leads_within(waits, a, b, limit.links) { leads_to(waits, a, b) }
+proof fn chain_is_found(graph: [List<Int>], a: Int, b: Int, limit: Limit) {
+  claim if leads_within(graph, a, b, limit.links) { leads_to(graph, a, b) }
 }
 
-internal proof fn leads_to_itself(waits: [List<Int>], a: Int) { claim leads_to(waits, a, a) }
+internal proof fn leads_to_itself(graph: [List<Int>], a: Int) { claim leads_to(graph, a, a) }
 
-internal proof fn link_is_a_chain(waits: [List<Int>], a: Int, b: Int) {
-  claim if row(waits, a).has(b) { leads_to(waits, a, b) }
+internal proof fn link_is_a_chain(graph: [List<Int>], a: Int, b: Int) {
+  claim if row(graph, a).has(b) { leads_to(graph, a, b) }
 
-  prove leads_within(waits, b, b, 0)
+  prove leads_within(graph, b, b, 0)
 
-  chain_is_found(waits, a, b, Limit { links: 1 })
+  chain_is_found(graph, a, b, Limit { links: 1 })
 }
 
-proof fn chain_grows(waits: [List<Int>], a: Int, b: Int, c: Int) {
-  claim if leads_to(waits, a, b) and row(waits, b).has(c) { leads_to(waits, a, c) }
+proof fn chain_grows(graph: [List<Int>], a: Int, b: Int, c: Int) {
+  claim if leads_to(graph, a, b) and row(graph, b).has(c) { leads_to(graph, a, c) }
 
-  chains_join(waits, a, b, c)
+  chains_join(graph, a, b, c)
 }
 
-proof fn link_then_chain(waits: [List<Int>], a: Int, b: Int, c: Int) {
-  claim if row(waits, a).has(b) and leads_to(waits, b, c) { leads_to(waits, a, c) }
+proof fn link_then_chain(graph: [List<Int>], a: Int, b: Int, c: Int) {
+  claim if row(graph, a).has(b) and leads_to(graph, b, c) { leads_to(graph, a, c) }
 
-  unfold leads_to(waits, b, c)
+  unfold leads_to(graph, b, c)
   prove every limit: Limit {
-    if row(waits, a).has(b) and leads_within(waits, b, c, limit.links) { leads_to(waits, a, c) }
+    if row(graph, a).has(b) and leads_within(graph, b, c, limit.links) { leads_to(graph, a, c) }
   } by {
-    prove leads_within(waits, b, c, max(limit.links, 0)) == leads_within(waits, b, c, limit.links)
-    chain_is_found(waits, a, c, Limit { links: max(limit.links, 0) + 1 })
+    prove leads_within(graph, b, c, max(limit.links, 0)) == leads_within(graph, b, c, limit.links)
+    chain_is_found(graph, a, c, Limit { links: max(limit.links, 0) + 1 })
   }
 }
 
-internal proof fn chains_join(waits: [List<Int>], a: Int, b: Int, c: Int) {
-  claim if leads_to(waits, a, b) and leads_to(waits, b, c) { leads_to(waits, a, c) }
+internal proof fn chains_join(graph: [List<Int>], a: Int, b: Int, c: Int) {
+  claim if leads_to(graph, a, b) and leads_to(graph, b, c) { leads_to(graph, a, c) }
 
   prove every limit: Limit {
-    if leads_within(waits, a, b, limit.links) and leads_to(waits, b, c) { leads_to(waits, a, c) }
+    if leads_within(graph, a, b, limit.links) and leads_to(graph, b, c) { leads_to(graph, a, c) }
   } by {
-    joins_within(waits, a, b, c, limit.links)
+    joins_within(graph, a, b, c, limit.links)
   }
 }
 
-proof fn joins_within(waits: [List<Int>], a: Int, b: Int, c: Int, links: Int) {
+proof fn joins_within(graph: [List<Int>], a: Int, b: Int, c: Int, links: Int) {
   decreases max(links, 0)
-  claim if leads_within(waits, a, b, links) and leads_to(waits, b, c) { leads_to(waits, a, c) }
+  claim if leads_within(graph, a, b, links) and leads_to(graph, b, c) { leads_to(graph, a, c) }
 
   if links > 0 {
-    prove every next in row(waits, a) {
-      if leads_within(waits, next, b, links - 1) and leads_to(waits, b, c) { leads_to(waits, a, c) }
+    prove every next in row(graph, a) {
+      if leads_within(graph, next, b, links - 1) and leads_to(graph, b, c) { leads_to(graph, a, c) }
     } by {
-      joins_within(waits, next, b, c, links - 1)
-      link_then_chain(waits, a, next, c)
+      joins_within(graph, next, b, c, links - 1)
+      link_then_chain(graph, a, next, c)
     }
   }
 }
@@ -138,84 +138,84 @@ proof fn turns_within(backward: [List<Int>], forward: [List<Int>], a: Int, b: In
 }
 
 // Whether the marked effects only wait for each other.
-internal spec fn is_closed(waits: [List<Int>], is_inside: [Bool]) -> Bool {
+internal spec fn is_closed(graph: [List<Int>], is_inside: [Bool]) -> Bool {
   every a in 0..is_inside.size {
     if is_inside[a] {
-      every b in row(waits, a) { is_inside.get(b) == true }
+      every b in row(graph, a) { is_inside.get(b) == true }
     }
   }
 }
 
-internal proof fn chain_stays_inside(waits: [List<Int>], is_inside: [Bool], a: Int, b: Int) {
-  require is_closed(waits, is_inside), is_inside.get(a) == true
+internal proof fn chain_stays_inside(graph: [List<Int>], is_inside: [Bool], a: Int, b: Int) {
+  require is_closed(graph, is_inside), is_inside.get(a) == true
 
-  claim if leads_to(waits, a, b) { is_inside.get(b) == true }
+  claim if leads_to(graph, a, b) { is_inside.get(b) == true }
 
   prove every limit: Limit {
-    if leads_within(waits, a, b, limit.links) { is_inside.get(b) == true }
+    if leads_within(graph, a, b, limit.links) { is_inside.get(b) == true }
   } by {
-    stays_within(waits, is_inside, a, b, limit.links)
+    stays_within(graph, is_inside, a, b, limit.links)
   }
 }
 
-proof fn stays_within(waits: [List<Int>], is_inside: [Bool], a: Int, b: Int, links: Int) {
-  require is_closed(waits, is_inside), is_inside.get(a) == true
+proof fn stays_within(graph: [List<Int>], is_inside: [Bool], a: Int, b: Int, links: Int) {
+  require is_closed(graph, is_inside), is_inside.get(a) == true
   decreases max(links, 0)
 
-  claim if leads_within(waits, a, b, links) { is_inside.get(b) == true }
+  claim if leads_within(graph, a, b, links) { is_inside.get(b) == true }
 
   if links > 0 {
-    prove every next in row(waits, a) {
-      if leads_within(waits, next, b, links - 1) { is_inside.get(b) == true }
+    prove every next in row(graph, a) {
+      if leads_within(graph, next, b, links - 1) { is_inside.get(b) == true }
     } by {
-      stays_within(waits, is_inside, next, b, links - 1)
+      stays_within(graph, is_inside, next, b, links - 1)
     }
   }
 }
 
 internal proof fn same_links_same_chains(
-  some_waits: [List<Int>],
-  waits: [List<Int>],
+  partial: [List<Int>],
+  graph: [List<Int>],
   is_inside: [Bool],
   a: Int,
   b: Int,
 ) {
-  require is_closed(waits, is_inside), is_inside.get(a) == true
+  require is_closed(graph, is_inside), is_inside.get(a) == true
   require every at in 0..is_inside.size {
-    if is_inside[at] { row(some_waits, at) == row(waits, at) }
+    if is_inside[at] { row(partial, at) == row(graph, at) }
   }
 
-  claim leads_to(some_waits, a, b) == leads_to(waits, a, b)
+  claim leads_to(partial, a, b) == leads_to(graph, a, b)
 
   prove every limit: Limit {
-    leads_within(some_waits, a, b, limit.links) == leads_within(waits, a, b, limit.links)
+    leads_within(partial, a, b, limit.links) == leads_within(graph, a, b, limit.links)
   } by {
-    same_within(some_waits, waits, is_inside, a, b, limit.links)
+    same_within(partial, graph, is_inside, a, b, limit.links)
   }
 }
 
 proof fn same_within(
-  some_waits: [List<Int>],
-  waits: [List<Int>],
+  partial: [List<Int>],
+  graph: [List<Int>],
   is_inside: [Bool],
   a: Int,
   b: Int,
   links: Int,
 ) {
-  require is_closed(waits, is_inside), is_inside.get(a) == true
+  require is_closed(graph, is_inside), is_inside.get(a) == true
   require every at in 0..is_inside.size {
-    if is_inside[at] { row(some_waits, at) == row(waits, at) }
+    if is_inside[at] { row(partial, at) == row(graph, at) }
   }
 
   decreases max(links, 0)
 
-  claim leads_within(some_waits, a, b, links) == leads_within(waits, a, b, links)
+  claim leads_within(partial, a, b, links) == leads_within(graph, a, b, links)
 
   if links > 0 {
-    prove every next in row(waits, a) {
-      leads_within(some_waits, next, b, links - 1) == leads_within(waits, next, b, links - 1)
+    prove every next in row(graph, a) {
+      leads_within(partial, next, b, links - 1) == leads_within(graph, next, b, links - 1)
     } by {
-      same_within(some_waits, waits, is_inside, next, b, links - 1)
+      same_within(partial, graph, is_inside, next, b, links - 1)
     }
   }
 }

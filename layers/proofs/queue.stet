@@ -1,102 +1,103 @@
 // Why asking about only some of the effects gives the same turn as asking about them all.
 part of queue
 
-// Whether `waits` is `full` for the first `count` effects and for all that they lead to, and stops
+// Whether `graph` is `full` for the first `count` effects and for all that they lead to, and stops
 // early only if one of those first effects may go.
-spec fn is_enough_of(waits: [List<Int>], full: [List<Int>], is_asked: [Bool], count: Int) -> Bool {
-  waits.size == full.size
+spec fn is_enough_of(graph: [List<Int>], full: [List<Int>], is_asked: [Bool], count: Int) -> Bool {
+  graph.size == full.size
     and is_asked.size == full.size
     and 0 < count <= full.size
-    and (count == full.size or any at in 0..count { may_go(waits, at) })
+    and (count == full.size or any at in 0..count { may_go(graph, at) })
     and (every at in 0..count { is_asked[at] })
     and is_closed(full, is_asked)
     and every at in 0..full.size {
-      if is_asked[at] { waits[at] == full[at] }
+      if is_asked[at] { graph[at] == full[at] }
     }
 }
 
 proof fn early_stop_is_safe(
-  waits: [List<Int>],
+  graph: [List<Int>],
   full: [List<Int>],
   is_asked: [Bool],
   count: Int,
-  groups: [u32],
+  components: [u32],
   chosen: Int,
 ) {
-  require is_enough_of(waits, full, is_asked, count), are_groups_of(groups, waits)
-  require every awaited in waits {
-    every other in awaited { 0 <= other < waits.size }
+  require is_enough_of(graph, full, is_asked, count), are_components_of(components, graph)
+  require every awaited in graph {
+    every other in awaited { 0 <= other < graph.size }
   }
 
-  require 0 <= chosen < groups.size and not waits_for_outsider(groups[chosen], waits, groups)
-  require every older in 0..chosen { waits_for_outsider(groups[older], waits, groups) }
+  require 0 <= chosen < components.size
+    and not waits_for_outsider(components[chosen], graph, components)
+  require every older in 0..chosen { waits_for_outsider(components[older], graph, components) }
 
   claim chosen < count and oldest_to_go(full) == chosen
   claim every a in 0..count {
-    every b in 0..groups.size { (groups[a] == groups[b]) == share_a_loop(full, a, b) }
+    every b in 0..components.size { (components[a] == components[b]) == share_a_loop(full, a, b) }
   }
 
   claim every a in 0..count {
-    every b in 0..groups.size {
-      if groups[a] == groups[b] { waits[b] == full[b] }
+    every b in 0..components.size {
+      if components[a] == components[b] { graph[b] == full[b] }
     }
   }
 
   prove every a in 0..count {
-    every b in 0..groups.size {
-      leads_to(waits, a, b) == leads_to(full, a, b)
+    every b in 0..components.size {
+      leads_to(graph, a, b) == leads_to(full, a, b)
         and if leads_to(full, a, b) {
-          is_asked[b] and leads_to(waits, b, a) == leads_to(full, b, a)
+          is_asked[b] and leads_to(graph, b, a) == leads_to(full, b, a)
         }
     }
   } by {
-    same_links_same_chains(waits, full, is_asked, a, b)
+    same_links_same_chains(graph, full, is_asked, a, b)
     chain_stays_inside(full, is_asked, a, b)
   }
 
-  prove every at in 0..count { may_go(full, at) == may_go(waits, at) }
+  prove every at in 0..count { may_go(full, at) == may_go(graph, at) }
   prove every at in 0..count {
-    may_go(waits, at) == not waits_for_outsider(groups[at], waits, groups)
+    may_go(graph, at) == not waits_for_outsider(components[at], graph, components)
   } by {
-    ready_group_may_go(waits, groups, at)
+    ready_component_may_go(graph, components, at)
   }
 
   prove range_list(0, full.size)[chosen] == chosen
 }
 
-proof fn free_effect_may_go(waits: [List<Int>], at: Int) {
-  require row(waits, at).is_empty()
+proof fn free_effect_may_go(graph: [List<Int>], at: Int) {
+  require row(graph, at).is_empty()
 
-  claim may_go(waits, at)
+  claim may_go(graph, at)
 
-  prove every other in 0..waits.size {
-    if leads_to(waits, at, other) { other == at }
+  prove every other in 0..graph.size {
+    if leads_to(graph, at, other) { other == at }
   }
 }
 
-proof fn ready_group_may_go(waits: [List<Int>], groups: [u32], at: Int) {
-  require are_groups_of(groups, waits), 0 <= at < groups.size
-  require every awaited in waits {
-    every other in awaited { 0 <= other < waits.size }
+proof fn ready_component_may_go(graph: [List<Int>], components: [u32], at: Int) {
+  require are_components_of(components, graph), 0 <= at < components.size
+  require every awaited in graph {
+    every other in awaited { 0 <= other < graph.size }
   }
 
-  claim may_go(waits, at) == not waits_for_outsider(groups[at], waits, groups)
+  claim may_go(graph, at) == not waits_for_outsider(components[at], graph, components)
 
-  if may_go(waits, at) {
-    prove every member in 0..waits.size {
-      every other in waits[member] {
-        if groups[member] == groups[at] { groups[other] == groups[at] }
+  if may_go(graph, at) {
+    prove every member in 0..graph.size {
+      every other in graph[member] {
+        if components[member] == components[at] { components[other] == components[at] }
       }
     } by {
-      chains_join(waits, at, member, other)
+      chains_join(graph, at, member, other)
     }
   }
 
-  if not waits_for_outsider(groups[at], waits, groups) {
-    prove every other in 0..waits.size {
-      if leads_to(waits, at, other) { groups[other] == groups[at] }
+  if not waits_for_outsider(components[at], graph, components) {
+    prove every other in 0..graph.size {
+      if leads_to(graph, at, other) { components[other] == components[at] }
     } by {
-      chain_stays_inside(waits, groups.map(group => group == groups[at]), at, other)
+      chain_stays_inside(graph, components.map(component => component == components[at]), at, other)
     }
   }
 }
@@ -116,7 +117,7 @@ proof fn lists_the_true_flags(listed: [Int], flags: [Bool]) {
 
 // The chosen effect waits for nothing but its own loop, and is the oldest in that.
 proof fn turn_is_fair(before: Standing, lists: [List<Int>], chosen: Int, members: [Int]) {
-  spec full = before.waits(lists)
+  spec full = before.graph(lists)
 
   require is_sound(before), 0 <= chosen < before.pending.size
   require every other in full[chosen] { members.has(before.pending[other]) and other >= chosen }
@@ -154,29 +155,29 @@ proof fn holdups_follow_the_rules(
   by_position: [Holdup],
   before: Standing,
   lists: [List<Int>],
-  waits: [List<Int>],
-  groups: [u32],
+  graph: [List<Int>],
+  components: [u32],
   chosen: Int,
 ) {
-  spec full = before.waits(lists)
+  spec full = before.graph(lists)
   spec pending = before.pending
 
-  require groups.size == pending.size, waits.size == pending.size, 0 <= chosen < pending.size
+  require components.size == pending.size, graph.size == pending.size, 0 <= chosen < pending.size
   require every b in 0..pending.size {
     every a in 0..b { pending[a] < pending[b] }
   }
 
   require every effect in pending { 0 <= effect < before.mates.size }
-  require oldest_to_go(full) == chosen, are_holdups_before(by_position, chosen, waits, groups)
-  require every awaited in waits {
-    every other in awaited { 0 <= other < waits.size }
+  require oldest_to_go(full) == chosen, are_holdups_before(by_position, chosen, graph, components)
+  require every awaited in graph {
+    every other in awaited { 0 <= other < graph.size }
   }
 
-  require every older in 0..chosen { waits_for_outsider(groups[older], waits, groups) }
+  require every older in 0..chosen { waits_for_outsider(components[older], graph, components) }
   require every a in 0..=chosen {
-    every b in 0..groups.size {
-      (groups[a] == groups[b]) == share_a_loop(full, a, b)
-        and if groups[a] == groups[b] { waits[b] == full[b] }
+    every b in 0..components.size {
+      (components[a] == components[b]) == share_a_loop(full, a, b)
+        and if components[a] == components[b] { graph[b] == full[b] }
     }
   }
 
@@ -205,7 +206,8 @@ proof fn holdups_follow_the_rules(
     every waiter in 0..pending.size {
       every awaited in 0..pending.size {
         before.has_holdup(lists, pending[delayed], pending[waiter], pending[awaited])
-          == (delayed < chosen and leaves_group(groups[delayed], waiter, awaited, waits, groups))
+          == (delayed < chosen
+            and leaves_component(components[delayed], waiter, awaited, graph, components))
       }
     }
   } by {
@@ -221,7 +223,7 @@ proof fn holdups_follow_the_rules(
   }
 
   prove every at in 0..pending.size {
-    before.next_loop(lists).has(pending[at]) == (groups[at] == groups[chosen])
+    before.next_loop(lists).has(pending[at]) == (components[at] == components[chosen])
   }
 
   prove every holdup in by_position { full[holdup.waiter].has(holdup.awaited) }
@@ -266,36 +268,36 @@ proof fn mates_still_match(before: Standing, gone: Int, members: [Int]) {
   }
 }
 
-proof fn chosen_group_is_the_next_loop(
+proof fn chosen_component_is_the_next_loop(
   members: [Int],
   before: Standing,
   lists: [List<Int>],
-  waits: [List<Int>],
-  groups: [u32],
+  graph: [List<Int>],
+  components: [u32],
   chosen: Int,
 ) {
-  spec full = before.waits(lists)
+  spec full = before.graph(lists)
   spec pending = before.pending
 
-  require groups.size == pending.size, waits.size == pending.size, 0 <= chosen < pending.size
+  require components.size == pending.size, graph.size == pending.size, 0 <= chosen < pending.size
   require every b in 0..pending.size {
     every a in 0..b { pending[a] < pending[b] }
   }
 
-  require oldest_to_go(full) == chosen, waits[chosen] == full[chosen]
-  require every b in 0..groups.size {
-    (groups[chosen] == groups[b]) == share_a_loop(full, chosen, b)
+  require oldest_to_go(full) == chosen, graph[chosen] == full[chosen]
+  require every b in 0..components.size {
+    (components[chosen] == components[b]) == share_a_loop(full, chosen, b)
   }
 
-  require every older in 0..chosen { groups[older] != groups[chosen] }
-  require every other in waits[chosen] { groups.get(other) == groups[chosen] }
-  require members
-    == where_true(groups.map(other => other == groups[chosen])).map(at => pending.get(at) else 0)
+  require every older in 0..chosen { components[older] != components[chosen] }
+  require every other in graph[chosen] { components.get(other) == components[chosen] }
+  require members == where_true(components.map(other => other == components[chosen]))
+    .map(at => pending.get(at) else 0)
 
   claim members == before.next_loop(lists) and members.has(pending[chosen])
   claim every other in full[chosen] { members.has(pending[other]) and other >= chosen }
   claim every member in members { pending.has(member) and member >= pending[chosen] }
 
-  prove groups.map(other => other == groups[chosen])
-    == range_list(0, groups.size).map(at => share_a_loop(full, at, chosen))
+  prove components.map(other => other == components[chosen])
+    == range_list(0, components.size).map(at => share_a_loop(full, at, chosen))
 }

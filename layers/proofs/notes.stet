@@ -8,39 +8,39 @@ spec fn notes_grew(
   stage: Stage,
   effects: [Effect],
 ) -> Bool {
-  after.size == before.size and every delayed, notes in after {
-    (every awaited, _ in before[delayed] { notes.has(awaited) }) and every awaited, wait in notes {
+  after.size == before.size and every delayed, noted in after {
+    (every awaited, _ in before[delayed] { noted.has(awaited) }) and every awaited, wait in noted {
       before[delayed].get(awaited) == wait
         or (wait.awaited == name_of(awaited, effects) and is_true_at(stage, wait, delayed, effects))
     }
   }
 }
 
-spec fn has_note(waits: [Map<Size, Wait>], delayed: Int, awaited: Int) -> Bool {
-  waits.get(delayed) is some(notes) and notes.has(awaited)
+spec fn has_note(notes: [Map<Size, Wait>], delayed: Int, awaited: Int) -> Bool {
+  notes.get(delayed) is some(noted) and noted.has(awaited)
 }
 
-spec fn notes_every_holdup(waits: [Map<Size, Wait>], stage: Stage, effects: [Effect]) -> Bool {
+spec fn notes_every_holdup(notes: [Map<Size, Wait>], stage: Stage, effects: [Effect]) -> Bool {
   every delayed in 0..effects.size {
     every awaited in 0..effects.size {
-      if is_held_up_at(stage, delayed, awaited, effects) { has_note(waits, delayed, awaited) }
+      if is_held_up_at(stage, delayed, awaited, effects) { has_note(notes, delayed, awaited) }
     }
   }
 }
 
 spec fn are_notes(
-  waits: [Map<Size, Wait>],
+  notes: [Map<Size, Wait>],
   turns: Int,
   effects: [Effect],
   tokens: [Token],
 ) -> Bool {
   opaque
-  waits.size == effects.size and every delayed, notes in waits {
-    (every awaited, wait in notes {
+  notes.size == effects.size and every delayed, noted in notes {
+    (every awaited, wait in noted {
       wait.awaited == name_of(awaited, effects) and was_true(wait, delayed, turns, effects, tokens)
     })
       and every awaited in 0..effects.size {
-        if was_held_up(delayed, awaited, turns, effects, tokens) { notes.has(awaited) }
+        if was_held_up(delayed, awaited, turns, effects, tokens) { noted.has(awaited) }
       }
   }
 }
@@ -57,27 +57,27 @@ proof fn notes_stay_right(
 
   require turn >= 0, are_notes(before, turn, effects, tokens)
   require notes_grew(before, after, stage, effects), notes_every_holdup(after, stage, effects)
-  require after.get(stage.next(effects)) is some(notes)
-    and listed == notes.entry_list().map(entry => entry.value)
+  require after.get(stage.next(effects)) is some(noted)
+    and listed == noted.entry_list().map(entry => entry.value)
 
   claim are_notes(after, turn + 1, effects, tokens) and are_waits_at(turn, listed, effects, tokens)
 
-  prove every delayed, notes in after {
-    every awaited, wait in notes {
+  prove every delayed, noted in after {
+    every awaited, wait in noted {
       wait.awaited == name_of(awaited, effects)
         and was_true(wait, delayed, turn + 1, effects, tokens)
     }
   }
 
-  prove every delayed, notes in after {
+  prove every delayed, noted in after {
     every awaited in 0..effects.size {
-      if was_held_up(delayed, awaited, turn + 1, effects, tokens) { notes.has(awaited) }
+      if was_held_up(delayed, awaited, turn + 1, effects, tokens) { noted.has(awaited) }
     }
   }
 }
 
 proof fn holdups_are_all_noted(
-  waits: [Map<Size, Wait>],
+  notes: [Map<Size, Wait>],
   holdups: [Holdup],
   stage: Stage,
   effects: [Effect],
@@ -85,15 +85,15 @@ proof fn holdups_are_all_noted(
   spec lists = dependencies_among(effects, stage.tokens)
 
   require are_holdups_of(holdups, stage.standing, lists)
-  require every holdup in holdups { has_note(waits, holdup.delayed, holdup.awaited) }
+  require every holdup in holdups { has_note(notes, holdup.delayed, holdup.awaited) }
 
-  claim notes_every_holdup(waits, stage, effects)
+  claim notes_every_holdup(notes, stage, effects)
 
   prove every delayed in 0..effects.size {
     every awaited in 0..effects.size {
       every waiter in 0..effects.size {
         if stage.standing.has_holdup(lists, delayed, waiter, awaited) {
-          has_note(waits, delayed, awaited)
+          has_note(notes, delayed, awaited)
         }
       }
     }
