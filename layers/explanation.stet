@@ -1,11 +1,10 @@
 // What makes an explanation true and complete, stated for claims.
 import ./effect { Effect }
-import ./loops { row }
 import ./meaning {
   Content, Token, after_effect, applies_to, changes_amount, content_of, dependencies_among,
   gains_or_loses,
 }
-import ./order { Stage, stage_at }
+import ./order { Stage, are_mates, stage_at }
 import ./resolution { Change, Reason, Wait }
 
 // A Change as the claims see it.
@@ -111,7 +110,7 @@ internal spec fn describes(
     and effects.get(awaited) is some(other)
     and wait.waiter == effect.name
     and wait.awaited == other.name
-    and if row(stage.standing.mates, waiter).has(awaited) {
+    and if are_mates(stage.standing.loops, waiter, awaited) {
       wait.reason is :older_in_loop and awaited < waiter
     } else {
       is_how_it_changes(wait.reason, other, effect, stage.tokens)

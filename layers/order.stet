@@ -9,12 +9,11 @@ import ./resolution { Layer, Step }
 
 internal spec data Standing {
   pending: List<Int>,      // the effects that haven't had a turn, oldest first
-  mates: List<List<Int>>,  // for each effect, the others that it has started a loop with
   loops: List<List<Int>>,  // the effects of each loop, in the order that the loops started
 }
 
 internal spec fn first_standing(count: Int) -> Standing {
-  Standing { pending: range_list(0, count), mates: range_list(0, count).map(_ => []), loops: [] }
+  Standing { pending: range_list(0, count), loops: [] }
 }
 
 // The positions of the true flags, in order.
@@ -29,6 +28,11 @@ internal spec fn where_true(flags: [Bool]) -> [Int] {
   where_true(flags[..flags.size - 1]) + if last { [flags.size - 1] } else { [] }
 }
 
+// Whether two effects have started a loop together.
+internal spec fn are_mates(started: [List<Int>], a: Int, b: Int) -> Bool {
+  a != b and any members in started { members.has(a) and members.has(b) }
+}
+
 // In a loop that has started, age takes the place of dependency.
 internal spec fn Standing.waits_for(
   self,
@@ -36,7 +40,7 @@ internal spec fn Standing.waits_for(
   waiter: Int,
   other: Int,
 ) -> Bool {
-  if row(@mates, waiter).has(other) {
+  if are_mates(@loops, waiter, other) {
     other < waiter
   } else {
     other != waiter and row(dependencies, waiter).has(other)
@@ -97,19 +101,9 @@ internal spec fn Standing.next_loop(self, dependencies: [List<Int>]) -> [Int] {
     .map(at => @pending.get(at) else 0)
 }
 
-internal spec fn with_loop(mates: [List<Int>], members: [Int]) -> [List<Int>] {
-  range_list(0, mates.size).map(a => {
-    where_true(
-      range_list(0, mates.size)
-        .map(b => row(mates, a).has(b) or (a != b and members.has(a) and members.has(b)))
-    )
-  })
-}
-
 internal spec fn Standing.after(self, gone: Int, its_loop: [Int]) -> Standing {
   Standing {
     pending: @pending.filter(effect => effect != gone),
-    mates: with_loop(@mates, its_loop),
     loops: if its_loop.size > 1 { @loops + [its_loop] } else { @loops },
   }
 }

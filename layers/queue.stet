@@ -8,7 +8,8 @@ import ./loops {
   are_components_of, chain_stays_inside, chains_join, is_closed, leads_to, row,
   same_links_same_chains, share_a_loop,
 }
-import ./order { Standing, first_standing, may_go, oldest_to_go, others_in, where_true, with_loop }
+import ./order { Standing, are_mates, first_standing, may_go, oldest_to_go, where_true }
+import ./started { StartedLoops }
 
 // Says which effects would change which, as things stand. It may keep a cache, so long as asking
 // changes no answer.
@@ -30,67 +31,41 @@ internal trait Dependencies {
 
 internal type Queue {
   internal readonly pending: List<Size>,  // the effects that haven't had a turn, oldest first
-
-  // For each effect, the others that it has started a loop with. This is remembered because taking
-  // the oldest out of a loop often breaks it, and the rest still have to go oldest first.
-  loop_mates: List<Set<Size>>,
-
-  started: List<List<Size>>,  // the effects of each loop, in the order that the loops started
+  internal readonly started: StartedLoops,
 }
   claim every b in 0..@pending.size {
     every a in 0..b { @pending[a] < @pending[b] }
   }
-  claim every effect in @pending { effect < @loop_mates.size }
-  claim every mates in @loop_mates {
-    every mate in mates { mate < @loop_mates.size }
-  }
-  claim is_sound(Standing { pending: @pending, mates: mate_lists(@loop_mates), loops: @started })
-  claim mates_match_loops(mate_lists(@loop_mates), @started)
+  claim every effect in @pending { effect < @started.effect_count() }
+  claim is_sound(Standing { pending: @pending, loops: @started.list })
 
-// Whether two effects are mates just if one of the loops has them both.
-internal spec fn mates_match_loops(mates: [List<Int>], started: [List<Int>]) -> Bool {
-  opaque
-  (every members in started {
-    every member in members { 0 <= member < mates.size }
-  })
-    and every a in 0..mates.size {
-      every b in 0..mates.size {
-        mates[a].has(b) == (a != b and any members in started { members.has(a) and members.has(b) })
-      }
-    }
-}
-
-// Whether being loop mates is mutual, and no effect has gone before an older mate.
+// Whether no effect has gone before an older mate.
 spec fn is_sound(standing: Standing) -> Bool {
   opaque
-  (every effect in standing.pending { 0 <= effect < standing.mates.size })
-    and every a, mates in standing.mates {
-      every b in mates {
-        a != b
-          and row(standing.mates, b).has(a)
-          and (if a < b and standing.pending.has(a) { standing.pending.has(b) })
+  every older in standing.pending {
+    every members in standing.loops {
+      every mate in members {
+        if members.has(older) and older < mate { standing.pending.has(mate) }
       }
     }
+  }
 }
 
 // Whether the effect that has just gone left behind only younger mates and nothing else that would
 // change it.
 internal spec fn is_fair_pick(effect: Int, lists: [List<Int>], after: Standing) -> Bool {
-  mates = row(after.mates, effect)
-  (every mate in mates {
-    mate != effect and after.pending.has(mate) == (mate > effect)
+  (every members in after.loops {
+    every mate in members {
+      if members.has(effect) { after.pending.has(mate) == (mate > effect) }
+    }
   })
     and every other in after.pending {
-      if row(lists, effect).has(other) { mates.has(other) }
+      if row(lists, effect).has(other) { are_mates(after.loops, effect, other) }
     }
 }
 
 internal spec fn Queue.standing(self) -> Standing {
-  Standing { pending: @pending, mates: mate_lists(@loop_mates), loops: @started }
-}
-
-spec fn mate_lists(loop_mates: [Set<Size>]) -> [List<Int>] {
-  loop_mates.map(mates => where_true(range_list(0, loop_mates.size).map(other => mates.has(other))))
+  Standing { pending: @pending, loops: @started.list }
 }
 
 // `holdups` says why each older effect was passed over.
@@ -122,9 +97,9 @@ internal spec fn lists_holdup(holdups: [Holdup], delayed: Int, awaited: Int) -> 
 }
 
 internal fn Queue.new(count: Size) -> Queue {
-  claim result.standing() == first_standing(count)
+  claim result.standing() == first_standing(count) and result.started.effect_count() == count
 
-  Queue { pending: positions(count), loop_mates: List.filled(count, Set()), started: [] }
+  Queue { pending: positions(count), started: StartedLoops(count) }
 }
 
 // Removes the next effect from the queue.
@@ -134,7 +109,7 @@ internal fn Queue.next(edit self, edit dependencies: any Dependencies) -> Turn {
   spec lists = (old dependencies).lists()
 
   claim result.effect == before.next(lists) and @standing() == before.after_turn(lists)
-  claim dependencies.lists() == lists
+  claim dependencies.lists() == lists and @started.effect_count() == (old @started).effect_count()
   claim is_fair_pick(result.effect, lists, @standing())
   claim are_holdups_of(result.holdups, before, lists)
   claim every older in old @pending {
@@ -146,8 +121,8 @@ internal fn Queue.next(edit self, edit dependencies: any Dependencies) -> Turn {
   // A holdup's reason can still be looked up after the turn.
   claim every holdup in result.holdups {
     before.waits_for(lists, holdup.waiter, holdup.awaited)
-      and row(before.after_turn(lists).mates, holdup.waiter).has(holdup.awaited)
-        == row(before.mates, holdup.waiter).has(holdup.awaited)
+      and are_mates(before.after_turn(lists).loops, holdup.waiter, holdup.awaited)
+        == are_mates(before.loops, holdup.waiter, holdup.awaited)
   }
 
   claim is_permutation(@pending + [result.effect], old @pending)
@@ -175,11 +150,10 @@ fn Queue.give_turn(edit self, at: Size, members: [Size]) -> Size {
   proved require is_sound(after) and every member in members { @pending.has(member) }
 
   claim result == old @pending[at] and @standing() == after
+  claim @started.effect_count() == (old @started).effect_count()
   claim is_permutation(@pending + [result], old @pending)
 
-  proof mates_still_match(@standing(), @pending[at], members)
-  remember_loop(edit @loop_mates, members)
-  if members.size > 1 { @started.push(members) }
+  if members.size > 1 { @started.add(members) }
   prove @pending.without(at) == after.pending
   @pending.remove(at)
 }
@@ -190,52 +164,6 @@ fn members_of(component: u32, components: [u32]) -> List<Size> {
   members = positions(components.size).filter(at => components[at] == component)
   proof lists_the_true_flags(members, components.map(other => other == component))
   members
-}
-
-internal fn Queue.are_loop_mates(self, a: Size, b: Size) -> Bool {
-  claim result == row(@standing().mates, a).has(b)
-
-  @loop_mates[a].has(b)
-}
-
-// Returns the others in each loop that has started with this effect in it.
-internal fn Queue.loops_of(self, effect: Size) -> List<List<Size>> {
-  claim result == others_in(@standing().loops, effect)
-
-  var found = List<List<Size>>()
-  for at, members in @started {
-    invariant found == others_in(@started[..at], effect)
-
-    if members.has(effect) { found.push(members.filter(mate => mate != effect)) }
-  }
-
-  found
-}
-
-fn remember_loop(edit loop_mates: List<Set<Size>>, members: [Size]) {
-  proved require every mates in loop_mates {
-    every mate in mates { mate < loop_mates.size }
-  }
-
-  proved require every member in members { member < loop_mates.size }
-
-  claim every mates in loop_mates {
-    every mate in mates { mate < loop_mates.size }
-  }
-
-  claim mate_lists(loop_mates) == with_loop(mate_lists(old loop_mates), members)
-
-  for done, member in members {
-    invariant loop_mates.size == old loop_mates.size
-    invariant every a in 0..loop_mates.size {
-      every b: Size {
-        loop_mates[a].has(b)
-          == ((old loop_mates)[a].has(b) or (a != b and members[..done].has(a) and members.has(b)))
-      }
-    }
-
-    loop_mates[member].extend(members.filter(other => other != member))
-  }
 }
 
 // Returns what each effect waits for. Asking is the costly part of resolving a board, so this stops
@@ -363,7 +291,7 @@ fn Queue.candidates(self, waiter: Size, dependencies: any Dependencies) -> List<
   }
 
   suspects = dependencies.suspects(waiter) else return positions(@pending.size)
-  others = suspects + @loop_mates[waiter].keys()
+  others = suspects + @started.mates_of(waiter)
   prove every other in @pending {
     if @standing().waits_for(dependencies.lists(), waiter, other) { others.has(other) }
   }
@@ -400,7 +328,7 @@ fn Queue.position_of(self, effect: Size) -> Size? {
 }
 
 fn Queue.waits_for(self, waiter: Size, other: Size, edit dependencies: any Dependencies) -> Bool {
-  if @are_loop_mates(waiter, other) { return other < waiter }
+  if @started.are_mates(waiter, other) { return other < waiter }
   other != waiter and dependencies.depends(waiter, other)
 }
 

@@ -62,7 +62,7 @@ test "a whole loop waits for an outsider that one member depends on" {
 test "a loop that has started still waits for a new outsider, and stays in order" {
   var queue = Queue.new(4)
   expect queue.next_given(List.filled_by(9, n => (n / 3, n % 3))).effect == 0
-  expect queue.loops_of(1) == [[0, 2]]
+  expect queue.started.loops_of(1) == [[0, 2]]
   expect queue.next_given([(1, 3)]).effect == 3
   expect queue.next_given([(1, 2)]).effect == 1
 }
@@ -90,7 +90,7 @@ test "in a loop that has started, an older member doesn't wait for what a younge
 test "an outsider joins a started loop if it has to go before one member and after a younger one" {
   var queue = started_ring()
   expect List.filled_by(3, _ => queue.next_given([(1, 3), (3, 2)]).effect) == [1, 2, 3]
-  expect queue.loops_of(3) == [[1, 2]] and queue.loops_of(2) == [[0, 1], [1, 3]]
+  expect queue.started.loops_of(3) == [[1, 2]] and queue.started.loops_of(2) == [[0, 1], [1, 3]]
 }
 
 test "the two rules hold for every way that four effects can depend on each other" {

@@ -12,17 +12,17 @@ import ./fairness {
   would_switch,
 }
 import ./footprint { Footprint, are_footprints_of, footprints_of }
-import ./loops { row }
 import ./meaning {
   Token, after_effect, applied, dependencies_among, has_answer, is_fault_of, is_keyed_by_name,
   is_on, token_of, tokens_of, would_change,
 }
 import ./order {
-  Stage, Standing, after_layers, are_steps_of, follow_the_rules, has_answer_at, has_answers,
-  is_first_fault, is_first_fault_in, is_step_at, layers_have_answers, name_of, others_in, stage_at,
+  Stage, Standing, after_layers, are_mates, are_steps_of, follow_the_rules, has_answer_at,
+  has_answers, is_first_fault, is_first_fault_in, is_step_at, layers_have_answers, name_of,
+  others_in, stage_at,
 }
 import ./piece { Patch, Piece, patched }
-import ./queue { Holdup, Queue, are_holdups_of, is_fair_pick, mates_match_loops }
+import ./queue { Holdup, Queue, are_holdups_of, is_fair_pick }
 import ./resolution { Change, Layer, Reason, Resolution, Step, Wait }
 
 // Whether the layer has one step for each of its effects, and no others.
@@ -110,7 +110,7 @@ fn apply_layer(edit pieces: Map<Text, Piece>, effects: [Effect]) -> List<Step> f
   proof nothing_has_gone(effects, tokens)
   while not queue.pending.is_empty() {
     decreases queue.pending.size
-    invariant queue.standing().mates.size == effects.size
+    invariant queue.started.effect_count() == effects.size
     invariant is_keyed_by_name(pieces) and are_footprints_of(footprints, effects)
     invariant stage_of(pieces, queue) == stage_at(steps.size, effects, tokens)
     invariant is_history(steps, effects, tokens) and are_notes(notes, steps.size, effects, tokens)
@@ -140,11 +140,11 @@ fn take_turn(
   footprints: [Footprint],
 ) -> Step fails Unresolvable {
   proved require is_keyed_by_name(pieces) and are_footprints_of(footprints, effects)
-  proved require queue.standing().mates.size == effects.size
+  proved require queue.started.effect_count() == effects.size
   spec stage = stage_of(old pieces, old queue)
 
   claim is_keyed_by_name(pieces) and queue.pending.size < old queue.pending.size
-  claim queue.standing().mates.size == effects.size
+  claim queue.started.effect_count() == effects.size
   claim if succeeds { stage_of(pieces, queue) == stage.after_turn(effects) }
   claim if succeeds {
     is_step_at(stage, result, effects) and is_good_turn(stage, effects)
@@ -175,7 +175,7 @@ fn take_turn(
   step = Step {
     effect: effects[turn.effect].name,
     waits: notes[turn.effect].values(),
-    loops: queue.loops_of(turn.effect).map(mates => mates.map(mate => effects[mate].name)),
+    loops: queue.started.loops_of(turn.effect).map(mates => mates.map(mate => effects[mate].name)),
     changes: apply(edit pieces, effects[turn.effect]),
     source: effects[turn.effect].source,
     duration: effects[turn.effect].duration,
@@ -203,8 +203,8 @@ fn note_waits(
   proved require every holdup in holdups {
     stage.standing.has_holdup(lists, holdup.delayed, holdup.waiter, holdup.awaited)
       and stage.standing.waits_for(lists, holdup.waiter, holdup.awaited)
-      and row(queue.standing().mates, holdup.waiter).has(holdup.awaited)
-        == row(stage.standing.mates, holdup.waiter).has(holdup.awaited)
+      and are_mates(queue.standing().loops, holdup.waiter, holdup.awaited)
+        == are_mates(stage.standing.loops, holdup.waiter, holdup.awaited)
   }
 
   claim notes_grew(old notes, notes, stage, effects)
@@ -212,7 +212,7 @@ fn note_waits(
 
   for Holdup { delayed, waiter, awaited } in holdups {
     if notes[delayed].has(awaited) { continue }
-    reason: Reason = if queue.are_loop_mates(waiter, awaited) {
+    reason: Reason = if queue.started.are_mates(waiter, awaited) {
       :older_in_loop
     } else {
       trials.reason_to_wait(waiter, awaited)

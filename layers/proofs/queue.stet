@@ -140,13 +140,6 @@ proof fn turn_is_fair(before: Standing, lists: [List<Int>], chosen: Int, members
     if before.waits_for(lists, effect, other) { members.has(other) and other >= effect }
   }
 
-  prove every a in 0..before.mates.size {
-    every b in 0..before.mates.size {
-      after.mates[a].has(b)
-        == (before.mates[a].has(b) or (a != b and members.has(a) and members.has(b)))
-    }
-  }
-
   prove every other in before.pending { after.pending.has(other) == (other != effect) }
 }
 
@@ -167,7 +160,6 @@ proof fn holdups_follow_the_rules(
     every a in 0..b { pending[a] < pending[b] }
   }
 
-  require every effect in pending { 0 <= effect < before.mates.size }
   require oldest_to_go(full) == chosen, are_holdups_before(by_position, chosen, graph, components)
   require every awaited in graph {
     every other in awaited { 0 <= other < graph.size }
@@ -197,8 +189,8 @@ proof fn holdups_follow_the_rules(
 
   claim every holdup in holdups {
     before.waits_for(lists, holdup.waiter, holdup.awaited)
-      and row(before.after_turn(lists).mates, holdup.waiter).has(holdup.awaited)
-        == row(before.mates, holdup.waiter).has(holdup.awaited)
+      and are_mates(before.after_turn(lists).loops, holdup.waiter, holdup.awaited)
+        == are_mates(before.loops, holdup.waiter, holdup.awaited)
   }
 
   prove every at in 0..pending.size { pending.find(pending[at]) == at }
@@ -233,38 +225,6 @@ proof fn holdups_follow_the_rules(
 
   prove every holdup in holdups {
     not (before.next_loop(lists).has(holdup.waiter) and before.next_loop(lists).has(holdup.awaited))
-  }
-
-  prove every holdup in holdups {
-    row(with_loop(before.mates, before.next_loop(lists)), holdup.waiter).has(holdup.awaited)
-      == row(before.mates, holdup.waiter).has(holdup.awaited)
-  } by {
-    mates_with_loop(before.mates, before.next_loop(lists), holdup.waiter, holdup.awaited)
-  }
-}
-
-proof fn mates_with_loop(mates: [List<Int>], members: [Int], a: Int, b: Int) {
-  claim if 0 <= a < mates.size and 0 <= b < mates.size {
-    with_loop(mates, members)[a].has(b)
-      == (mates[a].has(b) or (a != b and members.has(a) and members.has(b)))
-  }
-}
-
-proof fn mates_still_match(before: Standing, gone: Int, members: [Int]) {
-  spec after = before.after(gone, members)
-
-  require mates_match_loops(before.mates, before.loops)
-  require every member in members { 0 <= member < before.mates.size }
-
-  claim mates_match_loops(after.mates, after.loops)
-
-  prove every a in 0..before.mates.size {
-    every b in 0..before.mates.size {
-      after.mates[a].has(b)
-        == (before.mates[a].has(b) or (a != b and members.has(a) and members.has(b)))
-    }
-  } by {
-    mates_with_loop(before.mates, members, a, b)
   }
 }
 

@@ -11,8 +11,13 @@ spec fn is_good_turn(stage: Stage, effects: [Effect]) -> Bool {
     and (every older in stage.standing.pending {
       if older < age { is_delayed_at(stage, older, effects) }
     })
-    and mates_match_loops(after.mates, after.loops)
-    and after.mates.size == effects.size
+    and are_all_below(effects.size, after.loops)
+}
+
+spec fn are_all_below(count: Int, started: [List<Int>]) -> Bool {
+  every members in started {
+    every member in members { 0 <= member < count }
+  }
 }
 
 spec fn is_delayed_at(stage: Stage, delayed: Int, effects: [Effect]) -> Bool {
@@ -121,11 +126,9 @@ proof fn fair_pick_is_a_fair_step(
   age: Int,
   after: Standing,
 ) {
-  spec mates = row(after.mates, age)
-
   require have_distinct_names(effects), 0 <= age < effects.size, step.effect == effects[age].name
   require is_fair_pick(age, dependencies_among(effects, tokens), after)
-  require mates_match_loops(after.mates, after.loops), after.mates.size == effects.size
+  require are_all_below(effects.size, after.loops)
   require every younger in age + 1..effects.size {
     after.pending.has(younger) or not step.waits.is_empty()
   }
@@ -141,7 +144,7 @@ proof fn fair_pick_is_a_fair_step(
   claim effects.first_where(effect => effect.name == step.effect) == effects[age]
 
   prove every at, other in effects {
-    mates.has(at) == any names in step.loops { names.has(other.name) }
+    are_mates(after.loops, age, at) == any names in step.loops { names.has(other.name) }
   } by {
     loops_name_the_mates(step, effects, age, at, after)
   }
@@ -165,14 +168,14 @@ proof fn loops_name_the_mates(
   spec its_loops = others_in(after.loops, age)
 
   require have_distinct_names(effects), 0 <= age < effects.size, 0 <= other < effects.size
-  require mates_match_loops(after.mates, after.loops), after.mates.size == effects.size
+  require are_all_below(effects.size, after.loops)
   require step.loops == its_loops.map(mates => mates.map(mate => name_of(mate, effects)))
 
-  claim row(after.mates, age).has(other)
+  claim are_mates(after.loops, age, other)
     == any names in step.loops { names.has(effects[other].name) }
 
   others_are_the_rest(after.loops, age, other, effects.size)
-  prove row(after.mates, age).has(other) == any mates in its_loops { mates.has(other) }
+  prove are_mates(after.loops, age, other) == any mates in its_loops { mates.has(other) }
   prove every mates in its_loops {
     every mate in mates { 0 <= mate < effects.size }
   }
@@ -181,16 +184,10 @@ proof fn loops_name_the_mates(
 }
 
 proof fn others_are_the_rest(started: [List<Int>], age: Int, other: Int, count: Int) {
-  require every members in started {
-    every member in members { 0 <= member < count }
-  }
+  require are_all_below(count, started)
 
-  claim every mates in others_in(started, age) {
-    every mate in mates { 0 <= mate < count }
-  }
-
-  claim (any mates in others_in(started, age) { mates.has(other) })
-    == (age != other and any members in started { members.has(age) and members.has(other) })
+  claim are_all_below(count, others_in(started, age))
+  claim are_mates(started, age, other) == any mates in others_in(started, age) { mates.has(other) }
 
   if not started.is_empty() {
     others_are_the_rest(started[..started.size - 1], age, other, count)
