@@ -129,10 +129,18 @@ internal fn Queue.next(edit self, edit dependencies: any Dependencies) -> Turn {
 
   // From here on, an effect is known by its position in `pending`. A component is a loop, or a
   // single effect that isn't in one.
-  (graph, is_asked, asked_count) = @find_waits(edit dependencies)
+  search = @search(edit dependencies)
+  graph = search.graph
   components = loops.components_of(graph)
   chosen = oldest_ready(graph, components)
-  proof early_stop_is_safe(graph, before.graph(lists), is_asked, asked_count, components, chosen)
+  proof early_stop_is_safe(
+    graph,
+    before.graph(lists),
+    search.is_asked,
+    search.done,
+    components,
+    chosen,
+  )
   by_position = holdups_before(chosen, graph, components)
   holdups = by_position.map(holdup => holdup.by_age(@pending))
   proof holdups_follow_the_rules(holdups, by_position, before, lists, graph, components, chosen)
@@ -166,97 +174,123 @@ fn members_of(component: u32, components: [u32]) -> List<Size> {
   members
 }
 
-// Returns what each effect waits for. Asking is the costly part of resolving a board, so this stops
-// once it finds an effect that may go, since no younger one can be next. Of the younger ones, it
-// only asks about those that are waited for, and leaves the other lists empty.
-//
-// For the proof, it also returns which it asked about, and how many of the oldest it began from.
-fn Queue.find_waits(
-  self,
-  edit dependencies: any Dependencies,
-) -> (List<List<Int>>, ProofOnly<List<Bool>>, ProofOnly<Int>) {
+// Finds what the oldest effects wait for. Asking is the costly part of resolving a board, so this
+// stops once it finds an effect that may go, since no younger one can be next.
+fn Queue.search(self, edit dependencies: any Dependencies) -> Search {
   require not @pending.is_empty()
   spec lists = (old dependencies).lists()
   spec full = @standing().graph(lists)
 
   claim dependencies.lists() == lists
-  claim is_enough_of(result.0, full, result.1, result.2)
-  claim every awaited in result.0 {
+  claim is_enough_of(result.graph, full, result.is_asked, result.done)
+  claim every awaited in result.graph {
     every other in awaited { 0 <= other < full.size }
   }
 
-  count = @pending.size
-  var graph = List.filled(count, List<Int>()), is_asked = List.filled(count, false)
+  var search = Search(@pending.size), backoff = Backoff {}
+  while search.done < @pending.size {
+    decreases @pending.size - search.done
+    invariant dependencies.lists() == lists and search.is_part_of(full)
 
-  // There's only a loop if the search comes back to an effect. Looking for one visits them all, so
-  // it's done less and less often.
-  var comebacks = 0, next_look = 1
-  for start in 0..count {
-    invariant dependencies.lists() == lists and graph.size == count and is_asked.size == count
-    invariant every at in 0..start { is_asked[at] }
-    invariant every at in 0..count {
-      graph[at] == if is_asked[at] { full[at] } else { [] }
-    }
-
-    invariant is_closed(full, is_asked)
-
-    var to_ask: List<Int> = [start]
-    while to_ask.pop() is some(at) {
-      decreases (is_asked.count(was_asked => not was_asked), to_ask.size)
-      invariant dependencies.lists() == lists and graph.size == count and is_asked.size == count
-      invariant every a in 0..start { is_asked[a] }
-      invariant is_asked[start] or to_ask.has(start)
-      invariant every a in 0..count {
-        graph[a] == if is_asked[a] { full[a] } else { [] }
-      }
-
-      invariant every a in 0..count {
-        if is_asked[a] {
-          every b in full[a] { is_asked.get(b) == true or to_ask.has(b) }
-        }
-      }
-
-      if is_asked[at] {
-        comebacks += 1
-        continue
-      }
-
-      is_asked[at] = true
-      graph[at] = @awaited_by(at, edit dependencies)
-      to_ask.extend(graph[at])
-    }
-
-    if graph[start].is_empty() {
-      proof free_effect_may_go(graph, start)
-      return (graph, proof_only(is_asked), proof_only(start + 1))
-    }
-
-    if comebacks >= next_look and is_asked.has(false) {
-      if may_any_go(start + 1, graph) {
-        return (graph, proof_only(is_asked), proof_only(start + 1))
-      }
-
-      next_look = 8 * comebacks
-    }
+    @extend_search(edit search, edit dependencies)
+    if search.can_stop(edit backoff) { break }
   }
 
-  (graph, proof_only(is_asked), proof_only(count))
+  search
 }
 
-// Whether any of the oldest `count` effects may go.
-fn may_any_go(count: Size, graph: [List<Int>]) -> Bool {
-  proved require every awaited in graph {
-    every other in awaited { 0 <= other < graph.size }
+// Asks about the next oldest effect, and about all that it waits for, however indirectly.
+fn Queue.extend_search(self, edit search: Search, edit dependencies: any Dependencies) {
+  spec lists = (old dependencies).lists()
+  spec full = @standing().graph(lists)
+  proved require search.is_part_of(full) and search.done < @pending.size
+
+  claim dependencies.lists() == lists
+  claim search.is_part_of(full) and search.done == old search.done + 1
+
+  var to_ask: List<Int> = [search.done]
+  while to_ask.pop() is some(at) {
+    decreases (search.is_asked.count(was_asked => not was_asked), to_ask.size)
+    invariant dependencies.lists() == lists and search.agrees_with(full)
+    invariant search.is_asked[search.done] or to_ask.has(search.done)
+    invariant every a in 0..full.size {
+      if search.is_asked[a] {
+        every b in full[a] { search.is_asked.get(b) == true or to_ask.has(b) }
+      }
+    }
+
+    if search.is_asked[at] {
+      search.revisits += 1
+      continue
+    }
+
+    search.is_asked[at] = true
+    search.graph[at] = @awaited_by(at, edit dependencies)
+    to_ask.extend(search.graph[at])
+  }
+
+  search.done += 1
+}
+
+// As much of the graph as has been asked about.
+data Search {
+  graph: List<List<Int>>,  // An effect that hasn't been asked about has an empty list.
+  is_asked: List<Bool>,
+  done: Size = 0,     // how many of the oldest effects it has started from
+  revisits: Int = 0,  // how often it has come back to an effect that was already asked about
+}
+
+fn Search.new(count: Size) -> Search {
+  Search { graph: List.filled(count, List<Int>()), is_asked: List.filled(count, false) }
+}
+
+spec fn Search.agrees_with(self, full: [List<Int>]) -> Bool {
+  @graph.size == full.size
+    and @is_asked.size == full.size
+    and @done <= full.size
+    and (every at in 0..@done { @is_asked[at] })
+    and every at in 0..full.size {
+      @graph[at] == if @is_asked[at] { full[at] } else { [] }
+    }
+}
+
+// Whether it also has all that its effects wait for.
+spec fn Search.is_part_of(self, full: [List<Int>]) -> Bool {
+  @agrees_with(full) and is_closed(full, @is_asked)
+}
+
+// This is only true if one of the effects that the search has started from may go.
+fn Search.can_stop(self, edit backoff: Backoff) -> Bool {
+  proved require 0 < @done <= @graph.size and every awaited in @graph {
+    every other in awaited { 0 <= other < @graph.size }
   }
 
   claim if result {
-    any at in 0..count { may_go(graph, at) }
+    any at in 0..@done { may_go(@graph, at) }
   }
 
-  components = loops.components_of(graph)
-  oldest = oldest_ready(graph, components)
-  proof ready_component_may_go(graph, components, oldest)
-  oldest < count
+  // The latest of them waits for nothing.
+  if @graph[@done - 1].is_empty() {
+    proof free_effect_may_go(@graph, @done - 1)
+    return true
+  }
+
+  // Or a loop is ready to start. That's only worth looking for while there's more to ask.
+  if not backoff.is_due(@revisits) or not @is_asked.has(false) { return false }
+  components = loops.components_of(@graph)
+  oldest = oldest_ready(@graph, components)
+  proof ready_component_may_go(@graph, components, oldest)
+  oldest < @done
+}
+
+// Says when a search should look for a loop. There can't be one until it has revisited an effect.
+// Looking goes through all the effects, so after that it's done less and less often.
+type Backoff { due_at: Int = 1 }
+
+fn Backoff.is_due(edit self, revisits: Int) -> Bool {
+  if revisits < @due_at { return false }
+  @due_at = 8 * revisits
+  true
 }
 
 fn Queue.awaited_by(self, at: Size, edit dependencies: any Dependencies) -> List<Int> {
