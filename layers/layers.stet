@@ -2,7 +2,7 @@
 
 pub module
 
-part proofs/groups
+part roster, proofs/groups
 
 import ./effect
 import ./fairness
@@ -44,9 +44,7 @@ pub type Board {
   pub readonly rules: Rules,
   pub readonly base: Map<Text, Piece>,  // the pieces without any effects, by name
   pub readonly effects: List<Effect>,   // oldest first, with any that are replaced
-
-  // How many effects have a source. While none has, removing a piece needn't look through them.
-  sourced_count: Int = 0,
+  sourced_count: Int = 0,               // a cache, which roster.stet keeps
 }
   claim @sourced_count == @effects.count(listed => listed.source is not none)
 
@@ -106,24 +104,13 @@ pub fn Board.remove_piece(edit self, name: Str) -> ignorable List<Text> fails Re
   spec others = (old @effects).filter(listed => listed.source != name)
 
   claim if fails { identical(self, old self) }
-  claim identical(self, Board {
-    ..old self,
-    base: @base,
-    effects: others,
-    sourced_count: @sourced_count,
-  })
-
+  claim @rules == old @rules and @effects == others
   claim if succeeds { result == its_own.map(ended => ended.name) }
   claim if (old @base).has(name) { succeeds } else { fails :unknown(:piece, name) }
   claim identical(@base.entry_list(), (old @base).entry_list().filter(entry => entry.key != name))
 
   if not @base.has(name) { fail :unknown(:piece, name) }
-  ended: List<Text> = if @sourced_count == 0 {
-    []
-  } else {
-    @end_effects(listed => listed.source == name)
-  }
-
+  ended = @end_effects_from(name)
   @base.retain((other, _) => other != name)
   ended
 }
@@ -175,29 +162,6 @@ pub fn Board.set_words(edit self, name: Str, attribute: Str, take words: List<Te
   found.attributes[attribute] = Value.of_words(words)
 }
 
-// Whether every piece but the named one is as it was.
-spec fn keeps_others(before: Map<Text, Piece>, after: Map<Text, Piece>, name: Str) -> Bool {
-  every other: Text {
-    other == name or identical(after.get(other), before.get(other))
-  }
-}
-
-// Whether the same pieces are there in the same order, and differ in no value but this one.
-spec fn keeps_other_values(
-  before: Map<Text, Piece>,
-  after: Map<Text, Piece>,
-  name: Str,
-  attribute: Str,
-) -> Bool {
-  after.keys() == before.keys()
-    and keeps_others(before, after, name)
-    and if before.get(name) is some(was) {
-      after.get(name) is some(now) and every other: Text {
-        other == attribute or now.attributes.get(other) == was.attributes.get(other)
-      }
-    }
-}
-
 // Adds an effect, which is younger than all the others. Returns the name of the one that it
 // replaces, if one was active in its group.
 pub fn Board.add_effect(edit self, take added: Effect) -> ignorable Text? fails Refusal {
@@ -205,13 +169,8 @@ pub fn Board.add_effect(edit self, take added: Effect) -> ignorable Text? fails 
 
   claim succeeds == (not (old self).has_effect(added.name) and @rules.knows_effect(added, @base))
   claim if fails { identical(self, old self) }
-  claim if succeeds {
-    identical(self, Board {
-      ..old self,
-      effects: old @effects + [old added],
-      sourced_count: @sourced_count,
-    })
-  }
+  claim keeps_rules_and_pieces(old self, self)
+  claim if succeeds { @effects == old @effects + [old added] }
 
   // It reports the effect that was active in its group, and only that one stops being active.
   claim if succeeds {
@@ -237,8 +196,7 @@ pub fn Board.add_effect(edit self, take added: Effect) -> ignorable Text? fails 
     listed => not share_a_group(listed, added),
     listed => replaced != listed.name,
   )
-  if added.source is not none { @sourced_count += 1 }
-  @effects.push(added)
+  @push_effect(added)
   replaced
 }
 
@@ -246,10 +204,12 @@ pub fn Board.remove_effect(edit self, name: Str) fails Refusal {
   spec others = (old @effects).filter(listed => listed.name != name)
 
   claim succeeds == (old self).has_effect(name)
-  claim identical(self, Board { ..old self, effects: others, sourced_count: @sourced_count })
+  claim keeps_rules_and_pieces(old self, self) and @effects == others
 
   at = @effects.find_where(listed => listed.name == name) else fail :unknown(:effect, name)
-  if @effects.remove(at).source is not none { @sourced_count -= 1 }
+  prove every other, listed in @effects { (listed.name == name) == (other == at) }
+  prove @effects.without(at) == others
+  @remove_effect_at(at)
 }
 
 // Counts down the effects that last for this event. Returns the names of those that it ends, oldest
@@ -260,7 +220,7 @@ pub fn Board.end_event(edit self, event: Str) -> ignorable List<Text> fails Refu
 
   claim if @rules.events.has(event) { succeeds } else { fails :unknown(:event, event) }
   claim if fails { identical(self, old self) }
-  claim identical(self, Board { ..old self, effects: @effects, sourced_count: @sourced_count })
+  claim keeps_rules_and_pieces(old self, self)
   claim if succeeds { result == expired.map(ended => ended.name) }
   claim if succeeds {
     @effects == others.map(listed => meaning.counted_down(listed, event))
@@ -274,26 +234,6 @@ pub fn Board.end_event(edit self, event: Str) -> ignorable List<Text> fails Refu
   }
 
   ended
-}
-
-// Removes the effects that are over, and returns their names, oldest first.
-fn Board.end_effects(edit self, is_over: pure fn(Effect) -> Bool) -> List<Text> {
-  ended = @effects.filter(is_over).map(listed => listed.name)
-  if not ended.is_empty() {
-    proof names_stay_distinct(@effects, listed => not is_over(listed))
-    @effects.retain(listed => not is_over(listed))
-    @sourced_count = @effects.count(listed => listed.source is not none)
-  }
-
-  ended
-}
-
-proof fn names_stay_distinct(effects: [Effect], stays: fn(Effect) -> Bool) {
-  spec left = effects.filter(stays)
-
-  require every listed in effects { effects.count(other => other.name == listed.name) == 1 }
-
-  claim every listed in left { left.count(other => other.name == listed.name) == 1 }
 }
 
 // Whether the name is in use, even by an effect that's replaced.
@@ -377,4 +317,31 @@ pub fn Board.resolve(self) -> Resolution fails Unresolvable {
   has_groups = @effects.any(listed => listed.group is not none)
   effects: [Effect] = if has_groups { @active_effects() } else { @effects }
   resolver.resolve(@rules.layers, @base, effects)
+}
+
+spec fn keeps_rules_and_pieces(before: Board, after: Board) -> Bool {
+  after.rules == before.rules and identical(after.base, before.base)
+}
+
+// Whether every piece but the named one is as it was.
+spec fn keeps_others(before: Map<Text, Piece>, after: Map<Text, Piece>, name: Str) -> Bool {
+  every other: Text {
+    other == name or identical(after.get(other), before.get(other))
+  }
+}
+
+// Whether the same pieces are there in the same order, and differ in no value but this one.
+spec fn keeps_other_values(
+  before: Map<Text, Piece>,
+  after: Map<Text, Piece>,
+  name: Str,
+  attribute: Str,
+) -> Bool {
+  after.keys() == before.keys()
+    and keeps_others(before, after, name)
+    and if before.get(name) is some(was) {
+      after.get(name) is some(now) and every other: Text {
+        other == attribute or now.attributes.get(other) == was.attributes.get(other)
+      }
+    }
 }
