@@ -87,9 +87,3 @@ internal spec fn replayed_layers(layers: [Layer], effects: [Effect], base: [Toke
     replayed_layers(layers[..layers.size - 1], effects, base),
   )
 }
-
-internal spec fn have_distinct_names(effects: [Effect]) -> Bool {
-  every b in 0..effects.size {
-    every a in 0..b { effects[a].name != effects[b].name }
-  }
-}

@@ -6,12 +6,12 @@ part roster, proofs/groups
 
 import ./effect
 import ./fairness
-import ./meaning { active_among, share_a_group }
+import ./meaning { active_among, has_no_repeats, names_of, share_a_group }
 import ./order
 import ./piece
 import ./resolution
 import ./resolver
-import ./rules { has_no_repeats }
+import ./rules
 
 pub type Rules = rules.Rules
 pub type Kind = rules.Kind
@@ -60,8 +60,8 @@ pub type Board {
   }
 
   // No two layers or effects share a name.
-  claim every name in @rules.layers { @rules.layers.count(other => other == name) == 1 }
-  claim every listed in @effects { @effects.count(other => other.name == listed.name) == 1 }
+  claim has_no_repeats(@rules.layers)
+  claim has_no_repeats(names_of(@effects))
 
   // No attribute holds both a number and words.
   claim every attribute in @rules.numbers { not @rules.words.has(attribute) }

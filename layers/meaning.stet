@@ -35,6 +35,14 @@ internal spec fn is_keyed_by_name(pieces: Map<Text, Piece>) -> Bool {
   every name, piece in pieces { piece.name == name }
 }
 
+internal spec fn has_no_repeats(names: [Text]) -> Bool {
+  every b in 0..names.size {
+    every a in 0..b { names[a] != names[b] }
+  }
+}
+
+internal spec fn names_of(effects: [Effect]) -> [Text] { effects.map(effect => effect.name) }
+
 internal spec fn Token.content(self, attribute: Str) -> Content? {
   (try @slots.first_where(slot => slot.attribute == attribute)).content
 }

@@ -8,13 +8,12 @@ import ./explanation {
   was_held_up, was_true,
 }
 import ./fairness {
-  are_fair, are_fair_steps, has_gone, have_distinct_names, is_fair_step, replayed, replayed_layers,
-  would_switch,
+  are_fair, are_fair_steps, has_gone, is_fair_step, replayed, replayed_layers, would_switch,
 }
 import ./footprint { Footprint, are_footprints_of, footprints_of }
 import ./meaning {
-  Token, after_effect, applied, dependencies_among, has_answer, is_fault_of, is_keyed_by_name,
-  is_on, token_of, tokens_of, would_change,
+  Token, after_effect, applied, dependencies_among, has_answer, has_no_repeats, is_fault_of,
+  is_keyed_by_name, is_on, names_of, token_of, tokens_of, would_change,
 }
 import ./order {
   Stage, Standing, after_layers, are_mates, are_steps_of, follow_the_rules, has_answer_at,
@@ -36,7 +35,7 @@ internal spec fn has_one_turn_each(layer: Layer, effects: [Effect]) -> Bool {
 // The effects are oldest first.
 internal fn resolve(layer_names: [Text], base: Map<Text, Piece>, effects: [Effect]) -> Resolution
     fails Unresolvable {
-  proved require is_keyed_by_name(base) and have_distinct_names(effects)
+  proved require is_keyed_by_name(base) and has_no_repeats(names_of(effects))
   spec tokens = tokens_of(base)
 
   claim if succeeds {
@@ -79,7 +78,7 @@ internal fn resolve(layer_names: [Text], base: Map<Text, Piece>, effects: [Effec
 }
 
 fn apply_layer(edit pieces: Map<Text, Piece>, effects: [Effect]) -> List<Step> fails Unresolvable {
-  proved require is_keyed_by_name(pieces) and have_distinct_names(effects)
+  proved require is_keyed_by_name(pieces) and has_no_repeats(names_of(effects))
   spec tokens = tokens_of(old pieces)
 
   claim if succeeds { is_keyed_by_name(pieces) }

@@ -18,7 +18,6 @@ fn Board.remove_effect_at(edit self, at: Size) {
 fn Board.end_effects(edit self, is_over: pure fn(Effect) -> Bool) -> List<Text> {
   ended = @effects.filter(is_over).map(listed => listed.name)
   if not ended.is_empty() {
-    proof names_stay_distinct(@effects, listed => not is_over(listed))
     @effects.retain(listed => not is_over(listed))
     @sourced_count = @effects.count(listed => listed.source is not none)
   }
@@ -30,12 +29,4 @@ fn Board.end_effects(edit self, is_over: pure fn(Effect) -> Bool) -> List<Text> 
 fn Board.end_effects_from(edit self, source: Str) -> List<Text> {
   if @sourced_count == 0 { return [] }
   @end_effects(listed => listed.source == source)
-}
-
-proof fn names_stay_distinct(effects: [Effect], stays: fn(Effect) -> Bool) {
-  spec left = effects.filter(stays)
-
-  require every listed in effects { effects.count(other => other.name == listed.name) == 1 }
-
-  claim every listed in left { left.count(other => other.name == listed.name) == 1 }
 }

@@ -1,5 +1,6 @@
 // What a game declares before play begins, and the ways that a board can refuse a change.
 import ./effect { Action, Amount, Effect, Filter }
+import ./meaning { has_no_repeats }
 import ./piece { Piece, Value }
 
 // Attributes are declared so that a misspelled one is refused, and doesn't silently match nothing.
@@ -38,18 +39,13 @@ internal fn Rules.check(self) fails Refusal {
   check_distinct(:event, @events)
 }
 
-internal spec fn has_no_repeats(names: [Text]) -> Bool {
-  every name in names { names.count(other => other == name) == 1 }
-}
-
 fn check_distinct(kind: Kind, names: [Text]) fails Refusal {
   claim succeeds == has_no_repeats(names)
 
   var seen = Set<Text>()
   for at, name in names {
-    invariant every word: Text {
-      names[..at].count(other => other == word) == Int(seen.has(word))
-    }
+    invariant has_no_repeats(names[..at])
+    invariant every word: Text { seen.has(word) == names[..at].has(word) }
 
     if not seen.add(name) { fail :duplicate(kind, name) }
   }

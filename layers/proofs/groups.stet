@@ -10,7 +10,7 @@ spec fn is_youngest(listed: Effect, effects: [Effect]) -> Bool {
 }
 
 proof fn the_youngest_are_active(effects: [Effect]) {
-  require fairness.have_distinct_names(effects)
+  require has_no_repeats(names_of(effects))
 
   claim active_among(effects) == effects.filter(listed => is_youngest(listed, effects))
 
@@ -33,9 +33,9 @@ proof fn the_youngest_are_active(effects: [Effect]) {
 }
 
 proof fn active_names_are_distinct(effects: [Effect]) {
-  require fairness.have_distinct_names(effects)
+  require has_no_repeats(names_of(effects))
 
-  claim fairness.have_distinct_names(active_among(effects))
+  claim has_no_repeats(names_of(active_among(effects)))
 
   the_youngest_are_active(effects)
 }

@@ -84,7 +84,7 @@ proof fn history_so_far(steps: [Step], effects: [Effect], tokens: [Token]) {
 proof fn history_grows(steps: [Step], step: Step, effects: [Effect], tokens: [Token]) {
   spec stage = stage_at(steps.size, effects, tokens)
 
-  require have_distinct_names(effects), is_history(steps, effects, tokens)
+  require has_no_repeats(names_of(effects)), is_history(steps, effects, tokens)
   require is_step_at(stage, step, effects), is_good_turn(stage, effects)
   require are_waits_at(steps.size, step.waits, effects, tokens)
 
@@ -126,7 +126,9 @@ proof fn fair_pick_is_a_fair_step(
   age: Int,
   after: Standing,
 ) {
-  require have_distinct_names(effects), 0 <= age < effects.size, step.effect == effects[age].name
+  require has_no_repeats(names_of(effects)),
+    0 <= age < effects.size,
+    step.effect == effects[age].name
   require is_fair_pick(age, dependencies_among(effects, tokens), after)
   require are_all_below(effects.size, after.loops)
   require every younger in age + 1..effects.size {
@@ -167,7 +169,7 @@ proof fn loops_name_the_mates(
 ) {
   spec its_loops = others_in(after.loops, age)
 
-  require have_distinct_names(effects), 0 <= age < effects.size, 0 <= other < effects.size
+  require has_no_repeats(names_of(effects)), 0 <= age < effects.size, 0 <= other < effects.size
   require are_all_below(effects.size, after.loops)
   require step.loops == its_loops.map(mates => mates.map(mate => name_of(mate, effects)))
 
