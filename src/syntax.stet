@@ -20,6 +20,14 @@ pub type Statement =
 
 pub data Setting { attribute: Text, value: Value }
 
+// The optional parts of an effect, in the order that they have to be written.
+table Clause | keyword: Str {
+  group      | "as"
+  source     | "from"
+  duration   | "for"
+  condition  | "while"
+}
+
 // A symbol comes before any other that it starts with.
 const comparisons: List<(Text, Comparison)> = [
   ("<=", :at_most),
@@ -107,7 +115,7 @@ fn parse_settings(edit input: Scanner, rules: Rules) -> List<Setting> {
     attribute = parse_attribute(edit rest, rules)
     rest.expect_token("=")
     if rules.words.has(attribute) {
-      return Setting { attribute, value: :words(parse_words(edit rest, is_action: false)) }
+      return Setting { attribute, value: :words(parse_words(edit rest, parse_word)) }
     }
 
     Setting { attribute, value: :number(parse_number(edit rest)) }
@@ -118,43 +126,22 @@ fn parse_effect(edit input: Scanner, rules: Rules) -> Effect {
   name = parse_name(edit input, "an effect")
   if not eat_keyword(edit input, "in") { fail input.error("expected in, and then a layer") }
   layer = parse_name(edit input, "a layer")
-  group: Text? = if eat_keyword(edit input, "as") {
-    parse_name(edit input, "a group")
-  } else {
-    none
-  }
-
-  source: Text? = if eat_keyword(edit input, "from") {
-    parse_name(edit input, "a piece")
-  } else {
-    none
-  }
-
-  duration: Countdown? = if eat_keyword(edit input, "for") {
-    parse_duration(edit input)
-  } else {
-    none
-  }
-
-  condition: Condition? = if eat_keyword(edit input, "while") {
-    parse_condition(edit input)
-  } else {
-    none
+  var effect = Effect { name, layer, targets: :every_piece, actions: [] }
+  for clause in Clause.all {
+    if not eat_keyword(edit input, clause.keyword) { continue }
+    match clause {
+      :group => effect.group = parse_name(edit input, "a group")
+      :source => effect.source = parse_name(edit input, "a piece")
+      :duration => effect.duration = parse_duration(edit input)
+      :condition => effect.condition = parse_condition(edit input)
+    }
   }
 
   if not eat_keyword(edit input, "on") { fail input.error("expected on, and then the targets") }
-  targets = parse_filter(edit input)
+  effect.targets = parse_filter(edit input)
   input.expect_token(":")
-  Effect {
-    name,
-    layer,
-    targets,
-    actions: comma_list(edit input, rest => parse_action(edit rest, rules)),
-    source,
-    duration,
-    condition,
-    group,
-  }
+  effect.actions = comma_list(edit input, rest => parse_action(edit rest, rules))
+  effect
 }
 
 fn parse_duration(edit input: Scanner) -> Countdown {
@@ -200,7 +187,7 @@ fn parse_conjunction(edit input: Scanner) -> Filter {
 fn parse_test(edit input: Scanner) -> Filter {
   if eat_keyword(edit input, "all") { return :every_piece }
   name = parse_name(edit input, "a piece or an attribute")
-  if eat_keyword(edit input, "has") { return :has(name, parse_name(edit input, "a word")) }
+  if eat_keyword(edit input, "has") { return :has(name, parse_word(edit input)) }
   comparison = eat_symbol(edit input, comparisons) else return :named(name)
   :compare(name, comparison, parse_number(edit input))
 }
@@ -209,7 +196,7 @@ fn parse_action(edit input: Scanner, rules: Rules) -> Action {
   attribute = parse_attribute(edit input, rules)
   if rules.words.has(attribute) {
     change = eat_symbol(edit input, word_symbols) else fail input.error("expected =, += or -=")
-    return :words(attribute, change, parse_words(edit input, is_action: true))
+    return :words(attribute, change, parse_words(edit input, parse_word_but_no_clause))
   }
 
   arithmetic =
@@ -228,25 +215,32 @@ fn parse_amount(edit input: Scanner) -> Amount {
   :own(name)
 }
 
-// A clause that was put after an action is refused, as it would otherwise be read as more words.
-fn parse_words(edit input: Scanner, is_action: Bool) -> List<Text> {
+// Reads `(none)`, or the words up to a comma or the line's end. The first can be any word.
+fn parse_words(
+  edit input: Scanner,
+  parse_later_word: fn(edit Scanner) -> Text fails scan.ParseError,
+) -> List<Text> {
   if input.eat_token("(none)") { return [] }
-  var words = List<Text>()
-  while words.is_empty() or input.skip_to_token() is not (none | some(',')) {
-    word = parse_name(edit input, "a word")
-    if is_action and not words.is_empty() and word is "as" | "from" | "for" | "while" {
-      fail input.error_at(input.offset() - word.size, "the {word} clause belongs before on")
-    }
-
-    words.push(word)
-  }
-
+  var words: List<Text> = [parse_word(edit input)]
+  while input.skip_to_token() is not (none | some(',')) { words.push(parse_later_word(edit input)) }
   words
 }
 
+fn parse_word(edit input: Scanner) -> Text { parse_name(edit input, "a word") }
+
+// A clause that was put after an action is refused, as it would otherwise be read as more words.
+fn parse_word_but_no_clause(edit input: Scanner) -> Text {
+  start = start_of_token(edit input)
+  word = parse_word(edit input)
+  if Clause.all.any(clause => clause.keyword == word) {
+    fail input.error_at(start, "the {word} clause belongs before on")
+  }
+
+  word
+}
+
 fn parse_number(edit input: Scanner) -> Int {
-  _ = input.skip_to_token()
-  start = input.offset()
+  start = start_of_token(edit input)
   _ = input.eat("-") or input.eat("+")
   if input.eat_chars_while(c => c is '0'..='9').is_empty() {
     fail input.error_at(start, "expected a number")
@@ -257,9 +251,10 @@ fn parse_number(edit input: Scanner) -> Int {
 }
 
 fn parse_attribute(edit input: Scanner, rules: Rules) -> Text {
+  start = start_of_token(edit input)
   name = parse_name(edit input, "an attribute")
   if not rules.numbers.has(name) and not rules.words.has(name) {
-    fail input.error_at(input.offset() - name.size, "there's no attribute named {name}")
+    fail input.error_at(start, "there's no attribute named {name}")
   }
 
   name
@@ -267,10 +262,9 @@ fn parse_attribute(edit input: Scanner, rules: Rules) -> Text {
 
 // A filter would take a piece or an attribute with one of these names for its own keyword.
 fn parse_new_name(edit input: Scanner, what: Str) -> Text {
+  start = start_of_token(edit input)
   name = parse_name(edit input, what)
-  if name == "all" or name == "not" {
-    fail input.error_at(input.offset() - name.size, "{what} can't be named {name}")
-  }
+  if name == "all" or name == "not" { fail input.error_at(start, "{what} can't be named {name}") }
 
   name
 }
@@ -283,6 +277,12 @@ fn parse_name(edit input: Scanner, what: Str) -> Text {
   name = eat_name(edit input)
   if name.is_empty() { fail input.error("expected {what}") }
   name
+}
+
+// Skips any blanks, and returns where the next token starts, so that a message can point at it.
+fn start_of_token(edit input: Scanner) -> Size {
+  _ = input.skip_to_token()
+  input.offset()
 }
 
 fn eat_name(edit input: Scanner) -> Text { input.eat_chars_while(c => is_name_char(c)) }
