@@ -1,7 +1,7 @@
 // Plays a scenario's lines on a board. It uses no ports, and returns what there is to print.
 import layers { Board, Refusal, Rules, Unresolvable }
 import ./explain
-import ./syntax { Setting, Statement }
+import ./syntax { Declaration, Setting, Statement }
 
 pub data Mistake { line: Int, column: Int? = none, message: Text }
 
@@ -35,11 +35,7 @@ pub fn Replay.finish(self) -> List<Text> fails Mistake {
 
 fn Replay.run(edit self, take statement: Statement) -> List<Text> fails Mistake | Refusal {
   match take statement {
-    :layers(names) => @declare(Rules { ..@board.rules, layers: @board.rules.layers + names })
-    :numbers(names) => @declare(Rules { ..@board.rules, numbers: @board.rules.numbers + names })
-    :words(names) => @declare(Rules { ..@board.rules, words: @board.rules.words + names })
-    :events(names) =>
-      @declare(Rules { ..@board.rules, events: @board.rules.events + names }, "events")
+    :declare(declaration, names) => @declare(declaration, names)
     :piece(name, settings) => {
       @has_started = true
       @board.add_piece(name)
@@ -65,10 +61,18 @@ fn Replay.run(edit self, take statement: Statement) -> List<Text> fails Mistake 
   []
 }
 
-fn Replay.declare(edit self, take rules: Rules, what: Str = "layers and attributes")
+fn Replay.declare(edit self, declaration: Declaration, take names: List<Text>)
     fails Mistake | Refusal {
   if @has_started {
-    fail @mistake("{what} have to come before the first piece or effect")
+    fail @mistake("{declaration.subject} have to come before the first piece or effect")
+  }
+
+  var rules = @board.rules
+  match declaration {
+    :layers => rules.layers.append(names)
+    :numbers => rules.numbers.append(names)
+    :words => rules.words.append(names)
+    :events => rules.events.append(names)
   }
 
   @board = Board(rules)

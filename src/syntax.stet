@@ -6,10 +6,7 @@ import layers {
 import scan { Scanner }
 
 pub type Statement =
-  | layers(List<Text>)
-  | numbers(List<Text>)
-  | words(List<Text>)
-  | events(List<Text>)
+  | declare(Declaration, names: List<Text>)
   | piece(name: Text, List<Setting>)
   | base(name: Text, List<Setting>)
   | effect(Effect)
@@ -17,6 +14,14 @@ pub type Statement =
   | remove_effect(Text)
   | end_event(Text)
   | show(pieces: List<Text>)
+
+// `subject` is what a message calls the things that it declares.
+pub table Declaration | subject: Str {
+  layers              | "layers and attributes"
+  numbers             | "layers and attributes"
+  words               | "layers and attributes"
+  events              | "events"
+}
 
 pub data Setting { attribute: Text, value: Value }
 
@@ -76,10 +81,10 @@ fn find_line_break(line: Str) -> Size? {
 fn parse_statement(edit input: Scanner, rules: Rules) -> Statement {
   start = input.offset()
   match eat_name(edit input) {
-    "layers" => :layers(comma_list(edit input, rest => parse_name(edit rest, "a layer")))
-    "numbers" => :numbers(comma_list(edit input, rest => parse_new_name(edit rest, "an attribute")))
-    "words" => :words(comma_list(edit input, rest => parse_new_name(edit rest, "an attribute")))
-    "events" => :events(comma_list(edit input, rest => parse_name(edit rest, "an event")))
+    "layers" => :declare(:layers, parse_names(edit input, "a layer"))
+    "numbers" => :declare(:numbers, parse_new_attributes(edit input))
+    "words" => :declare(:words, parse_new_attributes(edit input))
+    "events" => :declare(:events, parse_names(edit input, "an event"))
     "piece" => {
       name = parse_new_name(edit input, "a piece")
       :piece(name, if input.eat_token(":") { parse_settings(edit input, rules) } else { [] })
@@ -101,13 +106,21 @@ fn parse_statement(edit input: Scanner, rules: Rules) -> Statement {
     "end" => :end_event(parse_name(edit input, "an event"))
     "show" => {
       if input.skip_to_token() is none { return :show([]) }
-      :show(comma_list(edit input, rest => parse_name(edit rest, "a piece")))
+      :show(parse_names(edit input, "a piece"))
     }
     else => fail input.error_at(
       start,
       "expected layers, numbers, words, events, piece, base, effect, remove, end or show",
     )
   }
+}
+
+fn parse_names(edit input: Scanner, what: Str) -> List<Text> {
+  comma_list(edit input, rest => parse_name(edit rest, what))
+}
+
+fn parse_new_attributes(edit input: Scanner) -> List<Text> {
+  comma_list(edit input, rest => parse_new_name(edit rest, "an attribute"))
 }
 
 fn parse_settings(edit input: Scanner, rules: Rules) -> List<Setting> {

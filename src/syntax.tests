@@ -17,8 +17,9 @@ fn mistake_in(line: Str) -> Text {
 
 test "each kind of statement is read" {
   expect parse("  # a comment") is none and parse("") is none
-  expect parse("layers a, b  # first a") == :layers(["a", "b"])
-  expect parse("numbers a,b") == :numbers(["a", "b"]) and parse("words a") == :words(["a"])
+  expect parse("layers a, b  # first a") == :declare(:layers, ["a", "b"])
+  expect parse("numbers a,b") == :declare(:numbers, ["a", "b"])
+    and parse("words a") == :declare(:words, ["a"])
   expect parse("piece pawn_1") == :piece("pawn_1", [])
   expect parse("piece é: color = red blue, strength = -3") == :piece("é", [
     Setting { attribute: "color", value: :words(["red", "blue"]) },
@@ -29,7 +30,8 @@ test "each kind of statement is read" {
     == :base("a", [Setting { attribute: "color", value: :words([]) }])
   expect parse("remove piece a") == :remove_piece("a")
   expect parse("remove effect a") == :remove_effect("a")
-  expect parse("events a, all") == :events(["a", "all"]) and parse("end a") == :end_event("a")
+  expect parse("events a, all") == :declare(:events, ["a", "all"])
+    and parse("end a") == :end_event("a")
   expect parse("show") == :show([]) and parse("show a, b") == :show(["a", "b"])
   expect effect_of("effect rage in boosts on knight: strength *= 2, color += red") == Effect {
     name: "rage",
