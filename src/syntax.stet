@@ -298,7 +298,7 @@ fn start_of_token(edit input: Scanner) -> Size {
   input.offset()
 }
 
-fn eat_name(edit input: Scanner) -> Text { input.eat_chars_while(c => is_name_char(c)) }
+fn eat_name(edit input: Scanner) -> Str { input.eat_chars_while(c => is_name_char(c)) }
 
 fn is_name_char(c: Char) -> Bool {
   if Int(c) > 127 { return not c.is_space() and not c.is_unsafe_to_print() }
