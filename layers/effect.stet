@@ -282,23 +282,12 @@ fn Effect.apply_to(
           continue
         }
 
-        put(edit patch, attribute, :number(number), proof_only(target))
+        patch[attribute] = :number(number)
       }
-      :words(attribute, change, words) => put(
-        edit patch,
-        attribute,
-        change.apply(before.declared_words(attribute, patch), words),
-        proof_only(target),
-      )
+      :words(attribute, change, words) =>
+        patch[attribute] = change.apply(before.declared_words(attribute, patch), words)
     }
   }
 
   (patch, first_failure)
-}
-
-fn put(edit patch: Patch, attribute: Str, take value: Value, target: ProofOnly<Token>) {
-  claim patched(target, patch)
-    == patched(target, old patch).with_content(attribute, meaning.content_of(old value))
-
-  patch[attribute] = value
 }

@@ -82,6 +82,8 @@ fn Piece.value_with(self, attribute: Str, patch: Patch) -> read Value? {
   own = try @attributes.get(attribute)
   prove token_of(self).content(attribute) == content_of(own)
   proof patched_content(token_of(self), patch, attribute)
+
+  // Most reads have no patch, and this saves them a second lookup.
   if patch.is_empty() { own } else { patch.get(attribute) else own }
 }
 

@@ -70,13 +70,13 @@ spec fn is_over(effect: Effect, moves: [Move]) -> Bool {
 spec fn is_on_time(board: Board, visitor: Effect, moves: [Move]) -> Bool {
   board.has_effect(visitor.name) == not is_over(visitor, moves)
     and (if visitor.duration is some(given) { board.rules.events.has(given.event) })
-    and every active in board.effects {
-      if active.name == visitor.name {
-        active.source == visitor.source and match visitor.duration {
-          some(given) => active.duration is some(left)
+    and every listed in board.effects {
+      if listed.name == visitor.name {
+        listed.source == visitor.source and match visitor.duration {
+          some(given) => listed.duration is some(left)
             and left.event == given.event
             and left.count == given.count - times_ended(given.event, moves)
-          none => active.duration is none
+          none => listed.duration is none
         }
       }
     }

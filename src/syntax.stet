@@ -307,6 +307,8 @@ fn is_name_char(c: Char) -> Bool {
 
 // Scanner's own `eat_keyword` would take the "all" of "allée" for a whole word.
 fn eat_keyword(edit input: Scanner, keyword: Str) -> Bool {
+  // This skips the blanks, which `eat_name` doesn't. It also rules out most tokens by their first
+  // byte, which saves time since several keywords are tried at each place.
   if input.skip_to_token() != keyword.get(0) { return false }
   var ahead = input
   if eat_name(edit ahead) != keyword { return false }

@@ -57,16 +57,6 @@ proof fn chain_is_found(graph: [List<Int>], a: Int, b: Int, limit: Limit) {
   claim if leads_within(graph, a, b, limit.links) { leads_to(graph, a, b) }
 }
 
-internal proof fn leads_to_itself(graph: [List<Int>], a: Int) { claim leads_to(graph, a, a) }
-
-internal proof fn link_is_a_chain(graph: [List<Int>], a: Int, b: Int) {
-  claim if row(graph, a).has(b) { leads_to(graph, a, b) }
-
-  prove leads_within(graph, b, b, 0)
-
-  chain_is_found(graph, a, b, Limit { links: 1 })
-}
-
 proof fn chain_grows(graph: [List<Int>], a: Int, b: Int, c: Int) {
   claim if leads_to(graph, a, b) and row(graph, b).has(c) { leads_to(graph, a, c) }
 
