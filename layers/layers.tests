@@ -1,3 +1,5 @@
+// Tests a board through its public calls. The helpers come first, and then the tests by topic.
+
 // A white knight of strength 3, and a red dragon of strength 5.
 fn sample_board() -> Board {
   var board = Board.new(Rules {
@@ -16,6 +18,53 @@ fn sample_board() -> Board {
   board
 }
 
+// Adds an effect with one action, or two. Returns the name of any that it replaces.
+fn Board.cast(
+  edit self,
+  name: Str,
+  targets: Filter,
+  action: Action,
+  then: Action? = none,
+  layer: Str = "early",
+  group: Text? = none,
+  source: Text? = none,
+  duration: Countdown? = none,
+  while_any: Filter? = none,
+) -> ignorable Text? {
+  actions: List<Action> = if then is some(second) { [action, second] } else { [action] }
+  condition = while_any.map(filter => Condition { filter })
+  @add_effect(Effect { name, layer, targets, actions, group, source, duration, condition })
+}
+
+fn colored(color: Str) -> Filter { :has("color", color) }
+fn paint(color: Str) -> Action { :words("color", :set, [color]) }
+fn plus(amount: Int) -> Action { :number("strength", :add, :fixed(amount)) }
+fn plus_count(filter: Filter) -> Action { :number("strength", :add, :count(filter)) }
+fn double() -> Action { :number("strength", :multiply, :fixed(2)) }
+fn divide_by_zero() -> Action { :number("strength", :divide, :fixed(0)) }
+fn turns(count: Int) -> Countdown { Countdown { count, event: "turn" } }
+
+fn Board.strength(self, name: Str) -> Int? { @resolve().number(name, "strength") }
+
+// The effects' names, in the order that they apply.
+fn Board.order(self) -> Text {
+  @resolve().layers.flat_map(layer => layer.steps.map(step => step.effect)).join(" ")
+}
+
+fn Board.step(self, name: Str) -> Step {
+  steps = @resolve().layers.flat_map(layer => layer.steps)
+  steps.first_where(step => step.effect == name) else panic("no such step")
+}
+
+// ---- Rules and pieces
+
+test "rules can't use a name twice" {
+  expect Board.new(Rules { layers: ["a", "b", "a"] }) fails :duplicate(:layer, "a")
+  expect Board.new(Rules { numbers: ["a"], words: ["a"] }) fails :duplicate(:attribute, "a")
+  expect Board.new(Rules { events: ["a", "b", "a"] }) fails :duplicate(:event, "a")
+  expect Board.new(Rules { layers: ["color"], words: ["color"], events: ["color"] }) succeeds
+}
+
 test "a piece has every attribute, and keeps its words sorted" {
   var board = sample_board()
   board.set_words("knight", "color", ["white", "blue", "white"])
@@ -32,13 +81,6 @@ test "removing a piece keeps the others in order" {
   expect board.base.keys() == ["dragon", "pawn"]
 }
 
-test "rules can't use a name twice" {
-  expect Board.new(Rules { layers: ["a", "b", "a"] }) fails :duplicate(:layer, "a")
-  expect Board.new(Rules { numbers: ["a"], words: ["a"] }) fails :duplicate(:attribute, "a")
-  expect Board.new(Rules { events: ["a", "b", "a"] }) fails :duplicate(:event, "a")
-  expect Board.new(Rules { layers: ["color"], words: ["color"], events: ["color"] }) succeeds
-}
-
 test "a change to the pieces is refused if a name is wrong" {
   var board = sample_board()
   expect board.add_piece("knight") fails :duplicate(:piece, "knight")
@@ -50,40 +92,7 @@ test "a change to the pieces is refused if a name is wrong" {
   expect board == sample_board()
 }
 
-fn Board.cast(edit self, name: Str, targets: Filter, action: Action, layer: Str = "early") {
-  @add_effect(Effect { name, layer, targets, actions: [action] })
-}
-
-fn Board.strength(self, name: Str) -> Int? { @resolve().number(name, "strength") }
-
-// The effects' names, in the order that they apply.
-fn Board.order(self) -> Text {
-  @resolve().layers.flat_map(layer => layer.steps.map(step => step.effect)).join(" ")
-}
-
-fn double() -> Action { :number("strength", :multiply, :fixed(2)) }
-fn plus(amount: Int) -> Action { :number("strength", :add, :fixed(amount)) }
-
-test "within a layer, the oldest effect goes first" {
-  var board = sample_board()
-  board.cast("rage", :named("knight"), double())
-  board.cast("sword", :named("knight"), plus(1))
-  expect board.strength("knight") == 7 and board.strength("dragon") == 5
-  expect board.resolve().layers[0].steps[1].changes
-    == [Change { piece: "knight", attribute: "strength", before: :number(6), after: :number(7) }]
-
-  // An effect that's added again is the youngest.
-  board.remove_effect("rage")
-  board.cast("rage", :named("knight"), double())
-  expect board.strength("knight") == 8
-}
-
-test "layers outrank age" {
-  var board = sample_board()
-  board.cast("rage", :named("knight"), double(), layer: "late")
-  board.cast("sword", :named("knight"), plus(1))
-  expect board.order() == "sword rage" and board.strength("knight") == 8
-}
+// ---- Adding and removing effects
 
 test "effects follow the base values, and reach pieces that are added later" {
   var board = sample_board()
@@ -113,14 +122,6 @@ test "removing an effect brings back what it overwrote" {
   board.remove_effect("bleach")
   expect board == sample_board()
   expect board.resolve().words("dragon", "color") is some(["red"])
-}
-
-test "an overflow is reported, and goes away with its effect" {
-  var board = sample_board()
-  board.cast("titan", :named("dragon"), plus(Int.max_value()))
-  expect board.resolve() fails Unresolvable { effect: "titan", piece: "dragon", .. }
-  board.remove_effect("titan")
-  expect board.strength("dragon") == 5
 }
 
 test "an effect is refused if any name in it is wrong" {
@@ -161,14 +162,37 @@ test "an effect is refused if any name in it is wrong" {
   expect board == before
 }
 
-fn colored(color: Str) -> Filter { :has("color", color) }
-fn paint(color: Str) -> Action { :words("color", :set, [color]) }
-fn plus_count(filter: Filter) -> Action { :number("strength", :add, :count(filter)) }
+// ---- Age and layers
 
-fn Board.step(self, name: Str) -> Step {
-  steps = @resolve().layers.flat_map(layer => layer.steps)
-  steps.first_where(step => step.effect == name) else panic("no such step")
+test "within a layer, the oldest effect goes first" {
+  var board = sample_board()
+  board.cast("rage", :named("knight"), double())
+  board.cast("sword", :named("knight"), plus(1))
+  expect board.strength("knight") == 7 and board.strength("dragon") == 5
+  expect board.resolve().layers[0].steps[1].changes
+    == [Change { piece: "knight", attribute: "strength", before: :number(6), after: :number(7) }]
+
+  // An effect that's added again is the youngest.
+  board.remove_effect("rage")
+  board.cast("rage", :named("knight"), double())
+  expect board.strength("knight") == 8
 }
+
+test "layers outrank age" {
+  var board = sample_board()
+  board.cast("rage", :named("knight"), double(), layer: "late")
+  board.cast("sword", :named("knight"), plus(1))
+  expect board.order() == "sword rage" and board.strength("knight") == 8
+}
+
+test "an effect never waits for a later layer" {
+  var board = sample_board()
+  board.cast("banner", colored("red"), plus(1))
+  board.cast("dye", :named("knight"), paint("red"), layer: "late")
+  expect board.strength("knight") == 3
+}
+
+// ---- Dependencies
 
 test "the spec's example: a boost for red pieces waits for the effect that turns one red" {
   var board = sample_board()
@@ -197,13 +221,6 @@ test "an effect also waits for one that would take a target away" {
   board.cast("banner", colored("red"), plus(1))
   board.cast("dye", :named("dragon"), paint("blue"))
   expect board.strength("dragon") == 5
-}
-
-test "an effect never waits for a later layer" {
-  var board = sample_board()
-  board.cast("banner", colored("red"), plus(1))
-  board.cast("dye", :named("knight"), paint("red"), layer: "late")
-  expect board.strength("knight") == 3
 }
 
 test "an effect waits for one that would change its amount" {
@@ -254,17 +271,21 @@ test "an effect doesn't wait for one that would only change it after a third has
   expect board.order() == "banner first second" and board.strength("knight") == 3
 }
 
-test "three effects in a ring go oldest first, though the first one breaks the ring" {
+test "an effect lists everything that it waited for, however many there are" {
   var board = sample_board()
-  board.add_piece("pawn")
-  board.set_number("pawn", "strength", 9)
-  for (name, source) in [("knight", "dragon"), ("dragon", "pawn"), ("pawn", "knight")] {
-    board.cast(name, :named(name), :number("strength", :set, :piece(source, "strength")))
+  board.cast("banner", colored("red"), plus(1))
+  pawns = List.filled_by(40, at => "pawn{at}")
+  for pawn in pawns {
+    board.add_piece(pawn)
+    board.cast("dye_{pawn}", :named(pawn), paint("red"))
   }
 
-  expect board.order() == "knight dragon pawn"
-  expect board.strength("dragon") == 9 and board.strength("pawn") == 5
+  expect board.step("banner").waits == pawns.map(pawn => {
+    Wait { waiter: "banner", awaited: "dye_{pawn}", reason: :changes_targets(pawn) }
+  })
 }
+
+// ---- Loops
 
 test "effects in a loop go oldest first" {
   var board = sample_board()
@@ -281,61 +302,16 @@ test "effects in a loop go oldest first" {
   expect board.resolve().words("knight", "color") is some(["red"])
 }
 
-test "an overflow that only a trial meets isn't reported" {
+test "three effects in a ring go oldest first, though the first one breaks the ring" {
   var board = sample_board()
-  board.set_number("knight", "strength", Int.max_value())
-  board.cast("watch", :compare("strength", :equal, 7), :number("speed", :add, :fixed(1)))
-  board.cast("humble", :named("knight"), :number("strength", :set, :fixed(1)))
-  board.cast("rage", :named("knight"), double())
-  expect board.order() == "watch humble rage" and board.strength("knight") == 2
-}
-
-test "an effect waits for one that would change it, even if that can't do its arithmetic yet" {
-  cases: List<(Int, Arithmetic)> = [(1, :divide), (0, :divide), (Int.max_value(), :multiply)]
-  for (speed, how) in cases {
-    var board = sample_board()
-    board.set_number("knight", "speed", speed)
-    board.cast("banner", colored("red"), :words("color", :add, ["gold"]))
-    board.add_effect(Effect {
-      name: "pact",
-      layer: "early",
-      targets: :named("knight"),
-      actions: [:number("strength", how, :own("speed")), paint("red")],
-    })
-
-    board.cast("pace", :named("knight"), :number("speed", :set, :fixed(2)))
-    expect board.order() == "pace pact banner"
-    expect board.resolve().words("knight", "color") is some(["gold", "red"])
-  }
-}
-
-test "a loop goes oldest first, even if its oldest effect then has no answer" {
-  var board = sample_board()
-  board.add_effect(Effect {
-    name: "pact",
-    layer: "early",
-    targets: :named("knight"),
-    actions: [paint("red"), :number("strength", :divide, :own("speed"))],
-  })
-
-  board.cast("pace", colored("white"), :number("speed", :set, :fixed(2)))
-  expect board.resolve() fails Unresolvable { effect: "pact", fault: :division_by_zero, .. }
-  board.set_number("knight", "speed", 1)
-  expect board.order() == "pact pace"
-}
-
-test "an effect lists everything that it waited for, however many there are" {
-  var board = sample_board()
-  board.cast("banner", colored("red"), plus(1))
-  pawns = List.filled_by(40, at => "pawn{at}")
-  for pawn in pawns {
-    board.add_piece(pawn)
-    board.cast("dye_{pawn}", :named(pawn), paint("red"))
+  board.add_piece("pawn")
+  board.set_number("pawn", "strength", 9)
+  for (name, source) in [("knight", "dragon"), ("dragon", "pawn"), ("pawn", "knight")] {
+    board.cast(name, :named(name), :number("strength", :set, :piece(source, "strength")))
   }
 
-  expect board.step("banner").waits == pawns.map(pawn => {
-    Wait { waiter: "banner", awaited: "dye_{pawn}", reason: :changes_targets(pawn) }
-  })
+  expect board.order() == "knight dragon pawn"
+  expect board.strength("dragon") == 9 and board.strength("pawn") == 5
 }
 
 test "each effect in a long ring lists all the others, and no outsider" {
@@ -385,42 +361,85 @@ test "an effect that's held back by an older one in its loop says so" {
     == [Wait { waiter: "end", awaited: "middle", reason: :older_in_loop }]
 }
 
-// An effect that adds 1 to every piece's strength.
-fn boost(name: Str) -> Effect {
-  Effect { name, layer: "early", targets: :every_piece, actions: [plus(1)] }
+// ---- Arithmetic with no answer
+
+test "an overflow is reported, and goes away with its effect" {
+  var board = sample_board()
+  board.cast("titan", :named("dragon"), plus(Int.max_value()))
+  expect board.resolve() fails Unresolvable { effect: "titan", piece: "dragon", .. }
+  board.remove_effect("titan")
+  expect board.strength("dragon") == 5
 }
+
+test "an overflow that only a trial meets isn't reported" {
+  var board = sample_board()
+  board.set_number("knight", "strength", Int.max_value())
+  board.cast("watch", :compare("strength", :equal, 7), :number("speed", :add, :fixed(1)))
+  board.cast("humble", :named("knight"), :number("strength", :set, :fixed(1)))
+  board.cast("rage", :named("knight"), double())
+  expect board.order() == "watch humble rage" and board.strength("knight") == 2
+}
+
+test "an effect waits for one that would change it, even if that can't do its arithmetic yet" {
+  cases: List<(Int, Arithmetic)> = [(1, :divide), (0, :divide), (Int.max_value(), :multiply)]
+  for (speed, how) in cases {
+    var board = sample_board()
+    board.set_number("knight", "speed", speed)
+    board.cast("banner", colored("red"), :words("color", :add, ["gold"]))
+    board.cast(
+      "pact",
+      :named("knight"),
+      :number("strength", how, :own("speed")),
+      then: paint("red"),
+    )
+    board.cast("pace", :named("knight"), :number("speed", :set, :fixed(2)))
+    expect board.order() == "pace pact banner"
+    expect board.resolve().words("knight", "color") is some(["gold", "red"])
+  }
+}
+
+test "a loop goes oldest first, even if its oldest effect then has no answer" {
+  var board = sample_board()
+  board.cast(
+    "pact",
+    :named("knight"),
+    paint("red"),
+    then: :number("strength", :divide, :own("speed")),
+  )
+  board.cast("pace", colored("white"), :number("speed", :set, :fixed(2)))
+  expect board.resolve() fails Unresolvable { effect: "pact", fault: :division_by_zero, .. }
+  board.set_number("knight", "speed", 1)
+  expect board.order() == "pact pace"
+}
+
+// ---- Sources and durations
 
 test "removing a piece ends the effects whose source it is, and reports them oldest first" {
   var board = sample_board()
-  board.add_effect(Effect { ..boost("roar"), layer: "late", source: "dragon" })
-  board.add_effect(Effect { ..boost("oath"), source: "knight" })
+  board.cast("roar", :every_piece, plus(1), layer: "late", source: "dragon")
+  board.cast("oath", :every_piece, plus(1), source: "knight")
   board.cast("hunt", :named("dragon"), plus(1))
-  board.add_effect(Effect { ..boost("fear"), source: "dragon" })
+  board.cast("fear", :every_piece, plus(1), source: "dragon")
   expect board.step("roar").source == "dragon" and board.step("hunt").source is none
 
   expect board.remove_piece("dragon") == ["roar", "fear"]
   board.add_piece("dragon")
   expect board.order() == "oath hunt"
   expect board.remove_piece("dragon").is_empty()
-  expect board.add_effect(boost("roar")) succeeds
+  expect board.cast("roar", :every_piece, plus(1)) succeeds
 }
 
 test "an effect is refused if its source doesn't exist" {
   var board = sample_board()
-  expect board.add_effect(Effect { ..boost("x"), source: "ghost" }) fails :unknown(:piece, "ghost")
+  expect board.cast("x", :every_piece, plus(1), source: "ghost") fails :unknown(:piece, "ghost")
   expect board == sample_board()
-}
-
-fn on_knight_for(name: Str, count: Int, event: Str, action: Action) -> Effect {
-  duration = Countdown { count, event }
-  Effect { name, layer: "early", targets: :named("knight"), actions: [action], duration }
 }
 
 test "an effect ends when its own event has ended often enough, and keeps its age until then" {
   var board = sample_board()
-  board.add_effect(on_knight_for("rage", 2, "turn", double()))
-  board.add_effect(on_knight_for("charge", 1, "combat", plus(1)))
-  board.add_effect(on_knight_for("cheer", 1, "turn", plus(10)))
+  board.cast("rage", :named("knight"), double(), duration: turns(2))
+  board.cast("charge", :named("knight"), plus(1), duration: Countdown { count: 1, event: "combat" })
+  board.cast("cheer", :named("knight"), plus(10), duration: turns(1))
   expect board.end_event("turn") == ["cheer"] and board.strength("knight") == 7
   expect board.step("rage").duration == Countdown { count: 1, event: "turn" }
 
@@ -434,18 +453,25 @@ test "an effect ends when its own event has ended often enough, and keeps its ag
 
 test "a duration needs a declared event, and a count from 1 up" {
   var board = sample_board()
-  expect board.add_effect(on_knight_for("x", 1, "round", double())) fails :unknown(:event, "round")
+  knight: Filter = :named("knight")
+  rounds = Countdown { count: 1, event: "round" }
+  expect board.cast("x", knight, double(), duration: rounds) fails :unknown(:event, "round")
   count = each(0, -1, Int.min_value())
-  expect board.add_effect(on_knight_for("x", count, "turn", double())) fails :count_below_one(count)
+  expect board.cast("x", knight, double(), duration: turns(count)) fails :count_below_one(count)
   expect board == sample_board()
-  expect board.add_effect(on_knight_for("x", Int.max_value(), "turn", double())) succeeds
+  expect board.cast("x", knight, double(), duration: turns(Int.max_value())) succeeds
 }
 
 test "an effect ends with its source or its duration, even on a board that has no answer" {
   var board = sample_board()
   for (name, count) in [("brief", 1), ("long", 2)] {
-    titan = on_knight_for(name, count, "turn", plus(Int.max_value()))
-    board.add_effect(Effect { ..titan, source: "dragon" })
+    board.cast(
+      name,
+      :named("knight"),
+      plus(Int.max_value()),
+      source: "dragon",
+      duration: turns(count),
+    )
   }
 
   expect board.end_event("turn") == ["brief"]
@@ -454,14 +480,17 @@ test "an effect ends with its source or its duration, even on a board that has n
   expect board.end_event("turn").is_empty() and board.strength("knight") == 3
 }
 
-fn Board.cast_while(edit self, name: Str, filter: Filter, targets: Filter, action: Action) {
-  @add_effect(Effect { ..boost(name), targets, actions: [action], condition: Condition { filter } })
-}
+// ---- Conditions
 
 test "an effect that's off takes its turn, can't fail and still counts down" {
   var board = sample_board()
-  ruin = on_knight_for("ruin", 1, "turn", :number("strength", :divide, :fixed(0)))
-  board.add_effect(Effect { ..ruin, condition: Condition { filter: colored("blue") } })
+  board.cast(
+    "ruin",
+    :named("knight"),
+    divide_by_zero(),
+    duration: turns(1),
+    while_any: colored("blue"),
+  )
   board.cast("sword", :named("knight"), plus(1))
   expect board.order() == "ruin sword" and board.strength("knight") == 4
   expect board.step("ruin").is_off and not board.step("sword").is_off
@@ -470,15 +499,17 @@ test "an effect that's off takes its turn, can't fail and still counts down" {
 
 test "a condition can only name pieces that exist, and finds one that comes back" {
   var board = sample_board()
-  expect board.cast_while("x", :named("ghost"), :every_piece, plus(1)) fails :unknown(
+  expect board.cast("x", :every_piece, plus(1), while_any: :named("ghost")) fails :unknown(
     :piece,
     "ghost",
   )
-  expect board.cast_while("x", :has("speed", "a"), :every_piece, plus(1)) fails :unknown(
+
+  expect board.cast("x", :every_piece, plus(1), while_any: :has("speed", "a")) fails :unknown(
     :words,
     "speed",
   )
-  board.cast_while("fear", :named("dragon"), :named("knight"), plus(-1))
+
+  board.cast("fear", :named("knight"), plus(-1), while_any: :named("dragon"))
   expect board.remove_piece("dragon").is_empty() and board.strength("knight") == 3
   board.add_piece("dragon")
   expect board.strength("knight") == 2
@@ -486,8 +517,8 @@ test "a condition can only name pieces that exist, and finds one that comes back
 
 test "an effect that would be switched names the first piece that it would really gain or lose" {
   var board = sample_board()
-  board.cast_while("off", colored("white"), :unless(colored("white")), plus(1))
-  board.cast_while("on", colored("blue"), :unless(colored("blue")), plus(1))
+  board.cast("off", :unless(colored("white")), plus(1), while_any: colored("white"))
+  board.cast("on", :unless(colored("blue")), plus(1), while_any: colored("blue"))
   board.cast("dye", :named("knight"), paint("blue"))
 
   // The knight only matches each one's targets while that one is off.
@@ -498,8 +529,8 @@ test "an effect that would be switched names the first piece that it would reall
 
 test "an effect doesn't wait to be switched if it would have no pieces either way" {
   var board = sample_board()
-  board.cast_while("dawn", colored("blue"), colored("white"), plus(1))
-  board.cast_while("dusk", colored("white"), colored("blue"), plus(1))
+  board.cast("dawn", colored("white"), plus(1), while_any: colored("blue"))
+  board.cast("dusk", colored("blue"), plus(1), while_any: colored("white"))
   board.cast("dye", :named("knight"), paint("blue"))
   expect board.order() == "dawn dusk dye" and board.strength("knight") == 3
 }
@@ -507,21 +538,19 @@ test "an effect doesn't wait to be switched if it would have no pieces either wa
 test "an effect doesn't wait for one that's off, even if a third would switch that on" {
   var board = sample_board()
   board.cast("banner", colored("red"), plus(1))
-  board.cast_while("dye", colored("blue"), :named("knight"), paint("red"))
+  board.cast("dye", :named("knight"), paint("red"), while_any: colored("blue"))
   board.cast("frost", :named("dragon"), :words("color", :add, ["blue"]))
   expect board.order() == "banner frost dye" and board.strength("knight") == 3
 }
 
-fn weather(name: Str, action: Action) -> Effect {
-  Effect { ..boost(name), actions: [action], group: "weather" }
-}
+// ---- Groups
 
 test "only a group's youngest effect is active, whatever their layers and targets" {
   var board = sample_board()
-  board.add_effect(Effect { ..weather("rain", plus(-1)), layer: "late", source: "dragon" })
+  board.cast("rain", :every_piece, plus(-1), layer: "late", group: "weather", source: "dragon")
   board.cast("rage", :named("knight"), double())
-  board.add_effect(Effect { ..boost("gale"), group: "Weather" })
-  board.add_effect(Effect { ..weather("sun", plus(4)), targets: :named("knight") })
+  board.cast("gale", :every_piece, plus(1), group: "Weather")
+  board.cast("sun", :named("knight"), plus(4), group: "weather")
   expect board.order() == "rage gale sun"
   expect board.active_effects().map(active => active.name) == ["rage", "gale", "sun"]
   expect board.strength("knight") == 11 and board.strength("dragon") == 6
@@ -529,27 +558,50 @@ test "only a group's youngest effect is active, whatever their layers and target
   expect board.step("rage").group is none
 }
 
+test "adding an effect reports the one that it replaced, and one that's refused replaces nothing" {
+  var board = sample_board()
+  board.set_number("dragon", "strength", 2)
+  expect board.cast("rain", :every_piece, plus(-1), group: "weather") is none
+  expect board.cast("rage", :named("knight"), double()) is none
+  expect board.strength("knight") == 4
+
+  before = board
+  expect board.cast(
+    "sun",
+    :named("knight"),
+    plus(4),
+    group: "weather",
+    source: "ghost",
+    duration: turns(2),
+  ) fails :unknown(:piece, "ghost")
+  expect board == before and board.strength("knight") == 4
+  expect board.cast("rain", :every_piece, plus(9), group: "weather") fails :duplicate(
+    :effect,
+    "rain",
+  )
+  expect board == before and board.strength("knight") == 4
+
+  expect board.cast("sun", :named("knight"), plus(4), group: "weather", duration: turns(2))
+    == "rain"
+  expect board.strength("knight") == 10 and board.strength("dragon") == 2
+  expect board.step("sun").group == "weather"
+}
+
 test "a replaced effect can't fail or make another wait, even if its replacement is off" {
   var board = sample_board()
   board.cast("banner", colored("red"), plus(1))
-  board.add_effect(Effect {
-    ..weather("storm", paint("red")),
-    actions: [paint("red"), :number("strength", :divide, :fixed(0))],
-  })
-
+  board.cast("storm", :every_piece, paint("red"), then: divide_by_zero(), group: "weather")
   expect board.resolve() fails Unresolvable { effect: "storm", .. }
-  condition = Condition { filter: colored("green") }
-  board.add_effect(Effect { ..weather("calm", paint("blue")), condition })
+  board.cast("calm", :every_piece, paint("blue"), group: "weather", while_any: colored("green"))
   expect board.order() == "banner calm" and board.strength("knight") == 3
   expect board.step("banner").waits.is_empty() and board.step("calm").is_off
 }
 
 test "a replaced effect comes back with its age, however its replacement goes" {
   var board = sample_board()
-  board.add_effect(weather("rain", plus(-1)))
+  board.cast("rain", :every_piece, plus(-1), group: "weather")
   board.cast("rage", :named("knight"), double())
-  duration = Countdown { count: 1, event: "turn" }
-  board.add_effect(Effect { ..weather("sun", plus(4)), source: "dragon", duration })
+  board.cast("sun", :every_piece, plus(4), group: "weather", source: "dragon", duration: turns(1))
   expect board.order() == "rage sun"
   match each(0..3) {
     0 => board.remove_effect("sun")
@@ -562,39 +614,19 @@ test "a replaced effect comes back with its age, however its replacement goes" {
 
 test "a replaced effect keeps its name, can be removed, and ends on time" {
   var board = sample_board()
-  board.add_effect(weather("mist", plus(1)))
-  board.add_effect(Effect {
-    ..weather("rain", plus(2)),
-    duration: Countdown { count: 2, event: "turn" },
-  })
-
-  board.add_effect(Effect { ..weather("smoke", plus(3)), source: "dragon" })
-  board.add_effect(weather("fog", plus(4)))
-  board.add_effect(weather("sun", plus(5)))
-  expect board.add_effect(weather("rain", plus(6))) fails :duplicate(:effect, "rain")
+  board.cast("mist", :every_piece, plus(1), group: "weather")
+  board.cast("rain", :every_piece, plus(2), group: "weather", duration: turns(2))
+  board.cast("smoke", :every_piece, plus(3), group: "weather", source: "dragon")
+  board.cast("fog", :every_piece, plus(4), group: "weather")
+  board.cast("sun", :every_piece, plus(5), group: "weather")
+  expect board.cast("rain", :every_piece, plus(6), group: "weather") fails :duplicate(
+    :effect,
+    "rain",
+  )
 
   board.remove_effect("fog")
   expect board.end_event("turn").is_empty() and board.remove_piece("dragon") == ["smoke"]
   expect board.end_event("turn") == ["rain"] and board.order() == "sun"
   board.remove_effect("sun")
   expect board.order() == "mist"
-}
-
-test "adding an effect reports the one that it replaced, and one that's refused replaces nothing" {
-  var board = sample_board()
-  board.set_number("dragon", "strength", 2)
-  rage = Effect { ..boost("rage"), targets: :named("knight"), actions: [double()] }
-  expect board.add_effect(weather("rain", plus(-1))) is none and board.add_effect(rage) is none
-  expect board.strength("knight") == 4
-
-  before = board
-  sun = Effect { ..on_knight_for("sun", 2, "turn", plus(4)), group: "weather" }
-  expect board.add_effect(Effect { ..sun, source: "ghost" }) fails :unknown(:piece, "ghost")
-  expect board == before and board.strength("knight") == 4
-  expect board.add_effect(weather("rain", plus(9))) fails :duplicate(:effect, "rain")
-  expect board == before and board.strength("knight") == 4
-
-  expect board.add_effect(sun) == "rain"
-  expect board.strength("knight") == 10 and board.strength("dragon") == 2
-  expect board.step("sun").group == "weather"
 }
