@@ -127,9 +127,12 @@ fn maybe_grouped(edit rng: Rng, effect: Effect) -> Effect {
   Effect { ..effect, group: if rng.below(2) == 0 { pick(edit rng, group_names) } else { none } }
 }
 
-// Groups leave fewer effects to collide, so these games are played as well as those without any.
-fn random_board_with_groups(edit rng: Rng) -> Board {
+// Groups leave fewer effects to collide, so games are played both with and without them.
+type Game = without_groups | with_groups
+
+fn Game.board(self, edit rng: Rng) -> Board {
   var board = random_board(edit rng)
+  if self is :without_groups { return board }
   for effect in copy board.effects {
     // One that names a piece that was removed is refused, and so is left out.
     board.remove_effect(effect.name)
@@ -139,6 +142,23 @@ fn random_board_with_groups(edit rng: Rng) -> Board {
   board
 }
 
+// Returns the name of any effect that the move replaced. A move that's refused is ignored.
+fn Game.make_move(self, edit rng: Rng, edit board: Board) -> Text? {
+  match rng.below(8) {
+    0 => board.end_event(pick(edit rng, event_names))
+    1 => board.remove_piece(pick(edit rng, piece_names)) catch _ {}
+    2 => board.add_piece(pick(edit rng, piece_names)) catch _ {}
+    3 => board.remove_effect("e{rng.below(12).zero_pad(2)}") catch _ {}
+    else => {
+      var effect = random_effect(edit rng, "e{rng.below(12).zero_pad(2)}")
+      if self is :with_groups { effect = maybe_grouped(edit rng, effect) }
+      return board.add_effect(effect) catch _ { none }
+    }
+  }
+
+  none
+}
+
 fn answer_of(board: Board) -> model.Answer {
   resolution = board.resolve() catch e { return :failed(e) }
   :resolved(resolution.layers, model.tokens_of(resolution.pieces))
@@ -146,90 +166,53 @@ fn answer_of(board: Board) -> model.Answer {
 
 test "the pieces, the whole explanation and any failure match the plain model's" (seed: u64) {
   var rng = random.new(seed)
-  for _ in 0..games_per_seed {
-    board = random_board(edit rng)
-    expect answer_of(board) == model.resolve(board)
+  for game in Game.all {
+    for _ in 0..games_per_seed {
+      board = game.board(edit rng)
+      expect board.active_effects() == model.active_effects(board)
+      expect answer_of(board) == model.resolve(board)
+    }
   }
 }
 
-test "games with groups match the plain model too" (seed: u64) {
+test "an effect that came and went leaves no trace, even if it replaced another" (seed: u64) {
   var rng = random.new(seed)
-  for _ in 0..games_per_seed {
-    board = random_board_with_groups(edit rng)
-    expect board.active_effects() == model.active_effects(board)
-    expect answer_of(board) == model.resolve(board)
-  }
-}
+  for game in Game.all {
+    for _ in 0..games_per_seed {
+      var without = game.board(edit rng)
+      var visited = copy without, visitor = random_effect(edit rng, "visitor")
 
-test "an effect that came and went leaves no trace" (seed: u64) {
-  var rng = random.new(seed)
-  for _ in 0..games_per_seed {
-    var without = random_board(edit rng)
-    var visited = copy without
-    visited.add_effect(Effect {
-      ..random_effect(edit rng, "visitor"),
-      targets: :every_piece,
-    }) catch _ {
-      continue
-    }
+      // It either meets every piece, or is in a group where it may replace another.
+      match game {
+        :without_groups => visitor.targets = :every_piece
+        :with_groups => visitor.group = pick(edit rng, group_names)
+      }
 
-    for age in 0..3 {
-      _ = answer_of(visited)
-      later = random_effect(edit rng, "later{age}")
-      without.add_effect(later) catch _ { continue }  // It names a piece that was removed.
-      visited.add_effect(later)
-    }
+      visited.add_effect(visitor) catch _ { continue }
+      for move in 0..8 {
+        if move % 3 == 0 { _ = answer_of(visited) }  // Resolving mustn't leave a trace either.
+        var same_rng = copy rng
+        _ = game.make_move(edit rng, edit without)
+        _ = game.make_move(edit same_rng, edit visited)
+      }
 
-    visited.remove_effect("visitor")
-    expect answer_of(visited) == answer_of(without)
-  }
-}
-
-// Returns the name of any effect that the move replaced. A move that's refused is ignored.
-fn make_random_move(edit rng: Rng, edit board: Board) -> Text? {
-  match rng.below(8) {
-    0 => board.end_event(pick(edit rng, event_names))
-    1 => board.remove_piece(pick(edit rng, piece_names)) catch _ {}
-    2 => board.add_piece(pick(edit rng, piece_names)) catch _ {}
-    3 => board.remove_effect("e{rng.below(12).zero_pad(2)}") catch _ {}
-    else => {
-      effect = random_effect(edit rng, "e{rng.below(12).zero_pad(2)}")
-      return board.add_effect(maybe_grouped(edit rng, effect)) catch _ { none }
+      if visited.has_effect("visitor") { visited.remove_effect("visitor") }
+      expect visited == without and answer_of(visited) == answer_of(without)
     }
   }
-
-  none
 }
 
 test "a move reports just the effect that stayed on the board but stopped being active" (
   seed: u64,
 ) {
   var rng = random.new(seed)
-  var board = random_board_with_groups(edit rng)
+  var board = Game.with_groups.board(edit rng)
   for _ in 0..60 {
     before = model.active_effects(board).map(effect => effect.name)
-    reported = make_random_move(edit rng, edit board)
+    reported = Game.with_groups.make_move(edit rng, edit board)
     after = model.active_effects(board).map(effect => effect.name)
     stopped = before.filter(name => board.has_effect(name) and not after.has(name))
     expect stopped.size <= 1 and reported == stopped.first()
-  }
-}
-
-test "an effect that replaced another and then went leaves no trace" (seed: u64) {
-  var rng = random.new(seed)
-  for _ in 0..games_per_seed {
-    var without = random_board_with_groups(edit rng)
-    var visited = copy without
-    group = pick(edit rng, group_names)
-    visited.add_effect(Effect { ..random_effect(edit rng, "visitor"), group }) catch _ { continue }
-    for _ in 0..8 {
-      var same_rng = copy rng
-      _ = make_random_move(edit rng, edit without)
-      _ = make_random_move(edit same_rng, edit visited)
-    }
-
-    if visited.has_effect("visitor") { visited.remove_effect("visitor") }
-    expect visited == without and answer_of(visited) == answer_of(without)
   }
 }
 
