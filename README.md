@@ -102,7 +102,7 @@ The proofs are about calls that give an answer or fail. They don't rule out a pa
 - The choices among true answers: the order of a step's waits, that none is repeated, which reason each gives, which piece a failure names if several would do, and which name is blamed when an effect or the rules are refused.
 - Looking up a value with `number` or `words` in an answer, and the wording of messages.
 - The command, its file format and all that it prints.
-- Speed. test/quick.sh gives four large boards ten seconds each, and test/twins.sh times drawn boards against easier twins.
+- Speed. test/quick.sh gives six large boards ten seconds each, and test/twins.sh times drawn boards against easier twins.
 
 ## Speed
 These are the built command's times, on one core, with all the effects in one layer. Attributes that no effect uses add little to them.

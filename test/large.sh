@@ -1,5 +1,6 @@
 #!/bin/sh
-# Replays boards far larger than a game's, whose answers are known.
+# Replays boards far larger than a game's, whose answers are known. Speed is tested in quick.sh and
+# twins.sh.
 set -e
 
 expect_result() {
@@ -51,20 +52,6 @@ awk 'BEGIN {
 }' > scenario
 expect_result "p0: n = 7000"
 
-# These 5,000 read the attribute that they change, but each keeps to its own piece. They take about
-# a second, and minutes if every one is tried against every other.
-awk 'BEGIN {
-  print "layers l\nnumbers n"
-  for (i = 0; i < 5000; i++) print "piece p" i ": n = 3"
-  for (i = 0; i < 2500; i++) print "effect double" i " in l on p" i ": n += n"
-  for (i = 2500; i < 5000; i++) print "effect boost" i " in l on p" i " and n > 0: n += 1"
-  print "show p0, p4999"
-}' > scenario
-timeout 20 "$PROGRAM" scenario > output || { echo "independent effects took over 20 s"; exit 1; }
-test "$(tail -n 2 output)" = "    p0: n = 6
-    p4999: n = 4"
-test "$(grep -c 'waited for' output)" -eq 0
-
 # Of 5,000 effects, half run out one by one, and all but two of the rest go with their sources.
 awk 'BEGIN {
   print "layers l\nnumbers n\nevents turn"
@@ -98,16 +85,6 @@ awk 'BEGIN {
 }' > scenario
 expect_result "p0: n = 1"
 test "$("$PROGRAM" scenario | grep -c 'is off')" -eq 299
-
-# A condition that names its piece keeps 5,000 effects independent, though it reads what they change.
-awk 'BEGIN {
-  print "layers l\nnumbers n\npiece king: n = 1"
-  for (i = 0; i < 1000; i++) print "piece p" i
-  for (i = 0; i < 5000; i++) print "effect e" i " in l while king and n > 0 on p" (i % 1000) ": n += 1"
-  print "show p0"
-}' > scenario
-timeout 20 "$PROGRAM" scenario > output || { echo "independent conditions took over 20 s"; exit 1; }
-test "$(tail -n 1 output)" = "    p0: n = 5"
 
 # Each of 5,000 effects in 100 groups replaces the last. The younger half are then removed, which
 # brings back each group's youngest among the rest.

@@ -1,11 +1,13 @@
 #!/bin/sh
 # Replays large boards that have to take under ten seconds, and checks their whole explanations.
 set -e
+. "$(dirname "$0")/shared/timing.sh"
 
 # Compares the steps and the result with the file `expected`.
 expect_quickly() {
-  (ulimit -t 10; "$PROGRAM" scenario > output) || { echo "$1: failed or took over 10 s"; exit 1; }
-  sed 1,4d output | cmp - expected
+  took=$(replay_within 10 scenario "$1")
+  echo "$1: $took ms"
+  sed '1,/^  layer/d' scenario.out | cmp - expected
 }
 
 awk 'BEGIN {
@@ -79,3 +81,37 @@ awk 'BEGIN {
   print "  result\n    p0: n = 4, c = red"
 }' > expected
 expect_quickly "a boost and a dye on each piece"
+
+# These 5,000 read the attribute that they change, but each keeps to its own piece. They take about
+# a second, and minutes if every one is tried against every other.
+awk 'BEGIN {
+  print "layers l\nnumbers n"
+  for (i = 0; i < 5000; i++) print "piece p" i ": n = 3"
+  for (i = 0; i < 2500; i++) print "effect double" i " in l on p" i ": n += n"
+  for (i = 2500; i < 5000; i++) print "effect boost" i " in l on p" i " and n > 0: n += 1"
+  print "show p0, p4999"
+}' > scenario
+awk 'BEGIN {
+  for (i = 0; i < 5000; i++) {
+    print "    " (i < 2500 ? "double" : "boost") i
+    print "      " (i == 0 ? "p0: n 3 -> 6" : i == 4999 ? "p4999: n 3 -> 4" : "changes only other pieces")
+  }
+  print "  result\n    p0: n = 6\n    p4999: n = 4"
+}' > expected
+expect_quickly "independent effects"
+
+# A condition that names its piece keeps 5,000 effects independent, though it reads what they change.
+awk 'BEGIN {
+  print "layers l\nnumbers n\npiece king: n = 1"
+  for (i = 0; i < 1000; i++) print "piece p" i
+  for (i = 0; i < 5000; i++) print "effect e" i " in l while king and n > 0 on p" (i % 1000) ": n += 1"
+  print "show p0"
+}' > scenario
+awk 'BEGIN {
+  for (i = 0; i < 5000; i++) {
+    print "    e" i
+    print "      " (i % 1000 ? "changes only other pieces" : "p0: n " (i / 1000) " -> " (i / 1000 + 1))
+  }
+  print "  result\n    p0: n = 5"
+}' > expected
+expect_quickly "independent conditions"

@@ -1,6 +1,7 @@
 #!/bin/sh
 # Draws large boards of the kinds that have to be quick, and compares each with an easier twin.
 set -e
+. "$(dirname "$0")/shared/timing.sh"
 
 # Prints a scenario. The awk code has `twin`, which is 1 for the easier board, and these functions.
 draw() {
@@ -10,14 +11,6 @@ draw() {
     BEGIN { '"$2"' }'
 }
 
-# Replays a file, and prints how many milliseconds of processor time that took.
-time_of() (
-  ulimit -t 30
-  "$PROGRAM" "$1" > "$1.out" || { echo "$kind, seed $seed: failed or took over 30 s" >&2; exit 1; }
-  times > used
-  awk -F '[ms ]+' 'NR == 2 { print int(1000 * (60 * ($1 + $3) + $2 + $4)) }' used
-)
-
 # Arguments: the kind of board, how many times slower than its twin it may be, a sed script for the
 # lines that the two have to share, and the awk code. A quarter of a second is allowed for noise.
 compare() {
@@ -25,8 +18,8 @@ compare() {
   for seed in 1 2 3; do
     draw 0 "$4" > board
     draw 1 "$4" > twin
-    slow=$(time_of board)
-    quick=$(time_of twin)
+    slow=$(replay_within 30 board "$kind, seed $seed")
+    quick=$(replay_within 30 twin "$kind, seed $seed, twin")
     sed -n "$3" twin.out > expected
     test -s expected
     sed -n "$3" board.out | cmp - expected
