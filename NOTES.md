@@ -33,7 +33,7 @@
 - Of a group's effects, the youngest is the active one, whatever their layers and targets, and even if it's off.
 
 **Names**
-- No two layers, attributes or events share a name, but one may have the name of something of another kind.
+- No two layers share a name, and nor do two attributes or two events. Things of different kinds may, so an event can have the name of a layer, an attribute or a piece.
 - Groups aren't declared, and one may have the name of anything else. In the library, an empty name is a group like any other.
 - Words aren't declared, so a misspelled one matches nothing. They're listed in byte order, and all names are case-sensitive.
 - In a scenario, a piece or an attribute can't be named `all` or `not`. No other name is reserved, so in an action on words, `none`, `and` and an attribute's name are only words. A name may have any printable character outside ASCII.

@@ -1,21 +1,46 @@
 # Layered modifier resolver
-A library that works out game pieces' attributes from stacked temporary effects, and a command that replays a scenario and explains each result.
+In many board games, temporary effects pile up on a piece: one doubles its strength, another boosts every red piece, and a third turns it red. This library works out each piece's current attributes from its base values and those effects, and explains how it got them. It's for game developers, and comes with a small command that replays a scenario from a text file.
 
-Effects apply in layers, in the order that the game declares. Within a layer the oldest goes first, except that an effect waits for any other that would change which pieces it applies to, or an amount that it uses. The resolver finds that out by trying the effects on the pieces at hand, again after each one. Effects that wait for each other in a loop go oldest first. An effect can be in several loops, and its explanation lists each one, in the order that they started.
+Effects apply in layers, which are stages in an order that the game declares. Within a layer the oldest goes first, except that an effect waits for any other that would change what it applies to or what it does. Removing an effect leaves every piece as if it had never been added.
 
-An effect may have a source or a duration, and then it ends by itself. It may also have a condition, and is off while that doesn't hold.
+## Using the library
+This program is examples/demo/main.stet. The banner boosts red pieces, so it waits for the younger dye, which turns the knight red.
 
-Effects in one group don't stack: a new one replaces the one that's active. The replaced effect takes no turn, but it stays on the board, keeps its name and still counts down. It comes back if its replacement is removed or ends, since that has to leave things as if the replacement had never been added, and nothing announces that. To be rid of it for good, remove the name that adding reports: after `sun replaces rain`, write `remove effect rain`.
+    // Uses the library as a game would.
+    import layers { Board, Effect, Rules }
 
-- [layers/](layers/README.md) is the library, and examples/demo/main.stet is a program that uses it.
-- src/ is the command.
-- NOTES.md has the choices that were made where the spec is silent.
+    fn main() {
+      var board = Board(Rules { layers: ["boosts"], numbers: ["strength"], words: ["color"] })
+      board.add_piece("knight")
+      board.set_number("knight", "strength", 3)
 
-## The command
-    stet build
-    tmp/main examples/knight.scenario
+      board.add_effect(Effect {
+        name: "banner",
+        layer: "boosts",
+        targets: :has("color", "red"),
+        actions: [:number("strength", :add, :fixed(1))],
+      })
 
-With no file it reads standard input. That scenario begins:
+      board.add_effect(Effect {
+        name: "dye",
+        layer: "boosts",
+        targets: :named("knight"),
+        actions: [:words("color", :set, ["red"])],
+      })
+
+      print_strength(board)  // 4, since the banner waits for the dye
+      board.remove_effect("dye")
+      print_strength(board)  // 3
+    }
+
+    fn print_strength(board: Board) {
+      if board.resolve().number("knight", "strength") is some(strength) { Console.print("{strength}") }
+    }
+
+Run it from this folder with `stet run examples/demo/main.stet`, and it prints 4 and then 3. The library itself is in layers/, and [its README](layers/README.md) lists every call and says how to add it to your own program.
+
+## Using the command
+This scenario is examples/knight.scenario.
 
     layers boosts
     numbers strength
@@ -27,7 +52,15 @@ With no file it reads standard input. That scenario begins:
     effect dye in boosts on knight: color = red
     show
 
-which prints:
+    remove effect dye
+    show
+
+Build the command, whose code is in src/, and give it that file:
+
+    stet build
+    tmp/main examples/knight.scenario
+
+It prints an explanation for each `show`:
 
     at line 9
       base
@@ -42,8 +75,69 @@ which prints:
           knight: strength 6 -> 7
       result
         knight: strength = 7, color = red
+    at line 12
+      base
+        knight: strength = 3, color = white
+      layer boosts
+        rage
+          knight: strength 3 -> 6
+        banner
+          changes nothing
+      result
+        knight: strength = 6, color = white
 
-examples/skirmish.scenario has several layers, a loop and a chain of waits. The command stops at a scenario's first mistake, names its line and exits with 1. It exits with 2 for a wrong option or a file that it can't read.
+With no file, the command reads standard input. It stops at a scenario's first mistake, names its line and exits with 1. It exits with 2 for a wrong option or a file that it can't read. examples/skirmish.scenario is a larger example, and [Scenario files](#scenario-files) describes the format.
+
+## How effects behave
+- **An effect waits** for another that would change which pieces it applies to, or an amount that it uses. The resolver finds that out by trying the effects on the pieces at hand, and tries them again after each turn.
+- **Effects that wait for each other form a loop,** and go oldest first. An effect can be in several loops.
+- **An effect may end by itself.** It can have a source, which is a piece whose removal ends it, and a duration, which counts events such as turns.
+- **An effect may have a condition,** and is off while that doesn't hold. It still takes its turn, but changes nothing.
+- **Effects in one group don't stack,** so a new one replaces the one that's active. The replaced effect takes no turn, but it stays on the board, keeps its name and still counts down.
+- **A replaced effect comes back** unannounced if its replacement is removed or ends, since that has to leave things as if the replacement had never been added. To be rid of it for good, remove the name that adding reports: after `sun replaces rain`, write `remove effect rain`.
+
+NOTES.md has the rules that must always hold, and the finer ones that aren't given here.
+
+## What's proved
+The library's rules below are proved for every board, and `stet prove` checks the proofs. The command is only tested.
+
+**Changing a board**
+- Adding an effect, making other changes and then removing it leaves the same board, and so the same pieces, as making only those changes. So does letting it end by itself, and both hold even if it replaced another. The other changes can be anything except adding or removing an effect with its name (layers/proved.stet).
+- Unless it's removed by name, an effect stays on the board until its source is removed or its count runs out, and no longer, even if it's been replaced. The call that ends it reports just the effects that ended, oldest first, and the others keep their order.
+- No two effects of one group are active together. An added effect is active, and replaces just the one that was active in its group, which is the one that it reports. Effects with no group never replace and are never replaced.
+- A change is refused just if it uses an unknown name, takes one that's in use or gives a count below 1, and then the board is as it was, so a refused effect replaces nothing. Otherwise it makes just the change that was asked for.
+
+**Resolving it**
+- Resolving always ends. An answer lists the layers in their declared order, and each active effect exactly once, in its own layer. A replaced effect plays no part in the answer or in a failure.
+- No effect goes before one in its layer that would change it, unless the two are in a loop. A loop goes oldest first.
+- An effect changes a piece only if its condition holds at its turn. One that's off can't fail.
+- Each turn goes to the oldest effect that isn't waiting. A loop waits as a whole until its oldest effect has gone. After that, each of the rest waits for its older mates, and for any outsider that would change it.
+- The pieces are just what comes of applying the effects in that order, with exact arithmetic. So the same board always gives the same order and values.
+- It fails just if some effect's arithmetic has no 64-bit answer on its turn. The failure names the first such effect, a piece and an attribute on which that happened, and whether it was an overflow or a division by zero.
+
+**The explanation**
+- Each effect's turn is a step, which lists just the values that its effect changed, from what and to what, and just the loops that started with it in them, each apart and in the order that they started. It gives the effect's group and source, what's left of its duration, and whether it was off.
+- A step's waits name everything that it was waiting for, alone or as part of a whole loop, whenever a younger effect went ahead, and each reason was true at such a turn. An effect that was overtaken always has one.
+
+Two of those terms set limits on what's proved:
+- **"Would change"** looks just one effect ahead. B would change A if applying B next would alter which pieces A applies to, even by switching A on or off, or an amount that A uses. That trial obeys B's condition, and skips any action that would overflow or divide by zero. So A doesn't wait for a change that takes two other effects to bring about. With "boost red pieces", "turn blue pieces red" and "turn the knight blue", in that order and with no blue piece yet, the boost goes first and misses the knight.
+- **A loop** can take in an outsider once it has started. Its effects then wait for each other by age, and an outsider that closes a circle with those waits starts another loop with the effects in that circle. So it goes by age too, and may come after an effect that it would have changed.
+
+The claims are on the calls in layers/layers.stet. They're written in definitions that never run: meaning.stet says what an effect does, when it would change another and which are active, order.stet says whose turn it is, explanation.stet what a step has to list, and fairness.stet what a player should never see.
+
+## What's checked at run time
+The proofs are about calls that give an answer or fail. They don't rule out a panic. The only one that's known is running out of stack, on a filter that's nested about 150,000 deep or more. The program also panics if one of these checks fails:
+- The loops come from Stet's graph library, which doesn't prove them, so they're checked on every turn that has a wait. It's proved that only the right loops pass that check.
+- The library's own assumptions hold, such as that some effect can always go, and that an accepted effect only names declared attributes.
+
+## What's only tested
+`stet test --scripts` runs the tests.
+- No proof shows that the definitions say what the spec means. So random games are compared, down to the whole explanation or failure, with a slow, plain resolver that doesn't share them (layers/tests/). The order is also checked for every way that four effects can depend on each other.
+- Tests show that a `Condition` with only a filter holds if any piece matches. The claims see it as a count of at least 1.
+- Where several answers would be true, the choice is only tested. That covers the order of a step's waits, that none is repeated, which reason each gives, which piece a failure names if several would do, and which name is blamed when an effect or the rules are refused.
+- Looking up a value with `number` or `words` in an answer is only tested, and so is the wording of messages.
+- The command, its file format and all that it prints are only tested.
+- Speed is tested by two scripts. test/quick.sh gives six large boards ten seconds each, and test/twins.sh times drawn boards against easier twins.
 
 ## Scenario files
 Each line is one statement and ends with LF or CR LF, and `#` starts a comment. A name has letters, digits and underscores, and doesn't start with a digit.
@@ -66,45 +160,9 @@ Each line is one statement and ends with LF or CR LF, and `#` starts a comment. 
 
 Each effect that `remove piece` or `end` ends gets a line such as `at line 9: rage ended`, oldest first, and an effect that replaces another gets one such as `at line 9: sun replaces rain`. Neither counts as a `show`. An explanation gives an effect's group, its source and what's left of its duration, as in `sun (as weather, from king, for 2 turn)`, and says if it `is off, since its condition doesn't hold`. A wait tells what was true at an earlier turn, so it may name an effect that then goes later, or a loop that broke up before it started.
 
-## What's proved
-The claims are on the calls in layers/layers.stet. They're written in definitions that never run: meaning.stet says what an effect does, when it would change another and which are active, order.stet whose turn it is, explanation.stet what a step has to list, and fairness.stet what a player should never see.
+## Size and speed
+A board has no size limit. A hundred effects in a layer are quick, and a thousand that all read and change every piece may take minutes.
 
-**Changing a board**
-- Adding an effect, making other changes and then removing it leaves the same board, and so the same pieces, as making only those changes. So does letting it end by itself, and both hold even if it replaced another. The other changes can be anything except adding or removing an effect with its name (layers/proved.stet).
-- Unless it's removed by name, an effect stays on the board until its source is removed or its count runs out, and no longer, even if it's been replaced. The call that ends it reports just the effects that ended, oldest first, and the others keep their order.
-- No two effects of one group are active together. An added effect is active, and replaces just the one that was active in its group, which is the one that it reports. Effects with no group never replace and are never replaced.
-- A change is refused just if it uses an unknown name, takes one that's in use or gives a count below 1, and then the board is as it was, so a refused effect replaces nothing. Otherwise it makes just the change that was asked for.
-
-**Resolving it**
-- Resolving always ends. An answer lists the layers in their declared order, and each active effect exactly once, in its own layer. A replaced effect plays no part in the answer or in a failure.
-- No effect goes before one in its layer that would change it, unless the two are in a loop. A loop goes oldest first.
-- An effect changes a piece only if its condition holds at its turn. One that's off can't fail.
-- Each turn goes to the oldest effect that isn't waiting. A loop waits as a whole until its oldest effect has gone. After that, each of the rest waits for its older mates, and for any outsider that would change it.
-- The pieces are just what comes of applying the effects in that order, with exact arithmetic. So the same board always gives the same order and values.
-- It fails just if some effect's arithmetic has no 64-bit answer on its turn. The failure names the first such effect, a piece and an attribute on which that happened, and whether it was an overflow or a division by zero.
-
-Two of those terms set limits on what's proved:
-- **"Would change"** looks just one effect ahead. B would change A if applying B next would alter which pieces A applies to, even by switching A on or off, or an amount that A uses. That trial obeys B's condition, and skips any action that would overflow or divide by zero. So A doesn't wait for a change that takes two other effects to bring about.
-- **A loop** can take in an outsider once it has started. Its effects then wait for each other by age, and an outsider that closes a circle with those waits starts another loop with the effects in that circle. So it goes by age too, and may come after an effect that it would have changed.
-
-**The explanation**
-- A step lists just the values that its effect changed, from what and to what, and just the loops that started with it in them, each apart and in the order that they started. It gives the effect's group and source, what's left of its duration, and whether it was off.
-- A step's waits name everything that it was waiting for, alone or as part of a whole loop, whenever a younger effect went ahead, and each reason was true at such a turn. An effect that was overtaken always has one.
-
-## What's checked at run time
-The proofs are about calls that give an answer or fail. They don't rule out a panic. The only one that's known is running out of stack, on a filter that's nested about 150,000 deep or more. The program also panics if one of these checks fails:
-- The loops come from Stet's graph library, which doesn't prove them, so they're checked on every turn that has a wait. It's proved that only the right loops pass that check.
-- The library's own assumptions hold, such as that some effect can always go, and that an accepted effect only names declared attributes.
-
-## What's only tested
-- That the definitions say what the spec means. Random games are compared, down to the whole explanation or failure, with a slow, plain resolver that doesn't share them (layers/tests/). The order is also checked for every way that four effects can depend on each other.
-- That a `Condition` with only a filter holds if any piece matches. The claims see it as a count of at least 1.
-- The choices among true answers: the order of a step's waits, that none is repeated, which reason each gives, which piece a failure names if several would do, and which name is blamed when an effect or the rules are refused.
-- Looking up a value with `number` or `words` in an answer, and the wording of messages.
-- The command, its file format and all that it prints.
-- Speed. test/quick.sh gives six large boards ten seconds each, and test/twins.sh times drawn boards against easier twins.
-
-## Speed
 These are the built command's times, on one core, with all the effects in one layer. Attributes that no effect uses add little to them.
 
 | Board | Time |
