@@ -82,10 +82,8 @@ fn apply_layer(edit pieces: Map<Text, Piece>, effects: [Effect]) -> List<Step> f
   spec tokens = tokens_of(old pieces)
 
   claim if succeeds { is_keyed_by_name(pieces) }
-  claim if succeeds {
-    are_steps_of(result, effects, tokens) and has_answers(effects.size, effects, tokens)
-  }
-
+  claim succeeds == has_answers(effects.size, effects, tokens)
+  claim if succeeds { are_steps_of(result, effects, tokens) }
   claim if succeeds {
     tokens_of(pieces) == stage_at(effects.size, effects, tokens).tokens
   }
